@@ -1,0 +1,14 @@
+# Notes
+
+## Open questions
+- **Is a clock whose drift changes refused?** The spec refuses steps, and says nothing of a clock that bends. The two can't always be told apart, and one line would misreport either, so both are refused and the message names both causes. `--tolerance` lets the user accept some wander.
+- **How fast may a clock drift?** Without a limit, any two exchanges fit a line, however large the step between them. The default is NTP's 500 ppm, and `--max-drift` changes it.
+- **Does a step refuse the whole run?** It refuses only the stretch that holds it. Other devices, and the same device beyond a mark, are still fitted.
+
+## Rules that must always hold
+1. A slow network is never called a step, however long or lopsided its delays.
+2. A steady clock's true offset and drift are within the reported uncertainty.
+3. The offset's uncertainty is never less than half the fastest round trip, however many exchanges agree.
+4. No line is fitted to exchanges that no steady clock could have produced, and the refusal names an interval that holds a step.
+5. No fit crosses a step that I marked.
+6. A few badly delayed exchanges don't drag the estimate.
