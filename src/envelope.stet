@@ -1,0 +1,94 @@
+// Which steady clocks could have produced a set of exchanges.
+//
+// A steady clock's offset is a straight line over the reference's time. No message arrives before
+// it's sent, so each request puts a floor under that line, and each reply a ceiling over it. Delay
+// only moves them apart. The arithmetic here is exact, so rounding can't make them cross.
+import ./exchange { Exchange }
+
+// Drifts count in parts per `scale`, and scaled offsets in `scale`ths of a nanosecond.
+pub const scale = 1_000_000_000_000_000_000
+pub const ppm = scale / 1_000_000
+
+pub type Drift = Int where -scale <= it <= scale
+pub type MaxDrift = Int where 0 <= it <= scale
+pub type Tolerance = Int where it >= 0
+
+// What's assumed of a clock that doesn't step.
+pub data Limits {
+  max_drift: MaxDrift,
+  tolerance: Tolerance,  // how many nanoseconds a timestamp may be from the line
+}
+
+// The least that a clock with this drift can have been ahead at time zero, scaled.
+fn floor_of(exchange: Exchange, drift: Drift, tolerance: Tolerance) -> i128 {
+  (i128(exchange.device_send) - exchange.reference_receive - tolerance) * scale
+    - i128(drift) * exchange.reference_receive
+}
+
+// The most that it can have been ahead.
+fn ceiling_of(exchange: Exchange, drift: Drift, tolerance: Tolerance) -> i128 {
+  (i128(exchange.device_receive) - exchange.reference_send + tolerance) * scale
+    - i128(drift) * exchange.reference_send
+}
+
+// The highest floor and the lowest ceiling for one drift, with the position of the exchange that
+// sets each. If they cross, no clock has that drift.
+pub data Band { floor: i128, floor_at: Size, ceiling: i128, ceiling_at: Size }
+
+pub fn band(exchanges: [Exchange], drift: Drift, tolerance: Tolerance) -> Band {
+  require not exchanges.is_empty()
+
+  var floor = floor_of(exchanges[0], drift, tolerance), floor_at = 0
+  var ceiling = ceiling_of(exchanges[0], drift, tolerance), ceiling_at = 0
+  for at, exchange in exchanges {
+    low = floor_of(exchange, drift, tolerance)
+    high = ceiling_of(exchange, drift, tolerance)
+    if low > floor {
+      floor = low
+      floor_at = at
+    }
+
+    if high < ceiling {
+      ceiling = high
+      ceiling_at = at
+    }
+  }
+
+  Band { floor, floor_at, ceiling, ceiling_at }
+}
+
+pub table Extreme | sign: Int {
+  slowest         | -1
+  fastest         | 1
+}
+
+// The slowest or fastest drift of any steady clock that explains the exchanges, or none if there's
+// no such clock.
+//
+// This is Newton's method. It starts at the limit, and each round moves in just far enough to
+// uncross the worst floor and ceiling, so it never passes a drift that works.
+pub fn extreme_drift(exchanges: [Exchange], limits: Limits, extreme: Extreme) -> Drift? {
+  require not exchanges.is_empty()
+
+  var drift: Drift = extreme.sign * limits.max_drift
+  loop {
+    tightest = band(exchanges, drift, limits.tolerance)
+    overlap = tightest.floor - tightest.ceiling
+    if overlap <= 0 { return drift }
+
+    // Each unit that the drift moves in takes this much off the overlap.
+    leverage = extreme.sign * (
+      i128(exchanges[tightest.ceiling_at].reference_send)
+        - exchanges[tightest.floor_at].reference_receive
+    )
+    if leverage <= 0 { return none }
+    move = (overlap - 1) / leverage + 1
+    if move > extreme.sign * drift + limits.max_drift { return none }
+    drift = Int(drift - extreme.sign * move)
+  }
+}
+
+// Whether some steady clock, with some delays, could have produced the exchanges.
+pub fn is_steady(exchanges: [Exchange], limits: Limits) -> Bool {
+  exchanges.is_empty() or extreme_drift(exchanges, limits, :fastest) is not none
+}
