@@ -1,0 +1,52 @@
+import ./seconds { second }
+import ./simulated { DriftPpb, TrueClock, millisecond, minute, start }
+
+fn drift_ppb_of(exchanges: [Exchange]) -> Int? {
+  ((try drift(exchanges, 0)) * 1e9).round().to_int()
+}
+
+test "one moment has no drift" {
+  once = TrueClock {}.each_minute(0, 1)
+  expect drift(once, 0) is none
+  expect drift(once + once, 0) is none
+}
+
+test "badly delayed exchanges don't move the drift, wherever they are" (
+  drift_ppb: DriftPpb,
+  delays: List<(u8, Bool)>,
+) {
+  clock = TrueClock { offset: 3 * second, drift_ppb }
+  count = each(4, 10, 200)
+  var exchanges = clock.each_minute(0, count)
+  for (position, is_outbound) in delays.first_items(count / 2) {
+    at = Int(position) % count
+    (outbound, back) = if is_outbound { (5 * second, 0) } else { (0, 5 * second) }
+    exchanges[at] = clock.exchange(start + at * minute, outbound, back)
+  }
+
+  expect drift_ppb_of(exchanges) == drift_ppb
+}
+
+test "a network that's congested for most of the log doesn't move the drift" {
+  clock = TrueClock { drift_ppb: 20_000 }
+  congested = List.filled_by(700, at => {
+    clock.exchange(start + (300 + at) * minute, second + at * millisecond, 10 * millisecond)
+  })
+
+  expect drift_ppb_of(clock.each_minute(0, 300) + congested) == 20_000
+}
+
+test "a lone exchange long after a noisy burst sets the drift" {
+  clock = TrueClock { drift_ppb: 20_000 }
+  burst = List.filled_by(500, at => {
+    clock.exchange(start + at * millisecond, 9 * millisecond + at * 1000, 9 * millisecond)
+  })
+
+  expect drift_ppb_of(burst + clock.each_minute(100_000, 100_001)) == 20_000
+}
+
+test "one delayed exchange long after the rest doesn't set the drift" {
+  clock = TrueClock { drift_ppb: 20_000 }
+  late = clock.exchange(start + 10_000 * minute, 2 * minute, 0)
+  expect drift_ppb_of(clock.each_minute(0, 100) + [late]) == 20_000
+}
