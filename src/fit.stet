@@ -1,0 +1,69 @@
+// A clock's offset and drift, each with an uncertainty that covers every possible delay.
+import ./envelope { Drift, Limits, ppm, scale }
+import ./exchange { Exchange }
+import ./regression
+
+// The units of a fit. They're the last digits that are printed, so nothing is rounded afterward.
+pub const microsecond = 1000
+const scaled_microsecond = i128(scale) * microsecond
+const ppb = ppm / 1000
+
+pub data Estimate { value: i128, uncertainty: i128 }
+
+pub data Fit {
+  at: Int,                // the time of the reference's last reply
+  offset: Estimate,       // how many microseconds the device was ahead then
+  drift: Estimate?,       // in parts per billion, or none if the exchanges were all at one moment
+  best_round_trip: i128,  // in nanoseconds
+}
+
+fn ceil_div(amount: i128, unit: i128) -> i128 { -(-amount).floor_div(unit) }
+
+// Rounds `best` to whole units, and then reaches from there to both `low` and `high`.
+fn covering(best: i128, low: i128, high: i128, unit: i128) -> Estimate {
+  value = (best + unit / 2).floor_div(unit)
+  Estimate { value, uncertainty: max(value - low.floor_div(unit), ceil_div(high, unit) - value) }
+}
+
+// The scaled offsets that a clock with this drift could have at `time`.
+fn offsets_at(time: Int, exchanges: [Exchange], drift: Drift, limits: Limits) -> (i128, i128) {
+  band = envelope.band(exchanges, drift, limits.tolerance)
+  gained = i128(drift) * time
+  (band.floor + gained, band.ceiling + gained)
+}
+
+// Returns none if no steady clock explains the exchanges. They must be in the order that the
+// reference received them.
+pub fn fit(exchanges: [Exchange], limits: Limits) -> Fit? {
+  require not exchanges.is_empty()
+
+  slowest = try envelope.extreme_drift(exchanges, limits, :slowest)
+  fastest = try envelope.extreme_drift(exchanges, limits, :fastest)
+
+  // The regression doesn't know that a message can't arrive before it's sent. If its slope breaks
+  // that rule, the nearest that doesn't is closer to the truth.
+  proposed = regression.drift(exchanges, limits.tolerance)
+    .map(slope => (slope * F64(scale)).to_int_clamped(slowest, fastest))
+  drift = proposed else (slowest + fastest) / 2
+
+  // Since no exchange is later than this, the slowest clock is the furthest behind by then, and
+  // the fastest is the furthest ahead.
+  at = exchanges.map(exchange => exchange.reference_send).max() else panic("there are exchanges")
+  (lowest, _) = offsets_at(at, exchanges, slowest, limits)
+  (_, highest) = offsets_at(at, exchanges, fastest, limits)
+  (low, high) = offsets_at(at, exchanges, drift, limits)
+  var offset = covering((low + high) / 2, lowest, highest, scaled_microsecond)
+
+  // One exchange's quick request and another's quick reply can pin the line tighter than any one
+  // round trip does. The spec doesn't let the report say so.
+  best_round_trip =
+    exchanges.map(exchange => exchange.round_trip()).min() else panic("there are exchanges")
+  offset.uncertainty = max(offset.uncertainty, ceil_div(best_round_trip, 2 * microsecond))
+
+  Fit {
+    at,
+    offset,
+    drift: if proposed is none { none } else { covering(drift, slowest, fastest, ppb) },
+    best_round_trip,
+  }
+}

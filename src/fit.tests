@@ -1,0 +1,72 @@
+import ./seconds { second }
+import ./simulated { DriftPpb, OffsetSeconds, TrueClock, millisecond, minute, start }
+
+const exact = Limits { max_drift: 500 * ppm, tolerance: 0 }
+
+fn fitted(exchanges: [Exchange], limits: Limits = exact) -> Fit {
+  fit(exchanges, limits) else panic("a steady clock was refused")
+}
+
+test "one exchange gives its midpoint, within half its round trip, and no drift" {
+  exchange = TrueClock { offset: second }.exchange(start, 30 * millisecond, 10 * millisecond)
+  expect fitted([exchange]) == Fit {
+    at: start,
+    offset: Estimate { value: 990_000, uncertainty: 20_000 },
+    drift: none,
+    best_round_trip: 40 * millisecond,
+  }
+}
+
+test "ten thousand exchanges that agree are no surer of the offset than one" {
+  result = fitted(TrueClock {}.each_minute(0, 10_001))
+  expect result.offset == Estimate { value: 0, uncertainty: 10_000 }
+  expect result.drift == Estimate { value: 0, uncertainty: 34 }
+}
+
+test "a quick request and a quick reply in different exchanges don't beat half the round trip" {
+  clock = TrueClock {}
+  exchanges = [clock.exchange(start, 0, second), clock.exchange(start + 1, second, 0)]
+  expect fitted(exchanges).offset == Estimate { value: 0, uncertainty: 500_000 }
+}
+
+test "a few badly delayed exchanges move neither the offset nor the drift" {
+  clock = TrueClock { offset: -second, drift_ppb: 40_000 }
+  var exchanges = clock.each_minute(0, 21)
+  (outbound, back) = each((9 * second, 10 * millisecond), (10 * millisecond, 9 * second))
+  for at in [0, 7, 19, 20] {
+    exchanges[at] = clock.exchange(start + at * minute, outbound, back)
+  }
+
+  result = fitted(exchanges)
+  expect result.offset.value == -952_000
+  expect result.drift?.value == 40_000
+}
+
+test "a step isn't fitted" {
+  stepped = TrueClock {}.each_minute(0, 5) + TrueClock { offset: second }.each_minute(5, 10)
+  expect fit(stepped, exact) is none
+}
+
+test "the truth is within the uncertainty, whatever the network does" (
+  offset: OffsetSeconds,
+  drift_ppb: DriftPpb,
+  more: u8,
+  seed: Int,
+) {
+  clock = TrueClock { offset: offset * second, drift_ppb }
+  exchanges = clock.over_bad_network(1 + Int(more), seed)
+  result = fitted(exchanges, simulated.limits)
+  error = (result.offset.value * microsecond - clock.offset_at(result.at)).abs()
+  expect error <= result.offset.uncertainty * microsecond
+  expect exchanges.any(one => one.round_trip() <= 2 * result.offset.uncertainty * microsecond)
+  if result.drift is some(drift) { expect (drift.value - drift_ppb).abs() <= drift.uncertainty }
+}
+
+test "any timestamps are fitted exactly when they're steady" (
+  exchanges: List<Exchange>,
+  limits: Limits,
+) {
+  if exchanges.is_empty() { return }
+  in_order = exchanges.sorted_by(exchange => exchange.reference_receive)
+  expect (fit(in_order, limits) is not none) == envelope.is_steady(in_order, limits)
+}
