@@ -1,0 +1,79 @@
+// Finds where a clock stepped, in exchanges that no steady clock explains.
+import ./envelope { Limits, is_steady }
+import ./exchange { Exchange }
+
+// Positions of exchanges. No steady clock explains those from `first` to `last`, inclusive.
+pub data Suspect {
+  first: Size,
+  likely_first: Size,  // If there's no other step nearby, the step is no earlier than this one.
+  last: Size,
+}
+
+type End = front | back
+
+fn run_at(end: End, exchanges: [Exchange], size: Int) -> [Exchange] {
+  match end {
+    :front => exchanges[..size]
+    :back => exchanges[exchanges.size - size..]
+  }
+}
+
+// The fewest exchanges at one end that no steady clock explains, or none if one explains them all.
+// It doubles and then bisects, so a nearby step is cheap to find in a long log.
+fn shortest_unsteady(end: End, exchanges: [Exchange], limits: Limits) -> Size? {
+  var steady = 0, unsteady = min(1, exchanges.size)
+  while is_steady(run_at(end, exchanges, unsteady), limits) {
+    if unsteady == exchanges.size { return none }
+    steady = unsteady
+    unsteady = min(2 * unsteady, exchanges.size)
+  }
+
+  while unsteady - steady > 1 {
+    middle = (steady + unsteady) / 2
+    if is_steady(run_at(end, exchanges, middle), limits) {
+      steady = middle
+    } else {
+      unsteady = middle
+    }
+  }
+
+  unsteady
+}
+
+// The first exchange that breaks with those since `start`.
+fn next_break(exchanges: [Exchange], start: Size, limits: Limits) -> Size? {
+  start + (try shortest_unsteady(:front, exchanges[start..], limits)) - 1
+}
+
+// The last exchange that breaks with those that follow it. There must be one.
+fn last_break(exchanges: [Exchange], limits: Limits) -> Size {
+  exchanges.size - (shortest_unsteady(:back, exchanges, limits) else panic("these hold a step"))
+}
+
+// Suspects that touch become one, so that a clock that's wrong throughout is reported once.
+fn add_suspect(edit suspects: List<Suspect>, suspect: Suspect) {
+  if suspects.last() is some(previous) and suspect.first <= previous.last + 1 {
+    suspects[suspects.size - 1].last = suspect.last
+  } else {
+    suspects.push(suspect)
+  }
+}
+
+// The exchanges must be in the order that the reference received them.
+pub fn find_suspects(exchanges: [Exchange], limits: Limits) -> List<Suspect> {
+  var suspects = List<Suspect>(), upcoming = next_break(exchanges, 0, limits)
+  while upcoming is some(last) {
+    first = last_break(exchanges[..last + 1], limits)
+
+    // An exchange that contradicts itself can't start the next steady run.
+    next = next_break(exchanges, if first == last { last + 1 } else { last }, limits)
+
+    // The steady run after the step pins the new line, and the step is after the last exchange that
+    // misses that line.
+    likely_first = last_break(exchanges[..next else exchanges.size], limits)
+    add_suspect(edit suspects, Suspect { first, likely_first, last })
+    upcoming = next
+  }
+
+  suspects
+}
