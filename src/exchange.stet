@@ -14,6 +14,13 @@ pub fn Exchange.round_trip(self) -> i128 {
   (i128(@device_receive) - @device_send) - (i128(@reference_send) - @reference_receive)
 }
 
+// The reference's time of its latest reply, which needn't be to the latest request.
+pub fn last_reply(exchanges: [Exchange]) -> Int {
+  require not exchanges.is_empty()
+
+  exchanges.map(exchange => exchange.reference_send).max() else panic("there are exchanges")
+}
+
 test "the round trip leaves out the time that the reference took" {
   exchange = Exchange {
     line: 2,

@@ -48,7 +48,7 @@ pub fn fit(exchanges: [Exchange], limits: Limits) -> Fit? {
 
   // Since no exchange is later than this, the slowest clock is the furthest behind by then, and
   // the fastest is the furthest ahead.
-  at = exchanges.map(exchange => exchange.reference_send).max() else panic("there are exchanges")
+  at = exchange.last_reply(exchanges)
   (lowest, _) = offsets_at(at, exchanges, slowest, limits)
   (_, highest) = offsets_at(at, exchanges, fastest, limits)
   (low, high) = offsets_at(at, exchanges, drift, limits)
@@ -56,8 +56,7 @@ pub fn fit(exchanges: [Exchange], limits: Limits) -> Fit? {
 
   // One exchange's quick request and another's quick reply can pin the line tighter than any one
   // round trip does. The spec doesn't let the report say so.
-  best_round_trip =
-    exchanges.map(exchange => exchange.round_trip()).min() else panic("there are exchanges")
+  best_round_trip = exchanges.map(each => each.round_trip()).min() else panic("there are exchanges")
   offset.uncertainty = max(offset.uncertainty, ceil_div(best_round_trip, 2 * microsecond))
 
   Fit {

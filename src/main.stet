@@ -2,18 +2,30 @@
 import cli
 import io
 import system
+import ./analysis
+import ./envelope
 import ./input
+import ./report
 
 const program = "clockdrift"
+const exit_refused: u8 = 1
 const exit_bad_input: u8 = 2
 const exit_output_lost: u8 = 3
+
+type Millionths = Decimal(6)
+type Ppm = Millionths where 0 <= it <= 1_000_000, "must be from 0 to 1000000"
+type Milliseconds = Millionths where it >= 0, "can't be negative"
 
 // Estimates each device's clock offset and drift from logged timestamp exchanges.
 data Options {
   log: cli.FileOrDash,  // a CSV file with the columns device,t1,t2,t3,t4, or - for standard input
+  max_drift: Ppm = 500,  // the fastest that a clock can drift, in parts per million
+  tolerance: Milliseconds?,  // how far a clock may stray from a line (default: the log's rounding)
 }
 
-Options is cli.Cli { log as "LOG" }
+Options is cli.Cli {
+  log as "LOG", max_drift as "--max-drift PPM", tolerance as "--tolerance MS"
+}
 
 data BadFile { message: Text }
 
@@ -34,10 +46,13 @@ fn main() -> u8 {
     return report_error(exit_bad_input, e.message)
   }
 
-  counts = devices.map((name, device) => "{name}: {device.exchanges.size}\n")
-  io.with_stdout(add => add(counts.join(""))) catch e {
+  max_drift = options.max_drift.units * (envelope.ppm / 1_000_000)
+  tolerance = options.tolerance?.units
+  var results = devices.map((name, device) => analysis.analyze(name, device, max_drift, tolerance))
+  results.sort_by(result => result.device[..])
+  io.with_stdout(add => add(report.render(results))) catch e {
     return report_error(exit_output_lost, "the output is incomplete: {e.text()}")
   }
 
-  0
+  if results.all(result => result.is_fitted()) { 0 } else { exit_refused }
 }

@@ -9,8 +9,25 @@ const steady_log = """
   pump,3002.090000,3000.000000,3000.000000,3002.110000
   """
 
+const steady_report = """
+  device  from    to  exchanges  offset_ms     ±ms  drift_ppm    ±ppm  best_rtt_ms
+  pump    1000  3000          3  +2100.000  10.002    +50.000  10.002       20.000
+
+  """
+
+// The fan jumps 5 s forward between 2000 and 3000.
+const stepped_log = """
+  device,t1,t2,t3,t4
+  valve,999.490,1000.000,1000.000,999.510
+  fan,999.990,1000.000,1000.000,1000.010
+  fan,1999.990,2000.000,2000.000,2000.010
+  fan,3004.990,3000.000,3000.000,3005.010
+  fan,4004.990,4000.000,4000.000,4005.010
+  """
+
 fn with_tool(scene: fn()) {
-  scenarios.run(main, autostart: false, files: [("steady.csv", steady_log)], scene)
+  files = [("steady.csv", steady_log), ("stepped.csv", stepped_log)]
+  scenarios.run(main, autostart: false, files: files.map(x => (x.0, x.1.bytes)), scene)
 }
 
 fn bad_input(message: Str) -> CommandResult {
@@ -19,8 +36,62 @@ fn bad_input(message: Str) -> CommandResult {
 
 test "a log is read from a file or from standard input" with scenarios {
   with_tool(() => {
-    expect run_command("steady.csv") == CommandResult { stdout: "pump: 3\n" }
+    expect run_command("steady.csv") == CommandResult { stdout: steady_report }
     expect run_command("-", input: steady_log) == run_command("steady.csv")
+  })
+}
+
+test "an unmarked step is refused and named, and other devices are still fitted" with scenarios {
+  stdout = """
+    device  from    to  exchanges  offset_ms     ±ms  drift_ppm  ±ppm  best_rtt_ms
+    fan     1000  4000          4    refused       -          -     -            -
+    valve   1000  1000          1   -500.000  12.000    unknown     -       20.000
+
+    fan: unmarked step between 2000 and 3000 (lines 4 and 5)
+      Network delay can't explain this. If the clock didn't jump, its drift is over 500 ppm
+      (--max-drift), or it strayed over 2 ms from a steady drift (--tolerance).
+
+    """
+  with_tool(() => {
+    expect run_command("stepped.csv") == CommandResult { exit_code: 1, stdout }
+  })
+}
+
+test "a refusal narrows a small step, and names a step inside an exchange" with scenarios {
+  with_tool(() => {
+    small = stepped_log.replace("04.990", "00.090").replace("05.010", "00.110")
+    expect run_command("-", input: small).stdout.contains("""
+      fan: unmarked step between 1000 and 3000 (lines 3 and 5)
+        Most likely between 2000 and 3000 (lines 4 and 5).
+      """)
+    expect run_command("-", input: "device,t1,t2,t3,t4\nfan,50,7,7,20").stdout
+      .contains("fan: unmarked step during the exchange at 7 (line 2)\n")
+  })
+}
+
+test "rounded timestamps on a fast network aren't called a step" with scenarios {
+  // The offset is a steady half a millisecond, which rounds either way.
+  log = "device,t1,t2,t3,t4\na,1.000,1.000,1.000,1.000\na,2.001,2.000,2.000,2.001\na,3,3,3,3"
+  with_tool(() => {
+    expect run_command("-", input: log).exit_code == 0
+    expect run_command("- --tolerance 0", input: log).exit_code == 1
+  })
+}
+
+test "the limits can be changed" with scenarios {
+  with_tool(() => {
+    expect run_command("steady.csv --max-drift 39.9").stdout.contains("over 39.9 ppm")
+    expect run_command("steady.csv --max-drift 40").exit_code == 0
+    expect run_command("steady.csv --tolerance 1.5").stdout.contains("+2100.000  11.500")
+    expect run_command("steady.csv --tolerance=-1").exit_code == 2
+    expect run_command("steady.csv --max-drift 1000001").exit_code == 2
+  })
+}
+
+test "a device's name can't send commands to the terminal" with scenarios {
+  with_tool(() => {
+    result = run_command("-", input: stepped_log.replace("fan", "f\u{1b}[2Jan"))
+    expect result.exit_code == 1 and not result.stdout.contains("\u{1b}")
   })
 }
 

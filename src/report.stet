@@ -1,0 +1,92 @@
+// Lays out the results: a table with a row for each stretch, and then the reason for each refusal.
+import printf
+import unicode
+import ./analysis { Analysis, Stretch }
+import ./envelope { Limits }
+import ./exchange { Exchange }
+import ./fit { Estimate }
+import ./seconds { fixed_point }
+import ./steps { Suspect }
+
+const headings: List<Text> = [
+  "device", "from", "to", "exchanges", "offset_ms", "±ms", "drift_ppm", "±ppm", "best_rtt_ms",
+]
+
+// Microseconds print as milliseconds, and parts per billion as parts per million.
+fn estimate_cells(estimate: Estimate) -> List<Text> {
+  sign = if estimate.value > 0 { "+" } else { "" }
+  ["{sign}{fixed_point(estimate.value, 3)}", fixed_point(estimate.uncertainty, 3)]
+}
+
+fn table_row(device: Str, stretch: Stretch) -> List<Text> {
+  var cells: List<Text> = [
+    device,
+    seconds.format(stretch.exchanges[0].reference_receive),
+    seconds.format(exchange.last_reply(stretch.exchanges)),
+    "{stretch.exchanges.size}",
+  ]
+
+  match stretch.outcome {
+    :fitted(line) => {
+      cells += estimate_cells(line.offset)
+      cells += if line.drift is some(drift) { estimate_cells(drift) } else { ["unknown", "-"] }
+      cells.push(fixed_point(line.best_round_trip / fit.microsecond, 3))
+    }
+    :refused(_) => cells += ["refused", "-", "-", "-", "-"]
+  }
+
+  cells
+}
+
+fn interval(exchanges: [Exchange]) -> Text {
+  (first, last) = (exchanges[0], exchanges[exchanges.size - 1])
+  from = seconds.format(first.reference_receive)
+  if exchanges.size == 1 { return "during the exchange at {from} (line {first.line})" }
+  to = seconds.format(exchange.last_reply(exchanges))
+  "between {from} and {to} (lines {first.line} and {last.line})"
+}
+
+fn refusal(device: Str, exchanges: [Exchange], suspect: Suspect) -> Text {
+  var text = "{device}: unmarked step {interval(exchanges[suspect.first..suspect.last + 1])}\n"
+  if suspect.likely_first != suspect.first {
+    text.add("  Most likely {interval(exchanges[suspect.likely_first..suspect.last + 1])}.\n")
+  }
+
+  text
+}
+
+fn other_causes(limits: Limits) -> Text {
+  max_drift = fixed_point(limits.max_drift, 12).without_trailing_zeros()
+  tolerance = fixed_point(limits.tolerance, 6).without_trailing_zeros()
+  "  Network delay can't explain this. If the clock didn't jump, its drift is over {max_drift} ppm\n"
+    + "  (--max-drift), or it strayed over {tolerance} ms from a steady drift (--tolerance).\n"
+}
+
+fn remarks(result: Analysis) -> Text {
+  device = printf.replace_control_chars(result.device)
+  var text = ""
+  for stretch in result.stretches {
+    :refused(suspects) = stretch.outcome else continue
+    for suspect in suspects { text.add(refusal(device, stretch.exchanges, suspect)) }
+  }
+
+  if not text.is_empty() { text.add(other_causes(result.limits)) }
+  text
+}
+
+pub fn render(results: [Analysis]) -> Text {
+  var rows: List<List<Text>> = [headings]
+  for result in results {
+    for stretch in result.stretches { rows.push(table_row(result.device, stretch)) }
+  }
+
+  alignments =
+    List.filled_by(headings.size, at => if at == 0 { unicode.Align.left } else { :right })
+  var text = unicode.format_table(rows, alignments)
+  for result in results {
+    paragraph = remarks(result)
+    if not paragraph.is_empty() { text.add("\n{paragraph}") }
+  }
+
+  text
+}
