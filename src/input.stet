@@ -1,6 +1,7 @@
 // Reads the user's CSV files.
 import csv
 import ./exchange { Exchange }
+import ./marks { Mark }
 import ./seconds { Resolution, Timestamp, second }
 
 pub data Invalid { message: Text }
@@ -84,4 +85,20 @@ pub fn read_log(text: Str) -> Map<Text, Device> {
   }
 
   devices
+}
+
+// Returns each device's marked steps. An empty `to` marks one moment.
+pub fn read_marks(text: Str) -> Map<Text, List<Mark>> {
+  var by_device = Map<Text, List<Mark>>()
+  for_each_row(text, ["device", "from", "to"], row => {
+    from = timestamp(row, "from").nanos
+    to = if cell(row, "to").is_empty() { from } else { timestamp(row, "to").nanos }
+    if to < from {
+      fail invalid(row, "the step ends (to) before it begins (from)")
+    }
+
+    by_device.get_or_insert(device_name(row), []).push(Mark { from, to })
+  })
+
+  by_device
 }

@@ -31,3 +31,12 @@ test "a bad log is refused, and the message says where" {
   expect problem("{header}a,1,2,3,4\na,1,2,3,").starts_with("line 3: t4 must be seconds")
   expect problem("{header}a,1,2,3").contains("line 2")
 }
+
+test "a mark is a moment or an interval" {
+  expect read_marks("device,from,to\na,1,\na,2,3\n")["a"]
+    == [Mark { from: second, to: second }, Mark { from: 2 * second, to: 3 * second }]
+  expect read_marks("device,from,to\n").is_empty()
+  expect read_marks("device,from,to\na,3,2") fails Invalid {
+    message: "line 2: the step ends (to) before it begins (from)",
+  }
+}

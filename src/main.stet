@@ -2,9 +2,10 @@
 import cli
 import io
 import system
-import ./analysis
+import ./analysis { Analysis }
 import ./envelope
 import ./input
+import ./marks { Mark }
 import ./report
 
 const program = "clockdrift"
@@ -19,12 +20,16 @@ type Milliseconds = Millionths where it >= 0, "can't be negative"
 // Estimates each device's clock offset and drift from logged timestamp exchanges.
 data Options {
   log: cli.FileOrDash,  // a CSV file with the columns device,t1,t2,t3,t4, or - for standard input
+  steps: cli.File?,  // a CSV file of known steps, with the columns device,from,to
   max_drift: Ppm = 500,  // the fastest that a clock can drift, in parts per million
   tolerance: Milliseconds?,  // how far a clock may stray from a line (default: the log's rounding)
 }
 
 Options is cli.Cli {
-  log as "LOG", max_drift as "--max-drift PPM", tolerance as "--tolerance MS"
+  log as "LOG",
+  steps as "--steps FILE",
+  max_drift as "--max-drift PPM",
+  tolerance as "--tolerance MS"
 }
 
 data BadFile { message: Text }
@@ -36,20 +41,39 @@ fn read_file<T: Owned>(role: Str, path: Path?, parse: fn(Str) -> T fails input.I
   parse(text) catch e { fail BadFile { message: "{role}: {e.message}" } }
 }
 
+fn analyze_files(options: Options) -> List<Analysis> {
+  devices = read_file("log", options.log.path(), text => input.read_log(text))
+  marked = if options.steps is some(file) {
+    read_file("steps", file.path(), text => input.read_marks(text))
+  } else {
+    Map<Text, List<Mark>>()
+  }
+
+  // One steps file may serve many logs, so this isn't an error. But it may be a typing mistake.
+  for name, _ in marked {
+    if not devices.has(name) { Log.line("clockdrift: steps: {name} isn't in the log") }
+  }
+
+  settings = analysis.Settings {
+    max_drift: options.max_drift.units * (envelope.ppm / 1_000_000),
+    tolerance: options.tolerance?.units,
+  }
+
+  var results = devices.map((name, device) => {
+    analysis.analyze(name, device, marked.get(name) else [], settings)
+  })
+
+  results.sort_by(result => result.device[..])
+  results
+}
+
 fn report_error(exit_code: u8, message: Str) -> u8 {
   io.report(exit_code, "clockdrift: {system.unquoted_line(message)}")
 }
 
 fn main() -> u8 {
   options = cli.read<Options>(program) catch e { return cli.report(e) }
-  devices = read_file("log", options.log.path(), text => input.read_log(text)) catch e {
-    return report_error(exit_bad_input, e.message)
-  }
-
-  max_drift = options.max_drift.units * (envelope.ppm / 1_000_000)
-  tolerance = options.tolerance?.units
-  var results = devices.map((name, device) => analysis.analyze(name, device, max_drift, tolerance))
-  results.sort_by(result => result.device[..])
+  results = analyze_files(options) catch e { return report_error(exit_bad_input, e.message) }
   io.with_stdout(add => add(report.render(results))) catch e {
     return report_error(exit_output_lost, "the output is incomplete: {e.text()}")
   }

@@ -48,12 +48,53 @@ test "an unmarked step is refused and named, and other devices are still fitted"
     valve   1000  1000          1   -500.000  12.000    unknown     -       20.000
 
     fan: unmarked step between 2000 and 3000 (lines 4 and 5)
+      To mark it, add this row to the --steps file: fan,2000,3000
       Network delay can't explain this. If the clock didn't jump, its drift is over 500 ppm
       (--max-drift), or it strayed over 2 ms from a steady drift (--tolerance).
 
     """
   with_tool(() => {
     expect run_command("stepped.csv") == CommandResult { exit_code: 1, stdout }
+  })
+}
+
+fn run_marked(rows: Str) -> CommandResult {
+  write_file("steps.csv", "device,from,to\n{rows}")
+  run_command("stepped.csv --steps steps.csv")
+}
+
+test "a marked step splits the fit" with scenarios {
+  stdout = """
+    device  from    to  exchanges  offset_ms     ±ms  drift_ppm    ±ppm  best_rtt_ms
+    fan     1000  2000          2      0.000  12.000      0.000  24.000       20.000
+    fan     3000  4000          2  +5000.000  12.000      0.000  24.000       20.000
+    valve   1000  1000          1   -500.000  12.000    unknown       -       20.000
+
+    """
+  with_tool(() => { expect run_marked("fan,2500,") == CommandResult { stdout } })
+}
+
+test "the row that a refusal suggests resolves it" with scenarios {
+  with_tool(() => {
+    result = run_marked("fan,2000,3000")
+    expect result.exit_code == 0
+    expect result.stdout.ends_with("\nfan: left out 2 exchanges that may overlap a marked step\n")
+  })
+}
+
+test "a mark in the wrong place or on the wrong device doesn't excuse a step" with scenarios {
+  with_tool(() => {
+    result = run_marked(each("fan,1500,", "valve,2500,"))
+    expect result.exit_code == 1 and result.stdout.contains("fan: unmarked step between 2000 and")
+    expect run_marked("fam,2500,").stderr == "clockdrift: steps: fam isn't in the log\n"
+  })
+}
+
+test "marks that leave a device nothing to fit exit with 1, and bad ones with 2" with scenarios {
+  with_tool(() => {
+    result = run_marked("fan,0,9000")
+    expect result.exit_code == 1 and result.stdout.ends_with("which leaves nothing to fit\n")
+    expect run_marked(",1,2") == bad_input("steps: line 2: the device has no name")
   })
 }
 

@@ -1,4 +1,5 @@
 // Lays out the results: a table with a row for each stretch, and then the reason for each refusal.
+import csv
 import printf
 import unicode
 import ./analysis { Analysis, Stretch }
@@ -46,13 +47,22 @@ fn interval(exchanges: [Exchange]) -> Text {
   "between {from} and {to} (lines {first.line} and {last.line})"
 }
 
+// The row of a steps file that would mark these exchanges.
+fn mark_row(device: Str, exchanges: [Exchange]) -> Text {
+  var row = csv.Writer.for_programs(',', line_ending: :lf)
+  from = seconds.format(exchanges[0].reference_receive)
+  row.write_row([device, from, seconds.format(exchange.last_reply(exchanges))])
+  row.take_text()
+}
+
 fn refusal(device: Str, exchanges: [Exchange], suspect: Suspect) -> Text {
-  var text = "{device}: unmarked step {interval(exchanges[suspect.first..suspect.last + 1])}\n"
+  evidence = exchanges[suspect.first..suspect.last + 1]
+  var text = "{device}: unmarked step {interval(evidence)}\n"
   if suspect.likely_first != suspect.first {
     text.add("  Most likely {interval(exchanges[suspect.likely_first..suspect.last + 1])}.\n")
   }
 
-  text
+  text + "  To mark it, add this row to the --steps file: {mark_row(device, evidence)}"
 }
 
 fn other_causes(limits: Limits) -> Text {
@@ -71,6 +81,12 @@ fn remarks(result: Analysis) -> Text {
   }
 
   if not text.is_empty() { text.add(other_causes(result.limits)) }
+  if result.left_out > 0 {
+    count = result.left_out.with_noun("exchange", "exchanges")
+    ending = if result.stretches.is_empty() { ", which leaves nothing to fit" } else { "" }
+    text.add("{device}: left out {count} that may overlap a marked step{ending}\n")
+  }
+
   text
 }
 

@@ -1,0 +1,53 @@
+import ./seconds { second }
+import ./simulated { TrueClock, millisecond, minute, start }
+
+fn moment(time: Int) -> Mark { Mark { from: time, to: time } }
+
+fn sizes(parts: Split) -> List<Int> { parts.stretches.map(stretch => stretch.size) }
+
+test "a mark splits the exchanges, unless it's outside them" {
+  exchanges = TrueClock {}.each_minute(0, 5)
+  expect sizes(split(exchanges, [])) == [5]
+  expect sizes(split(exchanges, [moment(start + 90 * second)])) == [2, 3]
+  expect sizes(split(exchanges, [moment(start - minute), moment(start + 9 * minute)])) == [5]
+}
+
+test "an exchange that may have been in flight is left out" {
+  exchanges = TrueClock {}.each_minute(0, 5)
+  parts = split(exchanges, [moment(start + 2 * minute + each(-20, 0, 20) * millisecond)])
+  expect sizes(parts) == [2, 2] and parts.left_out == 1
+}
+
+test "so is one whose round trip a step made look short" {
+  var exchanges = TrueClock {}.each_minute(0, 5)
+  exchanges[2].device_receive -= 19 * millisecond
+  expect split(exchanges, [moment(start + 2 * minute - 8 * millisecond)]).left_out == 1
+}
+
+// Marks in units of 10 s, so that they often overlap each other and the exchanges.
+test "matches checking every exchange against every mark" (spans: List<(u8, u8)>) {
+  marks = spans.map(((from, length)) => {
+    time = start + Int(from) * 10 * second
+    Mark { from: time, to: time + Int(length % 16) * 10 * second }
+  })
+
+  exchanges = TrueClock {}.each_minute(0, 40)
+  var expected = List<List<Exchange>>(), left_out = 0, previous: Int? = none
+  for exchange in exchanges {
+    time = exchange.reference_receive
+    if marks.any(mark => mark.from <= time <= mark.to) {
+      left_out += 1
+      continue
+    }
+
+    if previous is some(before) and not marks.any(mark => before < mark.from < time) {
+      expected[expected.size - 1].push(exchange)
+    } else {
+      expected.push([exchange])
+    }
+
+    previous = time
+  }
+
+  expect split(exchanges, marks) == Split { stretches: expected, left_out }
+}
