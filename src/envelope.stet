@@ -19,6 +19,24 @@ pub data Limits {
   tolerance: Tolerance,  // how many nanoseconds a timestamp may be from the line
 }
 
+// A clock that never steps, as the claims describe it. At the reference's time zero, it's ahead by
+// the scaled offset `base`.
+pub spec data SteadyClock { base: Int, drift: Int }
+
+pub spec fn SteadyClock.offset(self, time: Int) -> Int { @base + @drift * time }
+pub spec fn SteadyClock.reading(self, time: Int) -> Int { time * scale + @offset(time) }
+
+// The request left before it arrived, and so did the reply.
+pub spec fn SteadyClock.allows(self, exchange: Exchange, tolerance: Int) -> Bool {
+  (exchange.device_send - tolerance) * scale <= @reading(exchange.reference_receive)
+    and @reading(exchange.reference_send) <= (exchange.device_receive + tolerance) * scale
+}
+
+pub spec fn SteadyClock.explains(self, exchanges: [Exchange], limits: Limits) -> Bool {
+  -limits.max_drift <= @drift <= limits.max_drift
+    and every exchange in exchanges { @allows(exchange, limits.tolerance) }
+}
+
 // The least that a clock with this drift can have been ahead at time zero, scaled.
 fn floor_of(exchange: Exchange, drift: Drift, tolerance: Tolerance) -> i128 {
   (i128(exchange.device_send) - exchange.reference_receive - tolerance) * scale
@@ -37,6 +55,13 @@ pub data Band { floor: i128, floor_at: Size, ceiling: i128, ceiling_at: Size }
 
 pub fn band(exchanges: [Exchange], drift: Drift, tolerance: Tolerance) -> Band {
   require not exchanges.is_empty()
+  claim result.floor_at < exchanges.size and result.ceiling_at < exchanges.size
+  claim result.floor == floor_of(exchanges[result.floor_at], drift, tolerance)
+  claim result.ceiling == ceiling_of(exchanges[result.ceiling_at], drift, tolerance)
+  claim every exchange in exchanges {
+    floor_of(exchange, drift, tolerance) <= result.floor
+      and result.ceiling <= ceiling_of(exchange, drift, tolerance)
+  }
 
   var floor = floor_of(exchanges[0], drift, tolerance), floor_at = 0
   var ceiling = ceiling_of(exchanges[0], drift, tolerance), ceiling_at = 0
@@ -69,20 +94,50 @@ pub table Extreme | sign: Int {
 // uncross the worst floor and ceiling, so it never passes a drift that works.
 pub fn extreme_drift(exchanges: [Exchange], limits: Limits, extreme: Extreme) -> Drift? {
   require not exchanges.is_empty()
+  claim terminates
+  claim every clock: SteadyClock {
+    if clock.explains(exchanges, limits) {
+      result is some(bound) and extreme.sign * clock.drift <= extreme.sign * bound
+    }
+  }
+
+  claim if result is some(bound) {
+    any clock: SteadyClock { clock.drift == bound and clock.explains(exchanges, limits) }
+  }
 
   var drift: Drift = extreme.sign * limits.max_drift
   loop {
+    invariant -limits.max_drift <= drift <= limits.max_drift
+    invariant every clock: SteadyClock {
+      if clock.explains(exchanges, limits) { extreme.sign * clock.drift <= extreme.sign * drift }
+    }
+
+    decreases extreme.sign * drift + limits.max_drift
+
     tightest = band(exchanges, drift, limits.tolerance)
     overlap = tightest.floor - tightest.ceiling
-    if overlap <= 0 { return drift }
+    if overlap <= 0 {
+      prove SteadyClock { base: tightest.floor, drift }.explains(exchanges, limits)
+      return drift
+    }
 
     // Each unit that the drift moves in takes this much off the overlap.
     leverage = extreme.sign * (
       i128(exchanges[tightest.ceiling_at].reference_send)
         - exchanges[tightest.floor_at].reference_receive
     )
+    prove every clock: SteadyClock {
+      if clock.explains(exchanges, limits) {
+        overlap <= extreme.sign * (drift - clock.drift) * leverage
+      }
+    }
+
     if leverage <= 0 { return none }
     move = (overlap - 1) / leverage + 1
+    prove every clock: SteadyClock {
+      if clock.explains(exchanges, limits) { move <= extreme.sign * (drift - clock.drift) }
+    }
+
     if move > extreme.sign * drift + limits.max_drift { return none }
     drift = Int(drift - extreme.sign * move)
   }
@@ -90,5 +145,28 @@ pub fn extreme_drift(exchanges: [Exchange], limits: Limits, extreme: Extreme) ->
 
 // Whether some steady clock, with some delays, could have produced the exchanges.
 pub fn is_steady(exchanges: [Exchange], limits: Limits) -> Bool {
+  claim result == any clock: SteadyClock { clock.explains(exchanges, limits) }
+
+  prove if exchanges.is_empty() {
+    SteadyClock { base: 0, drift: 0 }.explains(exchanges, limits)
+  }
+
   exchanges.is_empty() or extreme_drift(exchanges, limits, :fastest) is not none
+}
+
+// Whatever the two trips take, a steady clock allows the exchange that it timestamps.
+pub proof fn delay_is_never_a_step(
+  clock: SteadyClock,
+  exchange: Exchange,
+  tolerance: Tolerance,
+  outbound: Int,
+  back: Int,
+) {
+  require clock.drift >= -scale, outbound >= 0, back >= 0
+  require (
+    exchange.device_send * scale - clock.reading(exchange.reference_receive - outbound)
+  ).abs() <= tolerance * scale
+  require (exchange.device_receive * scale - clock.reading(exchange.reference_send + back)).abs()
+    <= tolerance * scale
+  claim clock.allows(exchange, tolerance)
 }

@@ -17,6 +17,7 @@ pub fn Exchange.round_trip(self) -> i128 {
 // The reference's time of its latest reply, which needn't be to the latest request.
 pub fn last_reply(exchanges: [Exchange]) -> Int {
   require not exchanges.is_empty()
+  claim every exchange in exchanges { exchange.reference_send <= result }
 
   exchanges.map(exchange => exchange.reference_send).max() else panic("there are exchanges")
 }

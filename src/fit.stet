@@ -1,5 +1,5 @@
 // A clock's offset and drift, each with an uncertainty that covers every possible delay.
-import ./envelope { Drift, Limits, ppm, scale }
+import ./envelope { Drift, Limits, SteadyClock, ppm, scale }
 import ./exchange { Exchange }
 import ./regression
 
@@ -17,18 +17,68 @@ pub data Fit {
   best_round_trip: i128,  // in nanoseconds
 }
 
+spec fn Estimate.covers(self, truth: Int, unit: Int) -> Bool {
+  (@value - @uncertainty) * unit <= truth <= (@value + @uncertainty) * unit
+}
+
+// Any clock that could have produced the exchanges, with any delays, is within the uncertainty.
+pub spec fn Fit.is_honest(self, exchanges: [Exchange], limits: Limits) -> Bool {
+  every clock: SteadyClock {
+    if clock.explains(exchanges, limits) {
+      @offset.covers(clock.offset(@at), 1000 * scale)
+        and if @drift is some(drift) { drift.covers(clock.drift, scale / 1_000_000_000) }
+    }
+  }
+}
+
+// The offset's uncertainty is at least half of some exchange's round trip.
+pub spec fn Fit.respects_round_trip(self, exchanges: [Exchange]) -> Bool {
+  any one in exchanges {
+    (one.device_receive - one.device_send) - (one.reference_send - one.reference_receive)
+      <= 2 * 1000 * @offset.uncertainty
+  }
+}
+
 fn ceil_div(amount: i128, unit: i128) -> i128 { -(-amount).floor_div(unit) }
 
 // Rounds `best` to whole units, and then reaches from there to both `low` and `high`.
 fn covering(best: i128, low: i128, high: i128, unit: i128) -> Estimate {
+  require unit > 0
+  claim (result.value - result.uncertainty) * unit <= low
+  claim (result.value + result.uncertainty) * unit >= high
+
   value = (best + unit / 2).floor_div(unit)
   Estimate { value, uncertainty: max(value - low.floor_div(unit), ceil_div(high, unit) - value) }
 }
 
 // The scaled offsets that a clock with this drift could have at `time`.
 fn offsets_at(time: Int, exchanges: [Exchange], drift: Drift, limits: Limits) -> (i128, i128) {
+  require not exchanges.is_empty()
+  claim every clock: SteadyClock {
+    if clock.explains(exchanges, limits) and exchanges.all(one => one.reference_send <= time) {
+      (if clock.drift >= drift { clock.offset(time) >= result.0 })
+        and (if clock.drift <= drift { clock.offset(time) <= result.1 })
+    }
+  }
+
   band = envelope.band(exchanges, drift, limits.tolerance)
   gained = i128(drift) * time
+  spec request = exchanges[band.floor_at]
+  spec reply = exchanges[band.ceiling_at]
+  prove every clock: SteadyClock {
+    if clock.allows(request, limits.tolerance) {
+      clock.offset(time) - (band.floor + gained)
+        >= (clock.drift - drift) * (time - request.reference_receive)
+    }
+  }
+
+  prove every clock: SteadyClock {
+    if clock.allows(reply, limits.tolerance) {
+      (band.ceiling + gained) - clock.offset(time)
+        >= (drift - clock.drift) * (time - reply.reference_send)
+    }
+  }
+
   (band.floor + gained, band.ceiling + gained)
 }
 
@@ -36,6 +86,9 @@ fn offsets_at(time: Int, exchanges: [Exchange], drift: Drift, limits: Limits) ->
 // reference received them.
 pub fn fit(exchanges: [Exchange], limits: Limits) -> Fit? {
   require not exchanges.is_empty()
+  claim (result is not none) == any clock: SteadyClock { clock.explains(exchanges, limits) }
+  claim if result is some(line) { line.is_honest(exchanges, limits) }
+  claim if result is some(line) { line.respects_round_trip(exchanges) }
 
   slowest = try envelope.extreme_drift(exchanges, limits, :slowest)
   fastest = try envelope.extreme_drift(exchanges, limits, :fastest)
