@@ -1,5 +1,5 @@
 // Decides, for each device, what's fitted and what's refused.
-import ./envelope { Limits, MaxDrift, Tolerance }
+import ./envelope { Limits, MaxDrift, SteadyClock, Tolerance }
 import ./exchange { Exchange }
 import ./fit { Fit }
 import ./input { Device }
@@ -17,8 +17,20 @@ pub fn Analysis.is_fitted(self) -> Bool {
   not @stretches.is_empty() and @stretches.all(stretch => stretch.outcome is :fitted(_))
 }
 
+spec fn Outcome.is_right(self, exchanges: [Exchange], limits: Limits) -> Bool {
+  steady = any clock: SteadyClock { clock.explains(exchanges, limits) }
+  match self {
+    :fitted(line) =>
+      steady and line.is_honest(exchanges, limits) and line.respects_round_trip(exchanges)
+    :refused(suspects) => not steady
+      and suspects.size > 0
+      and every suspect in suspects { suspect.is_justified(exchanges, limits) }
+  }
+}
+
 fn judge(exchanges: [Exchange], limits: Limits) -> Outcome {
   require not exchanges.is_empty()
+  claim result.is_right(exchanges, limits)
 
   if fit.fit(exchanges, limits) is some(line) { return :fitted(line) }
   :refused(steps.find_suspects(exchanges, limits))
@@ -30,6 +42,14 @@ pub data Settings {
 }
 
 pub fn analyze(name: Str, device: Device, marked: [Mark], settings: Settings) -> Analysis {
+  claim every stretch in result.stretches {
+    stretch.outcome.is_right(stretch.exchanges, result.limits)
+  }
+
+  claim every stretch in result.stretches {
+    every mark in marked { marks.on_one_side(stretch.exchanges, mark) }
+  }
+
   tolerance = settings.tolerance else device.rounding()
   limits = Limits { max_drift: settings.max_drift, tolerance }
   parts = marks.split(device.exchanges, marked)

@@ -9,6 +9,23 @@ pub data Split {
   left_out: Int,  // how many exchanges may have been under way during a step
 }
 
+// The reference handled all of the exchanges before the mark, or all of them after it.
+pub spec fn on_one_side(exchanges: [Exchange], mark: Mark) -> Bool {
+  (every exchange in exchanges { exchange.reference_send < mark.from })
+    or (every exchange in exchanges { exchange.reference_receive > mark.to })
+}
+
+// The exchange is after the first `count` marks, and before the rest.
+spec fn has_passed(exchange: Exchange, marks: [Mark], count: Int) -> Bool {
+  every at, mark in marks {
+    if at < count {
+      exchange.reference_receive > mark.to
+    } else {
+      exchange.reference_send < mark.from
+    }
+  }
+}
+
 fn median_round_trip(exchanges: [Exchange]) -> i128 {
   require not exchanges.is_empty()
 
@@ -24,6 +41,11 @@ fn time_in_flight(exchange: Exchange, usual_round_trip: i128) -> (i128, i128) {
 
 // For each mark, the latest end of it and those before it.
 fn latest_ends(marks: [Mark]) -> List<Int> {
+  claim result.size == marks.size
+  claim every at in 0..marks.size {
+    every earlier in 0..at + 1 { marks[earlier].to <= result[at] }
+  }
+
   var ends = List<Int>(), latest = Int.min_value()
   for mark in marks {
     latest = max(latest, mark.to)
@@ -36,17 +58,25 @@ fn latest_ends(marks: [Mark]) -> List<Int> {
 // Marks may overlap, and be in any order. The exchanges keep theirs.
 pub fn split(exchanges: [Exchange], marks: [Mark]) -> Split {
   require not exchanges.is_empty()
+  claim every stretch in result.stretches {
+    every mark in marks { on_one_side(stretch, mark) }
+  }
 
   in_order = marks.sorted_by(mark => mark.from)
   ends = latest_ends(in_order)
   usual_round_trip = median_round_trip(exchanges)
   var by_marks_passed = Map<Int, List<Exchange>>(), left_out = 0
   for exchange in exchanges {
+    invariant every passed, stretch in by_marks_passed {
+      every member in stretch { has_passed(member, in_order, passed) }
+    }
+
     (sent, received) = time_in_flight(exchange, usual_round_trip)
     begun = in_order.partition_point(mark => mark.from <= received)
     if begun > 0 and ends[begun - 1] >= sent {
       left_out += 1
     } else {
+      prove has_passed(exchange, in_order, begun)
       by_marks_passed.get_or_insert(begun, []).push(exchange)
     }
   }

@@ -1,5 +1,5 @@
 // Finds where a clock stepped, in exchanges that no steady clock explains.
-import ./envelope { Limits, is_steady }
+import ./envelope { Limits, SteadyClock, is_steady }
 import ./exchange { Exchange }
 
 // Positions of exchanges. No steady clock explains those from `first` to `last`, inclusive.
@@ -7,6 +7,16 @@ pub data Suspect {
   first: Size,
   likely_first: Size,  // If there's no other step nearby, the step is no earlier than this one.
   last: Size,
+}
+
+// No steady clock allows all the exchanges from position `from` up to `until`.
+pub spec fn holds_step(exchanges: [Exchange], from: Int, until: Int, limits: Limits) -> Bool {
+  0 <= from < until <= exchanges.size
+    and every clock: SteadyClock { not clock.explains(exchanges[from..until], limits) }
+}
+
+pub spec fn Suspect.is_justified(self, exchanges: [Exchange], limits: Limits) -> Bool {
+  holds_step(exchanges, @first, @last + 1, limits)
 }
 
 type End = front | back
@@ -21,6 +31,12 @@ fn run_at(end: End, exchanges: [Exchange], size: Int) -> [Exchange] {
 // The fewest exchanges at one end that no steady clock explains, or none if one explains them all.
 // It doubles and then bisects, so a nearby step is cheap to find in a long log.
 fn shortest_unsteady(end: End, exchanges: [Exchange], limits: Limits) -> Size? {
+  claim if result is some(size) {
+    1 <= size <= exchanges.size and not is_steady(run_at(end, exchanges, size), limits)
+  } else {
+    is_steady(exchanges, limits)
+  }
+
   var steady = 0, unsteady = min(1, exchanges.size)
   while is_steady(run_at(end, exchanges, unsteady), limits) {
     if unsteady == exchanges.size { return none }
@@ -42,11 +58,19 @@ fn shortest_unsteady(end: End, exchanges: [Exchange], limits: Limits) -> Size? {
 
 // The first exchange that breaks with those since `start`.
 fn next_break(exchanges: [Exchange], start: Size, limits: Limits) -> Size? {
+  claim if result is some(at) {
+    holds_step(exchanges, start, at + 1, limits)
+  } else {
+    is_steady(exchanges[start..], limits)
+  }
+
   start + (try shortest_unsteady(:front, exchanges[start..], limits)) - 1
 }
 
 // The last exchange that breaks with those that follow it. There must be one.
 fn last_break(exchanges: [Exchange], limits: Limits) -> Size {
+  claim holds_step(exchanges, result, exchanges.size, limits)
+
   exchanges.size - (shortest_unsteady(:back, exchanges, limits) else panic("these hold a step"))
 }
 
@@ -61,8 +85,18 @@ fn add_suspect(edit suspects: List<Suspect>, suspect: Suspect) {
 
 // The exchanges must be in the order that the reference received them.
 pub fn find_suspects(exchanges: [Exchange], limits: Limits) -> List<Suspect> {
+  claim result.is_empty() == is_steady(exchanges, limits)
+  claim every suspect in result { suspect.is_justified(exchanges, limits) }
+
   var suspects = List<Suspect>(), upcoming = next_break(exchanges, 0, limits)
   while upcoming is some(last) {
+    invariant every suspect in suspects { suspect.is_justified(exchanges, limits) }
+    invariant if upcoming is some(at) {
+      at < exchanges.size and every suspect in suspects { suspect.last <= at }
+    }
+
+    invariant (suspects.is_empty() and upcoming is none) == is_steady(exchanges, limits)
+
     first = last_break(exchanges[..last + 1], limits)
 
     // An exchange that contradicts itself can't start the next steady run.
