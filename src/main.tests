@@ -1,5 +1,7 @@
 // These tests run the real main on a simulated machine.
 import server/scenarios { CommandResult, run_command, start_command, write_file }
+import ./exchange { Exchange }
+import ./seconds
 
 // The device is 2 s ahead at first and gains 50 ppm. Each trip takes 10 ms.
 const steady_log = """
@@ -152,4 +154,33 @@ test "a reader that goes away ends the tool with 141" with scenarios {
     process.close_output()
     expect process.wait_for_exit(1m) == 141
   })
+}
+
+// Every result is laid out too, so that a panic anywhere fails the test.
+fn report_of(log: Str, marked: [Mark], settings: analysis.Settings) -> Text? {
+  devices = input.read_log(log) catch _ { return none }
+  report.render(devices.map((name, device) => analysis.analyze(name, device, marked, settings)))
+}
+
+test "a damaged log is either reported on or refused" (position: u16, new_byte: u8?) {
+  var log = copy stepped_log.bytes
+  at = Int(position) % log.size
+  if new_byte is some(byte) { log[at] = byte } else { log.truncate(at) }
+  text = log.utf8() else return
+  settings = analysis.Settings { max_drift: 500 * envelope.ppm, tolerance: none }
+  if report_of(text, [], settings) is some(output) { expect output.starts_with("device") }
+}
+
+test "any timestamps, marks and limits get a report" (
+  exchanges: List<Exchange>,
+  marked: List<Mark>,
+  settings: analysis.Settings,
+) {
+  rows = exchanges.map(one => {
+    times = [one.device_send, one.reference_receive, one.reference_send, one.device_receive]
+    "a,{times.map(time => seconds.format(time)).join(",")}\n"
+  })
+
+  output = report_of("device,t1,t2,t3,t4\n{rows.join("")}", marked, settings)
+  expect (output is none) == exchanges.is_empty()
 }

@@ -1,0 +1,42 @@
+#!/bin/sh
+# Runs a million exchanges through the built program, $PROGRAM, in the shapes that cost it most.
+set -eu
+
+# Prints a log of $1 devices with $2 exchanges each, 10 s apart. Each clock gains 20 ppm, and jumps
+# a second after every $3 exchanges. Each trip takes 10 ms, but every seventh request takes 3 s more.
+make_log() {
+  awk -v devices="$1" -v count="$2" -v period="$3" 'BEGIN {
+    print "device,t1,t2,t3,t4"
+    for (i = 0; i < count; i++) {
+      now = i * 10
+      reading = now * 1.00002 + int(i / period)
+      outbound = (i % 7 == 3 && i % period != 0 && (i + 1) % period != 0) ? 3.01 : 0.01
+      for (d = 0; d < devices; d++) {
+        printf "d%d,%.6f,%.6f,%.6f,%.6f\n", d, reading - outbound, now, now, reading + 0.01
+      }
+    }
+  }'
+}
+
+# Fails unless exactly $1 lines of the report match the pattern $2.
+expect_lines() {
+  found=$(grep -c -- "$2" report || true)
+  [ "$found" = "$1" ] || { echo "expected $1 lines with '$2', but got $found"; head report; exit 1; }
+}
+
+make_log 1 1000000 1000000 | "$PROGRAM" - > report
+expect_lines 1 ' 1000000  *+199999.800  *10.00[23]  *+20.000 '
+
+make_log 20000 50 50 | "$PROGRAM" - > report
+expect_lines 20000 ' 50  *+9.800  *10.00[23]  *+20.000 '
+
+make_log 1 1000000 10 > log.csv
+code=0
+"$PROGRAM" log.csv > report || code=$?
+[ "$code" = 1 ] || { echo "expected exit code 1, but got $code"; exit 1; }
+expect_lines 99999 'unmarked step between'
+
+# Marking every step as the report suggests leaves nothing to refuse.
+{ echo device,from,to; sed -n 's/.*--steps file: //p' report; } > steps.csv
+"$PROGRAM" log.csv --steps steps.csv > report
+expect_lines 100000 ' +20.000 '
