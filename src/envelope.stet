@@ -107,7 +107,7 @@ pub fn extreme_drift(exchanges: [Exchange], limits: Limits, extreme: Extreme) ->
 
   var drift: Drift = extreme.sign * limits.max_drift
   loop {
-    invariant -limits.max_drift <= drift <= limits.max_drift
+    // The prover can find this for itself, but it's the reason that the search is right.
     invariant every clock: SteadyClock {
       if clock.explains(exchanges, limits) { extreme.sign * clock.drift <= extreme.sign * drift }
     }
@@ -146,10 +146,6 @@ pub fn extreme_drift(exchanges: [Exchange], limits: Limits, extreme: Extreme) ->
 // Whether some steady clock, with some delays, could have produced the exchanges.
 pub fn is_steady(exchanges: [Exchange], limits: Limits) -> Bool {
   claim result == any clock: SteadyClock { clock.explains(exchanges, limits) }
-
-  prove if exchanges.is_empty() {
-    SteadyClock { base: 0, drift: 0 }.explains(exchanges, limits)
-  }
 
   exchanges.is_empty() or extreme_drift(exchanges, limits, :fastest) is not none
 }

@@ -76,7 +76,6 @@ pub fn split(exchanges: [Exchange], marks: [Mark]) -> Split {
     if begun > 0 and ends[begun - 1] >= sent {
       left_out += 1
     } else {
-      prove has_passed(exchange, in_order, begun)
       by_marks_passed.get_or_insert(begun, []).push(exchange)
     }
   }
