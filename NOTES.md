@@ -12,3 +12,14 @@
 4. No line is fitted to exchanges that no steady clock could have produced, and the refusal names an interval that holds a step.
 5. No fit crosses a step that I marked.
 6. A few badly delayed exchanges don't drag the estimate.
+
+## Other rules
+- One bad row refuses the whole file, with its line number. That includes an empty timestamp, and a reference that replies before it receives. So does a log with no exchanges.
+- A timestamp must be within ±9223372036 seconds. Digits past the nanosecond are dropped, and exponents aren't read.
+- Column names may be in any order and case, other columns are ignored, and spaces around a cell are dropped. Device names are compared exactly, and reported in byte order.
+- The default tolerance goes by the finest timestamp that each clock has in that device's rows, since loggers drop trailing zeros.
+- Exchanges that were all at one moment give an offset, and their drift is `unknown`. That counts as fitted.
+- A negative round trip, beyond what the tolerance and drift allow, is a step during that exchange.
+- Suspect intervals with no exchange between them are reported as one.
+- An exchange may overlap a mark if the mark is within one round trip of its t2 to t3. That's its own round trip or the device's median, whichever is longer.
+- A mark for a device that isn't in the log gets a warning on standard error, and doesn't change the exit code.

@@ -1,0 +1,2 @@
+device,from,to
+fan,2500,
