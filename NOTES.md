@@ -18,7 +18,7 @@
 - A timestamp must be within ±9223372036 seconds. Digits past the nanosecond are dropped, and exponents aren't read.
 - Column names may be in any order and case, other columns are ignored, and spaces around a cell are dropped. Device names are compared exactly, and reported in byte order.
 - The default tolerance goes by the finest timestamp that each clock has in that device's rows, since loggers drop trailing zeros.
-- Exchanges that were all at one moment give an offset, and their drift is `unknown`. That counts as fitted.
+- Exchanges that all have the same t2 and t3 give an offset, and their drift is `unknown`. That counts as fitted.
 - A negative round trip, beyond what the tolerance and drift allow, is a step during that exchange.
 - Suspect intervals with no exchange between them are reported as one.
 - An exchange may overlap a mark if the mark is within one round trip of its t2 to t3. That's its own round trip or the device's median, whichever is longer.

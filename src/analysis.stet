@@ -20,8 +20,10 @@ pub fn Analysis.is_fitted(self) -> Bool {
 spec fn Outcome.is_right(self, exchanges: [Exchange], limits: Limits) -> Bool {
   steady = any clock: SteadyClock { clock.explains(exchanges, limits) }
   match self {
-    :fitted(line) =>
-      steady and line.is_honest(exchanges, limits) and line.respects_round_trip(exchanges)
+    :fitted(line) => steady
+      and line.describes(exchanges)
+      and line.is_honest(exchanges, limits)
+      and line.respects_round_trip(exchanges)
     :refused(suspects) => not steady
       and suspects.size > 0
       and every suspect in suspects { suspect.is_justified(exchanges, limits) }

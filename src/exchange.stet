@@ -14,10 +14,15 @@ pub fn Exchange.round_trip(self) -> i128 {
   (i128(@device_receive) - @device_send) - (i128(@reference_send) - @reference_receive)
 }
 
+pub spec fn is_last_reply(time: Int, exchanges: [Exchange]) -> Bool {
+  (any exchange in exchanges { exchange.reference_send == time })
+    and every exchange in exchanges { exchange.reference_send <= time }
+}
+
 // The reference's time of its latest reply, which needn't be to the latest request.
 pub fn last_reply(exchanges: [Exchange]) -> Int {
   require not exchanges.is_empty()
-  claim every exchange in exchanges { exchange.reference_send <= result }
+  claim is_last_reply(result, exchanges)
 
   exchanges.map(exchange => exchange.reference_send).max() else panic("there are exchanges")
 }

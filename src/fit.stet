@@ -39,6 +39,28 @@ pub spec fn Fit.respects_round_trip(self, exchanges: [Exchange]) -> Bool {
   }
 }
 
+// The offset is the one at the last reply, and the round trip is the fastest. There's a drift
+// unless the reference gave every exchange the same timestamps.
+pub spec fn Fit.describes(self, exchanges: [Exchange]) -> Bool {
+  has_two_moments = any a in exchanges {
+    any b in exchanges {
+      a.reference_receive != b.reference_receive or a.reference_send != b.reference_send
+    }
+  }
+
+  exchange.is_last_reply(@at, exchanges)
+    and (@drift is not none) == has_two_moments
+    and (any one in exchanges { one.round_trip() == @best_round_trip })
+    and every one in exchanges { one.round_trip() >= @best_round_trip }
+}
+
+fn is_one_moment(exchanges: [Exchange]) -> Bool {
+  exchanges.all(one => {
+    one.reference_receive == exchanges[0].reference_receive
+      and one.reference_send == exchanges[0].reference_send
+  })
+}
+
 fn ceil_div(amount: i128, unit: i128) -> i128 { -(-amount).floor_div(unit) }
 
 // Rounds `best` to whole units, and then reaches from there to both `low` and `high`.
@@ -89,6 +111,7 @@ pub fn fit(exchanges: [Exchange], limits: Limits) -> Fit? {
   claim (result is not none) == any clock: SteadyClock { clock.explains(exchanges, limits) }
   claim if result is some(line) { line.is_honest(exchanges, limits) }
   claim if result is some(line) { line.respects_round_trip(exchanges) }
+  claim if result is some(line) { line.describes(exchanges) }
 
   slowest = try envelope.extreme_drift(exchanges, limits, :slowest)
   fastest = try envelope.extreme_drift(exchanges, limits, :fastest)
@@ -115,7 +138,7 @@ pub fn fit(exchanges: [Exchange], limits: Limits) -> Fit? {
   Fit {
     at,
     offset,
-    drift: if proposed is none { none } else { covering(drift, slowest, fastest, ppb) },
+    drift: if is_one_moment(exchanges) { none } else { covering(drift, slowest, fastest, ppb) },
     best_round_trip,
   }
 }

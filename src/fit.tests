@@ -42,6 +42,17 @@ test "a few badly delayed exchanges move neither the offset nor the drift" {
   expect result.drift?.value == 40_000
 }
 
+test "exchanges at different moments have a drift, even if they share a midpoint" {
+  outer = TrueClock {}.exchange(start, 0, 0, hold: 10 * second)
+  inner = TrueClock {}.exchange(start + 4 * second, 0, 0, hold: 2 * second)
+  result = fitted([outer, inner])
+
+  // Both requests come before both replies, which rules out a gain but not a loss.
+  expect result.drift == Estimate { value: -250_000, uncertainty: 250_000 }
+  expect result.at == start + 10 * second
+  expect fitted([outer, outer]).drift is none
+}
+
 test "a step isn't fitted" {
   stepped = TrueClock {}.each_minute(0, 5) + TrueClock { offset: second }.each_minute(5, 10)
   expect fit(stepped, exact) is none

@@ -57,8 +57,8 @@ fn weighted_median(take slopes: List<Slope>) -> F64? {
   none
 }
 
-// The seconds gained in each second, or none if the exchanges were all at one moment. They must be
-// in the order that the reference received them.
+// The seconds gained in each second, or none if the exchanges that it picks share one midpoint.
+// They must be in the order that the reference received them.
 pub fn drift(exchanges: [Exchange], tolerance: Tolerance) -> F64? {
   require not exchanges.is_empty()
 

@@ -15,11 +15,21 @@ const headings: List<Text> = [
 
 // Microseconds print as milliseconds, and parts per billion as parts per million.
 fn estimate_cells(estimate: Estimate) -> List<Text> {
+  claim result.size == 2
+
   sign = if estimate.value > 0 { "+" } else { "" }
   ["{sign}{fixed_point(estimate.value, 3)}", fixed_point(estimate.uncertainty, 3)]
 }
 
 fn table_row(device: Str, stretch: Stretch) -> List<Text> {
+  // The time in `to` is the one that the offset is for, and each estimate is in its own columns.
+  claim if stretch.outcome is :fitted(line) and line.describes(stretch.exchanges) {
+    result.size == headings.size
+      and result[2] == seconds.format(line.at)
+      and result[4..6] == estimate_cells(line.offset)
+      and if line.drift is some(drift) { result[6..8] == estimate_cells(drift) }
+  }
+
   var cells: List<Text> = [
     device,
     seconds.format(stretch.exchanges[0].reference_receive),
