@@ -44,6 +44,10 @@ pub data Settings {
 }
 
 pub fn analyze(name: Str, device: Device, marked: [Mark], settings: Settings) -> Analysis {
+  claim result.device == name
+  claim result.limits.max_drift == settings.max_drift
+  claim result.limits.tolerance
+    == (settings.tolerance else (device.device_resolution + device.reference_resolution))
   claim every stretch in result.stretches {
     stretch.outcome.is_right(stretch.exchanges, result.limits)
   }

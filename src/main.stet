@@ -4,7 +4,7 @@ import io
 import system
 import ./analysis { Analysis }
 import ./envelope
-import ./input
+import ./input { Device }
 import ./marks { Mark }
 import ./report
 
@@ -32,6 +32,17 @@ Options is cli.Cli {
   tolerance as "--tolerance MS"
 }
 
+fn settings_of(options: Options) -> analysis.Settings {
+  // A millionth of a ppm is one part in 10^12, and a millionth of a millisecond is a nanosecond.
+  claim result.max_drift * 1_000_000_000_000 == options.max_drift.units * envelope.scale
+  claim result.tolerance == options.tolerance?.units
+
+  analysis.Settings {
+    max_drift: options.max_drift.units * (envelope.ppm / 1_000_000),
+    tolerance: options.tolerance?.units,
+  }
+}
+
 data BadFile { message: Text }
 
 // Reads standard input if there's no path. `role` says which file it is, in a message.
@@ -39,6 +50,26 @@ fn read_file<T: Owned>(role: Str, path: Path?, parse: fn(Str) -> T fails input.I
   bytes = io.reader_or_stdin(path).read_all() catch e { fail BadFile { message: "{e}" } }
   text = bytes.utf8() else fail BadFile { message: "{role}: it isn't UTF-8 text" }
   parse(text) catch e { fail BadFile { message: "{role}: {e.message}" } }
+}
+
+// Each device is analyzed once, with its own marks and with the limits on the command line.
+fn analyze_devices(
+  devices: Map<Text, Device>,
+  marked: Map<Text, List<Mark>>,
+  options: Options,
+) -> List<Analysis> {
+  claim result.size == devices.size
+  claim every name, device in devices {
+    result.has(analysis.analyze(name, device, marked.get(name) else [], settings_of(options)))
+  }
+
+  settings = settings_of(options)
+  var results = devices.map((name, device) => {
+    analysis.analyze(name, device, marked.get(name) else [], settings)
+  })
+
+  results.sort_by(result => result.device[..])
+  results
 }
 
 fn analyze_files(options: Options) -> List<Analysis> {
@@ -54,17 +85,7 @@ fn analyze_files(options: Options) -> List<Analysis> {
     if not devices.has(name) { Log.line("clockdrift: steps: {name} isn't in the log") }
   }
 
-  settings = analysis.Settings {
-    max_drift: options.max_drift.units * (envelope.ppm / 1_000_000),
-    tolerance: options.tolerance?.units,
-  }
-
-  var results = devices.map((name, device) => {
-    analysis.analyze(name, device, marked.get(name) else [], settings)
-  })
-
-  results.sort_by(result => result.device[..])
-  results
+  analyze_devices(devices, marked, options)
 }
 
 fn report_error(exit_code: u8, message: Str) -> u8 {
