@@ -21,5 +21,5 @@
 - Exchanges that all have the same t2 and t3 give an offset, and their drift is `unknown`. That counts as fitted.
 - A negative round trip, beyond what the tolerance and drift allow, is a step during that exchange.
 - Suspect intervals with no exchange between them are reported as one.
-- An exchange may overlap a mark if the mark is within one round trip of its t2 to t3. That's its own round trip or the device's median, whichever is longer.
+- An exchange may overlap a mark if the mark is within one round trip of its t2 to t3. That's its own round trip or the device's median, whichever is longer, widened for the tolerance and the drift limit. A mark's own times are taken as exact.
 - A mark for a device that isn't in the log gets a warning on standard error, and doesn't change the exit code.

@@ -53,12 +53,12 @@ pub fn analyze(name: Str, device: Device, marked: [Mark], settings: Settings) ->
   }
 
   claim every stretch in result.stretches {
-    every mark in marked { marks.on_one_side(stretch.exchanges, mark) }
+    every mark in marked { marks.on_one_side(stretch.exchanges, mark, result.limits) }
   }
 
   tolerance = settings.tolerance else device.rounding()
   limits = Limits { max_drift: settings.max_drift, tolerance }
-  parts = marks.split(device.exchanges, marked)
+  parts = marks.split(device.exchanges, marked, limits)
   stretches =
     parts.stretches.map(exchanges => Stretch { exchanges, outcome: judge(exchanges, limits) })
   Analysis { device: name, limits, stretches, left_out: parts.left_out }

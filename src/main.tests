@@ -76,6 +76,31 @@ test "a marked step splits the fit" with scenarios {
   with_tool(() => { expect run_marked("fan,2500,") == CommandResult { stdout } })
 }
 
+fn run_rows(log: Str, steps: Str) -> CommandResult {
+  write_file("steps.csv", "device,from,to\n{steps}")
+  run_command("- --steps steps.csv", input: "device,t1,t2,t3,t4\n{log}")
+}
+
+test "rounding doesn't put an exchange on the wrong side of a mark" with scenarios {
+  // The second exchange came at 20.0007, just after the step.
+  log = """
+    a,10.000,10.000,10.000,10.000
+    a,25.000,20.000,20.000,25.000
+    a,35.000,30.000,30.000,35.000
+    """
+  stdout = """
+    device  from  to  exchanges  offset_ms    ±ms  drift_ppm  ±ppm  best_rtt_ms
+    a         10  10          1      0.000  2.000    unknown     -        0.000
+    a         30  30          1  +5000.000  2.000    unknown     -        0.000
+
+    a: left out 1 exchange that may overlap a marked step
+
+    """
+  with_tool(() => {
+    expect run_rows(log, "a,20.0004,") == CommandResult { stdout }
+  })
+}
+
 test "the row that a refusal suggests resolves it" with scenarios {
   with_tool(() => {
     result = run_marked("fan,2000,3000")

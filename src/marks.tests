@@ -1,5 +1,5 @@
 import ./seconds { second }
-import ./simulated { TrueClock, millisecond, minute, start }
+import ./simulated { TrueClock, limits, millisecond, minute, start }
 
 fn moment(time: Int) -> Mark { Mark { from: time, to: time } }
 
@@ -7,21 +7,34 @@ fn sizes(parts: Split) -> List<Int> { parts.stretches.map(stretch => stretch.siz
 
 test "a mark splits the exchanges, unless it's outside them" {
   exchanges = TrueClock {}.each_minute(0, 5)
-  expect sizes(split(exchanges, [])) == [5]
-  expect sizes(split(exchanges, [moment(start + 90 * second)])) == [2, 3]
-  expect sizes(split(exchanges, [moment(start - minute), moment(start + 9 * minute)])) == [5]
+  expect sizes(split(exchanges, [], limits)) == [5]
+  expect sizes(split(exchanges, [moment(start + 90 * second)], limits)) == [2, 3]
+  expect sizes(split(exchanges, [moment(start - minute), moment(start + 9 * minute)], limits))
+    == [5]
 }
 
 test "an exchange that may have been in flight is left out" {
   exchanges = TrueClock {}.each_minute(0, 5)
-  parts = split(exchanges, [moment(start + 2 * minute + each(-20, 0, 20) * millisecond)])
+  parts = split(exchanges, [moment(start + 2 * minute + each(-20, 0, 20) * millisecond)], limits)
   expect sizes(parts) == [2, 2] and parts.left_out == 1
 }
 
 test "so is one whose round trip a step made look short" {
   var exchanges = TrueClock {}.each_minute(0, 5)
   exchanges[2].device_receive -= 19 * millisecond
-  expect split(exchanges, [moment(start + 2 * minute - 8 * millisecond)]).left_out == 1
+  expect split(exchanges, [moment(start + 2 * minute - 8 * millisecond)], limits).left_out == 1
+}
+
+test "so is one that rounding or drift could put on either side of the mark" {
+  instant = [TrueClock {}.exchange(start, 0, 0)]
+  rounded = Limits { ..limits, tolerance: millisecond }
+  side = each(-1, 1)
+  expect split(instant, [moment(start + side * millisecond)], rounded).left_out == 1
+  expect split(instant, [moment(start + side * minute)], rounded).left_out == 0
+
+  // This clock counts 30 ms less than the 60 s that the request takes.
+  slow = [TrueClock { drift_ppb: -500_000 }.exchange(start, minute, 0)]
+  expect split(slow, [moment(start - minute)], limits).left_out == 1
 }
 
 // Marks in units of 10 s, so that they often overlap each other and the exchanges.
@@ -49,5 +62,5 @@ test "matches checking every exchange against every mark" (spans: List<(u8, u8)>
     previous = time
   }
 
-  expect split(exchanges, marks) == Split { stretches: expected, left_out }
+  expect split(exchanges, marks, limits) == Split { stretches: expected, left_out }
 }
