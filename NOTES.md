@@ -4,6 +4,7 @@
 - **Is a clock whose drift changes refused?** The spec refuses steps, and says nothing of a clock that bends. The two can't always be told apart, and one line would misreport either, so both are refused and the message names both causes. `--tolerance` lets the user accept some wander.
 - **How fast may a clock drift?** Without a limit, any two exchanges fit a line, however large the step between them. The default is NTP's 500 ppm, and `--max-drift` changes it.
 - **Does a step refuse the whole run?** It refuses only the stretch that holds it. Other devices, and the same device beyond a mark, are still fitted.
+- **How long a trip can a step back hide?** A clock that goes back during an exchange takes as much off its round trip, so no log can rule out a delay that matches the step. Rules 4 and 5 assume that such a trip took at most 5 s, unless the exchange is the nearest one to the step and there's another just beyond it. To allow for a longer one, widen the mark.
 
 ## Rules that must always hold
 1. A slow network is never called a step, however long or lopsided its delays.
@@ -22,4 +23,5 @@
 - A negative round trip, beyond what the tolerance and drift allow, is a step during that exchange.
 - Suspect intervals with no exchange between them are reported as one.
 - An exchange may overlap a mark if the mark is within one round trip of its t2 to t3. That's its own round trip or the device's median, whichever is longer, widened for the tolerance and the drift limit. A mark's own times are taken as exact.
+- An exchange is also left out if the clock may have gone back during it. That's asked of those within 5 s of a mark, and of the nearest on each side. It's kept if the nearest exchange across the mark shows that the clock there couldn't have given its timestamp. If there's no such exchange, or another mark comes first, just those within 5 s are left out.
 - A mark for a device that isn't in the log gets a warning on standard error, and doesn't change the exit code.

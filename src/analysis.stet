@@ -53,7 +53,7 @@ pub fn analyze(name: Str, device: Device, marked: [Mark], settings: Settings) ->
   }
 
   claim every stretch in result.stretches {
-    every mark in marked { marks.on_one_side(stretch.exchanges, mark, result.limits) }
+    marks.crosses_no_mark(stretch.exchanges, device.exchanges, marked, result.limits)
   }
 
   tolerance = settings.tolerance else device.rounding()

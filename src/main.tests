@@ -101,6 +101,23 @@ test "rounding doesn't put an exchange on the wrong side of a mark" with scenari
   })
 }
 
+test "a request that was traveling when the clock went back isn't fitted" with scenarios {
+  // The last request took 500 ms, and the clock went back 508 ms meanwhile.
+  log = """
+    a,99.990000,100,100.000000,100.010
+    a,199.990,200,200,200.010
+    a,299.500,300,300,299.502
+    """
+  stdout = """
+    device  from   to  exchanges  offset_ms     ±ms  drift_ppm     ±ppm  best_rtt_ms
+    a        100  200          2      0.000  10.002      0.000  200.040       20.000
+
+    a: left out 1 exchange that may overlap a marked step
+
+    """
+  with_tool(() => { expect run_rows(log, "a,299.7,") == CommandResult { stdout } })
+}
+
 test "the row that a refusal suggests resolves it" with scenarios {
   with_tool(() => {
     result = run_marked("fan,2000,3000")

@@ -1,7 +1,11 @@
 // Splits a device's exchanges at the steps that the user marked.
+part timeline
+
 import ./envelope { Limits }
 import ./exchange { Exchange }
 import ./flight
+import ./seconds { second }
+import ./setback { Border }
 
 // The clock stepped at some time in this interval, by the reference's clock.
 pub data Mark { from: Int, to: Int } where from <= to
@@ -23,73 +27,97 @@ spec fn is_after(exchange: Exchange, mark: Mark, limits: Limits) -> Bool {
     and flight.is_shown_after(exchange.device_send, mark.to, exchange, limits)
 }
 
-pub spec fn on_one_side(exchanges: [Exchange], mark: Mark, limits: Limits) -> Bool {
+spec fn on_one_side(exchanges: [Exchange], mark: Mark, limits: Limits) -> Bool {
   (every exchange in exchanges { is_before(exchange, mark, limits) })
     or (every exchange in exchanges { is_after(exchange, mark, limits) })
 }
 
-// The exchange is after the first `count` marks, and before the rest.
-spec fn has_passed(exchange: Exchange, marks: [Mark], count: Int, limits: Limits) -> Bool {
-  every at, mark in marks {
-    if at < count { is_after(exchange, mark, limits) } else { is_before(exchange, mark, limits) }
+// This mark comes between the two exchanges, and no other does.
+spec fn is_alone_between(
+  mark: Mark,
+  earlier: Exchange,
+  later: Exchange,
+  marks: [Mark],
+  limits: Limits,
+) -> Bool {
+  is_before(earlier, mark, limits) and is_after(later, mark, limits) and every other in marks {
+    other == mark or is_after(earlier, other, limits) or is_before(later, other, limits)
   }
 }
 
-fn median_round_trip(exchanges: [Exchange]) -> i128 {
-  require not exchanges.is_empty()
-
-  exchanges.map(exchange => exchange.round_trip().abs()).sorted()[(exchanges.size - 1) / 2]
+// Even if the clock went back, the request left after the marks before it. Either they're over 5 s
+// earlier, or an exchange from just before the last of them shows it.
+spec fn request_is_clear(one: Exchange, log: [Exchange], marks: [Mark], limits: Limits) -> Bool {
+  (every mark in marks {
+    is_before(one, mark, limits) or mark.to < one.reference_receive - limits.tolerance - 5 * second
+  })
+    or any mark in marks {
+      any earlier in log {
+        is_alone_between(mark, earlier, one, marks, limits)
+          and setback.left_after(one, mark.to, earlier, limits)
+      }
+    }
 }
 
-// The device sent before the reference's first timestamp and received after its second, by up to
-// a round trip. A step in mid-flight distorts the measured round trip, so the usual one counts too.
-fn time_in_flight(exchange: Exchange, usual_round_trip: i128, limits: Limits) -> (i128, i128) {
-  reach = max(exchange.round_trip().abs(), usual_round_trip) + limits.tolerance
-  sent = flight.earliest(exchange.device_send, exchange, limits)
-  received = flight.latest(exchange.device_receive, exchange, limits)
-  (min(sent, exchange.reference_receive - reach), max(received, exchange.reference_send + reach))
+// Likewise, the reply arrived before the marks after it.
+spec fn reply_is_clear(one: Exchange, log: [Exchange], marks: [Mark], limits: Limits) -> Bool {
+  (every mark in marks {
+    is_after(one, mark, limits) or mark.from > one.reference_send + limits.tolerance + 5 * second
+  })
+    or any mark in marks {
+      any later in log {
+        is_alone_between(mark, one, later, marks, limits)
+          and setback.returned_before(one, mark.from, later, limits)
+      }
+    }
 }
 
-// For each mark, the latest end of it and those before it.
-fn latest_ends(marks: [Mark]) -> List<Int> {
-  claim result.size == marks.size
-  claim every at in 0..marks.size {
-    every earlier in 0..at + 1 { marks[earlier].to <= result[at] }
-  }
-
-  var ends = List<Int>(), latest = Int.min_value()
-  for mark in marks {
-    latest = max(latest, mark.to)
-    ends.push(latest)
-  }
-
-  ends
+pub spec fn crosses_no_mark(
+  stretch: [Exchange],
+  log: [Exchange],
+  marks: [Mark],
+  limits: Limits,
+) -> Bool {
+  (every mark in marks { on_one_side(stretch, mark, limits) })
+    and (every one in stretch { request_is_clear(one, log, marks, limits) })
+    and every one in stretch { reply_is_clear(one, log, marks, limits) }
 }
 
-// Marks may overlap, and be in any order. The exchanges keep theirs.
+proof fn order_of_marks_is_ignored(
+  stretch: [Exchange],
+  log: [Exchange],
+  sorted: [Mark],
+  marks: [Mark],
+  limits: Limits,
+) {
+  require every mark in marks { sorted.has(mark) }
+  require every mark in sorted { marks.has(mark) }
+  require crosses_no_mark(stretch, log, sorted, limits)
+  claim crosses_no_mark(stretch, log, marks, limits)
+}
+
+// Marks may overlap, and be in any order. The exchanges must be in the order that the reference
+// received them, and they keep it.
 pub fn split(exchanges: [Exchange], marks: [Mark], limits: Limits) -> Split {
   require not exchanges.is_empty()
-  claim every stretch in result.stretches {
-    every mark in marks { on_one_side(stretch, mark, limits) }
-  }
+  claim every stretch in result.stretches { crosses_no_mark(stretch, exchanges, marks, limits) }
 
   in_order = marks.sorted_by(mark => mark.from)
-  ends = latest_ends(in_order)
   usual_round_trip = median_round_trip(exchanges)
-  var by_marks_passed = Map<Int, List<Exchange>>(), left_out = 0
-  for exchange in exchanges {
-    invariant every passed, stretch in by_marks_passed {
-      every member in stretch { has_passed(member, in_order, passed, limits) }
-    }
-
-    (sent, received) = time_in_flight(exchange, usual_round_trip, limits)
-    begun = in_order.partition_point(mark => mark.from <= received)
-    if begun > 0 and ends[begun - 1] >= sent {
-      left_out += 1
-    } else {
-      by_marks_passed.get_or_insert(begun, []).push(exchange)
-    }
+  timeline = Timeline {
+    log: exchanges,
+    marks: in_order,
+    ends: latest_ends(in_order),
+    usual_round_trip,
+    limits,
   }
 
-  Split { stretches: by_marks_passed.values(), left_out }
+  groups = timeline.group()
+  var stretches = groups.map((passed, _) => timeline.trim(groups, passed))
+  stretches.retain(stretch => not stretch.is_empty())
+  prove every stretch in stretches { crosses_no_mark(stretch, exchanges, marks, limits) } by {
+    order_of_marks_is_ignored(stretch, exchanges, timeline.marks, marks, limits)
+  }
+
+  Split { left_out: exchanges.size - stretches.sum(stretch => stretch.size), stretches }
 }

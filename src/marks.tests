@@ -37,6 +37,60 @@ test "so is one that rounding or drift could put on either side of the mark" {
   expect split(slow, [moment(start - minute)], limits).left_out == 1
 }
 
+const step = start + 10 * minute
+
+// The clock goes back by `setback` at `step`. One exchange's request leaves just before that, and
+// arrives `setback` later, so its round trip looks like the others'.
+fn caught_request(setback: Int) -> Exchange {
+  after = TrueClock { offset: -setback }.exchange(step + setback, 0, 10 * millisecond)
+  Exchange { ..after, device_send: step - millisecond }
+}
+
+fn caught_reply(setback: Int) -> Exchange {
+  before = TrueClock {}.exchange(step - setback, 10 * millisecond, 0)
+  Exchange { ..before, device_receive: step + millisecond - setback }
+}
+
+fn around_step(caught: [Exchange], setback: Int) -> List<Exchange> {
+  TrueClock {}.each_minute(0, 5) + caught + TrueClock { offset: -setback }.each_minute(15, 20)
+}
+
+test "an exchange whose delay a step back hid is left out, however long it was" {
+  setback = each(500 * millisecond, 4 * minute)
+  caught = each(caught_request(setback), caught_reply(setback))
+  parts = split(around_step([caught], setback), [moment(step)], limits)
+  expect sizes(parts) == [5, 5] and parts.left_out == 1
+}
+
+test "so are several that were under way together, within 5 s" {
+  setback = 4 * second
+  caught = each(caught_request(setback), caught_reply(setback))
+  other = Exchange { ..caught, reference_receive: caught.reference_receive - 1 }
+  parts = split(around_step([other, caught], setback), [moment(step)], limits)
+  expect sizes(parts) == [5, 5] and parts.left_out == 2
+}
+
+test "with no exchange beyond a mark to clear them, those within 5 s of it are left out" {
+  exchanges = TrueClock {}.each_minute(0, 5)
+  (distance, expected) = each((5 * second, [3]), (5 * second + millisecond, [5]))
+  outside = [moment(start - distance), moment(start + 4 * minute + distance)]
+  expect sizes(split(exchanges, outside, limits)) == expected
+
+  // The clock between two marks is unknown, so neither side is a witness for the other.
+  twice = [moment(start + minute + 5 * second), moment(start + 2 * minute - 5 * second)]
+  expect sizes(split(exchanges, twice, limits)) == [1, 2]
+}
+
+test "a step forward, or one far back, costs no exchange that's clear of it" {
+  jump = each(second, 1000 * minute, -1000 * minute)
+  before = List.filled_by(20, at => TrueClock {}.exchange(start + at * second, 0, 0))
+  after = List.filled_by(20, at => {
+    TrueClock { offset: jump }.exchange(start + (20 + at) * second, 0, 0)
+  })
+
+  expect sizes(split(before + after, [moment(start + 19_500 * millisecond)], limits)) == [20, 20]
+}
+
 // Marks in units of 10 s, so that they often overlap each other and the exchanges.
 test "matches checking every exchange against every mark" (spans: List<(u8, u8)>) {
   marks = spans.map(((from, length)) => {

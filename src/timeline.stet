@@ -1,0 +1,143 @@
+// Places a device's exchanges among its marks.
+part of marks
+
+// The exchange is after the first `count` marks, and before the rest.
+spec fn has_passed(exchange: Exchange, marks: [Mark], count: Int, limits: Limits) -> Bool {
+  every at, mark in marks {
+    if at < count { is_after(exchange, mark, limits) } else { is_before(exchange, mark, limits) }
+  }
+}
+
+fn median_round_trip(exchanges: [Exchange]) -> i128 {
+  require not exchanges.is_empty()
+
+  exchanges.map(exchange => exchange.round_trip().abs()).sorted()[(exchanges.size - 1) / 2]
+}
+
+// The device sent before the reference's first timestamp and received after its second, by up to
+// a round trip. A step in mid-flight distorts the measured round trip, so the usual one counts too.
+fn time_in_flight(exchange: Exchange, usual_round_trip: i128, limits: Limits) -> (i128, i128) {
+  reach = max(exchange.round_trip().abs(), usual_round_trip) + limits.tolerance
+  sent = flight.earliest(exchange.device_send, exchange, limits)
+  received = flight.latest(exchange.device_receive, exchange, limits)
+  (min(sent, exchange.reference_receive - reach), max(received, exchange.reference_send + reach))
+}
+
+// For each mark, the latest end of it and those before it.
+fn latest_ends(marks: [Mark]) -> List<Int> {
+  claim are_latest_ends(result, marks)
+
+  var ends = List<Int>(), latest = Int.min_value()
+  for mark in marks {
+    latest = max(latest, mark.to)
+    ends.push(latest)
+  }
+
+  ends
+}
+
+spec fn are_latest_ends(ends: [Int], marks: [Mark]) -> Bool {
+  ends.size == marks.size and every at in 0..marks.size {
+    every earlier in 0..at + 1 { marks[earlier].to <= ends[at] }
+  }
+}
+
+// A device's exchanges and its marks, which are arranged so that an exchange is quick to place.
+type Timeline {
+  log: [Exchange],
+  marks: List<Mark>,
+  ends: List<Int>,
+  usual_round_trip: i128,
+  limits: Limits,
+}
+  claim every j in 0..@marks.size {
+    every i in 0..j { @marks[i].from <= @marks[j].from }
+  }
+  claim are_latest_ends(@ends, @marks)
+
+// How many marks came before the exchange, or none if its own timestamps may overlap one.
+fn Timeline.marks_passed(self, exchange: Exchange) -> Size? {
+  claim if result is some(count) {
+    count <= @marks.size and has_passed(exchange, @marks, count, @limits)
+  }
+
+  (sent, received) = time_in_flight(exchange, @usual_round_trip, @limits)
+  begun = @marks.partition_point(mark => mark.from <= received)
+  if begun > 0 and @ends[begun - 1] >= sent { none } else { begun }
+}
+
+// Exchanges by the number of marks that came before them.
+type Groups = Map<Int, List<Exchange>>
+
+spec fn Timeline.has_grouped(self, groups: Groups) -> Bool {
+  every passed, group in groups {
+    0 <= passed <= @marks.size
+      and group.size > 0
+      and every one in group { @log.has(one) and has_passed(one, @marks, passed, @limits) }
+  }
+}
+
+fn Timeline.group(self) -> Groups {
+  claim @has_grouped(result)
+
+  var groups = Groups()
+  for exchange in @log {
+    invariant @has_grouped(groups)
+
+    if @marks_passed(exchange) is some(passed) { groups.get_or_insert(passed, []).push(exchange) }
+  }
+
+  groups
+}
+
+// Where a group meets the marks before it, if there are any.
+fn Timeline.start_of(self, groups: Groups, passed: Int) -> Border? {
+  proved require @has_grouped(groups) and groups.has(passed)
+  claim every one in groups[passed] {
+    (result is some(border) and border.may_catch_request(one, @limits))
+      or request_is_clear(one, @log, @marks, @limits)
+  }
+
+  if passed == 0 { return none }
+  witness = groups.get(passed - 1)?.last()
+  prove if witness is some(earlier) {
+    @log.has(earlier) and every one in groups[passed] {
+      is_alone_between(@marks[passed - 1], earlier, one, @marks, @limits)
+    }
+  }
+
+  Border { time: @ends[passed - 1], nearest: groups[passed][0], witness }
+}
+
+// Where it meets the marks after it.
+fn Timeline.end_of(self, groups: Groups, passed: Int) -> Border? {
+  proved require @has_grouped(groups) and groups.has(passed)
+  claim every one in groups[passed] {
+    (result is some(border) and border.may_catch_reply(one, @limits))
+      or reply_is_clear(one, @log, @marks, @limits)
+  }
+
+  if passed == @marks.size { return none }
+  group = groups[passed]
+  witness = groups.get(passed + 1)?.first()
+  prove if witness is some(later) {
+    @log.has(later) and every one in group {
+      is_alone_between(@marks[passed], one, later, @marks, @limits)
+    }
+  }
+
+  Border { time: @marks[passed].from, nearest: group[group.size - 1], witness }
+}
+
+// One group, without the exchanges whose delay a step back may have hidden.
+fn Timeline.trim(self, groups: Groups, passed: Int) -> List<Exchange> {
+  proved require @has_grouped(groups) and groups.has(passed)
+  claim every one in result { groups[passed].has(one) }
+  claim crosses_no_mark(result, @log, @marks, @limits)
+
+  (start, end) = (@start_of(groups, passed), @end_of(groups, passed))
+  groups[passed].filter(exchange => {
+    not (start is some(border) and border.may_catch_request(exchange, @limits))
+      and not (end is some(border) and border.may_catch_reply(exchange, @limits))
+  })
+}
