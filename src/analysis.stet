@@ -56,6 +56,14 @@ pub fn analyze(name: Str, device: Device, marked: [Mark], settings: Settings) ->
     marks.crosses_no_mark(stretch.exchanges, device.exchanges, marked, result.limits)
   }
 
+  claim marks.accounts_for(
+    device.exchanges,
+    result.stretches.map(stretch => stretch.exchanges),
+    result.left_out,
+    marked,
+    result.limits,
+  )
+
   tolerance = settings.tolerance else device.rounding()
   limits = Limits { max_drift: settings.max_drift, tolerance }
   parts = marks.split(device.exchanges, marked, limits)

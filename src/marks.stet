@@ -83,24 +83,103 @@ pub spec fn crosses_no_mark(
     and every one in stretch { reply_is_clear(one, log, marks, limits) }
 }
 
-proof fn order_of_marks_is_ignored(
-  stretch: [Exchange],
-  log: [Exchange],
-  sorted: [Mark],
-  marks: [Mark],
-  limits: Limits,
-) {
-  require every mark in marks { sorted.has(mark) }
-  require every mark in sorted { marks.has(mark) }
-  require crosses_no_mark(stretch, log, sorted, limits)
-  claim crosses_no_mark(stretch, log, marks, limits)
+// The stretch has only the log's exchanges, and has each as often as the log does.
+spec fn is_part_of(stretch: [Exchange], log: [Exchange]) -> Bool {
+  every one in stretch { stretch.count_of(one) == log.count_of(one) }
 }
 
-// Marks may overlap, and be in any order. The exchanges must be in the order that the reference
-// received them, and they keep it.
+// A mark comes between them, so they share no exchange either.
+spec fn are_apart(a: [Exchange], b: [Exchange], marks: [Mark], limits: Limits) -> Bool {
+  any mark in marks {
+    (every one in a { is_before(one, mark, limits) })
+      and every one in b { is_after(one, mark, limits) }
+  }
+}
+
+spec fn are_parts_of(
+  stretches: [List<Exchange>],
+  log: [Exchange],
+  marks: [Mark],
+  limits: Limits,
+) -> Bool {
+  every at, stretch in stretches {
+    stretch.size > 0
+      and is_part_of(stretch, log)
+      and every before in 0..at { are_apart(stretches[before], stretch, marks, limits) }
+  }
+}
+
+// At least half of the round trips are this long.
+spec fn is_usual(round_trip: Int, log: [Exchange]) -> Bool {
+  2 * log.count(one => one.round_trip().abs() >= round_trip) >= log.size
+}
+
+spec fn widest_reach(one: Exchange, usual_round_trip: Int, limits: Limits) -> Int {
+  duration =
+    (one.device_receive - one.device_send).abs() + one.reference_send - one.reference_receive
+  max(max(5 * second, usual_round_trip), 2 * duration) + 4 * limits.tolerance
+}
+
+spec fn is_near_mark(one: Exchange, marks: [Mark], usual_round_trip: Int, limits: Limits) -> Bool {
+  reach = widest_reach(one, usual_round_trip, limits)
+  any mark in marks {
+    mark.from <= one.reference_send + reach and mark.to >= one.reference_receive - reach
+  }
+}
+
+// The exchange is near a mark, or else every exchange between it and a mark is.
+spec fn may_be_left_out(
+  one: Exchange,
+  log: [Exchange],
+  marks: [Mark],
+  usual_round_trip: Int,
+  limits: Limits,
+) -> Bool {
+  is_near_mark(one, marks, usual_round_trip, limits) or any mark in marks {
+    every other in log {
+      time = other.reference_receive
+      if mark.to < time < one.reference_receive or one.reference_receive < time < mark.from {
+        is_near_mark(other, marks, usual_round_trip, limits)
+      }
+    }
+  }
+}
+
+spec fn leaves_out_little(
+  stretches: [List<Exchange>],
+  log: [Exchange],
+  marks: [Mark],
+  usual_round_trip: Int,
+  limits: Limits,
+) -> Bool {
+  every one in log {
+    (any stretch in stretches { stretch.has(one) })
+      or may_be_left_out(one, log, marks, usual_round_trip, limits)
+  }
+}
+
+// Only a mark splits the log or leaves an exchange out, and all those that it leaves out are
+// counted.
+pub spec fn accounts_for(
+  log: [Exchange],
+  stretches: [List<Exchange>],
+  left_out: Int,
+  marks: [Mark],
+  limits: Limits,
+) -> Bool {
+  are_parts_of(stretches, log, marks, limits)
+    and stretches.sum(stretch => stretch.size) + left_out == log.size
+    and any usual: i128 {
+      is_usual(usual, log) and leaves_out_little(stretches, log, marks, usual, limits)
+    }
+}
+
+// Marks may overlap, and be in any order. The exchanges keep theirs.
 pub fn split(exchanges: [Exchange], marks: [Mark], limits: Limits) -> Split {
   require not exchanges.is_empty()
   claim every stretch in result.stretches { crosses_no_mark(stretch, exchanges, marks, limits) }
+
+  claim accounts_for(exchanges, result.stretches, result.left_out, marks, limits)
 
   in_order = marks.sorted_by(mark => mark.from)
   usual_round_trip = median_round_trip(exchanges)
@@ -112,12 +191,7 @@ pub fn split(exchanges: [Exchange], marks: [Mark], limits: Limits) -> Split {
     limits,
   }
 
-  groups = timeline.group()
-  var stretches = groups.map((passed, _) => timeline.trim(groups, passed))
-  stretches.retain(stretch => not stretch.is_empty())
-  prove every stretch in stretches { crosses_no_mark(stretch, exchanges, marks, limits) } by {
-    order_of_marks_is_ignored(stretch, exchanges, timeline.marks, marks, limits)
-  }
-
+  stretches = timeline.stretches()
+  proof timeline.order_of_marks_is_ignored(stretches, marks)
   Split { left_out: exchanges.size - stretches.sum(stretch => stretch.size), stretches }
 }

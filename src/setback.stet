@@ -44,7 +44,7 @@ pub fn latest_receipt(exchange: Exchange, later: Exchange, limits: Limits) -> i1
 // One end of a stretch, where it meets a mark.
 pub data Border {
   time: Int,           // the mark's end that's nearer to the stretch
-  nearest: Exchange,   // the stretch's exchange that's nearest to it
+  nearest: Int,        // when the reference received the stretch's exchange that's nearest to it
   witness: Exchange?,  // the nearest one beyond it, unless another mark comes first
 }
 
@@ -53,7 +53,7 @@ pub fn Border.may_catch_request(self, exchange: Exchange, limits: Limits) -> Boo
   is_close =
     i128(exchange.reference_receive) - @time <= i128(limits.tolerance) + longest_hidden_trip
   earlier = @witness else return is_close
-  (is_close or exchange.reference_receive == @nearest.reference_receive)
+  (is_close or exchange.reference_receive == @nearest)
     and earliest_send(exchange, earlier, limits) is some(sent)
     and sent <= @time
 }
@@ -62,7 +62,7 @@ pub fn Border.may_catch_request(self, exchange: Exchange, limits: Limits) -> Boo
 pub fn Border.may_catch_reply(self, exchange: Exchange, limits: Limits) -> Bool {
   is_close = i128(@time) - exchange.reference_send <= i128(limits.tolerance) + longest_hidden_trip
   later = @witness else return is_close
-  (is_close or exchange.reference_receive == @nearest.reference_receive)
+  (is_close or exchange.reference_receive == @nearest)
     and latest_receipt(exchange, later, limits) is some(received)
     and received >= @time
 }

@@ -10,13 +10,21 @@ spec fn has_passed(exchange: Exchange, marks: [Mark], count: Int, limits: Limits
 
 fn median_round_trip(exchanges: [Exchange]) -> i128 {
   require not exchanges.is_empty()
+  claim is_usual(result, exchanges)
 
-  exchanges.map(exchange => exchange.round_trip().abs()).sorted()[(exchanges.size - 1) / 2]
+  in_order = exchanges.map(exchange => exchange.round_trip().abs()).sorted()
+  middle = (exchanges.size - 1) / 2
+  prove in_order[middle..].count(trip => trip >= in_order[middle]) == exchanges.size - middle
+  prove 2 * in_order.count(trip => trip >= in_order[middle]) >= exchanges.size
+  in_order[middle]
 }
 
 // The device sent before the reference's first timestamp and received after its second, by up to
 // a round trip. A step in mid-flight distorts the measured round trip, so the usual one counts too.
 fn time_in_flight(exchange: Exchange, usual_round_trip: i128, limits: Limits) -> (i128, i128) {
+  claim result.0 >= exchange.reference_receive - widest_reach(exchange, usual_round_trip, limits)
+  claim result.1 <= exchange.reference_send + widest_reach(exchange, usual_round_trip, limits)
+
   reach = max(exchange.round_trip().abs(), usual_round_trip) + limits.tolerance
   sent = flight.earliest(exchange.device_send, exchange, limits)
   received = flight.latest(exchange.device_receive, exchange, limits)
@@ -28,7 +36,10 @@ fn latest_ends(marks: [Mark]) -> List<Int> {
   claim are_latest_ends(result, marks)
 
   var ends = List<Int>(), latest = Int.min_value()
-  for mark in marks {
+  for at, mark in marks {
+    invariant are_latest_ends(ends, marks[..at])
+    invariant latest == if at == 0 { Int.min_value() } else { ends[at - 1] }
+
     latest = max(latest, mark.to)
     ends.push(latest)
   }
@@ -38,7 +49,8 @@ fn latest_ends(marks: [Mark]) -> List<Int> {
 
 spec fn are_latest_ends(ends: [Int], marks: [Mark]) -> Bool {
   ends.size == marks.size and every at in 0..marks.size {
-    every earlier in 0..at + 1 { marks[earlier].to <= ends[at] }
+    (every earlier in 0..at + 1 { marks[earlier].to <= ends[at] })
+      and any earlier in 0..at + 1 { marks[earlier].to == ends[at] }
   }
 }
 
@@ -54,11 +66,14 @@ type Timeline {
     every i in 0..j { @marks[i].from <= @marks[j].from }
   }
   claim are_latest_ends(@ends, @marks)
+  claim is_usual(@usual_round_trip, @log)
 
 // How many marks came before the exchange, or none if its own timestamps may overlap one.
 fn Timeline.marks_passed(self, exchange: Exchange) -> Size? {
   claim if result is some(count) {
     count <= @marks.size and has_passed(exchange, @marks, count, @limits)
+  } else {
+    is_near_mark(exchange, @marks, @usual_round_trip, @limits)
   }
 
   (sent, received) = time_in_flight(exchange, @usual_round_trip, @limits)
@@ -70,19 +85,33 @@ fn Timeline.marks_passed(self, exchange: Exchange) -> Size? {
 type Groups = Map<Int, List<Exchange>>
 
 spec fn Timeline.has_grouped(self, groups: Groups) -> Bool {
-  every passed, group in groups {
+  (every passed, group in groups {
     0 <= passed <= @marks.size
       and group.size > 0
+      and is_part_of(group, @log)
       and every one in group { @log.has(one) and has_passed(one, @marks, passed, @limits) }
-  }
+  })
+    and every one in @log {
+      is_near_mark(one, @marks, @usual_round_trip, @limits)
+        or any _, group in groups { group.has(one) }
+    }
 }
 
 fn Timeline.group(self) -> Groups {
   claim @has_grouped(result)
 
   var groups = Groups()
-  for exchange in @log {
-    invariant @has_grouped(groups)
+  for at, exchange in @log {
+    invariant every passed, group in groups {
+      0 <= passed <= @marks.size
+        and group.size > 0
+        and every one in group { @marks_passed(one) == passed }
+    }
+
+    invariant every _, group in groups { is_part_of(group, @log[..at]) }
+    invariant every one in @log[..at] {
+      if @marks_passed(one) is some(passed) { groups.has(passed) and groups[passed].has(one) }
+    }
 
     if @marks_passed(exchange) is some(passed) { groups.get_or_insert(passed, []).push(exchange) }
   }
@@ -98,6 +127,12 @@ fn Timeline.start_of(self, groups: Groups, passed: Int) -> Border? {
       or request_is_clear(one, @log, @marks, @limits)
   }
 
+  claim every one in groups[passed] {
+    if result is some(border) and border.may_catch_request(one, @limits) {
+      may_be_left_out(one, @log, @marks, @usual_round_trip, @limits)
+    }
+  }
+
   if passed == 0 { return none }
   witness = groups.get(passed - 1)?.last()
   prove if witness is some(earlier) {
@@ -106,7 +141,24 @@ fn Timeline.start_of(self, groups: Groups, passed: Int) -> Border? {
     }
   }
 
-  Border { time: @ends[passed - 1], nearest: groups[passed][0], witness }
+  nearest = groups[passed].map(one => one.reference_receive).min() else panic("no group is empty")
+  prove every count, group in groups {
+    every other in group {
+      (if count < passed { is_before(other, @marks[passed - 1], @limits) })
+        and if count > passed {
+          is_after(other, @marks[passed], @limits) and nearest < @marks[passed].from
+        }
+    }
+  }
+
+  prove every other in @log {
+    if @ends[passed - 1] < other.reference_receive < nearest {
+      is_near_mark(other, @marks, @usual_round_trip, @limits)
+    }
+  }
+
+  prove any mark in @marks { mark.to == @ends[passed - 1] }
+  Border { time: @ends[passed - 1], nearest, witness }
 }
 
 // Where it meets the marks after it.
@@ -115,6 +167,12 @@ fn Timeline.end_of(self, groups: Groups, passed: Int) -> Border? {
   claim every one in groups[passed] {
     (result is some(border) and border.may_catch_reply(one, @limits))
       or reply_is_clear(one, @log, @marks, @limits)
+  }
+
+  claim every one in groups[passed] {
+    if result is some(border) and border.may_catch_reply(one, @limits) {
+      may_be_left_out(one, @log, @marks, @usual_round_trip, @limits)
+    }
   }
 
   if passed == @marks.size { return none }
@@ -126,13 +184,25 @@ fn Timeline.end_of(self, groups: Groups, passed: Int) -> Border? {
     }
   }
 
-  Border { time: @marks[passed].from, nearest: group[group.size - 1], witness }
+  nearest = group.map(one => one.reference_receive).max() else panic("no group is empty")
+  prove every other in @log {
+    if nearest < other.reference_receive < @marks[passed].from {
+      is_near_mark(other, @marks, @usual_round_trip, @limits)
+    }
+  }
+
+  Border { time: @marks[passed].from, nearest, witness }
 }
 
 // One group, without the exchanges whose delay a step back may have hidden.
 fn Timeline.trim(self, groups: Groups, passed: Int) -> List<Exchange> {
   proved require @has_grouped(groups) and groups.has(passed)
-  claim every one in result { groups[passed].has(one) }
+  claim is_part_of(result, @log)
+  claim every one in result { has_passed(one, @marks, passed, @limits) }
+  claim every one in groups[passed] {
+    result.has(one) or may_be_left_out(one, @log, @marks, @usual_round_trip, @limits)
+  }
+
   claim crosses_no_mark(result, @log, @marks, @limits)
 
   (start, end) = (@start_of(groups, passed), @end_of(groups, passed))
@@ -140,4 +210,59 @@ fn Timeline.trim(self, groups: Groups, passed: Int) -> List<Exchange> {
     not (start is some(border) and border.may_catch_request(exchange, @limits))
       and not (end is some(border) and border.may_catch_reply(exchange, @limits))
   })
+}
+
+fn Timeline.stretches(self) -> List<List<Exchange>> {
+  claim every stretch in result { crosses_no_mark(stretch, @log, @marks, @limits) }
+  claim are_parts_of(result, @log, @marks, @limits)
+  claim leaves_out_little(result, @log, @marks, @usual_round_trip, @limits)
+
+  groups = @group()
+  var stretches = List<List<Exchange>>()
+  for passed in 0..@marks.size + 1 {
+    invariant every stretch in stretches { crosses_no_mark(stretch, @log, @marks, @limits) }
+    invariant are_parts_of(stretches, @log, @marks, @limits)
+    invariant every stretch in stretches {
+      passed > 0 and every one in stretch {
+        every at in passed - 1..@marks.size { is_before(one, @marks[at], @limits) }
+      }
+    }
+
+    invariant every count, group in groups {
+      if count < passed {
+        every one in group {
+          (any stretch in stretches { stretch.has(one) })
+            or may_be_left_out(one, @log, @marks, @usual_round_trip, @limits)
+        }
+      }
+    }
+
+    if not groups.has(passed) { continue }
+    stretch = @trim(groups, passed)
+    prove every earlier in stretches { are_apart(earlier, stretch, @marks, @limits) }
+    if not stretch.is_empty() { stretches.push(stretch) }
+  }
+
+  stretches
+}
+
+// What's shown for the timeline's marks holds for them in the user's order too.
+proof fn Timeline.order_of_marks_is_ignored(self, stretches: [List<Exchange>], marks: [Mark]) {
+  require every mark in marks { @marks.has(mark) }
+  require every mark in @marks { marks.has(mark) }
+  claim every stretch in stretches {
+    if crosses_no_mark(stretch, @log, @marks, @limits) {
+      crosses_no_mark(stretch, @log, marks, @limits)
+    }
+  }
+
+  claim if are_parts_of(stretches, @log, @marks, @limits) {
+    are_parts_of(stretches, @log, marks, @limits)
+  }
+
+  claim every one in @log {
+    if may_be_left_out(one, @log, @marks, @usual_round_trip, @limits) {
+      may_be_left_out(one, @log, marks, @usual_round_trip, @limits)
+    }
+  }
 }
