@@ -10,8 +10,8 @@ device  from        to  exchanges  offset_ms     ±ms  drift_ppm   ±ppm  best_r
 fan     1010  4010.001          4    refused       -          -      -            -
 pump    1000  4000.001          4  +2150.000  10.002    +50.000  6.668       20.000
 
-fan: unmarked step between 2010 and 3010.001 (lines 5 and 7)
-  To mark it, add this row to the --steps file: fan,2010,3010.001
+fan: unmarked step between 2009.480256 and 3010.520744 (lines 5 and 7)
+  To mark it, add this row to the --steps file: fan,2009.480256,3010.520744
   Network delay can't explain this. If the clock didn't jump, its drift is over 500 ppm
   (--max-drift), or it strayed over 0.002 ms from a steady drift (--tolerance).
 ```

@@ -49,8 +49,8 @@ test "an unmarked step is refused and named, and other devices are still fitted"
     fan     1000  4000          4    refused       -          -     -            -
     valve   1000  1000          1   -500.000  12.000    unknown     -       20.000
 
-    fan: unmarked step between 2000 and 3000 (lines 4 and 5)
-      To mark it, add this row to the --steps file: fan,2000,3000
+    fan: unmarked step between 1999.476261 and 3000.523739 (lines 4 and 5)
+      To mark it, add this row to the --steps file: fan,1999.476261,3000.523739
       Network delay can't explain this. If the clock didn't jump, its drift is over 500 ppm
       (--max-drift), or it strayed over 2 ms from a steady drift (--tolerance).
 
@@ -120,7 +120,7 @@ test "a request that was traveling when the clock went back isn't fitted" with s
 
 test "the row that a refusal suggests resolves it" with scenarios {
   with_tool(() => {
-    result = run_marked("fan,2000,3000")
+    result = run_marked(each("fan,1999.476261,3000.523739", "fan,2000,3000"))
     expect result.exit_code == 0
     expect result.stdout.ends_with("\nfan: left out 2 exchanges that may overlap a marked step\n")
   })
@@ -128,8 +128,9 @@ test "the row that a refusal suggests resolves it" with scenarios {
 
 test "a mark in the wrong place or on the wrong device doesn't excuse a step" with scenarios {
   with_tool(() => {
-    result = run_marked(each("fan,1500,", "valve,2500,"))
-    expect result.exit_code == 1 and result.stdout.contains("fan: unmarked step between 2000 and")
+    (row, from) = each(("fan,1500,", "1994.998"), ("valve,2500,", "1999.476261"))
+    result = run_marked(row)
+    expect result.exit_code == 1 and result.stdout.contains("fan: unmarked step between {from} and")
     expect run_marked("fam,2500,").stderr == "clockdrift: steps: fam isn't in the log\n"
   })
 }
@@ -146,11 +147,24 @@ test "a refusal narrows a small step, and names a step inside an exchange" with 
   with_tool(() => {
     small = stepped_log.replace("04.990", "00.090").replace("05.010", "00.110")
     expect run_command("-", input: small).stdout.contains("""
-      fan: unmarked step between 1000 and 3000 (lines 3 and 5)
-        Most likely between 2000 and 3000 (lines 4 and 5).
+      fan: unmarked step between 994.998 and 3000.523739 (lines 3 and 5)
+        Most likely between 1999.476261 and 3000.523739 (lines 4 and 5).
       """)
     expect run_command("-", input: "device,t1,t2,t3,t4\nfan,50,7,7,20").stdout
-      .contains("fan: unmarked step during the exchange at 7 (line 2)\n")
+      .contains("fan: unmarked step between 0 and 14, during the exchange at 7 (line 2)\n")
+  })
+}
+
+test "the named interval holds a step that came while a request was traveling" with scenarios {
+  // The third request left at 299.5, and the clock went back 600 ms at 299.7.
+  log = """
+    a,99.990,100.000,100.000,100.010
+    a,199.990,200,200,200.010
+    a,299.500,300,300,299.410
+    a,399.390,400,400,399.410
+    """
+  with_tool(() => {
+    expect run_rows(log, "").stdout.contains("a: unmarked step between 299.436281 and 300.073964,")
   })
 }
 

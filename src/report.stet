@@ -6,6 +6,8 @@ import ./analysis { Analysis, Stretch }
 import ./envelope { Limits }
 import ./exchange { Exchange }
 import ./fit { Estimate }
+import ./interval
+import ./marks { Mark }
 import ./seconds { fixed_point }
 import ./steps { Suspect }
 
@@ -49,30 +51,39 @@ fn table_row(device: Str, stretch: Stretch) -> List<Text> {
   cells
 }
 
-fn interval(exchanges: [Exchange]) -> Text {
-  (first, last) = (exchanges[0], exchanges[exchanges.size - 1])
-  from = seconds.format(first.reference_receive)
-  if exchanges.size == 1 { return "during the exchange at {from} (line {first.line})" }
-  to = seconds.format(exchange.last_reply(exchanges))
-  "between {from} and {to} (lines {first.line} and {last.line})"
+fn between(times: Mark) -> Text {
+  "between {seconds.format(times.from)} and {seconds.format(times.to)}"
 }
 
-// The row of a steps file that would mark these exchanges.
-fn mark_row(device: Str, exchanges: [Exchange]) -> Text {
+fn where_in_log(run: [Exchange]) -> Text {
+  (first, last) = (run[0], run[run.size - 1])
+  if run.size > 1 { return " (lines {first.line} and {last.line})" }
+  ", during the exchange at {seconds.format(first.reference_receive)} (line {first.line})"
+}
+
+// The row of a steps file that would mark these times.
+fn mark_row(device: Str, times: Mark) -> Text {
   var row = csv.Writer.for_programs(',', line_ending: :lf)
-  from = seconds.format(exchanges[0].reference_receive)
-  row.write_row([device, from, seconds.format(exchange.last_reply(exchanges))])
+  row.write_row([device, seconds.format(times.from), seconds.format(times.to)])
   row.take_text()
 }
 
-fn refusal(device: Str, exchanges: [Exchange], suspect: Suspect) -> Text {
-  evidence = exchanges[suspect.first..suspect.last + 1]
-  var text = "{device}: unmarked step {interval(evidence)}\n"
-  if suspect.likely_first != suspect.first {
-    text.add("  Most likely {interval(exchanges[suspect.likely_first..suspect.last + 1])}.\n")
+fn refusal(device: Str, exchanges: [Exchange], suspect: Suspect, limits: Limits) -> Text {
+  claim any times: Mark {
+    interval.holds_run(times, exchanges, suspect.first, suspect.last, limits)
+      and result.starts_with("{device}: unmarked step {between(times)}")
   }
 
-  text + "  To mark it, add this row to the --steps file: {mark_row(device, evidence)}"
+  Suspect { first, likely_first, last } = suspect
+  times = interval.of_run(exchanges, first, last, limits)
+  var text = "{device}: unmarked step {between(times)}{where_in_log(exchanges[first..last + 1])}\n"
+  if likely_first != first {
+    likely = interval.of_run(exchanges, likely_first, last, limits)
+    inside = between(Mark { from: max(likely.from, times.from), to: likely.to })
+    text.add("  Most likely {inside}{where_in_log(exchanges[likely_first..last + 1])}.\n")
+  }
+
+  text + "  To mark it, add this row to the --steps file: {mark_row(device, times)}"
 }
 
 fn other_causes(limits: Limits) -> Text {
@@ -87,7 +98,9 @@ fn remarks(result: Analysis) -> Text {
   var text = ""
   for stretch in result.stretches {
     :refused(suspects) = stretch.outcome else continue
-    for suspect in suspects { text.add(refusal(device, stretch.exchanges, suspect)) }
+    for suspect in suspects {
+      text.add(refusal(device, stretch.exchanges, suspect, result.limits))
+    }
   }
 
   if not text.is_empty() { text.add(other_causes(result.limits)) }

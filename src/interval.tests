@@ -1,0 +1,33 @@
+import ./simulated { TrueClock, millisecond, minute, start }
+
+const exact = Limits { max_drift: 0, tolerance: 0 }
+
+test "an interval reaches a round trip past its exchanges, or 5 s at an end of the log" {
+  log = TrueClock {}.each_minute(0, 2) + TrueClock { offset: second }.each_minute(2, 4)
+  trip = 20 * millisecond
+  expect of_run(log, 1, 2, exact)
+    == Mark { from: start + minute - trip, to: start + 2 * minute + trip }
+  expect of_run(log, 0, 3, exact)
+    == Mark { from: start - 5 * second, to: start + 3 * minute + 5 * second }
+}
+
+test "it holds a request or a reply whose delay a step back hid" {
+  // The clock goes back 31 s, during a trip of 30 s.
+  (before, after) = (TrueClock {}, TrueClock { offset: -31 * second })
+  time = start + 2 * minute
+  (outbound, back) = each((30 * second, 0), (0, 30 * second))
+  caught = Exchange {
+    ..after.exchange(time, outbound, back),
+    device_send: before.exchange(time, outbound, back).device_send,
+  }
+
+  log = before.each_minute(0, 2) + [caught] + after.each_minute(3, 5)
+  slack = 10 * millisecond
+  expect of_run(log, 2, 2, exact)
+    == Mark { from: min(time, time - outbound - slack), to: max(time, time + back + slack) }
+}
+
+test "it's rounded outward, and stays within what a steps file can say" {
+  expect rounded_out(-1, 1001) == Mark { from: -1000, to: 2000 }
+  expect rounded_out(-(1 << 70), 1 << 70) == Mark { from: Int.min_value(), to: Int.max_value() }
+}
