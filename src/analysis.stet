@@ -46,8 +46,7 @@ pub data Settings {
 pub fn analyze(name: Str, device: Device, marked: [Mark], settings: Settings) -> Analysis {
   claim result.device == name
   claim result.limits.max_drift == settings.max_drift
-  claim result.limits.tolerance
-    == (settings.tolerance else (device.device_resolution + device.reference_resolution))
+  claim result.limits.tolerance == (settings.tolerance else device.rounding(settings.max_drift))
   claim every stretch in result.stretches {
     stretch.outcome.is_right(stretch.exchanges, result.limits)
   }
@@ -64,7 +63,7 @@ pub fn analyze(name: Str, device: Device, marked: [Mark], settings: Settings) ->
     result.limits,
   )
 
-  tolerance = settings.tolerance else device.rounding()
+  tolerance = settings.tolerance else device.rounding(settings.max_drift)
   limits = Limits { max_drift: settings.max_drift, tolerance }
   parts = marks.split(device.exchanges, marked, limits)
   stretches =

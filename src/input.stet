@@ -1,5 +1,6 @@
 // Reads the user's CSV files.
 import csv
+import ./envelope { MaxDrift, SteadyClock, Tolerance, scale }
 import ./exchange { Exchange }
 import ./marks { Mark }
 import ./seconds { Resolution, Timestamp, second }
@@ -13,8 +14,52 @@ pub data Device {
   reference_resolution: Resolution = second,
 }
 
-// How far an offset can be wrong just because both of its timestamps were rounded.
-pub fn Device.rounding(self) -> Int { @device_resolution + @reference_resolution }
+// How far an offset can be wrong just because both of its timestamps were rounded. That's a unit of
+// each, unless the device's is too fine to cover what it can gain in one of the reference's.
+pub fn Device.rounding(self, max_drift: MaxDrift) -> Tolerance {
+  claim result >= @device_resolution + @reference_resolution
+  claim if 2 * @reference_resolution * max_drift <= (@device_resolution - 1) * scale {
+    result == @device_resolution + @reference_resolution
+  }
+
+  claim (result - @reference_resolution - @device_resolution / 2) * scale
+    >= @reference_resolution * max_drift
+  claim result <= @device_resolution + 2 * @reference_resolution
+
+  gain = Int((i128(@reference_resolution) * max_drift + scale - 1) / scale)
+  @reference_resolution + max(@device_resolution, @device_resolution / 2 + gain)
+}
+
+// Rounded down or to the nearest unit. `exact` is scaled.
+spec fn is_rounded(stamp: Int, exact: Int, unit: Int) -> Bool {
+  exact - unit * scale <= stamp * scale <= exact + unit / 2 * scale
+}
+
+// With the default tolerance, a steady clock allows an exchange however its four times were
+// rounded.
+pub proof fn rounding_is_never_a_step(
+  device: Device,
+  max_drift: MaxDrift,
+  clock: SteadyClock,
+  logged: Exchange,
+  sent: Int,
+  arrived: Int,
+  replied: Int,
+  received: Int,
+) {
+  require -max_drift <= clock.drift <= max_drift, sent <= arrived, replied <= received
+  require is_rounded(logged.device_send, clock.reading(sent), device.device_resolution)
+  require is_rounded(logged.reference_receive, arrived * scale, device.reference_resolution)
+  require is_rounded(logged.reference_send, replied * scale, device.reference_resolution)
+  require is_rounded(logged.device_receive, clock.reading(received), device.device_resolution)
+  claim clock.allows(logged, device.rounding(max_drift))
+
+  unit = device.reference_resolution
+  prove clock.reading(sent) <= clock.reading(logged.reference_receive + unit)
+  prove clock.reading(logged.reference_send - unit / 2) <= clock.reading(received)
+  prove clock.drift * unit <= max_drift * unit
+  prove clock.drift * (unit / 2) <= scale * (unit / 2)
+}
 
 fn invalid(row: csv.Reader, problem: Str) -> Invalid {
   Invalid { message: "line {row.line}: {problem}" }

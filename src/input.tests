@@ -1,3 +1,5 @@
+import ./envelope { ppm }
+
 const header = "device,t1,t2,t3,t4\n"
 
 fn problem(text: Str) -> Text {
@@ -18,7 +20,13 @@ test "columns are found by name, whatever their order, case and spacing" {
 
 test "rounding is the sum of each clock's finest last digit" {
   devices = read_log("{header}a,1,2.5,3,4.125\na,5,6.000001,7,8\n")
-  expect devices["a"].rounding() == 1_001_000
+  expect devices["a"].rounding(500 * ppm) == 1_001_000
+}
+
+test "it also covers what a finer device gains in the reference's last digit" {
+  devices = read_log("{header}a,1.000001,2,3,4\n")
+  expect devices["a"].rounding(0) == 1_000_001_000
+  expect devices["a"].rounding(500 * ppm) == 1_000_500_500
 }
 
 test "a bad log is refused, and the message says where" {

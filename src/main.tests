@@ -177,6 +177,13 @@ test "rounded timestamps on a fast network aren't called a step" with scenarios 
   })
 }
 
+test "a reference in whole seconds leaves the truth within the uncertainty" with scenarios {
+  // The device was right at 20, and gains 500 ppm. The request arrived at 20.99991.
+  with_tool(() => {
+    expect run_rows("a,21.000400,20,20,21.000420", "").stdout.contains("+1000.410  1000.511")
+  })
+}
+
 test "the limits can be changed" with scenarios {
   with_tool(() => {
     expect run_command("steady.csv --max-drift 39.9").stdout.contains("over 39.9 ppm")
