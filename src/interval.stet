@@ -22,6 +22,7 @@ spec fn holds_request(interval: Mark, log: [Exchange], at: Int, limits: Limits) 
   one = log[at]
   interval.from <= max(one.reference_receive - limits.tolerance - 5 * second, Int.min_value())
     or (at > 0
+      and log[at - 1].reference_send < one.reference_receive
       and one.device_send >= min(log[at - 1].device_send, log[at - 1].device_receive)
       and flight.is_shown_after(one.device_send, interval.from - 1, log[at - 1], limits))
 }
@@ -30,6 +31,7 @@ spec fn holds_reply(interval: Mark, log: [Exchange], at: Int, limits: Limits) ->
   one = log[at]
   interval.to >= min(one.reference_send + limits.tolerance + 5 * second, Int.max_value())
     or (at + 1 < log.size
+      and one.reference_send < log[at + 1].reference_receive
       and one.device_receive <= max(log[at + 1].device_send, log[at + 1].device_receive)
       and flight.is_shown_before(one.device_receive, interval.to + 1, log[at + 1], limits))
 }
@@ -59,15 +61,23 @@ fn rounded_out(from: i128, to: i128) -> Mark {
   }
 }
 
+// Exchanges that tie on the reference's clock may be in the wrong order, so neither is a witness.
+fn precedes(a: Exchange, b: Exchange) -> Bool { a.reference_send < b.reference_receive }
+
 // The interval of the exchanges from position `first` to `last`, inclusive.
 pub fn of_run(log: [Exchange], first: Size, last: Size, limits: Limits) -> Mark {
   require first <= last < log.size
   claim holds_run(result, log, first, last, limits)
 
   margin = i128(limits.tolerance)
-  sent = if first == 0 { none } else { setback.earliest_send(log[first], log[first - 1], limits) }
-  received = if log.get(last + 1) is some(next) {
-    setback.latest_receipt(log[last], next, limits)
+  sent = if first > 0 and precedes(log[first - 1], log[first]) {
+    setback.earliest_send(log[first], log[first - 1], limits)
+  } else {
+    none
+  }
+
+  received = if last + 1 < log.size and precedes(log[last], log[last + 1]) {
+    setback.latest_receipt(log[last], log[last + 1], limits)
   } else {
     none
   }

@@ -27,6 +27,13 @@ test "it holds a request or a reply whose delay a step back hid" {
     == Mark { from: min(time, time - outbound - slack), to: max(time, time + back + slack) }
 }
 
+test "an exchange at the same moment doesn't narrow it" {
+  tied = TrueClock {}.exchange(start, 0, 0)
+  caught = Exchange { ..tied, device_receive: start - 5 * second }
+  expect of_run([tied, caught, tied], 1, 1, exact)
+    == Mark { from: start - 5 * second, to: start + 5 * second }
+}
+
 test "it's rounded outward, and stays within what a steps file can say" {
   expect rounded_out(-1, 1001) == Mark { from: -1000, to: 2000 }
   expect rounded_out(-(1 << 70), 1 << 70) == Mark { from: Int.min_value(), to: Int.max_value() }

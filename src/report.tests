@@ -1,0 +1,133 @@
+// These tests log a clock whose steps are known, and hold the printed report against that truth.
+// They use none of the program's reasoning about when an exchange was under way.
+import random
+import ./envelope { ppm }
+import ./input
+import ./seconds { second }
+import ./simulated { DriftPpb, TrueClock, start }
+
+const exchange_count = 16
+
+type StepCount = Int where 0 <= it <= 4
+
+data Step { at: Int, size: Int }
+
+data History { clock: TrueClock, steps: List<Step>, log: Text }
+
+fn History.offset_at(self, time: Int) -> Int {
+  @clock.offset_at(time) + @steps.sum(step => if step.at <= time { step.size } else { 0 })
+}
+
+// Up to `most`, with each order of magnitude as likely.
+fn up_to(most: Int, edit rng: random.Rng) -> Int { rng.below(most / 10.pow(rng.below(8)) + 1) }
+
+// Half of the steps go back by about the length of the leg that they're in, and so hide it.
+fn step_during(from: Int, until: Int, edit rng: random.Rng) -> Step {
+  at = from + rng.below(until - from + 1)
+  size = (1 - 2 * rng.below(2)) * up_to(1000 * second, edit rng)
+  Step { at, size: if rng.below(2) == 0 { size } else { from - until + size / 1000 } }
+}
+
+fn rounded_down(time: Int, places: Int) -> Text {
+  if places == 0 { return "{time / second}" }
+  fixed_point(time / 10.pow(9 - places), places)
+}
+
+// The device does one exchange at a time, and no trip takes over 5 s. A step may come in any leg of
+// any `spacing`th exchange: the wait before it, the request, the reference's turn or the reply.
+fn make_history(drift_ppb: Int, step_count: Int, spacing: Int, seed: Int) -> History {
+  var rng = random.new(seed), times: List<Int> = [start]
+  longest_wait = 10.pow(8 + rng.below(5))
+  for _ in 0..exchange_count {
+    for most in [longest_wait, 5 * second, second, 5 * second] {
+      times.push(times[times.size - 1] + up_to(most, edit rng))
+    }
+  }
+
+  var history = History { clock: TrueClock { drift_ppb }, steps: [], log: "device,t1,t2,t3,t4\n" }
+  var stepped = Set<Int>()
+  for _ in 0..step_count {
+    at = spacing * rng.below(exchange_count / spacing)
+    if spacing > 1 and stepped.has(at) { continue }
+    stepped.add(at)
+    leg = 4 * at + rng.below(4)
+    history.steps.push(step_during(times[leg], times[leg + 1], edit rng))
+  }
+
+  (device_places, reference_places) = (3 * rng.below(4), 3 * rng.below(4))
+  for four in times[1..].chunks(4) {
+    t1 = rounded_down(four[0] + history.offset_at(four[0]), device_places)
+    t4 = rounded_down(four[3] + history.offset_at(four[3]), device_places)
+    (t2, t3) = (rounded_down(four[1], reference_places), rounded_down(four[2], reference_places))
+    history.log.add("a,{t1},{t2},{t3},{t4}\n")
+  }
+
+  history
+}
+
+fn History.report(self, mark_rows: [Text]) -> Text {
+  marked = input.read_marks("device,from,to\n{mark_rows.join("\n")}").get("a") else []
+  settings = analysis.Settings { max_drift: 500 * ppm, tolerance: none }
+  render([analysis.analyze("a", input.read_log(@log)["a"], marked, settings)])
+}
+
+// A printed number, in billionths of its unit.
+fn billionths(word: Str) -> Int {
+  (seconds.parse(word.trim_prefix("+")) else panic("{word} isn't a number")).nanos
+}
+
+// Every row is fitted and holds the truth, and every exchange is either in a row or counted.
+fn History.expect_truthful(self, report: Str) {
+  var counted = 0
+  for line in report.lines() {
+    words = line.words().list()
+    if words is ["a:", "left", "out", count, ..] { counted += billionths(count) / second }
+    ["a", _, to, count, offset, offset_bound, drift, drift_bound, _] = words else continue
+    expect offset != "refused"
+    error = (billionths(offset) / 1000 - @offset_at(billionths(to))).abs()
+    expect error <= billionths(offset_bound) / 1000
+    expect drift == "unknown"
+      or (billionths(drift) - @clock.drift_ppb * 1_000_000).abs() <= billionths(drift_bound)
+    counted += billionths(count) / second
+  }
+
+  expect counted == exchange_count
+}
+
+test "with every step marked, nothing is refused and every fit holds the truth" (
+  drift_ppb: DriftPpb,
+  step_count: StepCount,
+  seed: Int,
+) {
+  history = make_history(drift_ppb, step_count, 1, seed)
+  history.expect_truthful(history.report(history.steps.map(step => "a,{seconds.format(step.at)},")))
+}
+
+fn History.expect_steps_named(self) {
+  var suggested = List<Text>(), named = List<Text>()
+  for line in @report([]).lines() {
+    words = line.words().list()
+    if words is ["To", "mark", ..] { suggested.push(words[words.size - 1]) }
+    ["a:", "unmarked", "step", "between", from, "and", ending, ..] = words else continue
+    to = ending.trim_suffix(",")
+    expect @steps.any(step => billionths(from) <= step.at <= billionths(to))
+    named.push("a,{from},{to}")
+  }
+
+  expect suggested == named
+  marked = @report(suggested)
+  expect not marked.contains("refused")
+  if @steps.size == suggested.size and suggested.size <= 1 { @expect_truthful(marked) }
+}
+
+test "each named interval holds a step, and marking those leaves nothing to refuse" (
+  drift_ppb: DriftPpb,
+  step_count: StepCount,
+  seed: Int,
+) {
+  make_history(drift_ppb, step_count, 2, seed).expect_steps_named()
+}
+
+test "so it does when a reference in whole seconds puts exchanges out of order" {
+  make_history(0, 3, 2, -2015263).expect_steps_named()
+}
