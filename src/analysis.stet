@@ -24,6 +24,8 @@ spec fn Outcome.is_right(self, exchanges: [Exchange], limits: Limits) -> Bool {
       and line.describes(exchanges)
       and line.is_honest(exchanges, limits)
       and line.respects_round_trip(exchanges)
+      and line.is_possible(exchanges, limits)
+      and line.is_tight(exchanges, limits)
     :refused(suspects) => not steady
       and suspects.size > 0
       and every suspect in suspects { suspect.is_justified(exchanges, limits) }

@@ -143,6 +143,49 @@ pub fn extreme_drift(exchanges: [Exchange], limits: Limits, extreme: Extreme) ->
   }
 }
 
+spec fn is_possible_drift(drift: Int, exchanges: [Exchange], limits: Limits) -> Bool {
+  any clock: SteadyClock { clock.drift == drift and clock.explains(exchanges, limits) }
+}
+
+// How far a reply's ceiling is above a request's floor, scaled.
+spec fn room(request: Exchange, reply: Exchange, drift: Int, tolerance: Int) -> Int {
+  run = reply.reference_send - request.reference_receive
+  (reply.device_receive - request.device_send - run + 2 * tolerance) * scale - drift * run
+}
+
+pub spec fn leaves_room(drift: Int, exchanges: [Exchange], limits: Limits) -> Bool {
+  -limits.max_drift <= drift <= limits.max_drift and every request in exchanges {
+    every reply in exchanges { room(request, reply, drift, limits.tolerance) >= 0 }
+  }
+}
+
+// The room changes in a straight line with the drift, so it can't run out between two that work.
+pub proof fn drifts_between_leave_room(
+  slow: Int,
+  drift: Int,
+  fast: Int,
+  exchanges: [Exchange],
+  limits: Limits,
+) {
+  require slow <= drift <= fast
+  require is_possible_drift(slow, exchanges, limits), is_possible_drift(fast, exchanges, limits)
+  claim leaves_room(slow, exchanges, limits) and leaves_room(fast, exchanges, limits)
+  claim leaves_room(drift, exchanges, limits)
+
+  prove leaves_room(slow, exchanges, limits)
+  prove leaves_room(fast, exchanges, limits)
+  prove every request in exchanges {
+    every reply in exchanges { room(request, reply, drift, limits.tolerance) >= 0 }
+  } by {
+    product_is_between(slow, drift, fast, reply.reference_send - request.reference_receive)
+  }
+}
+
+proof fn product_is_between(low: Int, middle: Int, high: Int, factor: Int) {
+  require low <= middle <= high
+  claim middle * factor <= max(low * factor, high * factor)
+}
+
 // Whether some steady clock, with some delays, could have produced the exchanges.
 pub fn is_steady(exchanges: [Exchange], limits: Limits) -> Bool {
   claim result == any clock: SteadyClock { clock.explains(exchanges, limits) }

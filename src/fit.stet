@@ -21,6 +21,14 @@ spec fn Estimate.covers(self, truth: Int, unit: Int) -> Bool {
   (@value - @uncertainty) * unit <= truth <= (@value + @uncertainty) * unit
 }
 
+spec fn Estimate.error(self, truth: Int, unit: Int) -> Int {
+  max(truth - @value * unit, @value * unit - truth)
+}
+
+spec fn Estimate.needs_all(self, truth: Int, unit: Int) -> Bool {
+  @error(truth, unit) > (@uncertainty - 1) * unit
+}
+
 // Any clock that could have produced the exchanges, with any delays, is within the uncertainty.
 pub spec fn Fit.is_honest(self, exchanges: [Exchange], limits: Limits) -> Bool {
   every clock: SteadyClock {
@@ -29,6 +37,31 @@ pub spec fn Fit.is_honest(self, exchanges: [Exchange], limits: Limits) -> Bool {
         and if @drift is some(drift) { drift.covers(clock.drift, scale / 1_000_000_000) }
     }
   }
+}
+
+// The estimate is one of those clocks, to within its last digit. So however badly some exchanges
+// are delayed, they can't drag it anywhere that the others rule out.
+pub spec fn Fit.is_possible(self, exchanges: [Exchange], limits: Limits) -> Bool {
+  any clock: SteadyClock {
+    clock.explains(exchanges, limits)
+      and @offset.error(clock.offset(@at), 1000 * scale) < 1000 * scale
+      and if @drift is some(drift) {
+        drift.error(clock.drift, scale / 1_000_000_000) < scale / 1_000_000_000
+      }
+  }
+}
+
+// With one less in its last digit, each uncertainty would miss one of those clocks, or else the
+// offset's would be under half the fastest round trip.
+pub spec fn Fit.is_tight(self, exchanges: [Exchange], limits: Limits) -> Bool {
+  (2 * 1000 * (@offset.uncertainty - 1) < @best_round_trip or any clock: SteadyClock {
+    clock.explains(exchanges, limits) and @offset.needs_all(clock.offset(@at), 1000 * scale)
+  })
+    and if @drift is some(drift) {
+      any clock: SteadyClock {
+        clock.explains(exchanges, limits) and drift.needs_all(clock.drift, scale / 1_000_000_000)
+      }
+    }
 }
 
 // The offset's uncertainty is at least half of some exchange's round trip.
@@ -68,9 +101,16 @@ fn covering(best: i128, low: i128, high: i128, unit: i128) -> Estimate {
   require unit > 0
   claim (result.value - result.uncertainty) * unit <= low
   claim (result.value + result.uncertainty) * unit >= high
+  claim result.error(best, unit) < unit
+  claim result.needs_all(low, unit) or result.needs_all(high, unit)
 
   value = (best + unit / 2).floor_div(unit)
   Estimate { value, uncertainty: max(value - low.floor_div(unit), ceil_div(high, unit) - value) }
+}
+
+// The clock with this drift that has this scaled offset at this time.
+spec fn passing(offset: Int, time: Int, drift: Int) -> SteadyClock {
+  SteadyClock { base: offset - drift * time, drift }
 }
 
 // The scaled offsets that a clock with this drift could have at `time`.
@@ -80,6 +120,12 @@ fn offsets_at(time: Int, exchanges: [Exchange], drift: Drift, limits: Limits) ->
     if clock.explains(exchanges, limits) and exchanges.all(one => one.reference_send <= time) {
       (if clock.drift >= drift { clock.offset(time) >= result.0 })
         and (if clock.drift <= drift { clock.offset(time) <= result.1 })
+    }
+  }
+
+  claim if envelope.leaves_room(drift, exchanges, limits) {
+    result.0 <= result.1 and every offset: i128 {
+      if result.0 <= offset <= result.1 { passing(offset, time, drift).explains(exchanges, limits) }
     }
   }
 
@@ -112,6 +158,8 @@ pub fn fit(exchanges: [Exchange], limits: Limits) -> Fit? {
   claim if result is some(line) { line.is_honest(exchanges, limits) }
   claim if result is some(line) { line.respects_round_trip(exchanges) }
   claim if result is some(line) { line.describes(exchanges) }
+  claim if result is some(line) { line.is_possible(exchanges, limits) }
+  claim if result is some(line) { line.is_tight(exchanges, limits) }
 
   slowest = try envelope.extreme_drift(exchanges, limits, :slowest)
   fastest = try envelope.extreme_drift(exchanges, limits, :fastest)
@@ -128,6 +176,10 @@ pub fn fit(exchanges: [Exchange], limits: Limits) -> Fit? {
   (lowest, _) = offsets_at(at, exchanges, slowest, limits)
   (_, highest) = offsets_at(at, exchanges, fastest, limits)
   (low, high) = offsets_at(at, exchanges, drift, limits)
+  proof envelope.drifts_between_leave_room(slowest, drift, fastest, exchanges, limits)
+  prove passing(lowest, at, slowest).explains(exchanges, limits)
+  prove passing(highest, at, fastest).explains(exchanges, limits)
+  prove passing((low + high) / 2, at, drift).explains(exchanges, limits)
   var offset = covering((low + high) / 2, lowest, highest, scaled_microsecond)
 
   // One exchange's quick request and another's quick reply can pin the line tighter than any one
