@@ -13,6 +13,12 @@ test "exchanges are grouped by device, and sorted by the reference's time" {
   expect devices["a"].exchanges.map(exchange => exchange.line) == [5, 2]
 }
 
+test "exchanges that tie on the reference's time are in the same order, whatever the rows' is" {
+  rows = ["a,1,5,5,3", "a,1,5,5,4", "a,2,5,5,3", "a,0,5,6,3"]
+  exchanges = read_log("{header}{rows.reversed().join("\n")}")["a"].exchanges
+  expect exchanges.map(exchange => exchange.line) == [5, 4, 3, 2]
+}
+
 test "columns are found by name, whatever their order, case and spacing" {
   devices = read_log("\u{feff}T4, note, t3, t2, t1, Device\r\n4, hi, 3, 2, 1, a\r\n")
   expect devices == read_log("{header}a,1,2,3,4")

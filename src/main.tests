@@ -194,6 +194,31 @@ test "the limits can be changed" with scenarios {
   })
 }
 
+test "devices are in byte order, from their first t2 to their last t3" with scenarios {
+  log = """
+    b,1,1,2,2.0000019
+    B,1,1,2,2.0000019
+    c,1,1,2,2.0000019
+    """
+  stdout = """
+    device  from  to  exchanges  offset_ms       ±ms  drift_ppm  ±ppm  best_rtt_ms
+    B          1   2          1     +0.001  1001.002    unknown     -        0.001
+    b          1   2          1     +0.001  1001.002    unknown     -        0.001
+    c          1   2          1     +0.001  1001.002    unknown     -        0.001
+
+    """
+  with_tool(() => { expect run_rows(log, "") == CommandResult { stdout } })
+}
+
+test "a suggested row marks its device, even if the name needs quotes" with scenarios {
+  log = stepped_log.trim_prefix("device,t1,t2,t3,t4\n").replace("fan", `"Fan, ""B"""`)
+  with_tool(() => {
+    (_, some(rest)) = run_rows(log, "").stdout.cut_text("--steps file: ") else panic("no row")
+    result = run_rows(log, rest.cut('\n').0)
+    expect result.exit_code == 0 and result.stderr == ""
+  })
+}
+
 test "a device's name can't send commands to the terminal" with scenarios {
   with_tool(() => {
     result = run_command("-", input: stepped_log.replace("fan", "f\u{1b}[2Jan"))

@@ -25,7 +25,20 @@ test "so is one whose round trip a step made look short" {
   expect split(exchanges, [moment(start + 2 * minute - 8 * millisecond)], limits).left_out == 1
 }
 
-test "so is one that rounding or drift could put on either side of the mark" {
+test "the reach is an exchange's own round trip, even a negative one, or else the median" {
+  mark = [moment(start + 2 * minute + 15 * second)]
+  var quick = TrueClock {}.each_minute(0, 5)
+  quick[0].device_receive += 20 * second
+  expect split(quick, mark, limits).left_out == 0
+  quick[2].device_receive -= 20 * second
+  expect split(quick, mark, limits).left_out == 1
+
+  var slow = List.filled_by(5, at => TrueClock {}.exchange(start + at * minute, 0, 20 * second))
+  slow[2] = TrueClock {}.exchange(start + 2 * minute, 0, 0)
+  expect split(slow, mark, limits).left_out == 1
+}
+
+test "an exchange that rounding or drift could put on either side of a mark is left out" {
   instant = [TrueClock {}.exchange(start, 0, 0)]
   rounded = Limits { ..limits, tolerance: millisecond }
   side = each(-1, 1)
@@ -89,6 +102,11 @@ test "a step forward, or one far back, costs no exchange that's clear of it" {
   })
 
   expect sizes(split(before + after, [moment(start + 19_500 * millisecond)], limits)) == [20, 20]
+}
+
+test "the nearest exchange is the witness, since drift blurs what a distant one shows" {
+  mark = moment(start + 499 * minute + each(second, 59 * second))
+  expect sizes(split(TrueClock {}.each_minute(0, 1000), [mark], limits)) == [500, 500]
 }
 
 // Marks in units of 10 s, so that they often overlap each other and the exchanges.

@@ -50,3 +50,19 @@ test "one delayed exchange long after the rest doesn't set the drift" {
   late = clock.exchange(start + 10_000 * minute, 2 * minute, 0)
   expect drift_ppb_of(clock.each_minute(0, 100) + [late]) == 20_000
 }
+
+test "delays that are spread through a long log don't move the drift" {
+  clock = TrueClock { drift_ppb: 20_000 }
+  exchanges = List.filled_by(640, at => {
+    delay = if at % 10 == 5 { second + at * millisecond } else { 0 }
+    clock.exchange(start + at * minute, 10 * millisecond + delay, 10 * millisecond)
+  })
+
+  expect drift_ppb_of(exchanges) == 20_000
+}
+
+test "two exchanges that rounding makes look instant don't set the drift" {
+  instant = TrueClock {}.exchange(start + 20 * minute, 0, 0)
+  rounded = TrueClock { offset: millisecond }.exchange(start + 20 * minute + second, 0, 0)
+  expect drift(TrueClock {}.each_minute(0, 20) + [instant, rounded], 2 * millisecond) == 0.0
+}

@@ -104,13 +104,19 @@ test "with every step marked, nothing is refused and every fit holds the truth" 
 }
 
 fn History.expect_steps_named(self) {
-  var suggested = List<Text>(), named = List<Text>()
+  var suggested = List<Text>(), named = List<Text>(), latest = (0, 0)
   for line in @report([]).lines() {
     words = line.words().list()
     if words is ["To", "mark", ..] { suggested.push(words[words.size - 1]) }
+    if words is ["Most", "likely", "between", likely_from, "and", likely_to, ..] {
+      expect latest.0 <= billionths(likely_from)
+        and billionths(likely_to.trim_suffix(",")) <= latest.1
+    }
+
     ["a:", "unmarked", "step", "between", from, "and", ending, ..] = words else continue
     to = ending.trim_suffix(",")
-    expect @steps.any(step => billionths(from) <= step.at <= billionths(to))
+    latest = (billionths(from), billionths(to))
+    expect @steps.any(step => latest.0 <= step.at <= latest.1)
     named.push("a,{from},{to}")
   }
 
@@ -130,4 +136,12 @@ test "each named interval holds a step, and marking those leaves nothing to refu
 
 test "so it does when a reference in whole seconds puts exchanges out of order" {
   make_history(0, 3, 2, -2015263).expect_steps_named()
+}
+
+test "the likely interval stays inside the named one, even where it has no witness" {
+  // The exchanges at 2 tie, so an interval that began with the second would reach back 5 s.
+  log = input.read_log("device,t1,t2,t3,t4\na,1,1,1,1\na,2,2,2,2\na,2,2,2,2\na,4,3,3,4\na,5,4,4,5")
+  suspect = Suspect { first: 1, likely_first: 2, last: 3 }
+  expect refusal("a", log["a"].exchanges, suspect, Limits { max_drift: 0, tolerance: 0 })
+    .contains("between 2 and 3 (lines 3 and 5)\n  Most likely between 2 and 3 (lines 4 and 5).")
 }

@@ -20,6 +20,11 @@ test "each of several steps is named" {
   expect find_suspects(exchanges, limits) == [between(4, 5), between(11, 12)]
 }
 
+test "steps with no exchange between their intervals are one suspect" {
+  exchanges = ahead(0, 0, 5) + ahead(second, 5, 7) + ahead(0, 7, 12)
+  expect find_suspects(exchanges, limits) == [between(4, 7)]
+}
+
 test "a small step takes more exchanges to show, and is still placed" {
   exchanges = ahead(0, 0, 50) + ahead(26 * millisecond, 50, 100)
   expect find_suspects(exchanges, limits) == [Suspect { first: 45, likely_first: 49, last: 50 }]
