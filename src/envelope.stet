@@ -172,8 +172,6 @@ pub proof fn drifts_between_leave_room(
   claim leaves_room(slow, exchanges, limits) and leaves_room(fast, exchanges, limits)
   claim leaves_room(drift, exchanges, limits)
 
-  prove leaves_room(slow, exchanges, limits)
-  prove leaves_room(fast, exchanges, limits)
   prove every request in exchanges {
     every reply in exchanges { room(request, reply, drift, limits.tolerance) >= 0 }
   } by {

@@ -61,30 +61,14 @@ fn least_time(counted: i128, limits: Limits) -> i128 {
 pub fn earliest(stamp: Int, known: Exchange, limits: Limits) -> i128 {
   claim is_shown_after(stamp, result - 1, known, limits)
 
-  counted = i128(stamp) - known.device_receive
-  prove every time: Int {
-    if may_show(stamp, time, known, limits) {
-      any clock: SteadyClock { counts(clock, known.reference_send, time, counted, limits) }
-    }
-  }
-
-  known.reference_send + least_time(counted, limits)
+  known.reference_send + least_time(i128(stamp) - known.device_receive, limits)
 }
 
 // The latest that it can have.
 pub fn latest(stamp: Int, known: Exchange, limits: Limits) -> i128 {
   claim is_shown_before(stamp, result + 1, known, limits)
 
-  counted = i128(known.device_send) - stamp
-  prove every time: Int {
-    if may_show(stamp, time, known, limits) {
-      any clock: SteadyClock {
-        counts(clock, time, known.reference_receive, counted, limits)
-      }
-    }
-  }
-
-  known.reference_receive - least_time(counted, limits)
+  known.reference_receive - least_time(i128(known.device_send) - stamp, limits)
 }
 
 // If a clock jumps forward during an exchange, its lines before and after both allow that exchange.

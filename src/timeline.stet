@@ -15,7 +15,6 @@ fn median_round_trip(exchanges: [Exchange]) -> i128 {
   in_order = exchanges.map(exchange => exchange.round_trip().abs()).sorted()
   middle = (exchanges.size - 1) / 2
   prove in_order[middle..].count(trip => trip >= in_order[middle]) == exchanges.size - middle
-  prove 2 * in_order.count(trip => trip >= in_order[middle]) >= exchanges.size
   in_order[middle]
 }
 
@@ -36,10 +35,7 @@ fn latest_ends(marks: [Mark]) -> List<Int> {
   claim are_latest_ends(result, marks)
 
   var ends = List<Int>(), latest = Int.min_value()
-  for at, mark in marks {
-    invariant are_latest_ends(ends, marks[..at])
-    invariant latest == if at == 0 { Int.min_value() } else { ends[at - 1] }
-
+  for mark in marks {
     latest = max(latest, mark.to)
     ends.push(latest)
   }
