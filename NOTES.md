@@ -4,7 +4,7 @@
 - **Is a clock whose drift changes refused?** The spec refuses steps, and says nothing of a clock that bends. The two can't always be told apart, and one line would misreport either, so both are refused and the message names both causes. `--tolerance` lets the user accept some wander.
 - **How fast may a clock drift?** Without a limit, any two exchanges fit a line, however large the step between them. The default is NTP's 500 ppm, and `--max-drift` changes it.
 - **Does a step refuse the whole run?** It refuses only the stretch that holds it. Other devices, and the same device beyond a mark, are still fitted.
-- **How long a trip can a step back hide?** A clock that goes back during an exchange takes as much off its round trip, so no log can rule out a delay that matches the step. Rules 4 and 5 assume that such a trip took at most 5 s, unless the exchange is the nearest one to the step and there's another just beyond it. To allow for a longer one, widen the mark.
+- **How long a trip can a step back hide?** A clock that goes back during an exchange takes as much off its round trip, so no log can rule out a delay that matches the step. Rules 2, 4 and 5 assume that the device had no other exchange under way then, and that the trip took at most 5 s, unless the exchange is the nearest one to the step and there's another just beyond it. To allow for more, widen the mark.
 
 ## Rules that must always hold
 1. A slow network is never called a step, however long or lopsided its delays.

@@ -49,17 +49,37 @@ A *steady* clock's offset is a straight line, no steeper than `--max-drift`. No 
 
 A step that's smaller than the round trip can look just like a change in delay, and one in a long gap between exchanges can look like drift. No test can see those, and the uncertainty assumes that there are none, so mark the steps that you know of.
 
+A step *back* during an exchange takes as much off its round trip, so it can hide a delay. An exchange on the other side of the step says what the clock read there, and so shows whether that may have happened. That decides what's left out near a mark, and how far a named interval reaches. Where there's no such exchange, a hidden trip is taken to last at most 5 s. If yours can be longer, widen the mark.
+
 ## What's proved
-These hold for any timestamps, and any steady clock whose drift is a whole number of parts in 10^18.
-- A slow network is never called a step. The exchanges between two marks are fitted if a steady clock could have produced them, with any delays, and are refused otherwise.
-- That clock's true offset and drift are within the uncertainty, after rounding to the printed digits.
-- The offset's uncertainty is at least half the fastest round trip.
-- A refusal names at least one run of exchanges, and no steady clock explains any run that it names.
-- The reference handled all of a fit's exchanges before a mark, or all of them after it.
+These hold for any timestamps, marks and limits, and any steady clock whose drift is a whole number of parts in 10^18. They start from the files and options as they were read, and end at the numbers that are handed over to be printed.
+
+**Which exchanges, and which limits**
+- Each device is judged with its own marks, and with `--max-drift` and `--tolerance` as you gave them. The default tolerance covers timestamps that were rounded down or to the nearest unit.
+- Only a mark splits a device's exchanges. Each is in exactly one stretch, or is counted as left out.
+- An exchange is left out only if it's near a mark, or is the next one beyond those that are. Near means within 5 s, the median round trip or twice the exchange's length, whichever is longest, plus rounding.
+
+**A fit**
+- A slow network is never called a step. A stretch is fitted if a steady clock could have produced it, with any delays, and is refused otherwise.
+- That clock's true drift, and its offset at the time in `to`, are within the uncertainty, after rounding to the printed digits. The drift is `unknown` only if every exchange has the same t2 and t3.
+- The offset's uncertainty is at least half the fastest round trip. Neither uncertainty is wider than it has to be to reach that, and every such clock, from the estimate.
+- The estimate is itself such a clock, to its last digit. So delayed exchanges can't drag it anywhere that the others rule out.
+
+**Steps**
+- No fit crosses a mark. All of its exchanges were over before the mark, or all began after it, from the request leaving to the reply arriving.
+- A refusal names at least one run of exchanges, and no steady clock explains any run that it names. The whole run was under way within the times that the message opens with, so those hold a step.
+
+Those last two hold for any delay if the clock didn't go back during an exchange, and ran at half speed or more. If it did go back, no log can rule out every hidden delay, and they hold only if:
+- the hidden trip took at most 5 s,
+- the device had no other exchange under way, and
+- there was no second step between that exchange and its neighbor, other than one with its own mark.
 
 ## What's only tested
-- Reading the files and options, the default tolerance, printing the report and the exit codes.
-- That delayed exchanges don't drag the estimate, and that the uncertainty is no wider than it should be.
+- Reading the files and options, including the finest digit that the default tolerance starts from.
+- Writing numbers as digits, laying out the report, the row suggested for the steps file, and the exit codes.
+- That a hidden trip of over 5 s is caught too, if it's the nearest exchange to the step and there's another just beyond it. So are several shorter ones that overlap at a mark.
+- Exactly which exchanges near a mark are kept.
+- That delayed exchanges don't move the estimate among the lines that pass.
 - That every step that shows is named, that the named intervals are narrow, and the "most likely" interval inside one.
-- Which exchanges are left out near a mark, and that all the others are used.
+- The whole report, against simulated clocks with known steps, delays and rounding. No real device's log has been tried.
 - That no input makes it panic. A million exchanges take a second or two, and about 130 MB.
