@@ -52,7 +52,7 @@ A step that's smaller than the round trip can look just like a change in delay, 
 A step *back* during an exchange takes as much off its round trip, so it can hide a delay. An exchange on the other side of the step says what the clock read there, and so shows whether that may have happened. That decides what's left out near a mark, and how far a named interval reaches. Where there's no such exchange, a hidden trip is taken to last at most 5 s. If yours can be longer, widen the mark.
 
 ## What's proved
-These hold for any timestamps, marks and limits, and any steady clock whose drift is a whole number of parts in 10^18. They start from the files and options as they were read, and end at the numbers that are handed over to be printed.
+These hold for any timestamps, marks and limits, and any steady clock whose drift is a whole number of parts in 10^18. They start from the files and options as they were read, and end where the report is laid out.
 
 **Which exchanges, and which limits**
 - Each device is judged with its own marks, and with `--max-drift` and `--tolerance` as you gave them. The default tolerance covers timestamps that were rounded down or to the nearest unit.
@@ -62,7 +62,7 @@ These hold for any timestamps, marks and limits, and any steady clock whose drif
 **A fit**
 - A slow network is never called a step. A stretch is fitted if a steady clock could have produced it, with any delays, and is refused otherwise.
 - That clock's true drift, and its offset at the time in `to`, are within the uncertainty, after rounding to the printed digits. The drift is `unknown` only if every exchange has the same t2 and t3.
-- The offset's uncertainty is at least half the fastest round trip. Neither uncertainty is wider than it has to be to reach that, and every such clock, from the estimate.
+- The offset's uncertainty is at least half the fastest round trip. Beyond that, neither uncertainty is wider than it has to be to reach every such clock from the estimate.
 - The estimate is itself such a clock, to its last digit. So delayed exchanges can't drag it anywhere that the others rule out.
 
 **Steps**
