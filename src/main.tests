@@ -184,6 +184,19 @@ test "a reference in whole seconds leaves the truth within the uncertainty" with
   })
 }
 
+test "a clock that wanders within --tolerance is within the uncertainty" with scenarios {
+  // Each trip takes 1 ms. The clock is 50 ms ahead, then 50 ms behind, and then 50 ms ahead again.
+  log = """
+    device,t1,t2,t3,t4
+    a,1000.049,1000,1000,1000.051
+    a,1999.949,2000,2000,1999.951
+    a,3000.049,3000,3000,3000.051
+    """
+  with_tool(() => {
+    expect run_command("- --tolerance 50", input: log).stdout.contains(" 3      0.000  53.000 ")
+  })
+}
+
 test "the limits can be changed" with scenarios {
   with_tool(() => {
     expect run_command("steady.csv --max-drift 39.9").stdout.contains("over 39.9 ppm")
