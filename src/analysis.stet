@@ -49,6 +49,7 @@ pub fn analyze(name: Str, device: Device, marked: [Mark], settings: Settings) ->
   claim result.device == name
   claim result.limits.max_drift == settings.max_drift
   claim result.limits.tolerance == (settings.tolerance else device.rounding(settings.max_drift))
+  claim result.limits.wander == (settings.tolerance else 0)
   claim every stretch in result.stretches {
     stretch.outcome.is_right(stretch.exchanges, result.limits)
   }
@@ -66,7 +67,7 @@ pub fn analyze(name: Str, device: Device, marked: [Mark], settings: Settings) ->
   )
 
   tolerance = settings.tolerance else device.rounding(settings.max_drift)
-  limits = Limits { max_drift: settings.max_drift, tolerance }
+  limits = Limits { max_drift: settings.max_drift, tolerance, wander: settings.tolerance else 0 }
   parts = marks.split(device.exchanges, marked, limits)
   stretches =
     parts.stretches.map(exchanges => Stretch { exchanges, outcome: judge(exchanges, limits) })

@@ -29,11 +29,13 @@ spec fn Estimate.needs_all(self, truth: Int, unit: Int) -> Bool {
   @error(truth, unit) > (@uncertainty - 1) * unit
 }
 
-// Any clock that could have produced the exchanges, with any delays, is within the uncertainty.
+// Any clock that could have produced the exchanges, with any delays, is within the uncertainty,
+// wherever it has wandered to from its line.
 pub spec fn Fit.is_honest(self, exchanges: [Exchange], limits: Limits) -> Bool {
   every clock: SteadyClock {
     if clock.explains(exchanges, limits) {
-      @offset.covers(clock.offset(@at), 1000 * scale)
+      @offset.covers(clock.offset(@at) - limits.wander * scale, 1000 * scale)
+        and @offset.covers(clock.offset(@at) + limits.wander * scale, 1000 * scale)
         and if @drift is some(drift) { drift.covers(clock.drift, scale / 1_000_000_000) }
     }
   }
@@ -55,7 +57,9 @@ pub spec fn Fit.is_possible(self, exchanges: [Exchange], limits: Limits) -> Bool
 // offset's would be under half the fastest round trip.
 pub spec fn Fit.is_tight(self, exchanges: [Exchange], limits: Limits) -> Bool {
   (2 * 1000 * (@offset.uncertainty - 1) < @best_round_trip or any clock: SteadyClock {
-    clock.explains(exchanges, limits) and @offset.needs_all(clock.offset(@at), 1000 * scale)
+    clock.explains(exchanges, limits)
+      and (@offset.needs_all(clock.offset(@at) - limits.wander * scale, 1000 * scale)
+        or @offset.needs_all(clock.offset(@at) + limits.wander * scale, 1000 * scale))
   })
     and if @drift is some(drift) {
       any clock: SteadyClock {
