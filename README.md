@@ -38,7 +38,7 @@ The log is a CSV file, or `-` for standard input, with the header `device,t1,t2,
 |-|-|
 | `--steps FILE` | Known steps, as CSV with the header `device,from,to`, in the reference's time. Leave `to` empty if you know the moment. Exchanges that may overlap a mark are left out, and counted. |
 | `--max-drift PPM` | The fastest that a clock can drift. The default is 500. |
-| `--tolerance MS` | How far a timestamp may be from a straight line. It widens the uncertainty. The default allows only for rounding: one unit in the last digit of the device's timestamps, plus one in the reference's, so 2 ms for a log in milliseconds. If the device's are far finer, it also covers the drift in one of the reference's units. Raise it for clocks that wander with temperature, or that tick more coarsely than they're logged. |
+| `--tolerance MS` | How far a timestamp may be from a straight line. One that you give is also added to the offset's ±, since the clock may be that far off its line. The default allows only for rounding: one unit in the last digit of the device's timestamps, plus one in the reference's, so 2 ms for a log in milliseconds. If the device's are far finer, it also covers the drift in one of the reference's units. Raise it for clocks that wander with temperature, or that tick more coarsely than they're logged. |
 
 ## Method
 A *steady* clock's offset is a straight line, no steeper than `--max-drift`. No message arrives before it's sent, so each request puts a floor under that line and each reply a ceiling over it, and delay only moves them apart.

@@ -184,7 +184,10 @@ pub fn fit(exchanges: [Exchange], limits: Limits) -> Fit? {
   prove passing(lowest, at, slowest).explains(exchanges, limits)
   prove passing(highest, at, fastest).explains(exchanges, limits)
   prove passing((low + high) / 2, at, drift).explains(exchanges, limits)
-  var offset = covering((low + high) / 2, lowest, highest, scaled_microsecond)
+
+  // Those are the lines, and the clock itself may be off its line at that moment.
+  wander = i128(limits.wander) * scale
+  var offset = covering((low + high) / 2, lowest - wander, highest + wander, scaled_microsecond)
 
   // One exchange's quick request and another's quick reply can pin the line tighter than any one
   // round trip does. The spec doesn't let the report say so.

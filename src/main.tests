@@ -201,7 +201,7 @@ test "the limits can be changed" with scenarios {
   with_tool(() => {
     expect run_command("steady.csv --max-drift 39.9").stdout.contains("over 39.9 ppm")
     expect run_command("steady.csv --max-drift 40").exit_code == 0
-    expect run_command("steady.csv --tolerance 1.5").stdout.contains("+2100.000  11.500")
+    expect run_command("steady.csv --tolerance 1.5").stdout.contains("+2100.000  13.000")
     expect run_command("steady.csv --tolerance=-1").exit_code == 2
     expect run_command("steady.csv --max-drift 1000001").exit_code == 2
   })
