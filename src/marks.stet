@@ -45,8 +45,16 @@ spec fn is_alone_between(
   }
 }
 
+// No mark is within 5 s of it, so it wasn't under way at a step, whatever else was.
+spec fn is_settled(one: Exchange, marks: [Mark], limits: Limits) -> Bool {
+  margin = limits.tolerance + 5 * second
+  every mark in marks {
+    mark.to < one.reference_receive - margin or mark.from > one.reference_send + margin
+  }
+}
+
 // Even if the clock went back, the request left after the marks before it. Either they're over 5 s
-// earlier, or an exchange from just before the last of them shows it.
+// earlier, or a settled exchange from just before the last of them shows it.
 spec fn request_is_clear(one: Exchange, log: [Exchange], marks: [Mark], limits: Limits) -> Bool {
   (every mark in marks {
     is_before(one, mark, limits) or mark.to < one.reference_receive - limits.tolerance - 5 * second
@@ -54,6 +62,7 @@ spec fn request_is_clear(one: Exchange, log: [Exchange], marks: [Mark], limits: 
     or any mark in marks {
       any earlier in log {
         is_alone_between(mark, earlier, one, marks, limits)
+          and is_settled(earlier, marks, limits)
           and setback.left_after(one, mark.to, earlier, limits)
       }
     }
@@ -67,6 +76,7 @@ spec fn reply_is_clear(one: Exchange, log: [Exchange], marks: [Mark], limits: Li
     or any mark in marks {
       any later in log {
         is_alone_between(mark, one, later, marks, limits)
+          and is_settled(later, marks, limits)
           and setback.returned_before(one, mark.from, later, limits)
       }
     }

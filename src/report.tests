@@ -33,29 +33,47 @@ fn rounded_down(time: Int, places: Int) -> Text {
   fixed_point(time / 10.pow(9 - places), places)
 }
 
-// The device does one exchange at a time, and no trip takes over 5 s. A step may come in any leg of
-// any `spacing`th exchange: the wait before it, the request, the reference's turn or the reply.
-fn make_history(drift_ppb: Int, step_count: Int, spacing: Int, seed: Int) -> History {
-  var rng = random.new(seed), times: List<Int> = [start]
+// Whether a device waits for each reply, or may have several exchanges under way.
+type Pace = in_turn | overlapping
+
+// For each exchange, the times that bound its four legs: the wait before it, the request, the
+// reference's turn and the reply. No trip takes over 5 s.
+fn make_legs(pace: Pace, edit rng: random.Rng) -> List<List<Int>> {
+  var legs = List<List<Int>>(), ready = start
   longest_wait = 10.pow(8 + rng.below(5))
   for _ in 0..exchange_count {
+    var times: List<Int> = [ready]
     for most in [longest_wait, 5 * second, second, 5 * second] {
-      times.push(times[times.size - 1] + up_to(most, edit rng))
+      // Overlaps need waits and trips that are both near their limits.
+      is_long = pace == :overlapping and rng.below(2) == 0
+      length = if is_long { rng.below(most + 1) } else { up_to(most, edit rng) }
+      times.push(times[times.size - 1] + length)
     }
+
+    ready = if pace == :in_turn { times[4] } else { times[1] }
+    legs.push(times)
   }
 
+  legs
+}
+
+// A step may come in any leg of any `spacing`th exchange.
+fn make_history(pace: Pace, drift_ppb: Int, step_count: Int, spacing: Int, seed: Int) -> History {
+  var rng = random.new(seed)
+  legs = make_legs(pace, edit rng)
   var history = History { clock: TrueClock { drift_ppb }, steps: [], log: "device,t1,t2,t3,t4\n" }
   var stepped = Set<Int>()
   for _ in 0..step_count {
     at = spacing * rng.below(exchange_count / spacing)
     if spacing > 1 and stepped.has(at) { continue }
     stepped.add(at)
-    leg = 4 * at + rng.below(4)
-    history.steps.push(step_during(times[leg], times[leg + 1], edit rng))
+    leg = rng.below(4)
+    history.steps.push(step_during(legs[at][leg], legs[at][leg + 1], edit rng))
   }
 
   (device_places, reference_places) = (3 * rng.below(4), 3 * rng.below(4))
-  for four in times[1..].chunks(4) {
+  for times in legs {
+    four = times[1..]
     t1 = rounded_down(four[0] + history.offset_at(four[0]), device_places)
     t4 = rounded_down(four[3] + history.offset_at(four[3]), device_places)
     (t2, t3) = (rounded_down(four[1], reference_places), rounded_down(four[2], reference_places))
@@ -99,7 +117,7 @@ test "with every step marked, nothing is refused and every fit holds the truth" 
   step_count: StepCount,
   seed: Int,
 ) {
-  history = make_history(drift_ppb, step_count, 1, seed)
+  history = make_history(each(Pace.all), drift_ppb, step_count, 1, seed)
   history.expect_truthful(history.report(history.steps.map(step => "a,{seconds.format(step.at)},")))
 }
 
@@ -131,11 +149,11 @@ test "each named interval holds a step, and marking those leaves nothing to refu
   step_count: StepCount,
   seed: Int,
 ) {
-  make_history(drift_ppb, step_count, 2, seed).expect_steps_named()
+  make_history(:in_turn, drift_ppb, step_count, 2, seed).expect_steps_named()
 }
 
 test "so it does when a reference in whole seconds puts exchanges out of order" {
-  make_history(0, 3, 2, -2015263).expect_steps_named()
+  make_history(:in_turn, 0, 3, 2, -2015263).expect_steps_named()
 }
 
 test "the likely interval stays inside the named one, even where it has no witness" {
