@@ -119,17 +119,18 @@ test "a request that was traveling when the clock went back isn't fitted" with s
 }
 
 test "nor is one that another exchange overtook" with scenarios {
-  // The last request left at 99, and the clock went back 1405 ms at 100.
+  // The last request left at 99, and the clock went back 1405 ms at 100. It's the only exchange
+  // after the mark, so nothing clears the one at 99.5 either.
   log = """
     a,89.990000,90.000000,90,90.010
     a,99.490,99.5,99.5,99.510
     a,99.000,100.4,100.4,99.005
     """
   stdout = """
-    device  from    to  exchanges  offset_ms     ±ms  drift_ppm     ±ppm  best_rtt_ms
-    a         90  99.5          2      0.000  10.002      0.000  500.000       20.000
+    device  from  to  exchanges  offset_ms     ±ms  drift_ppm  ±ppm  best_rtt_ms
+    a         90  90          1      0.000  10.002    unknown     -       20.000
 
-    a: left out 1 exchange that may overlap a marked step
+    a: left out 2 exchanges that may overlap a marked step
 
     """
   with_tool(() => { expect run_rows(log, "a,100,") == CommandResult { stdout } })

@@ -2,15 +2,21 @@
 //
 // A clock that goes back during an exchange takes as much off its round trip, so a slow exchange
 // can look fast, and nothing in its own timestamps shows it. An exchange from the other side of the
-// step, a *witness*, can: it says what the clock read there.
+// step, a *witness*, can: it says what the clock read there. A device may have several exchanges
+// under way, so a witness has to be far enough from the step to have missed it.
 import ./envelope { Limits }
 import ./exchange { Exchange }
 import ./flight
 import ./seconds { second }
 
 // Some limit is needed, since any trip at all could be hidden by a step that's just as large. It
-// doesn't apply to the exchange that's nearest to a step, if that has a witness.
+// doesn't apply to the exchange that's nearest to a step, if that has a neighbor beyond it.
 pub const longest_hidden_trip = 5 * second
+
+// No hidden trip reaches from the one time to the other.
+pub fn are_far_apart(earlier: i128, later: i128, limits: Limits) -> Bool {
+  later - earlier > i128(limits.tolerance) + longest_hidden_trip
+}
 
 // The clock that `earlier` shows didn't send this request between that exchange and `time`.
 pub spec fn left_after(exchange: Exchange, time: Int, earlier: Exchange, limits: Limits) -> Bool {
@@ -41,28 +47,36 @@ pub fn latest_receipt(exchange: Exchange, later: Exchange, limits: Limits) -> i1
   flight.latest(exchange.device_receive, later, limits)
 }
 
-// One end of a stretch, where it meets a mark.
+// One end of a stretch, where it meets a mark. Only exchanges up to the next mark are beyond it.
 pub data Border {
-  time: Int,           // the mark's end that's nearer to the stretch
-  nearest: Int,        // when the reference received the stretch's exchange that's nearest to it
-  witness: Exchange?,  // the nearest one beyond it, unless another mark comes first
+  time: Int,            // the mark's end that's nearer to the stretch
+  nearest: Int,         // when the reference received the stretch's exchange that's nearest to it
+  neighbor: Exchange?,  // the nearest one beyond it, which may have been under way at the step too
+  witness: Exchange?,   // the nearest one beyond it that's too far from any mark for that
 }
 
 // Whether a step back, before the stretch, may have come while this request was traveling.
 pub fn Border.may_catch_request(self, exchange: Exchange, limits: Limits) -> Bool {
-  is_close =
-    i128(exchange.reference_receive) - @time <= i128(limits.tolerance) + longest_hidden_trip
-  earlier = @witness else return is_close
-  (is_close or exchange.reference_receive == @nearest)
-    and earliest_send(exchange, earlier, limits) is some(sent)
-    and sent <= @time
+  is_close = not are_far_apart(@time, exchange.reference_receive, limits)
+  (is_close and (@witness is none or @may_send_before(exchange, @witness, limits)))
+    or (exchange.reference_receive == @nearest and @may_send_before(exchange, @neighbor, limits))
 }
 
 // Whether a step back, after the stretch, may have come while this reply was traveling.
 pub fn Border.may_catch_reply(self, exchange: Exchange, limits: Limits) -> Bool {
-  is_close = i128(@time) - exchange.reference_send <= i128(limits.tolerance) + longest_hidden_trip
-  later = @witness else return is_close
-  (is_close or exchange.reference_receive == @nearest)
+  is_close = not are_far_apart(exchange.reference_send, @time, limits)
+  (is_close and (@witness is none or @may_receive_after(exchange, @witness, limits)))
+    or (exchange.reference_receive == @nearest and @may_receive_after(exchange, @neighbor, limits))
+}
+
+fn Border.may_send_before(self, exchange: Exchange, beyond: Exchange?, limits: Limits) -> Bool {
+  beyond is some(earlier)
+    and earliest_send(exchange, earlier, limits) is some(sent)
+    and sent <= @time
+}
+
+fn Border.may_receive_after(self, exchange: Exchange, beyond: Exchange?, limits: Limits) -> Bool {
+  beyond is some(later)
     and latest_receipt(exchange, later, limits) is some(received)
     and received >= @time
 }

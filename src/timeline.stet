@@ -115,6 +115,16 @@ fn Timeline.group(self) -> Groups {
   groups
 }
 
+// Whether an exchange that came after this many marks is far from all of them.
+fn Timeline.can_witness(self, exchange: Exchange, passed: Int) -> Bool {
+  require 0 <= passed <= @marks.size
+  claim if result { is_settled(exchange, @marks, @limits) }
+
+  (passed == 0 or setback.are_far_apart(@ends[passed - 1], exchange.reference_receive, @limits))
+    and (passed == @marks.size
+      or setback.are_far_apart(exchange.reference_send, @marks[passed].from, @limits))
+}
+
 // Where a group meets the marks before it, if there are any.
 fn Timeline.start_of(self, groups: Groups, passed: Int) -> Border? {
   proved require @has_grouped(groups) and groups.has(passed)
@@ -130,9 +140,10 @@ fn Timeline.start_of(self, groups: Groups, passed: Int) -> Border? {
   }
 
   if passed == 0 { return none }
-  witness = groups.get(passed - 1)?.last()
+  neighbor = groups.get(passed - 1)?.last()
+  witness = groups.get(passed - 1)?.last_where(one => @can_witness(one, passed - 1))
   prove if witness is some(earlier) {
-    @log.has(earlier) and every one in groups[passed] {
+    @log.has(earlier) and is_settled(earlier, @marks, @limits) and every one in groups[passed] {
       is_alone_between(@marks[passed - 1], earlier, one, @marks, @limits)
     }
   }
@@ -154,7 +165,7 @@ fn Timeline.start_of(self, groups: Groups, passed: Int) -> Border? {
   }
 
   prove any mark in @marks { mark.to == @ends[passed - 1] }
-  Border { time: @ends[passed - 1], nearest, witness }
+  Border { time: @ends[passed - 1], nearest, neighbor, witness }
 }
 
 // Where it meets the marks after it.
@@ -173,9 +184,10 @@ fn Timeline.end_of(self, groups: Groups, passed: Int) -> Border? {
 
   if passed == @marks.size { return none }
   group = groups[passed]
-  witness = groups.get(passed + 1)?.first()
+  neighbor = groups.get(passed + 1)?.first()
+  witness = groups.get(passed + 1)?.first_where(one => @can_witness(one, passed + 1))
   prove if witness is some(later) {
-    @log.has(later) and every one in group {
+    @log.has(later) and is_settled(later, @marks, @limits) and every one in group {
       is_alone_between(@marks[passed], one, later, @marks, @limits)
     }
   }
@@ -187,7 +199,7 @@ fn Timeline.end_of(self, groups: Groups, passed: Int) -> Border? {
     }
   }
 
-  Border { time: @marks[passed].from, nearest, witness }
+  Border { time: @marks[passed].from, nearest, neighbor, witness }
 }
 
 // One group, without the exchanges whose delay a step back may have hidden.
