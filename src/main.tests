@@ -186,6 +186,18 @@ test "the named interval holds a step that came while a request was traveling" w
   })
 }
 
+test "so it does if another exchange came and went while a reply was traveling" with scenarios {
+  // The second reply arrived at 102, and the clock went back 3 s at 101.5.
+  log = """
+    a,79.990,80.000,80.000,80.010
+    a,99.990,100,100,99.000
+    a,100.490,100.5,100.5,100.510
+    """
+  with_tool(() => {
+    expect run_rows(log, "").stdout.contains(" and 105.002, during the exchange")
+  })
+}
+
 test "rounded timestamps on a fast network aren't called a step" with scenarios {
   // The offset is a steady half a millisecond, which rounds either way.
   log = "device,t1,t2,t3,t4\na,1.000,1.000,1.000,1.000\na,2.001,2.000,2.000,2.001\na,3,3,3,3"
