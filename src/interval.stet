@@ -36,6 +36,32 @@ spec fn holds_reply(interval: Mark, log: [Exchange], at: Int, limits: Limits) ->
       and flight.is_shown_before(one.device_receive, interval.to + 1, log[at + 1], limits))
 }
 
+// No step came while both were under way, if each trip took at most 5 s.
+spec fn ends_long_before(a: Exchange, b: Exchange, limits: Limits) -> Bool {
+  a.reference_send + 2 * (limits.tolerance + 5 * second) < b.reference_receive
+}
+
+// If exchanges overlap, any in the run can hide a delay, and a neighbor may have been caught by the
+// same step. So the interval reaches 5 s past this one, unless one that's far from the whole run
+// shows that it needn't.
+spec fn holds_hidden_trips(
+  interval: Mark,
+  one: Exchange,
+  run: [Exchange],
+  log: [Exchange],
+  limits: Limits,
+) -> Bool {
+  margin = limits.tolerance + 5 * second
+  (interval.from <= max(one.reference_receive - margin, Int.min_value()) or any earlier in log {
+    (every other in run { ends_long_before(earlier, other, limits) })
+      and setback.left_after(one, interval.from - 1, earlier, limits)
+  })
+    and (interval.to >= min(one.reference_send + margin, Int.max_value()) or any later in log {
+      (every other in run { ends_long_before(other, later, limits) })
+        and setback.returned_before(one, interval.to + 1, later, limits)
+    })
+}
+
 pub spec fn holds_run(
   interval: Mark,
   log: [Exchange],
@@ -45,6 +71,9 @@ pub spec fn holds_run(
 ) -> Bool {
   0 <= first <= last < log.size
     and (every at in first..last + 1 { holds(interval, log[at], limits) })
+    and (every one in log[first..last + 1] {
+      holds_hidden_trips(interval, one, log[first..last + 1], log, limits)
+    })
     and holds_request(interval, log, first, limits)
     and holds_reply(interval, log, last, limits)
 }
