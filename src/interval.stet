@@ -6,7 +6,7 @@ import ./fit { microsecond }
 import ./flight
 import ./marks { Mark }
 import ./seconds { second }
-import ./setback { longest_hidden_trip }
+import ./setback { are_far_apart, longest_hidden_trip }
 
 // The whole exchange was inside the interval, unless the clock went back during it.
 spec fn holds(interval: Mark, one: Exchange, limits: Limits) -> Bool {
@@ -93,10 +93,70 @@ fn rounded_out(from: i128, to: i128) -> Mark {
 // Exchanges that tie on the reference's clock may be in the wrong order, so neither is a witness.
 fn precedes(a: Exchange, b: Exchange) -> Bool { a.reference_send < b.reference_receive }
 
-// The interval of the exchanges from position `first` to `last`, inclusive.
-pub fn of_run(log: [Exchange], first: Size, last: Size, limits: Limits) -> Mark {
+// The nearest exchange that was over before any request of the run can have left.
+fn witness_before(run: [Exchange], log: [Exchange], limits: Limits) -> Exchange? {
+  require not run.is_empty()
+  claim if result is some(earlier) {
+    log.has(earlier) and every other in run { ends_long_before(earlier, other, limits) }
+  }
+
+  start = run.map(one => one.reference_receive).min() else panic("the run isn't empty")
+  sent = i128(start) - limits.tolerance - longest_hidden_trip
+  log[..log.partition_point(one => one.reference_receive < sent - longest_hidden_trip)].last_where(
+    one => are_far_apart(one.reference_send, sent, limits)
+  )
+}
+
+// The nearest that began after all of the run's replies must have arrived.
+fn witness_after(run: [Exchange], log: [Exchange], limits: Limits) -> Exchange? {
+  require not run.is_empty()
+  claim if result is some(later) {
+    log.has(later) and every other in run { ends_long_before(other, later, limits) }
+  }
+
+  received = i128(exchange.last_reply(run)) + limits.tolerance + longest_hidden_trip
+  log[
+    log.partition_point(one => one.reference_receive < received + longest_hidden_trip)..
+  ].first_where(one => are_far_apart(received, one.reference_receive, limits))
+}
+
+// The earliest that a request can have left, if a step back hid its trip.
+fn hidden_send(one: Exchange, witness: Exchange?, limits: Limits) -> i128 {
+  longest = i128(one.reference_receive) - limits.tolerance - longest_hidden_trip
+  earlier = witness else return longest
+  max(longest, setback.earliest_send(one, earlier, limits) else i128(one.reference_receive))
+}
+
+fn hidden_receipt(one: Exchange, witness: Exchange?, limits: Limits) -> i128 {
+  longest = i128(one.reference_send) + limits.tolerance + longest_hidden_trip
+  later = witness else return longest
+  min(longest, setback.latest_receipt(one, later, limits) else i128(one.reference_send))
+}
+
+// When the run was under way, if a step back hid up to 5 s of any of its trips.
+fn of_hidden_trips(run: [Exchange], log: [Exchange], limits: Limits) -> Mark {
+  require not run.is_empty()
+  claim every one in run { holds_hidden_trips(result, one, run, log, limits) }
+
+  (earlier, later) = (witness_before(run, log, limits), witness_after(run, log, limits))
+  var from = i128(run[0].reference_receive), to = i128(run[0].reference_send)
+  for at, one in run {
+    invariant every done in run[..at] {
+      from <= hidden_send(done, earlier, limits) and to >= hidden_receipt(done, later, limits)
+    }
+
+    from = min(from, hidden_send(one, earlier, limits))
+    to = max(to, hidden_receipt(one, later, limits))
+  }
+
+  rounded_out(from, to)
+}
+
+// When the run was under way, by its own timestamps and those of the neighbor at each end.
+fn of_timestamps(log: [Exchange], first: Size, last: Size, limits: Limits) -> Mark {
   require first <= last < log.size
-  claim holds_run(result, log, first, last, limits)
+  claim holds_request(result, log, first, limits) and holds_reply(result, log, last, limits)
+  claim every at in first..last + 1 { holds(result, log[at], limits) }
 
   margin = i128(limits.tolerance)
   sent = if first > 0 and precedes(log[first - 1], log[first]) {
@@ -120,4 +180,17 @@ pub fn of_run(log: [Exchange], first: Size, last: Size, limits: Limits) -> Mark 
   }
 
   rounded_out(from, to)
+}
+
+fn covering(a: Mark, b: Mark) -> Mark { Mark { from: min(a.from, b.from), to: max(a.to, b.to) } }
+
+// The interval of the exchanges from position `first` to `last`, inclusive.
+pub fn of_run(log: [Exchange], first: Size, last: Size, limits: Limits) -> Mark {
+  require first <= last < log.size
+  claim holds_run(result, log, first, last, limits)
+
+  covering(
+    of_timestamps(log, first, last, limits),
+    of_hidden_trips(log[first..last + 1], log, limits),
+  )
 }

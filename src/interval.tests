@@ -34,6 +34,16 @@ test "an exchange at the same moment doesn't narrow it" {
     == Mark { from: start - 5 * second, to: start + 5 * second }
 }
 
+test "in a dense log, exchanges over 10 s away keep it narrow" {
+  log = List.filled_by(40, at => {
+    TrueClock { offset: if at < 20 { 0 } else { minute } }.exchange(start + at * second, 0, 0)
+  })
+
+  (from, to) = (start + 19 * second, start + 20 * second)
+  expect of_run(log[8..32], 11, 12, exact) == Mark { from, to }
+  expect of_run(log[9..31], 10, 11, exact) == Mark { from: from - 5 * second, to: to + 5 * second }
+}
+
 test "it's rounded outward, and stays within what a steps file can say" {
   expect rounded_out(-1, 1001) == Mark { from: -1000, to: 2000 }
   expect rounded_out(-(1 << 70), 1 << 70) == Mark { from: Int.min_value(), to: Int.max_value() }

@@ -162,9 +162,10 @@ test "so it does when a reference in whole seconds puts exchanges out of order" 
 }
 
 test "the likely interval stays inside the named one, even where it has no witness" {
-  // The exchanges at 2 tie, so an interval that began with the second would reach back 5 s.
-  log = input.read_log("device,t1,t2,t3,t4\na,1,1,1,1\na,2,2,2,2\na,2,2,2,2\na,4,3,3,4\na,5,4,4,5")
+  // The exchanges at 40 tie, so an interval that began with the second would reach back 5 s.
+  rows = "a,20,20,20,20\na,40,40,40,40\na,40,40,40,40\na,80,60,60,80\na,100,80,80,100"
+  log = input.read_log("device,t1,t2,t3,t4\n{rows}")
   suspect = Suspect { first: 1, likely_first: 2, last: 3 }
   expect refusal("a", log["a"].exchanges, suspect, Limits { max_drift: 0, tolerance: 0 })
-    .contains("between 2 and 3 (lines 3 and 5)\n  Most likely between 2 and 3 (lines 4 and 5).")
+    .contains("between 40 and 60 (lines 3 and 5)\n  Most likely between 40 and 60 (lines 4 and 5).")
 }
