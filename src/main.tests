@@ -198,6 +198,20 @@ test "so it does if another exchange came and went while a reply was traveling" 
   })
 }
 
+test "a jump forward during an exchange is named between its neighbors" with scenarios {
+  // The device started from zero, and was set to the right date while it waited for a reply.
+  log = """
+    a,59.990,1700000060.000,1700000060.000,60.010
+    a,119.990,1700000120,1700000120,120.010
+    a,179.990,1700000180,1700000180,1700000180.010
+    a,1700000239.990,1700000240,1700000240,1700000240.010
+    a,1700000299.990,1700000300,1700000300,1700000300.010
+    """
+  with_tool(() => {
+    expect run_rows(log, "").stdout.contains("file: a,1700000119.946026,1700000240.053974\n")
+  })
+}
+
 test "rounded timestamps on a fast network aren't called a step" with scenarios {
   // The offset is a steady half a millisecond, which rounds either way.
   log = "device,t1,t2,t3,t4\na,1.000,1.000,1.000,1.000\na,2.001,2.000,2.000,2.001\na,3,3,3,3"
