@@ -1,4 +1,5 @@
-import ./simulated { TrueClock, millisecond, minute, start }
+import ./simulated { DriftPpb, OffsetSeconds, TrueClock, limits, millisecond, minute, start }
+import ./steps
 
 const exact = Limits { max_drift: 0, tolerance: 0 }
 
@@ -42,6 +43,22 @@ test "in a dense log, exchanges over 10 s away keep it narrow" {
   (from, to) = (start + 19 * second, start + 20 * second)
   expect of_run(log[8..32], 11, 12, exact) == Mark { from, to }
   expect of_run(log[9..31], 10, 11, exact) == Mark { from: from - 5 * second, to: to + 5 * second }
+}
+
+test "however large a step is, it's named between the exchanges on either side of it" (
+  drift_ppb: DriftPpb,
+  jump: OffsetSeconds,
+) {
+  if jump == 0 { return }
+  (before, after) = (TrueClock { drift_ppb }, TrueClock { offset: jump * second, drift_ppb })
+  var log = before.each_minute(0, 5) + after.each_minute(5, 10)
+
+  // The step comes before the sixth exchange, during it or after it.
+  unstepped = before.each_minute(5, 6)[0]
+  log[5] = each(log[5], Exchange { ..log[5], device_send: unstepped.device_send }, unstepped)
+  [suspect] = steps.find_suspects(log, limits) else panic("there's one step")
+  named = of_run(log, suspect.first, suspect.last, limits)
+  expect start + 4 * minute - second <= named.from and named.to <= start + 6 * minute + second
 }
 
 test "it's rounded outward, and stays within what a steps file can say" {
