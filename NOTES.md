@@ -22,6 +22,7 @@
 - Exchanges that all have the same t2 and t3 give an offset, and their drift is `unknown`. That counts as fitted.
 - A negative round trip, beyond what the tolerance and drift allow, is a step during that exchange.
 - A named interval runs from the earliest that its first request can have left to the latest that its last reply can have arrived, rounded outward to a microsecond. The exchange on each side of it, and the nearest that's over 10 s away, set those times. Where the stretch has none that far away, or the reference's timestamps don't put the neighbor before or after, it reaches at least 5 s past its own.
+- A slow exchange in the middle of a run widens its interval only if the step doesn't show without it.
 - Suspect intervals with no exchange between them are reported as one.
 - An exchange may overlap a mark if the mark is within one round trip of its t2 to t3. That's its own round trip or the device's median, whichever is longer, widened for the tolerance and the drift limit. A mark's own times are taken as exact.
 - An exchange is also left out if the clock may have gone back during it. That's asked of those within 5 s of a mark, and of the nearest on each side. It's kept if an exchange across the mark shows that the clock there couldn't have given its timestamp. For those within 5 s, that's the nearest one that's over 5 s from every mark, and they're all left out if there's none before the next mark. The nearest on each side is also checked against the nearest across the mark, if there is one.

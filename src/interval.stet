@@ -1,6 +1,6 @@
 // The times between which a run of exchanges was under way. A step that the run shows may have come
 // while its first request or its last reply was traveling, so its t2 and t3 alone can miss it.
-import ./envelope { Limits }
+import ./envelope { Limits, SteadyClock, is_steady }
 import ./exchange { Exchange }
 import ./fit { microsecond }
 import ./flight
@@ -14,6 +14,18 @@ spec fn holds(interval: Mark, one: Exchange, limits: Limits) -> Bool {
     and interval.to >= min(one.reference_send + limits.tolerance, Int.max_value())
     and flight.is_shown_after(one.device_send, interval.from - 1, one, limits)
     and flight.is_shown_before(one.device_receive, interval.to + 1, one, limits)
+}
+
+// Whatever steady clock the run rules out, an exchange that's inside the interval rules it out. So
+// if the run shows a step, the interval holds one.
+spec fn holds_evidence(interval: Mark, run: [Exchange], limits: Limits) -> Bool {
+  every clock: SteadyClock {
+    if -limits.max_drift <= clock.drift <= limits.max_drift and not clock.explains(run, limits) {
+      any one in run {
+        holds(interval, one, limits) and not clock.allows(one, limits.tolerance)
+      }
+    }
+  }
 }
 
 // Even if the clock went back, the request left inside the interval. Either that begins 5 s before
@@ -70,7 +82,7 @@ pub spec fn holds_run(
   limits: Limits,
 ) -> Bool {
   0 <= first <= last < log.size
-    and (every at in first..last + 1 { holds(interval, log[at], limits) })
+    and holds_evidence(interval, log[first..last + 1], limits)
     and (every one in log[first..last + 1] {
       holds_hidden_trips(interval, one, log[first..last + 1], log, limits)
     })
@@ -152,34 +164,60 @@ fn of_hidden_trips(run: [Exchange], log: [Exchange], limits: Limits) -> Mark {
   rounded_out(from, to)
 }
 
-// When the run was under way, by its own timestamps and those of the neighbor at each end.
-fn of_timestamps(log: [Exchange], first: Size, last: Size, limits: Limits) -> Mark {
+// The earliest that a request can have left, by the exchange before it. If the two overlap, that
+// one may have been caught by the same step, so it isn't trusted to show a trip of over 5 s.
+fn send_by_neighbor(log: [Exchange], at: Size, limits: Limits) -> i128 {
+  require at < log.size
+
+  one = log[at]
+  longest = hidden_send(one, none, limits)
+  if at == 0 or not precedes(log[at - 1], one) { return longest }
+  sent = setback.earliest_send(one, log[at - 1], limits) else return longest
+  if one.device_send < log[at - 1].device_receive { max(sent, longest) } else { sent }
+}
+
+fn receipt_by_neighbor(log: [Exchange], at: Size, limits: Limits) -> i128 {
+  require at < log.size
+
+  one = log[at]
+  longest = hidden_receipt(one, none, limits)
+  if at + 1 == log.size or not precedes(one, log[at + 1]) { return longest }
+  received = setback.latest_receipt(one, log[at + 1], limits) else return longest
+  if log[at + 1].device_send < one.device_receive { min(received, longest) } else { received }
+}
+
+// When the run began and ended, by the neighbor at each end.
+fn of_ends(log: [Exchange], first: Size, last: Size, limits: Limits) -> Mark {
   require first <= last < log.size
   claim holds_request(result, log, first, limits) and holds_reply(result, log, last, limits)
-  claim every at in first..last + 1 { holds(result, log[at], limits) }
+
+  rounded_out(
+    min(send_by_neighbor(log, first, limits), log[first].reference_receive),
+    max(receipt_by_neighbor(log, last, limits), log[first].reference_send),
+  )
+}
+
+// When the exchanges were under way, by their own timestamps.
+fn of_flights(exchanges: [Exchange], limits: Limits) -> Mark {
+  require not exchanges.is_empty()
+  claim every one in exchanges { holds(result, one, limits) }
 
   margin = i128(limits.tolerance)
-  sent = if first > 0 and precedes(log[first - 1], log[first]) {
-    setback.earliest_send(log[first], log[first - 1], limits)
-  } else {
-    none
-  }
-
-  received = if last + 1 < log.size and precedes(log[last], log[last + 1]) {
-    setback.latest_receipt(log[last], log[last + 1], limits)
-  } else {
-    none
-  }
-
-  var from = sent else (log[first].reference_receive - margin - longest_hidden_trip)
-  var to = received else (log[last].reference_send + margin + longest_hidden_trip)
-  for one in log[first..last + 1] {
+  var from = i128(exchanges[0].reference_receive), to = i128(exchanges[0].reference_send)
+  for one in exchanges {
     from =
       min(from, min(one.reference_receive - margin, flight.earliest(one.device_send, one, limits)))
     to = max(to, max(one.reference_send + margin, flight.latest(one.device_receive, one, limits)))
   }
 
   rounded_out(from, to)
+}
+
+fn is_inside(interval: Mark, one: Exchange, limits: Limits) -> Bool {
+  claim if result { holds(interval, one, limits) }
+
+  own = of_flights([one], limits)
+  interval.from <= own.from and own.to <= interval.to
 }
 
 fn covering(a: Mark, b: Mark) -> Mark { Mark { from: min(a.from, b.from), to: max(a.to, b.to) } }
@@ -189,8 +227,12 @@ pub fn of_run(log: [Exchange], first: Size, last: Size, limits: Limits) -> Mark 
   require first <= last < log.size
   claim holds_run(result, log, first, last, limits)
 
-  covering(
-    of_timestamps(log, first, last, limits),
-    of_hidden_trips(log[first..last + 1], log, limits),
-  )
+  run = log[first..last + 1]
+  hidden = covering(of_ends(log, first, last, limits), of_hidden_trips(run, log, limits))
+  narrow = covering(hidden, of_flights([log[first], log[last]], limits))
+
+  // A jump forward during an exchange looks like a trip as long as the jump. So the exchanges in
+  // the middle only widen the interval if the step doesn't show without them.
+  if not is_steady(run.filter(one => is_inside(narrow, one, limits)), limits) { return narrow }
+  covering(hidden, of_flights(run, limits))
 }

@@ -61,6 +61,23 @@ test "however large a step is, it's named between the exchanges on either side o
   expect start + 4 * minute - second <= named.from and named.to <= start + 6 * minute + second
 }
 
+// Both of its trips take 4 s, and the clock jumps forward meanwhile.
+fn caught_by_jump(time: Int, after: TrueClock) -> Exchange {
+  Exchange { ..after.exchange(time, 0, 4 * second), device_send: time - 4 * second }
+}
+
+test "neighbors that were under way during the same jump widen it by at most 5 s" {
+  after = TrueClock { offset: 1000 * minute }
+  log = [
+    caught_by_jump(start - 2 * second, after),
+    TrueClock {}.exchange(start - second, 0, 0),
+    after.exchange(start + second, 0, 0),
+    caught_by_jump(start + 2 * second, after),
+  ]
+
+  expect of_run(log, 1, 2, exact) == Mark { from: start - 6 * second, to: start + 6 * second }
+}
+
 test "it's rounded outward, and stays within what a steps file can say" {
   expect rounded_out(-1, 1001) == Mark { from: -1000, to: 2000 }
   expect rounded_out(-(1 << 70), 1 << 70) == Mark { from: Int.min_value(), to: Int.max_value() }

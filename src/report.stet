@@ -79,7 +79,7 @@ fn refusal(device: Str, exchanges: [Exchange], suspect: Suspect, limits: Limits)
   var text = "{device}: unmarked step {between(times)}{where_in_log(exchanges[first..last + 1])}\n"
   if likely_first != first {
     likely = interval.of_run(exchanges, likely_first, last, limits)
-    inside = between(Mark { from: max(likely.from, times.from), to: likely.to })
+    inside = between(Mark { from: max(likely.from, times.from), to: min(likely.to, times.to) })
     text.add("  Most likely {inside}{where_in_log(exchanges[likely_first..last + 1])}.\n")
   }
 
