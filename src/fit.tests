@@ -81,3 +81,10 @@ test "any timestamps are fitted exactly when they're steady" (
   in_order = exchanges.sorted_by(exchange => exchange.reference_receive)
   expect (fit(in_order, limits) is not none) == envelope.is_steady(in_order, limits)
 }
+
+test "one delayed exchange after a week's silence moves neither the offset nor the drift" {
+  clock = TrueClock { drift_ppb: 20_000 }
+  late = clock.exchange(start + 10_000 * minute, second, 10 * millisecond)
+  result = fitted(clock.each_minute(0, 100) + [late])
+  expect (result.offset.value, result.drift?.value else 0) == (12_000_000, 20_000)
+}
