@@ -1,3 +1,4 @@
+import random
 import ./seconds { second }
 import ./simulated { DriftPpb, TrueClock, millisecond, minute, start }
 
@@ -25,6 +26,28 @@ test "badly delayed exchanges don't move the drift, wherever they are" (
   }
 
   expect drift_ppb_of(exchanges) == drift_ppb
+}
+
+// From a millisecond to about 17 minutes, with each doubling as likely.
+fn any_delay(edit rng: random.Rng) -> Int { millisecond << rng.below(21) }
+
+test "nor do they before or after a silence, however slow the usual trip is" (
+  drift_ppb: DriftPpb,
+  seed: Int,
+) {
+  var rng = random.new(seed)
+  clock = TrueClock { offset: 3 * second, drift_ppb }
+  usual = any_delay(edit rng) / 1000
+  var exchanges =
+    List.filled_by(each(4, 10, 200), at => clock.exchange(start + at * minute, usual, usual))
+  for _ in 0..=rng.below(3) {
+    time = start + (1 - 2 * rng.below(2)) * any_delay(edit rng) * 1000
+    extra = usual + any_delay(edit rng)
+    (outbound, back) = if rng.below(2) == 0 { (extra, 0) } else { (0, extra) }
+    exchanges.push(clock.exchange(time, usual + outbound, usual + back))
+  }
+
+  expect drift_ppb_of(exchanges.sorted_by(one => one.reference_receive)) == drift_ppb
 }
 
 test "a network that's congested for most of the log doesn't move the drift" {
