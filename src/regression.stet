@@ -32,17 +32,27 @@ fn representatives(exchanges: [Exchange]) -> List<Exchange> {
   chosen.map(at => exchanges[at])
 }
 
+// How much of a round trip they all have in common. That part can shift a line but can't tilt it.
+// It's less than the fastest, since even that one has some of the usual scatter.
+fn shared_delay(points: [Exchange]) -> i128 {
+  require not points.is_empty()
+
+  trips = points.map(point => point.round_trip().abs()).sorted()
+  scatter = trips[(trips.size - 1) / 2] - trips[0]
+  max(trips[0] - scatter / 2, 0)
+}
+
 data Slope { value: F64, weight: F64 }
 
 // The slope between two exchanges' midpoints. Its weight is the inverse square of how wrong their
 // delays could make it, so a badly delayed exchange has almost no say.
-fn slope_between(a: Exchange, b: Exchange, tolerance: Tolerance) -> Slope? {
+fn slope_between(a: Exchange, b: Exchange, shared: i128, tolerance: Tolerance) -> Slope? {
   run = i128(b.reference_receive) + b.reference_send - a.reference_receive - a.reference_send
   if run == 0 { return none }
   rise = i128(b.device_send) + b.device_receive - a.device_send - a.device_receive - run
 
   // The last nanosecond keeps the weight finite when there's no delay at all.
-  play = a.round_trip().abs() + b.round_trip().abs() + 4 * i128(tolerance) + 1
+  play = a.round_trip().abs() + b.round_trip().abs() - 2 * shared + tolerance + 1
   Slope { value: F64(rise) / F64(run), weight: (F64(run) / F64(play)).powi(2) }
 }
 
@@ -63,10 +73,11 @@ pub fn drift(exchanges: [Exchange], tolerance: Tolerance) -> F64? {
   require not exchanges.is_empty()
 
   points = representatives(exchanges)
+  shared = shared_delay(points)
   var slopes = List<Slope>()
   for at, later in points {
     for earlier in points[..at] {
-      if slope_between(earlier, later, tolerance) is some(slope) { slopes.push(slope) }
+      if slope_between(earlier, later, shared, tolerance) is some(slope) { slopes.push(slope) }
     }
   }
 
