@@ -25,5 +25,5 @@
 - A slow exchange in the middle of a run widens its interval only if the step doesn't show without it.
 - Suspect intervals with no exchange between them are reported as one.
 - An exchange may overlap a mark if the mark is within one round trip of its t2 to t3. That's its own round trip or the device's median, whichever is longer, widened for the tolerance and the drift limit. A mark's own times are taken as exact.
-- An exchange is also left out if the clock may have gone back during it. That's asked of those within 5 s of a mark, and of the nearest on each side. It's kept if an exchange across the mark shows that the clock there couldn't have given its timestamp. For those within 5 s, that's the nearest one that's over 5 s from every mark, and they're all left out if there's none before the next mark. The nearest on each side is also checked against the nearest across the mark, if there is one.
+- An exchange is also left out if the clock may have gone back during it. That's asked of those within 5 s of a mark, and of the nearest on each side. It's kept if an exchange across the mark shows that the clock there couldn't have given its timestamp. For those within 5 s, that's the nearest one that's over 5 s from every mark, and they're all left out if there's none before the next mark. All are also checked against the nearest across the mark, if there is one.
 - A mark for a device that isn't in the log gets a warning on standard error, and doesn't change the exit code.

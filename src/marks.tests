@@ -83,6 +83,19 @@ test "so are several that were under way together, within 5 s" {
   expect sizes(parts) == [5, 5] and parts.left_out == 2
 }
 
+test "even if an unmarked step came between the witness and the mark" {
+  setback = 4 * second
+  caught = caught_request(setback)
+  log = TrueClock { offset: -minute }.each_minute(0, 5) + [
+    TrueClock {}.exchange(step - second, 0, 0),
+    Exchange { ..caught, reference_receive: caught.reference_receive - 1 },
+    caught,
+  ]
+
+  stretches = split(log, [moment(step)], limits).stretches
+  expect stretches.all(stretch => stretch.all(one => one.reference_receive < step))
+}
+
 test "with no exchange beyond a mark to clear them, those within 5 s of it are left out" {
   exchanges = TrueClock {}.each_minute(0, 5)
   (distance, expected) = each((5 * second, [3]), (5 * second + millisecond, [5]))

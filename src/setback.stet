@@ -59,14 +59,16 @@ pub data Border {
 pub fn Border.may_catch_request(self, exchange: Exchange, limits: Limits) -> Bool {
   is_close = not are_far_apart(@time, exchange.reference_receive, limits)
   (is_close and (@witness is none or @may_send_before(exchange, @witness, limits)))
-    or (exchange.reference_receive == @nearest and @may_send_before(exchange, @neighbor, limits))
+    or ((is_close or exchange.reference_receive == @nearest)
+      and @may_send_before(exchange, @neighbor, limits))
 }
 
 // Whether a step back, after the stretch, may have come while this reply was traveling.
 pub fn Border.may_catch_reply(self, exchange: Exchange, limits: Limits) -> Bool {
   is_close = not are_far_apart(exchange.reference_send, @time, limits)
   (is_close and (@witness is none or @may_receive_after(exchange, @witness, limits)))
-    or (exchange.reference_receive == @nearest and @may_receive_after(exchange, @neighbor, limits))
+    or ((is_close or exchange.reference_receive == @nearest)
+      and @may_receive_after(exchange, @neighbor, limits))
 }
 
 fn Border.may_send_before(self, exchange: Exchange, beyond: Exchange?, limits: Limits) -> Bool {
