@@ -48,7 +48,7 @@ spec fn holds_reply(interval: Mark, log: [Exchange], at: Int, limits: Limits) ->
       and flight.is_shown_before(one.device_receive, interval.to + 1, log[at + 1], limits))
 }
 
-// No step came while both were under way, if each trip took at most 5 s.
+// The two weren't under way together, if each trip took at most 5 s.
 spec fn ends_long_before(a: Exchange, b: Exchange, limits: Limits) -> Bool {
   a.reference_send + 2 * (limits.tolerance + 5 * second) < b.reference_receive
 }
@@ -114,9 +114,8 @@ fn witness_before(run: [Exchange], log: [Exchange], limits: Limits) -> Exchange?
 
   start = run.map(one => one.reference_receive).min() else panic("the run isn't empty")
   sent = i128(start) - limits.tolerance - longest_hidden_trip
-  log[..log.partition_point(one => one.reference_receive < sent - longest_hidden_trip)].last_where(
-    one => are_far_apart(one.reference_send, sent, limits)
-  )
+  nearby = log.partition_point(one => one.reference_receive < sent - longest_hidden_trip)
+  log[..nearby].last_where(one => are_far_apart(one.reference_send, sent, limits))
 }
 
 // The nearest that began after all of the run's replies must have arrived.
@@ -127,9 +126,8 @@ fn witness_after(run: [Exchange], log: [Exchange], limits: Limits) -> Exchange? 
   }
 
   received = i128(exchange.last_reply(run)) + limits.tolerance + longest_hidden_trip
-  log[
-    log.partition_point(one => one.reference_receive < received + longest_hidden_trip)..
-  ].first_where(one => are_far_apart(received, one.reference_receive, limits))
+  distant = log.partition_point(one => one.reference_receive < received + longest_hidden_trip)
+  log[distant..].first_where(one => are_far_apart(received, one.reference_receive, limits))
 }
 
 // The earliest that a request can have left, if a step back hid its trip.
@@ -222,7 +220,7 @@ fn is_inside(interval: Mark, one: Exchange, limits: Limits) -> Bool {
 
 fn covering(a: Mark, b: Mark) -> Mark { Mark { from: min(a.from, b.from), to: max(a.to, b.to) } }
 
-// The interval of the exchanges from position `first` to `last`, inclusive.
+// The interval of a step that the exchanges from position `first` to `last`, inclusive, show.
 pub fn of_run(log: [Exchange], first: Size, last: Size, limits: Limits) -> Mark {
   require first <= last < log.size
   claim holds_run(result, log, first, last, limits)
