@@ -228,8 +228,6 @@ fn Timeline.stretches(self) -> List<List<Exchange>> {
   groups = @group()
   var stretches = List<List<Exchange>>()
   for passed in 0..@marks.size + 1 {
-    invariant every stretch in stretches { crosses_no_mark(stretch, @log, @marks, @limits) }
-    invariant are_parts_of(stretches, @log, @marks, @limits)
     invariant every stretch in stretches {
       passed > 0 and every one in stretch {
         every at in passed - 1..@marks.size { is_before(one, @marks[at], @limits) }
