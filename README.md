@@ -27,9 +27,9 @@ fan     3010  4010.001          2  +4970.000   5.003    -10.000  10.005       10
 pump    1000  4000.001          4  +2150.000  10.002    +50.000   6.668       20.000
 ```
 
-The offset is the device's clock minus the reference's at the time in `to`, so **positive means the device is ahead**. Positive drift means that it's gaining. Each ± is a worst case and not a standard deviation. `best_rtt_ms` is the fastest round trip, without the time that the reference took to reply.
+The offset is the device's clock minus the reference's at the time in `to`, so **positive means the device is ahead**. Positive drift means that it's gaining. Each ± is a worst case for a clock that's within `--max-drift` and `--tolerance`, and not a standard deviation. `best_rtt_ms` is the fastest round trip, without the time that the reference took to reply.
 
-It exits with 0 if everything was fitted, 1 if something was refused or marks left a device nothing to fit, 2 for bad input or options, and 3 if the output couldn't be written.
+It exits with 0 if everything was fitted, 1 if something was refused or marks left a device nothing to fit, 2 for bad input or options, and 3 if the output couldn't be written (141 for a closed pipe).
 
 ## Input
 The log is a CSV file, or `-` for standard input, with the header `device,t1,t2,t3,t4`: the device sends, the reference receives, the reference replies and the device receives. Times are decimal seconds from any epoch, such as `1700000000.250000`. Rows may be in any order.
@@ -44,12 +44,12 @@ The log is a CSV file, or `-` for standard input, with the header `device,t1,t2,
 A *steady* clock's offset is a straight line, no steeper than `--max-drift`. No message arrives before it's sent, so each request puts a floor under that line and each reply a ceiling over it, and delay only moves them apart.
 
 - **The step test** asks whether any line passes between all the floors and ceilings. If none does, the shortest runs of exchanges that show it are named. The step came between the first and last exchange of a run, or while one of them was in flight.
-- **The uncertainty** reaches to every line that does pass. The offset's is never less than half the fastest round trip.
-- **The estimate** takes its drift from a Theil-Sen regression over the fastest exchanges, weighted against delay and kept among the lines that pass. Its offset is midway between the floors and ceilings at that drift.
+- **The uncertainty** reaches to every line that does pass. The offset's also reaches `--tolerance` past them, if you give one, and is never less than half the fastest round trip.
+- **The estimate** takes its drift from a Theil-Sen regression over the fastest exchanges, weighted against any delay beyond the usual, and kept among the lines that pass. An exchange that's far from the rest still has a say if their scatter leaves more open than its delay does. Its offset is midway between the floors and ceilings at that drift.
 
 A step that's smaller than the round trip can look just like a change in delay, and one in a long gap between exchanges can look like drift. No test can see those, and the uncertainty assumes that there are none, so mark the steps that you know of.
 
-A step *back* during an exchange takes as much off its round trip, so it can hide a delay. An exchange on the other side of the step says what the clock read there, and so shows whether that may have happened. That decides what's left out near a mark, and how far a named interval reaches. Where there's no such exchange, a hidden trip is taken to last at most 5 s. If yours can be longer, widen the mark.
+A step *back* during an exchange takes as much off its round trip, so it can hide a delay. An exchange that's well clear of the step, on its other side, says what the clock read there, and so shows whether that may have happened. That decides what's left out near a mark, and how far a named interval reaches. Where there's no such exchange, a hidden trip is taken to last at most 5 s. If yours can be longer, widen the mark.
 
 ## What's proved
 These hold for any timestamps, marks and limits, and any steady clock whose drift is a whole number of parts in 10^18. They start from the files and options as they were read, and end where the report is laid out.
@@ -61,25 +61,24 @@ These hold for any timestamps, marks and limits, and any steady clock whose drif
 
 **A fit**
 - A slow network is never called a step. A stretch is fitted if a steady clock could have produced it, with any delays, and is refused otherwise.
-- That clock's true drift, and its offset at the time in `to`, are within the uncertainty, after rounding to the printed digits. The drift is `unknown` only if every exchange has the same t2 and t3.
+- That clock's true drift, and its offset at the time in `to`, are within the uncertainty, after rounding to the printed digits. That holds even if it has wandered from its line by a `--tolerance` that you gave, and the drift is then the line's. The drift is `unknown` only if every exchange has the same t2 and t3.
 - The offset's uncertainty is at least half the fastest round trip. Beyond that, neither uncertainty is wider than it has to be to reach every such clock from the estimate.
 - The estimate is itself such a clock, to its last digit. So delayed exchanges can't drag it anywhere that the others rule out.
 
 **Steps**
 - No fit crosses a mark. All of its exchanges were over before the mark, or all began after it, from the request leaving to the reply arriving.
-- A refusal names at least one run of exchanges, and no steady clock explains any run that it names. The whole run was under way within the times that the message opens with, so those hold a step.
+- A refusal names at least one run of exchanges, and no steady clock explains any run that it names. Enough of the run to show that was under way within the times that the message opens with, so those hold a step.
 
 Those last two hold for any delay if the clock didn't go back during an exchange, and ran at half speed or more. If it did go back, no log can rule out every hidden delay, and they hold only if:
-- the hidden trip took at most 5 s,
-- the device had no other exchange under way, and
-- there was no second step between that exchange and its neighbor, other than one with its own mark.
+- each trip that was under way then took at most 5 s, and
+- there was no second step close by, other than one with its own mark. Close means before the nearest exchange that's over 10 s away, on either side. Two steps inside one mark are close too.
 
 ## What's only tested
 - Reading the files and options, including the finest digit that the default tolerance starts from.
 - Writing numbers as digits, laying out the report, the row suggested for the steps file, and the exit codes.
-- That a hidden trip of over 5 s is caught too, if it's the nearest exchange to the step and there's another just beyond it. So are several shorter ones that overlap at a mark.
+- That a hidden trip of over 5 s is caught too, if it's the nearest exchange to the step, there's another just beyond it, and the two don't overlap.
 - Exactly which exchanges near a mark are kept.
-- That delayed exchanges don't move the estimate among the lines that pass.
-- That every step that shows is named, that the named intervals are narrow, and the "most likely" interval inside one.
-- The whole report, against simulated clocks with known steps, delays and rounding. No real device's log has been tried.
+- That delayed exchanges don't move the estimate among the lines that pass, when the others agree.
+- That every step that shows is named, that a lone step's interval is narrow, and the "most likely" interval inside one.
+- The whole report, against simulated clocks with known steps, delays, overlaps and rounding. No real device's log has been tried.
 - That no input makes it panic. A million exchanges take a second or two, and about 130 MB.
