@@ -9,6 +9,7 @@ const steady_log = """
   pump,1001.990000,1000.000000,1000.000000,1002.010000
   pump,2002.040000,2000.000000,2000.000000,2002.060000
   pump,3002.090000,3000.000000,3000.000000,3002.110000
+
   """
 
 const steady_report = """
@@ -25,6 +26,7 @@ const stepped_log = """
   fan,1999.990,2000.000,2000.000,2000.010
   fan,3004.990,3000.000,3000.000,3005.010
   fan,4004.990,4000.000,4000.000,4005.010
+
   """
 
 fn with_tool(scene: fn()) {
@@ -87,6 +89,7 @@ test "rounding doesn't put an exchange on the wrong side of a mark" with scenari
     a,10.000,10.000,10.000,10.000
     a,25.000,20.000,20.000,25.000
     a,35.000,30.000,30.000,35.000
+
     """
   stdout = """
     device  from  to  exchanges  offset_ms    ±ms  drift_ppm  ±ppm  best_rtt_ms
@@ -107,6 +110,7 @@ test "a request that was traveling when the clock went back isn't fitted" with s
     a,99.990000,100,100.000000,100.010
     a,199.990,200,200,200.010
     a,299.500,300,300,299.502
+
     """
   stdout = """
     device  from   to  exchanges  offset_ms     ±ms  drift_ppm     ±ppm  best_rtt_ms
@@ -125,6 +129,7 @@ test "nor is one that another exchange overtook" with scenarios {
     a,89.990000,90.000000,90,90.010
     a,99.490,99.5,99.5,99.510
     a,99.000,100.4,100.4,99.005
+
     """
   stdout = """
     device  from  to  exchanges  offset_ms     ±ms  drift_ppm  ±ppm  best_rtt_ms
@@ -168,7 +173,7 @@ test "a refusal narrows a small step, and names a step inside an exchange" with 
       fan: unmarked step between 994.998 and 3000.523739 (lines 3 and 5)
         Most likely between 1999.476261 and 3000.523739 (lines 4 and 5).
       """)
-    expect run_command("-", input: "device,t1,t2,t3,t4\nfan,50,7,7,20").stdout
+    expect run_command("-", input: "device,t1,t2,t3,t4\nfan,50,7,7,20\n").stdout
       .contains("fan: unmarked step between 0 and 14, during the exchange at 7 (line 2)\n")
   })
 }
@@ -180,6 +185,7 @@ test "the named interval holds a step that came while a request was traveling" w
     a,199.990,200,200,200.010
     a,299.500,300,300,299.410
     a,399.390,400,400,399.410
+
     """
   with_tool(() => {
     expect run_rows(log, "").stdout.contains("a: unmarked step between 299.436281 and 300.073964,")
@@ -192,6 +198,7 @@ test "so it does if another exchange came and went while a reply was traveling" 
     a,79.990,80.000,80.000,80.010
     a,99.990,100,100,99.000
     a,100.490,100.5,100.5,100.510
+
     """
   with_tool(() => {
     expect run_rows(log, "").stdout.contains(" and 105.002, during the exchange")
@@ -206,6 +213,7 @@ test "a jump forward during an exchange is named between its neighbors" with sce
     a,179.990,1700000180,1700000180,1700000180.010
     a,1700000239.990,1700000240,1700000240,1700000240.010
     a,1700000299.990,1700000300,1700000300,1700000300.010
+
     """
   with_tool(() => {
     expect run_rows(log, "").stdout.contains("file: a,1700000119.946026,1700000240.053974\n")
@@ -214,7 +222,7 @@ test "a jump forward during an exchange is named between its neighbors" with sce
 
 test "rounded timestamps on a fast network aren't called a step" with scenarios {
   // The offset is a steady half a millisecond, which rounds either way.
-  log = "device,t1,t2,t3,t4\na,1.000,1.000,1.000,1.000\na,2.001,2.000,2.000,2.001\na,3,3,3,3"
+  log = "device,t1,t2,t3,t4\na,1.000,1.000,1.000,1.000\na,2.001,2.000,2.000,2.001\na,3,3,3,3\n"
   with_tool(() => {
     expect run_command("-", input: log).exit_code == 0
     expect run_command("- --tolerance 0", input: log).exit_code == 1
@@ -224,7 +232,7 @@ test "rounded timestamps on a fast network aren't called a step" with scenarios 
 test "a reference in whole seconds leaves the truth within the uncertainty" with scenarios {
   // The device was right at 20, and gains 500 ppm. The request arrived at 20.99991.
   with_tool(() => {
-    expect run_rows("a,21.000400,20,20,21.000420", "").stdout.contains("+1000.410  1000.511")
+    expect run_rows("a,21.000400,20,20,21.000420\n", "").stdout.contains("+1000.410  1000.511")
   })
 }
 
@@ -235,6 +243,7 @@ test "a clock that wanders within --tolerance is within the uncertainty" with sc
     a,1000.049,1000,1000,1000.051
     a,1999.949,2000,2000,1999.951
     a,3000.049,3000,3000,3000.051
+
     """
   with_tool(() => {
     expect run_command("- --tolerance 50", input: log).stdout.contains(" 3      0.000  53.000 ")
@@ -256,6 +265,7 @@ test "devices are in byte order, from their first t2 to their last t3" with scen
     b,1,1,2,2.0000019
     B,1,1,2,2.0000019
     c,1,1,2,2.0000019
+
     """
   stdout = """
     device  from  to  exchanges  offset_ms       ±ms  drift_ppm  ±ppm  best_rtt_ms
@@ -286,9 +296,9 @@ test "a device's name can't send commands to the terminal" with scenarios {
 test "a log that can't be read exits with 2" with scenarios {
   with_tool(() => {
     expect run_command("x") == bad_input("\"x\": no such file or folder")
-    expect run_command("-", input: "device,t1,t2,t3,t4\n,1,2,3,4")
+    expect run_command("-", input: "device,t1,t2,t3,t4\n,1,2,3,4\n")
       == bad_input("log: line 2: the device has no name")
-    write_file("binary", [0xff])
+    write_file("binary", [0xff, '\n'])
     expect run_command("binary") == bad_input("log: it isn't UTF-8 text")
   })
 }
