@@ -303,6 +303,59 @@ test "a log that can't be read exits with 2" with scenarios {
   })
 }
 
+fn cut_off_warning(line: Int) -> Text {
+  "clockdrift: log: line {line} has no line ending, so it was left out\n"
+}
+
+test "a log that's cut off inside its last number is read without that row" with scenarios {
+  // The clock is perfect, and the last t4 was going to be 3000.401.
+  log = """
+    device,t1,t2,t3,t4
+    a,1000.000,1000.200,1000.201,1000.401
+    a,2000.000,2000.200,2000.201,2000.401
+    a,3000.000,3000.200,3000.201,3000.2
+    """
+  stdout = """
+    device    from        to  exchanges  offset_ms      ±ms  drift_ppm     ±ppm  best_rtt_ms
+    a       1000.2  2000.201          2      0.000  202.001      0.000  404.001      400.000
+
+    """
+  with_tool(() => {
+    write_file("log.csv", log)
+    expect run_command("log.csv") == CommandResult { stdout, stderr: cut_off_warning(4) }
+  })
+}
+
+test "so is standard input, but a steps file's last row needs no line ending" with scenarios {
+  log = """
+    device,t1,t2,t3,t4
+    fan,1000.000,1000.010,1000.011,1000.021
+    fan,2000.000,2000.010,2000.011,2000.021
+    fan,3005.000,3000.010,3000.011,3005.021
+    fan,4005.000,4000.010,4000.011,4005.021
+    fan,5005.000,50
+    """
+  stdout = """
+    device     from        to  exchanges  offset_ms     ±ms  drift_ppm    ±ppm  best_rtt_ms
+    fan     1000.01  2000.011          2      0.000  12.001      0.000  24.001       20.000
+    fan     3000.01  4000.011          2  +5000.000  12.001      0.000  24.001       20.000
+
+    """
+  with_tool(() => {
+    write_file("steps.csv", "device,from,to\nfan,2400,2600")
+    expect run_command("- --steps steps.csv", input: log.replace("\n", "\r\n"))
+      == CommandResult { stdout, stderr: cut_off_warning(6) }
+  })
+}
+
+test "a log whose only row has no line ending has no exchanges" with scenarios {
+  stderr = cut_off_warning(2) + "clockdrift: log: there are no exchanges\n"
+  with_tool(() => {
+    expect run_command("-", input: "device,t1,t2,t3,t4\na,1000.000,1000.010,1000.011,1000.021")
+      == CommandResult { exit_code: 2, stderr }
+  })
+}
+
 test "a reader that goes away ends the tool with 141" with scenarios {
   with_tool(() => {
     process = start_command("steady.csv")
