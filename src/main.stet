@@ -92,6 +92,9 @@ fn report_error(exit_code: u8, message: Str) -> u8 {
   io.report(exit_code, "clockdrift: {system.unquoted_line(message)}")
 }
 
+// However the log got here, part of a line is never taken for a row.
+claim before input.read_log(text) { text.is_empty() or text.bytes.last() == '\n' }
+
 fn main() -> u8 {
   options = cli.read<Options>(program) catch e { return cli.report(e) }
   results = analyze_files(options) catch e { return report_error(exit_bad_input, e.message) }

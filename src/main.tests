@@ -356,6 +356,40 @@ test "a log whose only row has no line ending has no exchanges" with scenarios {
   })
 }
 
+// Writes the lines a byte at a time, as a logger might, and runs the command after each byte.
+fn expect_answer_for_whole_lines(lines: [Text]) {
+  var written = List<u8>(), answer = run_command("-")
+  for at, line in lines {
+    warned = CommandResult { ..answer, stderr: cut_off_warning(at + 1) + answer.stderr }
+    for size in 1..line.size {
+      write_file("log.csv", concat([written, line.bytes[..size]]))
+      expect run_command("log.csv") == warned
+    }
+
+    written.extend(line)
+    answer = run_command("-", input: written)
+    expect not answer.stderr.contains("line ending")
+  }
+}
+
+test "wherever a log is cut off, it gets a warning and the answer for its whole lines"
+    with scenarios {
+  // The answer is by turns no header, no exchanges, a fit, a step and a bad row.
+  rows = [
+    "\u{feff}device,t1,t2,t3,t4",
+    "bomba nº1,9.99,10.00,10.00,10.01",
+    "",
+    `"風, ""B""",19.99,20,20,20.01`,
+    "bomba nº1,29.99,30,30,30.01",
+    "bomba nº1,44.99,40,40,45.01",
+    "🕑,1,3,2,4",
+    "a,1,2,3,4",
+  ]
+
+  ending = each("\n", "\r\n")
+  with_tool(() => expect_answer_for_whole_lines(rows.map(row => row + ending)))
+}
+
 test "a reader that goes away ends the tool with 141" with scenarios {
   with_tool(() => {
     process = start_command("steady.csv")
