@@ -6,7 +6,6 @@
 - **Does a step refuse the whole run?** It refuses only the stretch that holds it. Other devices, and the same device beyond a mark, are still fitted.
 - **How long a trip can a step back hide?** A clock that goes back during an exchange takes as much off its round trip, so no log can rule out a delay that matches the step. Rules 2, 4 and 5 assume that the trip took at most 5 s, unless the exchange is the nearest one to the step and there's another just beyond it. If it took longer, the exchange is fitted, and the true offset can be outside the ±. To allow for more, widen the mark. An option could set the 5 s instead.
 - **Should two steps close together be allowed for?** A second step can mislead the exchange that shows whether a step back hid a delay. Then a named interval can miss the step by up to 5 s, or, with both steps inside one mark, a fit can cross the mark. Always reaching 5 s past a run or a mark would end that, at the cost of wider intervals and more exchanges left out. An interval can also be as wide as a jump forward that came during an exchange, if another step is beside it.
-- **Should a log with no line ending at its end be refused?** CSV allows that, so it's read. But a log that's cut off inside its last number looks the same, and gives a false step or a wrong offset with no warning. It could be refused, or get a warning.
 - **Should a drift that reaches the limit get a warning?** A short log of a clock at 520 ppm is fitted as `+500.000 ± 17.063`, since only drifts within `--max-drift` are considered.
 - **Does one device's log keep one precision?** The default tolerance assumes so. If some rows are in whole seconds and others in milliseconds, the rounding can be called a step. Going by each row's own digits would weaken the step test for loggers that drop trailing zeros.
 - **Can the reference's clock step?** It's taken as the truth, so its step shows as one in every device, and has to be marked for each. If it goes back between t2 and t3, the whole file is refused. A mark could name all devices instead.
@@ -19,6 +18,7 @@
 4. No line is fitted to exchanges that no steady clock could have produced, and the refusal names an interval that holds a step.
 5. No fit crosses a step that I marked.
 6. A few badly delayed exchanges don't drag the estimate.
+7. Wherever my log is cut off, I get the answer for its whole lines, and I'm told if part of a line was left out.
 
 ## Other rules
 - One bad row refuses the whole file, with its line number. That includes an empty timestamp, and a reference that replies before it receives. So does a log with no exchanges.

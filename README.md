@@ -34,6 +34,8 @@ It exits with 0 if everything was fitted, 1 if something was refused or marks le
 ## Input
 The log is a CSV file, or `-` for standard input, with the header `device,t1,t2,t3,t4`: the device sends, the reference receives, the reference replies and the device receives. Times are decimal seconds from any epoch, such as `1700000000.250000`. Rows may be in any order.
 
+The log may still be being written. Whatever follows its last line ending (LF or CR LF) isn't read, even if it looks like a whole row, and gets a warning on standard error. The report and the exit code are those of the log without it. The steps file's last row needs no line ending.
+
 | Option | Meaning |
 |-|-|
 | `--steps FILE` | Known steps, as CSV with the header `device,from,to`, in the reference's time. Leave `to` empty if you know the moment. Exchanges that may overlap a mark are left out, and counted. |
@@ -52,7 +54,10 @@ A step that's smaller than the round trip can look just like a change in delay, 
 A step *back* during an exchange takes as much off its round trip, so it can hide a delay. An exchange that's well clear of the step, on its other side, says what the clock read there, and so shows whether that may have happened. That decides what's left out near a mark, and how far a named interval reaches. Where there's no such exchange, a hidden trip is taken to last at most 5 s. If yours can be longer, widen the mark.
 
 ## What's proved
-These hold for any timestamps, marks and limits, and any steady clock whose drift is a whole number of parts in 10^18. They start from the files and options as they were read, and end where the report is laid out.
+These hold for any timestamps, marks and limits, and any steady clock whose drift is a whole number of parts in 10^18. Apart from the first, they start from the files and options as they were read, and end where the report is laid out.
+
+**A log that's cut off**
+- Part of a line is never read as a row. The log is cut at its last line ending, with one warning if that leaves anything out, and none otherwise.
 
 **Which exchanges, and which limits**
 - Each device is judged with its own marks, and with `--max-drift` and `--tolerance` as you gave them. The default tolerance covers timestamps that were rounded down or to the nearest unit.
@@ -75,6 +80,7 @@ Those last two hold for any delay if the clock didn't go back during an exchange
 
 ## What's only tested
 - Reading the files and options, including the finest digit that the default tolerance starts from.
+- That a log that's cut off gets the same report and exit code as its whole lines, and the warning's words and line number.
 - Writing numbers as digits, laying out the report, the row suggested for the steps file, and the exit codes.
 - That a hidden trip of over 5 s is caught too, if it's the nearest exchange to the step, there's another just beyond it, and the two don't overlap.
 - Exactly which exchanges near a mark are kept.

@@ -45,11 +45,30 @@ fn settings_of(options: Options) -> analysis.Settings {
 
 data BadFile { message: Text }
 
-// Reads standard input if there's no path. `role` says which file it is, in a message.
-fn read_file<T: Owned>(role: Str, path: Path?, parse: fn(Str) -> T fails input.Invalid) -> T {
-  bytes = io.reader_or_stdin(path).read_all() catch e { fail BadFile { message: "{e}" } }
+// Reads standard input if there's no path.
+fn read_file(path: Path?) -> List<u8> {
+  io.reader_or_stdin(path).read_all() catch e { fail BadFile { message: "{e}" } }
+}
+
+// `role` says which file it is, in a message.
+fn parse_file<T: Owned>(role: Str, bytes: [u8], parse: fn(Str) -> T fails input.Invalid) -> T {
   text = bytes.utf8() else fail BadFile { message: "{role}: it isn't UTF-8 text" }
   parse(text) catch e { fail BadFile { message: "{role}: {e.message}" } }
+}
+
+// A log may still be being written, so its last line may stop anywhere, even inside a character.
+fn whole_lines(log: [u8]) -> [u8] {
+  claim log.starts_with(result) and not log[result.size..].has('\n')
+  claim result.is_empty() or result.last() == '\n'
+  claim Log.line.calls.size == if result == log { 0 } else { 1 }
+
+  whole = log[..if log.find_last('\n') is some(at) { at + 1 } else { 0 }]
+  if whole.size < log.size {
+    line = whole.count(byte => byte == '\n') + 1
+    Log.line("clockdrift: log: line {line} has no line ending, so it was left out")
+  }
+
+  whole
 }
 
 // Each device is analyzed once, with its own marks and with the limits on the command line.
@@ -73,9 +92,10 @@ fn analyze_devices(
 }
 
 fn analyze_files(options: Options) -> List<Analysis> {
-  devices = read_file("log", options.log.path(), text => input.read_log(text))
+  devices =
+    parse_file("log", whole_lines(read_file(options.log.path())), text => input.read_log(text))
   marked = if options.steps is some(file) {
-    read_file("steps", file.path(), text => input.read_marks(text))
+    parse_file("steps", read_file(file.path()), text => input.read_marks(text))
   } else {
     Map<Text, List<Mark>>()
   }
