@@ -260,6 +260,77 @@ test "the limits can be changed" with scenarios {
   })
 }
 
+test "a short log of a clock that's over the drift limit gets a remark" with scenarios {
+  // The clock gains 520 ppm.
+  log = """
+    device,t1,t2,t3,t4
+    a,1000.000000,1000.010000,1000.011000,1000.021011
+    a,1064.033280,1064.010000,1064.011000,1064.054291
+    a,1128.066560,1128.010000,1128.011000,1128.087571
+    a,1192.099840,1192.010000,1192.011000,1192.120851
+    a,1256.133120,1256.010000,1256.011000,1256.154131
+    a,1320.166400,1320.010000,1320.011000,1320.187411
+    a,1384.199680,1384.010000,1384.011000,1384.220691
+    a,1448.232960,1448.010000,1448.011000,1448.253971
+    a,1512.266240,1512.010000,1512.011000,1512.287251
+    a,1576.299520,1576.010000,1576.011000,1576.320531
+
+    """
+  at_limit = """
+    device     from        to  exchanges  offset_ms     ±ms  drift_ppm    ±ppm  best_rtt_ms
+    a       1000.01  1576.011         10   +293.766  10.006   +500.000  14.748       20.011
+
+    a: from 1000.01 to 1576.011 the drift may be over 500 ppm (--max-drift), which the ± doesn't cover
+
+    """
+  within_limit = """
+    device     from        to  exchanges  offset_ms     ±ms  drift_ppm    ±ppm  best_rtt_ms
+    a       1000.01  1576.011         10   +299.526  10.008   +520.000  34.748       20.011
+
+    """
+  with_tool(() => {
+    expect run_command("-", input: log) == CommandResult { stdout: at_limit }
+    expect run_command("- --max-drift 600", input: log) == CommandResult { stdout: within_limit }
+  })
+}
+
+test "the remark comes after refusals, and before the count that's left out" with scenarios {
+  log = """
+    device,t1,t2,t3,t4
+    a,1000.000,1000.010,1000.011,1000.021
+    a,1010.000,1010.010,1010.011,1010.021
+    a,1500.000,1500.010,1500.011,1500.021
+    a,2001.000,2000.010,2000.011,2001.021
+    a,3004.000,3000.010,3000.011,3004.021
+    b,1000.000,1000.010,1000.011,1000.021
+    c,1000.000,1000.010,1000.011,1000.021
+    c,1999.910,2000.010,2000.011,1999.931
+
+    """
+  stdout = """
+    device     from        to  exchanges  offset_ms     ±ms  drift_ppm     ±ppm  best_rtt_ms
+    a       1000.01  1010.011          2      0.000  12.001      0.000  100.500       20.000
+    a       2000.01  3000.011          2    refused       -          -        -            -
+    b       1000.01  1000.011          1      0.000  12.001    unknown        -       20.000
+    c       1000.01  2000.011          2    -90.000  12.001    -90.000   24.001       20.000
+
+    a: unmarked step between 1995.008 and 3005.013 (lines 5 and 6)
+      To mark it, add this row to the --steps file: a,1995.008,3005.013
+      Network delay can't explain this. If the clock didn't jump, its drift is over 100.5 ppm
+      (--max-drift), or it strayed over 2 ms from a steady drift (--tolerance).
+    a: from 1000.01 to 1010.011 the drift may be over 100.5 ppm (--max-drift), which the ± doesn't cover
+    a: left out 1 exchange that may overlap a marked step
+
+    c: from 1000.01 to 2000.011 the drift may be over 100.5 ppm (--max-drift), which the ± doesn't cover
+
+    """
+  with_tool(() => {
+    write_file("steps.csv", "device,from,to\na,1499,1501\n")
+    expect run_command("- --steps steps.csv --max-drift 100.5", input: log)
+      == CommandResult { exit_code: 1, stdout }
+  })
+}
+
 test "devices are in byte order, from their first t2 to their last t3" with scenarios {
   log = """
     b,1,1,2,2.0000019
