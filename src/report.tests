@@ -121,6 +121,29 @@ test "with every step marked, nothing is refused and every fit holds the truth" 
   history.expect_truthful(history.report(history.steps.map(step => "a,{seconds.format(step.at)},")))
 }
 
+test "a clock over the drift limit is refused, or gets the remark, or has an unknown drift" (
+  seed: Int,
+) {
+  // It's over by anything from a part in a billion up to stopping, or running at double speed.
+  var rng = random.new(seed)
+  drift_ppb = each(-1, 1) * (500_001 + up_to(999_499_999, edit rng))
+  history = make_history(each(Pace.all), drift_ppb, 0, 1, seed)
+
+  // It never steps, but marks can cut its log into stretches that are too short to refuse.
+  mark_rows = List.filled_by(rng.below(8), _ => {
+    "a,{seconds.format(start + up_to(10_000 * second, edit rng))},"
+  })
+
+  lines = history.report(mark_rows).lines()
+  expected = lines.filter_map(line => {
+    ["a", from, to, _, offset, _, drift, _, _] = line.words().list() else return none
+    if offset == "refused" or drift == "unknown" { return none }
+    "a: from {from} to {to} the drift may be over 500 ppm (--max-drift), which the ± doesn't cover"
+  })
+
+  expect lines.filter(line => line.starts_with("a: from ")).join("\n") == expected.join("\n")
+}
+
 fn History.expect_steps_named(self) {
   var suggested = List<Text>(), named = List<Text>(), latest = (0, 0)
   for line in @report([]).lines() {
