@@ -6,7 +6,6 @@
 - **Does a step refuse the whole run?** It refuses only the stretch that holds it. Other devices, and the same device beyond a mark, are still fitted.
 - **How long a trip can a step back hide?** A clock that goes back during an exchange takes as much off its round trip, so no log can rule out a delay that matches the step. Rules 2, 4 and 5 assume that the trip took at most 5 s, unless the exchange is the nearest one to the step and there's another just beyond it. If it took longer, the exchange is fitted, and the true offset can be outside the ±. To allow for more, widen the mark. An option could set the 5 s instead.
 - **Should two steps close together be allowed for?** A second step can mislead the exchange that shows whether a step back hid a delay. Then a named interval can miss the step by up to 5 s, or, with both steps inside one mark, a fit can cross the mark. Always reaching 5 s past a run or a mark would end that, at the cost of wider intervals and more exchanges left out. An interval can also be as wide as a jump forward that came during an exchange, if another step is beside it.
-- **Should a drift that reaches the limit get a warning?** A short log of a clock at 520 ppm is fitted as `+500.000 ± 17.063`, since only drifts within `--max-drift` are considered.
 - **Does one device's log keep one precision?** The default tolerance assumes so. If some rows are in whole seconds and others in milliseconds, the rounding can be called a step. Going by each row's own digits would weaken the step test for loggers that drop trailing zeros.
 - **Can the reference's clock step?** It's taken as the truth, so its step shows as one in every device, and has to be marked for each. If it goes back between t2 and t3, the whole file is refused. A mark could name all devices instead.
 - **Should a name with control characters be refused?** It's printed with those replaced, so the row that a refusal suggests doesn't match it, and only gets the warning that the device isn't in the log.
@@ -19,6 +18,7 @@
 5. No fit crosses a step that I marked.
 6. A few badly delayed exchanges don't drag the estimate.
 7. Wherever my log is cut off, I get the answer for its whole lines, and I'm told if part of a line was left out.
+8. A steady clock that drifts faster than `--max-drift` is refused, or gets the remark, or has its drift shown as `unknown`.
 
 ## Other rules
 - One bad row refuses the whole file, with its line number. That includes an empty timestamp, and a reference that replies before it receives. So does a log with no exchanges.
@@ -26,6 +26,7 @@
 - Column names may be in any order and case, other columns are ignored, and spaces around a cell are dropped. Device names are compared exactly, and reported in byte order.
 - The default tolerance goes by the finest timestamp that each clock has in that device's rows, since loggers drop trailing zeros.
 - Exchanges that all have the same t2 and t3 give an offset, and their drift is `unknown`. That counts as fitted.
+- A device's paragraph has its refusals and their explanation, then its remarks on the drift limit in the order of its stretches, and then the count of exchanges left out.
 - A negative round trip, beyond what the tolerance and drift allow, is a step during that exchange.
 - A named interval runs from the earliest that its first request can have left to the latest that its last reply can have arrived, rounded outward to a microsecond. The exchange on each side of it, and the nearest that's over 10 s away, set those times. Where the stretch has none that far away, or the reference's timestamps don't put the neighbor before or after, it reaches at least 5 s past its own.
 - A slow exchange in the middle of a run widens its interval only if the step doesn't show without it.

@@ -29,6 +29,10 @@ pump    1000  4000.001          4  +2150.000  10.002    +50.000   6.668       20
 
 The offset is the device's clock minus the reference's at the time in `to`, so **positive means the device is ahead**. Positive drift means that it's gaining. Each ± is a worst case for a clock that's within `--max-drift` and `--tolerance`, and not a standard deviation. `best_rtt_ms` is the fastest round trip, without the time that the reference took to reply.
 
+A clock that's over `--max-drift` can still be fitted, if its log is short or its network slow. So a row gets this remark if a steady clock at exactly that limit, gaining or losing, could have produced it, wherever the estimate lies. A drift that's `unknown` gets none, and the exit code doesn't change.
+
+    a: from 1000.01 to 1576.011 the drift may be over 500 ppm (--max-drift), which the ± doesn't cover
+
 It exits with 0 if everything was fitted, 1 if something was refused or marks left a device nothing to fit, 2 for bad input or options, and 3 if the output couldn't be written (141 for a closed pipe).
 
 ## Input
@@ -69,6 +73,7 @@ These hold for any timestamps, marks and limits, and any steady clock whose drif
 - That clock's true drift, and its offset at the time in `to`, are within the uncertainty, after rounding to the printed digits. That holds even if it has wandered from its line by a `--tolerance` that you gave, and the drift is then the line's. The drift is `unknown` only if every exchange has the same t2 and t3.
 - The offset's uncertainty is at least half the fastest round trip. Beyond that, neither uncertainty is wider than it has to be to reach every such clock from the estimate.
 - The estimate is itself such a clock, to its last digit. So delayed exchanges can't drag it anywhere that the others rule out.
+- A fit is flagged for the remark just when it has a drift, and a clock at exactly `--max-drift` could have produced it. So a steady clock that's any faster, with its timestamps within the tolerance, is refused, or flagged, or has an `unknown` drift.
 
 **Steps**
 - No fit crosses a mark. All of its exchanges were over before the mark, or all began after it, from the request leaving to the reply arriving.
@@ -82,6 +87,7 @@ Those last two hold for any delay if the clock didn't go back during an exchange
 - Reading the files and options, including the finest digit that the default tolerance starts from.
 - That a log that's cut off gets the same report and exit code as its whole lines, and the warning's words and line number.
 - Writing numbers as digits, laying out the report, the row suggested for the steps file, and the exit codes.
+- That a flagged fit's remark is printed, and that a clock over `--max-drift` gets it however its timestamps were rounded.
 - That a hidden trip of over 5 s is caught too, if it's the nearest exchange to the step, there's another just beyond it, and the two don't overlap.
 - Exactly which exchanges near a mark are kept.
 - That delayed exchanges don't move the estimate among the lines that pass, when the others agree.

@@ -26,6 +26,8 @@ spec fn Outcome.is_right(self, exchanges: [Exchange], limits: Limits) -> Bool {
       and line.respects_round_trip(exchanges)
       and line.is_possible(exchanges, limits)
       and line.is_tight(exchanges, limits)
+      and line.flags_limit(exchanges, limits)
+      and line.hides_no_drift(exchanges, limits)
     :refused(suspects) => not steady
       and suspects.size > 0
       and every suspect in suspects { suspect.is_justified(exchanges, limits) }

@@ -33,9 +33,12 @@ pub spec fn SteadyClock.allows(self, exchange: Exchange, tolerance: Int) -> Bool
     and @reading(exchange.reference_send) <= (exchange.device_receive + tolerance) * scale
 }
 
+pub spec fn SteadyClock.allows_all(self, exchanges: [Exchange], tolerance: Int) -> Bool {
+  every exchange in exchanges { @allows(exchange, tolerance) }
+}
+
 pub spec fn SteadyClock.explains(self, exchanges: [Exchange], limits: Limits) -> Bool {
-  -limits.max_drift <= @drift <= limits.max_drift
-    and every exchange in exchanges { @allows(exchange, limits.tolerance) }
+  -limits.max_drift <= @drift <= limits.max_drift and @allows_all(exchanges, limits.tolerance)
 }
 
 // The least that a clock with this drift can have been ahead at time zero, scaled.
@@ -106,6 +109,13 @@ pub fn extreme_drift(exchanges: [Exchange], limits: Limits, extreme: Extreme) ->
     any clock: SteadyClock { clock.drift == bound and clock.explains(exchanges, limits) }
   }
 
+  // If a clock past the limit could have produced them too, the answer is the limit.
+  claim every clock: SteadyClock {
+    if clock.allows_all(exchanges, limits.tolerance) and result is some(bound) {
+      extreme.sign * bound >= min(extreme.sign * clock.drift, limits.max_drift)
+    }
+  }
+
   var drift: Drift = extreme.sign * limits.max_drift
   loop {
     // The prover can find this for itself, but it's the reason that the search is right.
@@ -128,7 +138,7 @@ pub fn extreme_drift(exchanges: [Exchange], limits: Limits, extreme: Extreme) ->
         - exchanges[tightest.floor_at].reference_receive
     )
     prove every clock: SteadyClock {
-      if clock.explains(exchanges, limits) {
+      if clock.allows_all(exchanges, limits.tolerance) {
         overlap <= extreme.sign * (drift - clock.drift) * leverage
       }
     }

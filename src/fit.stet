@@ -15,6 +15,8 @@ pub data Fit {
   offset: Estimate,       // how many microseconds the device was ahead then
   drift: Estimate?,       // in parts per billion, or none if the exchanges were all at one moment
   best_round_trip: i128,  // in nanoseconds
+  // The drift's uncertainty stops at the limit, and not where the exchanges rule a drift out.
+  may_be_over_limit: Bool,
 }
 
 spec fn Estimate.covers(self, truth: Int, unit: Int) -> Bool {
@@ -73,6 +75,26 @@ pub spec fn Fit.respects_round_trip(self, exchanges: [Exchange]) -> Bool {
   any one in exchanges {
     (one.device_receive - one.device_send) - (one.reference_send - one.reference_receive)
       <= 2 * 1000 * @offset.uncertainty
+  }
+}
+
+// A fit with a drift is flagged just when a clock at exactly the limit, gaining or losing, could
+// have produced the exchanges.
+pub spec fn Fit.flags_limit(self, exchanges: [Exchange], limits: Limits) -> Bool {
+  @may_be_over_limit
+    == (@drift is not none and any clock: SteadyClock {
+      clock.drift.abs() == limits.max_drift and clock.explains(exchanges, limits)
+    })
+}
+
+// However fast the clock really drifts, a drift that isn't flagged is within its uncertainty.
+pub spec fn Fit.hides_no_drift(self, exchanges: [Exchange], limits: Limits) -> Bool {
+  every clock: SteadyClock {
+    if clock.allows_all(exchanges, limits.tolerance) and @drift is some(drift) {
+      @may_be_over_limit
+        or (clock.drift.abs() < limits.max_drift
+          and drift.covers(clock.drift, scale / 1_000_000_000))
+    }
   }
 }
 
@@ -164,6 +186,8 @@ pub fn fit(exchanges: [Exchange], limits: Limits) -> Fit? {
   claim if result is some(line) { line.describes(exchanges) }
   claim if result is some(line) { line.is_possible(exchanges, limits) }
   claim if result is some(line) { line.is_tight(exchanges, limits) }
+  claim if result is some(line) { line.flags_limit(exchanges, limits) }
+  claim if result is some(line) { line.hides_no_drift(exchanges, limits) }
 
   slowest = try envelope.extreme_drift(exchanges, limits, :slowest)
   fastest = try envelope.extreme_drift(exchanges, limits, :fastest)
@@ -194,10 +218,12 @@ pub fn fit(exchanges: [Exchange], limits: Limits) -> Fit? {
   best_round_trip = exchanges.map(each => each.round_trip()).min() else panic("there are exchanges")
   offset.uncertainty = max(offset.uncertainty, ceil_div(best_round_trip, 2 * microsecond))
 
+  has_drift = not is_one_moment(exchanges)
   Fit {
     at,
     offset,
-    drift: if is_one_moment(exchanges) { none } else { covering(drift, slowest, fastest, ppb) },
+    drift: if has_drift { covering(drift, slowest, fastest, ppb) } else { none },
     best_round_trip,
+    may_be_over_limit: has_drift and (slowest == -limits.max_drift or fastest == limits.max_drift),
   }
 }

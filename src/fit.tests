@@ -14,6 +14,7 @@ test "one exchange gives its midpoint, within half its round trip, and no drift"
     offset: Estimate { value: 990_000, uncertainty: 20_000 },
     drift: none,
     best_round_trip: 40 * millisecond,
+    may_be_over_limit: false,
   }
 }
 
@@ -51,6 +52,15 @@ test "exchanges at different moments have a drift, even if they share a midpoint
   expect result.drift == Estimate { value: -250_000, uncertainty: 250_000 }
   expect result.at == start + 10 * second
   expect fitted([outer, outer]).drift is none
+}
+
+test "a fit is flagged if it reaches the drift limit, and not if it's a nanosecond short" {
+  // A minute at 500 ppm is 30 ms, and the delays hide 20 ms of that.
+  sign = each(-1, 1)
+  before = TrueClock {}.each_minute(0, 1)
+  least = sign * 10 * millisecond
+  expect fitted(before + TrueClock { offset: least }.each_minute(1, 2)).may_be_over_limit
+  expect not fitted(before + TrueClock { offset: least - sign }.each_minute(1, 2)).may_be_over_limit
 }
 
 test "a step isn't fitted" {

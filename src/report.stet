@@ -1,4 +1,4 @@
-// Lays out the results: a table with a row for each stretch, and then the reason for each refusal.
+// Lays out the results: a table with a row for each stretch, and then each device's remarks.
 import csv
 import printf
 import unicode
@@ -23,6 +23,12 @@ fn estimate_cells(estimate: Estimate) -> List<Text> {
   ["{sign}{fixed_point(estimate.value, 3)}", fixed_point(estimate.uncertainty, 3)]
 }
 
+// The times in a stretch's `from` and `to`.
+fn row_times(stretch: Stretch) -> (Text, Text) {
+  from = stretch.exchanges[0].reference_receive
+  (seconds.format(from), seconds.format(exchange.last_reply(stretch.exchanges)))
+}
+
 fn table_row(device: Str, stretch: Stretch) -> List<Text> {
   // The time in `to` is the one that the offset is for, and each estimate is in its own columns.
   claim if stretch.outcome is :fitted(line) and line.describes(stretch.exchanges) {
@@ -32,13 +38,8 @@ fn table_row(device: Str, stretch: Stretch) -> List<Text> {
       and if line.drift is some(drift) { result[6..8] == estimate_cells(drift) }
   }
 
-  var cells: List<Text> = [
-    device,
-    seconds.format(stretch.exchanges[0].reference_receive),
-    seconds.format(exchange.last_reply(stretch.exchanges)),
-    "{stretch.exchanges.size}",
-  ]
-
+  (from, to) = row_times(stretch)
+  var cells: List<Text> = [device, from, to, "{stretch.exchanges.size}"]
   match stretch.outcome {
     :fitted(line) => {
       cells += estimate_cells(line.offset)
@@ -86,11 +87,21 @@ fn refusal(device: Str, exchanges: [Exchange], suspect: Suspect, limits: Limits)
   text + "  To mark it, add this row to the --steps file: {mark_row(device, times)}"
 }
 
+fn max_drift_ppm(limits: Limits) -> Text {
+  fixed_point(limits.max_drift, 12).without_trailing_zeros()
+}
+
 fn other_causes(limits: Limits) -> Text {
-  max_drift = fixed_point(limits.max_drift, 12).without_trailing_zeros()
+  max_drift = max_drift_ppm(limits)
   tolerance = fixed_point(limits.tolerance, 6).without_trailing_zeros()
   "  Network delay can't explain this. If the clock didn't jump, its drift is over {max_drift} ppm\n"
     + "  (--max-drift), or it strayed over {tolerance} ms from a steady drift (--tolerance).\n"
+}
+
+fn over_limit(device: Str, stretch: Stretch, limits: Limits) -> Text {
+  (from, to) = row_times(stretch)
+  "{device}: from {from} to {to} the drift may be over {max_drift_ppm(limits)} ppm (--max-drift), "
+    + "which the ± doesn't cover\n"
 }
 
 fn remarks(result: Analysis) -> Text {
@@ -104,6 +115,12 @@ fn remarks(result: Analysis) -> Text {
   }
 
   if not text.is_empty() { text.add(other_causes(result.limits)) }
+  for stretch in result.stretches {
+    if stretch.outcome is :fitted(line) and line.may_be_over_limit {
+      text.add(over_limit(device, stretch, result.limits))
+    }
+  }
+
   if result.left_out > 0 {
     count = result.left_out.with_noun("exchange", "exchanges")
     ending = if result.stretches.is_empty() { ", which leaves nothing to fit" } else { "" }
