@@ -357,6 +357,19 @@ test "a suggested row marks its device, even if the name needs quotes" with scen
   })
 }
 
+fn bad_name(role: Str, line: Int) -> CommandResult {
+  bad_input("{role}: line {line}: the device's name has a character that can't be printed")
+}
+
+test "a name with a control character is a bad row, in the log or the steps file" with scenarios {
+  first = "pump,1000.000,1000.010,1000.011,1000.021\n"
+  times = "2000.000,2000.010,2000.011,2000.021\n"
+  with_tool(() => {
+    expect run_rows("{first}pu\tmp,{times}", "") == bad_name("log", 3)
+    expect run_rows("{first}pump,{times}", "pu\u{1b}mp,1500,\n") == bad_name("steps", 2)
+  })
+}
+
 test "a device's name can't send commands to the terminal" with scenarios {
   with_tool(() => {
     result = run_command("-", input: stepped_log.replace("fan", "f\u{1b}[2Jan"))
