@@ -192,3 +192,33 @@ test "the likely interval stays inside the named one, even where it has no witne
   expect refusal("a", log["a"].exchanges, suspect, Limits { max_drift: 0, tolerance: 0 })
     .contains("between 40 and 60 (lines 3 and 5)\n  Most likely between 40 and 60 (lines 4 and 5).")
 }
+
+// If the table can show the name as it is, the report does, and the row that it suggests marks that
+// device. Any other name is a bad row in both files.
+fn expect_markable_or_refused(written: Str) {
+  (name, cell) = (written.trim(), "\"{written.replace("\"", "\"\"")}\"")
+  log = "device,t1,t2,t3,t4\n{cell},50,7,7,20\n"
+  if name.is_empty() or unicode.format_table([[name]], []) != "{name}\n" {
+    expect input.read_log(log) fails input.Invalid { message } and message.starts_with("line 2: ")
+    expect input.read_marks("device,from,to\n{cell},7,") fails input.Invalid { message }
+      and message.starts_with("line 2: ")
+    return
+  }
+
+  settings = analysis.Settings { max_drift: 500 * ppm, tolerance: none }
+  lines = render([analysis.analyze(name, input.read_log(log)[name], [], settings)]).lines()
+  expect lines[1].starts_with("{name}  ") and lines[3].starts_with("{name}: unmarked step")
+  (_, some(row)) = lines[4].cut_text("--steps file: ") else panic("no row")
+  expect input.read_marks("device,from,to\n{row}").keys() == [name]
+}
+
+test "any name can be marked, or else is a bad row" (name: Text) {
+  expect_markable_or_refused(name)
+}
+
+test "so can a name with any one character, up to the last of the direction marks" {
+  for code in 0..0x2070 {
+    c = Char.of(code) else panic("these are all characters")
+    for name in ["a{c}b", "{c}a{c}"] { expect_markable_or_refused(name) }
+  }
+}
