@@ -8,7 +8,6 @@
 - **Should two steps close together be allowed for?** A second step can mislead the exchange that shows whether a step back hid a delay. Then a named interval can miss the step by up to 5 s, or, with both steps inside one mark, a fit can cross the mark. Always reaching 5 s past a run or a mark would end that, at the cost of wider intervals and more exchanges left out. An interval can also be as wide as a jump forward that came during an exchange, if another step is beside it.
 - **Does one device's log keep one precision?** The default tolerance assumes so. If some rows are in whole seconds and others in milliseconds, the rounding can be called a step. Going by each row's own digits would weaken the step test for loggers that drop trailing zeros.
 - **Can the reference's clock step?** It's taken as the truth, so its step shows as one in every device, and has to be marked for each. If it goes back between t2 and t3, the whole file is refused. A mark could name all devices instead.
-- **Should a name with control characters be refused?** It's printed with those replaced, so the row that a refusal suggests doesn't match it, and only gets the warning that the device isn't in the log.
 
 ## Rules that must always hold
 1. A slow network is never called a step, however long or lopsided its delays.

@@ -40,6 +40,8 @@ The log is a CSV file, or `-` for standard input, with the header `device,t1,t2,
 
 The log may still be being written. Whatever follows its last line ending (LF or CR LF) isn't read, even if it looks like a whole row, and gets a warning on standard error. The report and the exit code are those of the log without it. The steps file's last row needs no line ending.
 
+A device's name is printed as it is, once the spaces around it are dropped. One that can't be, because it has a control character such as a tab, a line separator or a mark of text direction, is a bad row in either file. A bad row refuses the whole file, with its line number.
+
 | Option | Meaning |
 |-|-|
 | `--steps FILE` | Known steps, as CSV with the header `device,from,to`, in the reference's time. Leave `to` empty if you know the moment. Exchanges that may overlap a mark are left out, and counted. |
@@ -88,6 +90,7 @@ Those last two hold for any delay if the clock didn't go back during an exchange
 - That a log that's cut off gets the same report and exit code as its whole lines, and the warning's words and line number.
 - Writing numbers as digits, laying out the report, the row suggested for the steps file, and the exit codes.
 - That a flagged fit's remark is printed, and that a clock over `--max-drift` gets it however its timestamps were rounded.
+- That each name is either refused, or printed as it is and matched by its suggested row.
 - That a hidden trip of over 5 s is caught too, if it's the nearest exchange to the step, there's another just beyond it, and the two don't overlap.
 - Exactly which exchanges near a mark are kept.
 - That delayed exchanges don't move the estimate among the lines that pass, when the others agree.

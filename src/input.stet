@@ -85,9 +85,14 @@ fn cell(row: csv.Reader, column: Str) -> Text {
   (row.get(column) else panic("the header was checked")).trim()
 }
 
+// The report prints a name as it is, so that the row that a refusal suggests matches it.
 fn device_name(row: csv.Reader) -> Text {
   name = cell(row, "device")
   if name.is_empty() { fail invalid(row, "the device has no name") }
+  if name.chars.any(c => c.is_unsafe_to_print()) {
+    fail invalid(row, "the device's name has a character that can't be printed")
+  }
+
   name
 }
 

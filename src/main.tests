@@ -373,7 +373,7 @@ test "a name with a control character is a bad row, in the log or the steps file
 test "a device's name can't send commands to the terminal" with scenarios {
   with_tool(() => {
     result = run_command("-", input: stepped_log.replace("fan", "f\u{1b}[2Jan"))
-    expect result.exit_code == 1 and not result.stdout.contains("\u{1b}")
+    expect result == bad_name("log", 3)
   })
 }
 

@@ -1,6 +1,5 @@
 // Lays out the results: a table with a row for each stretch, and then each device's remarks.
 import csv
-import printf
 import unicode
 import ./analysis { Analysis, Stretch }
 import ./envelope { Limits }
@@ -105,7 +104,7 @@ fn over_limit(device: Str, stretch: Stretch, limits: Limits) -> Text {
 }
 
 fn remarks(result: Analysis) -> Text {
-  device = printf.replace_control_chars(result.device)
+  device = result.device
   var text = ""
   for stretch in result.stretches {
     :refused(suspects) = stretch.outcome else continue
