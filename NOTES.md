@@ -1,13 +1,7 @@
 # Notes
 
 ## Open questions
-- **Is a clock whose drift changes refused?** The spec refuses steps, and says nothing of a clock that bends. The two can't always be told apart, and one line would misreport either, so both are refused and the message names both causes. `--tolerance` lets the user accept some wander.
-- **How fast may a clock drift?** Without a limit, any two exchanges fit a line, however large the step between them. The default is NTP's 500 ppm, and `--max-drift` changes it.
-- **Does a step refuse the whole run?** It refuses only the stretch that holds it. Other devices, and the same device beyond a mark, are still fitted.
-- **How long a trip can a step back hide?** A clock that goes back during an exchange takes as much off its round trip, so no log can rule out a delay that matches the step. Rules 2, 4 and 5 assume that the trip took at most 5 s, unless the exchange is the nearest one to the step and there's another just beyond it. If it took longer, the exchange is fitted, and the true offset can be outside the ±. To allow for more, widen the mark. An option could set the 5 s instead.
-- **Should two steps close together be allowed for?** A second step can mislead the exchange that shows whether a step back hid a delay. Then a named interval can miss the step by up to 5 s, or, with both steps inside one mark, a fit can cross the mark. Always reaching 5 s past a run or a mark would end that, at the cost of wider intervals and more exchanges left out. An interval can also be as wide as a jump forward that came during an exchange, if another step is beside it.
-- **Does one device's log keep one precision?** The default tolerance assumes so. If some rows are in whole seconds and others in milliseconds, the rounding can be called a step. Going by each row's own digits would weaken the step test for loggers that drop trailing zeros.
-- **Can the reference's clock step?** It's taken as the truth, so its step shows as one in every device, and has to be marked for each. If it goes back between t2 and t3, the whole file is refused. A mark could name all devices instead.
+- **Is a line break inside a quoted cell a line ending?** It's taken as one. So a log that's cut off on a later line of such a cell, in a column of notes say, is refused for its unclosed quote, as its whole lines are. Leaving out that whole row instead would let one stray quote drop the rest of a log.
 
 ## Rules that must always hold
 1. A slow network is never called a step, however long or lopsided its delays.
@@ -19,10 +13,13 @@
 7. Wherever my log is cut off, I get the answer for its whole lines, and I'm told if part of a line was left out.
 8. A steady clock that drifts faster than `--max-drift` is refused, or gets the remark, or has its drift shown as `unknown`.
 
+Rules 2, 4 and 5 hold within README.md's limits on a step back and on steps that are close together.
+
 ## Other rules
-- One bad row refuses the whole file, with its line number. That includes an empty timestamp, and a reference that replies before it receives. So does a log with no exchanges.
+- A row with an empty name or timestamp is a bad row. A log with no exchanges is refused too.
+- A log that's cut off gets its warning even if it's then refused. A CR with no LF after it isn't a line ending.
 - A timestamp must be within ±9223372036 seconds. Digits past the nanosecond are dropped, and exponents aren't read.
-- Column names may be in any order and case, other columns are ignored, and spaces around a cell are dropped. Device names are compared exactly, and reported in byte order.
+- Column names may be in any order and case, other columns are ignored, and spaces, tabs and line breaks around a cell are dropped. Device names are compared exactly, and reported in byte order.
 - The default tolerance goes by the finest timestamp that each clock has in that device's rows, since loggers drop trailing zeros.
 - Exchanges that all have the same t2 and t3 give an offset, and their drift is `unknown`. That counts as fitted.
 - A device's paragraph has its refusals and their explanation, then its remarks on the drift limit in the order of its stretches, and then the count of exchanges left out.

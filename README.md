@@ -57,7 +57,15 @@ A *steady* clock's offset is a straight line, no steeper than `--max-drift`. No 
 
 A step that's smaller than the round trip can look just like a change in delay, and one in a long gap between exchanges can look like drift. No test can see those, and the uncertainty assumes that there are none, so mark the steps that you know of.
 
-A step *back* during an exchange takes as much off its round trip, so it can hide a delay. An exchange that's well clear of the step, on its other side, says what the clock read there, and so shows whether that may have happened. That decides what's left out near a mark, and how far a named interval reaches. Where there's no such exchange, a hidden trip is taken to last at most 5 s. If yours can be longer, widen the mark.
+A step *back* during an exchange takes as much off its round trip, so it can hide a delay. An exchange that's well clear of the step, on its other side, says what the clock read there, and so shows whether that may have happened. That decides what's left out near a mark, and how far a named interval reaches.
+
+## Limits
+- **A step refuses only its own stretch.** Other devices, and the same device beyond a mark, are still fitted.
+- **A clock that bends by more than the tolerance is refused.** A change in drift can't always be told from a step, and one line would misreport either.
+- **A step back is taken to hide at most 5 s of a trip,** where no exchange on its other side shows more. A longer one may be fitted, and the true offset can then be outside the ±. There's no option for it, so if your trips can be longer, widen the mark.
+- **Two steps close together aren't allowed for.** A named interval can then miss its step by up to 5 s, or be as wide as a jump forward that came during an exchange. With both steps inside one mark, a fit can cross the mark.
+- **One device's rows are taken to keep one precision.** If some are in whole seconds and others in milliseconds, the rounding can be called a step, so you must give `--tolerance`.
+- **The reference is the truth.** Its own step shows as one in every device, and has to be marked for each. A reply before its receipt (t3 before t2) refuses the file.
 
 ## What's proved
 These hold for any timestamps, marks and limits, and any steady clock whose drift is a whole number of parts in 10^18. Apart from the first, they start from the files and options as they were read, and end where the report is laid out.

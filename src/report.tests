@@ -175,7 +175,7 @@ test "each named interval holds a step, and marking those leaves nothing to refu
   make_history(:in_turn, drift_ppb, step_count, 2, seed).expect_steps_named()
 }
 
-// With overlaps, a second step that's near the first can still mislead it. See NOTES.md.
+// With overlaps, a second step that's near the first can still mislead it. See README.md.
 test "so it does for a step among exchanges that overlap" (drift_ppb: DriftPpb, seed: Int) {
   make_history(:overlapping, drift_ppb, 1, 1, seed).expect_steps_named()
 }
