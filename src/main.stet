@@ -115,6 +115,13 @@ fn report_error(exit_code: u8, message: Str) -> u8 {
 // However the log got here, part of a line is never taken for a row.
 claim before input.read_log(text) { text.is_empty() or text.bytes.last() == '\n' }
 
+// And nothing is left out of what was read, except by the function that warns of it.
+claim before input.read_log(text) {
+  any read_file(_) returned bytes {
+    any whole_lines(log) returned whole { log == bytes and text.bytes == whole }
+  }
+}
+
 fn main() -> u8 {
   options = cli.read<Options>(program) catch e { return cli.report(e) }
   results = analyze_files(options) catch e { return report_error(exit_bad_input, e.message) }
