@@ -40,3 +40,8 @@ expect_lines 99999 'unmarked step between'
 { echo device,from,to; sed -n 's/.*--steps file: //p' report; } > steps.csv
 "$PROGRAM" log.csv --steps steps.csv > report
 expect_lines 100000 ' +20.000 '
+
+# Part of one more row gets a warning, and changes nothing else.
+printf 'd0,10000199.990000,10000000.000000,10000000.000000,1' >> log.csv
+"$PROGRAM" log.csv --steps steps.csv 2> warning | cmp - report
+echo 'clockdrift: log: line 1000002 has no line ending, so it was left out' | cmp - warning
