@@ -90,11 +90,13 @@ pub fn find_suspects(exchanges: [Exchange], limits: Limits) -> List<Suspect> {
 
   var suspects = List<Suspect>(), upcoming = next_break(exchanges, 0, limits)
   while upcoming is some(last) {
+    // The prover can find this for itself, but it's why a refusal is justified.
     invariant every suspect in suspects { suspect.is_justified(exchanges, limits) }
     invariant if upcoming is some(at) {
       at < exchanges.size and every suspect in suspects { suspect.last <= at }
     }
 
+    // And this is why no step that shows goes without one.
     invariant (suspects.is_empty() and upcoming is none) == is_steady(exchanges, limits)
 
     first = last_break(exchanges[..last + 1], limits)
