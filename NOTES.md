@@ -1,28 +1,33 @@
 # Notes
 
 ## Open questions
-- **Is a line break inside a quoted cell a line ending?** It's taken as one. So a log that's cut off on a later line of such a cell, in a column of notes say, is refused for its unclosed quote, as its whole lines are. Leaving out that whole row instead would let one stray quote drop the rest of a log.
+None.
 
 ## Rules that must always hold
-1. A slow network is never called a step, however long or lopsided its delays.
-2. A steady clock's true offset and drift are within the reported uncertainty. So is the offset of one that wanders within `--tolerance`.
+An *allowed* clock never jumps, and its drift stays within `--wander` of one central drift in each stretch. Neither drift ever passes `--max-drift`. With no wander, it's a *steady* clock.
+
+1. A slow network is never called a step: an allowed clock is never refused, however long or lopsided its delays.
+2. An allowed clock's true offset at `to`, and its drift throughout, are within the reported uncertainty. So is the offset of one that strays from an allowed clock within `--tolerance`.
 3. The offset's uncertainty is never less than half the fastest round trip, however many exchanges agree.
-4. No line is fitted to exchanges that no steady clock could have produced, and the refusal names an interval that holds a step.
+4. Nothing is fitted to exchanges that no allowed clock could have produced, and the refusal names an interval that holds a step.
 5. No fit crosses a step that I marked.
-6. A few badly delayed exchanges don't drag the estimate.
+6. A few badly delayed exchanges don't drag the estimate. With `--wander`, they move the offset only within what the others allow.
 7. Wherever my log is cut off, I get the answer for its whole lines, and I'm told if part of a line was left out.
 8. A steady clock that drifts faster than `--max-drift` is refused, or gets the remark, or has its drift shown as `unknown`.
+9. The `--wander` that a refusal asks for is exact: with it the stretch is fitted, and with 0.001 less it's refused.
+10. Allowing more wander never turns a fitted stretch into a refused one.
 
 Rules 2, 4 and 5 hold within README.md's limits on a step back and on steps that are close together.
 
 ## Other rules
 - A row with an empty name or timestamp is a bad row. A log with no exchanges is refused too.
-- A log that's cut off gets its warning even if it's then refused. A CR with no LF after it isn't a line ending.
+- A log that's cut off gets its warning even if it's then refused. A CR with no LF after it isn't a line ending. A line break inside a quoted cell is one, so a log that's cut off on a later line of that cell is refused for its unclosed quote.
 - A timestamp must be within ±9223372036 seconds. Digits past the nanosecond are dropped, and exponents aren't read.
 - Column names may be in any order and case, other columns are ignored, and spaces, tabs and line breaks around a cell are dropped. Device names are compared exactly, and reported in byte order.
 - The default tolerance goes by the finest timestamp that each clock has in that device's rows, since loggers drop trailing zeros.
 - Exchanges that all have the same t2 and t3 give an offset, and their drift is `unknown`. That counts as fitted.
-- A device's paragraph has its refusals and their explanation, then its remarks on the drift limit in the order of its stretches, and then the count of exchanges left out.
+- Where the regression gives no drift, as for exchanges that share one midpoint, the central drift is midway between the least and the most that it can be.
+- A device's paragraph has its refusals and their explanation, then the wander that each refused stretch needs, then its remarks on the drift limit, each in the order of its stretches, and then the count of exchanges left out.
 - A negative round trip, beyond what the tolerance and drift allow, is a step during that exchange.
 - A named interval runs from the earliest that its first request can have left to the latest that its last reply can have arrived, rounded outward to a microsecond. The exchange on each side of it, and the nearest that's over 10 s away, set those times. Where the stretch has none that far away, or the reference's timestamps don't put the neighbor before or after, it reaches at least 5 s past its own.
 - A slow exchange in the middle of a run widens its interval only if the step doesn't show without it.
