@@ -51,7 +51,7 @@ pub fn analyze(name: Str, device: Device, marked: [Mark], settings: Settings) ->
   claim result.device == name
   claim result.limits.max_drift == settings.max_drift
   claim result.limits.tolerance == (settings.tolerance else device.rounding(settings.max_drift))
-  claim result.limits.wander == (settings.tolerance else 0)
+  claim result.limits.stray == (settings.tolerance else 0)
   claim every stretch in result.stretches {
     stretch.outcome.is_right(stretch.exchanges, result.limits)
   }
@@ -69,7 +69,7 @@ pub fn analyze(name: Str, device: Device, marked: [Mark], settings: Settings) ->
   )
 
   tolerance = settings.tolerance else device.rounding(settings.max_drift)
-  limits = Limits { max_drift: settings.max_drift, tolerance, wander: settings.tolerance else 0 }
+  limits = Limits { max_drift: settings.max_drift, tolerance, stray: settings.tolerance else 0 }
   parts = marks.split(device.exchanges, marked, limits)
   stretches =
     parts.stretches.map(exchanges => Stretch { exchanges, outcome: judge(exchanges, limits) })

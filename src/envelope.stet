@@ -16,9 +16,9 @@ pub type Tolerance = Int where it >= 0
 // What's assumed of a clock that doesn't step.
 pub data Limits {
   max_drift: MaxDrift,
-  tolerance: Tolerance,   // how many nanoseconds a timestamp may be from the line
-  wander: Tolerance = 0,  // how much of that may be the clock itself, and not just rounding
-} where wander <= tolerance
+  tolerance: Tolerance,  // how many nanoseconds a timestamp may be from the line
+  stray: Tolerance = 0,  // how much of that may be the clock itself, and not just rounding
+} where stray <= tolerance
 
 // A clock that never steps, as the claims describe it. At the reference's time zero, it's ahead by
 // the scaled offset `base`.

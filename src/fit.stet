@@ -32,12 +32,12 @@ spec fn Estimate.needs_all(self, truth: Int, unit: Int) -> Bool {
 }
 
 // Any clock that could have produced the exchanges, with any delays, is within the uncertainty,
-// wherever it has wandered to from its line.
+// wherever it has strayed to from its line.
 pub spec fn Fit.is_honest(self, exchanges: [Exchange], limits: Limits) -> Bool {
   every clock: SteadyClock {
     if clock.explains(exchanges, limits) {
-      @offset.covers(clock.offset(@at) - limits.wander * scale, 1000 * scale)
-        and @offset.covers(clock.offset(@at) + limits.wander * scale, 1000 * scale)
+      @offset.covers(clock.offset(@at) - limits.stray * scale, 1000 * scale)
+        and @offset.covers(clock.offset(@at) + limits.stray * scale, 1000 * scale)
         and if @drift is some(drift) { drift.covers(clock.drift, scale / 1_000_000_000) }
     }
   }
@@ -60,8 +60,8 @@ pub spec fn Fit.is_possible(self, exchanges: [Exchange], limits: Limits) -> Bool
 pub spec fn Fit.is_tight(self, exchanges: [Exchange], limits: Limits) -> Bool {
   (2 * 1000 * (@offset.uncertainty - 1) < @best_round_trip or any clock: SteadyClock {
     clock.explains(exchanges, limits)
-      and (@offset.needs_all(clock.offset(@at) - limits.wander * scale, 1000 * scale)
-        or @offset.needs_all(clock.offset(@at) + limits.wander * scale, 1000 * scale))
+      and (@offset.needs_all(clock.offset(@at) - limits.stray * scale, 1000 * scale)
+        or @offset.needs_all(clock.offset(@at) + limits.stray * scale, 1000 * scale))
   })
     and if @drift is some(drift) {
       any clock: SteadyClock {
@@ -210,8 +210,8 @@ pub fn fit(exchanges: [Exchange], limits: Limits) -> Fit? {
   prove passing((low + high) / 2, at, drift).explains(exchanges, limits)
 
   // Those are the lines, and the clock itself may be off its line at that moment.
-  wander = i128(limits.wander) * scale
-  var offset = covering((low + high) / 2, lowest - wander, highest + wander, scaled_microsecond)
+  stray = i128(limits.stray) * scale
+  var offset = covering((low + high) / 2, lowest - stray, highest + stray, scaled_microsecond)
 
   // One exchange's quick request and another's quick reply can pin the line tighter than any one
   // round trip does. The spec doesn't let the report say so.
