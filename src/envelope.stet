@@ -3,6 +3,8 @@
 // A steady clock's offset is a straight line over the reference's time. No message arrives before
 // it's sent, so each request puts a floor under that line, and each reply a ceiling over it. Delay
 // only moves them apart. The arithmetic here is exact, so rounding can't make them cross.
+part demands
+
 import ./exchange { Exchange }
 
 // Drifts count in parts per `scale`, and scaled offsets in `scale`ths of a nanosecond.
@@ -86,72 +88,35 @@ pub fn band(exchanges: [Exchange], drift: Drift, tolerance: Tolerance) -> Band {
   Band { floor, floor_at, ceiling, ceiling_at }
 }
 
-pub table Extreme | sign: Int {
-  slowest         | -1
-  fastest         | 1
-}
-
-// The slowest or fastest drift of any steady clock that explains the exchanges, or none if there's
-// no such clock.
-//
-// This is Newton's method. It starts at the limit, and each round moves in just far enough to
-// uncross the worst floor and ceiling, so it never passes a drift that works.
-pub fn extreme_drift(exchanges: [Exchange], limits: Limits, extreme: Extreme) -> Drift? {
+// Whether one straight line passes between all the floors and ceilings. This is the search in
+// `extreme_drift`, but a line needs only the highest floor and the lowest ceiling, in any order.
+// That makes it twice as fast, and finding a step takes many of these.
+fn is_steady(exchanges: [Exchange], limits: Limits) -> Bool {
   require not exchanges.is_empty()
   claim terminates
-  claim every clock: SteadyClock {
-    if clock.explains(exchanges, limits) {
-      result is some(bound) and extreme.sign * clock.drift <= extreme.sign * bound
-    }
-  }
 
-  claim if result is some(bound) {
-    any clock: SteadyClock { clock.drift == bound and clock.explains(exchanges, limits) }
-  }
-
-  // If a clock past the limit could have produced them too, the answer is the limit.
-  claim every clock: SteadyClock {
-    if clock.allows_all(exchanges, limits.tolerance) and result is some(bound) {
-      extreme.sign * bound >= min(extreme.sign * clock.drift, limits.max_drift)
-    }
-  }
-
-  var drift: Drift = extreme.sign * limits.max_drift
+  var drift: Drift = limits.max_drift
   loop {
-    // The prover can find this for itself, but it's the reason that the search is right.
-    invariant every clock: SteadyClock {
-      if clock.explains(exchanges, limits) { extreme.sign * clock.drift <= extreme.sign * drift }
-    }
-
-    decreases extreme.sign * drift + limits.max_drift
+    decreases drift + limits.max_drift
 
     tightest = band(exchanges, drift, limits.tolerance)
     overlap = tightest.floor - tightest.ceiling
-    if overlap <= 0 {
-      prove SteadyClock { base: tightest.floor, drift }.explains(exchanges, limits)
-      return drift
-    }
+    if overlap <= 0 { return true }
 
-    // Each unit that the drift moves in takes this much off the overlap.
-    leverage = extreme.sign * (
-      i128(exchanges[tightest.ceiling_at].reference_send)
-        - exchanges[tightest.floor_at].reference_receive
-    )
-    prove every clock: SteadyClock {
-      if clock.allows_all(exchanges, limits.tolerance) {
-        overlap <= extreme.sign * (drift - clock.drift) * leverage
-      }
-    }
-
-    if leverage <= 0 { return none }
+    leverage = i128(exchanges[tightest.ceiling_at].reference_send)
+      - exchanges[tightest.floor_at].reference_receive
+    if leverage <= 0 { return false }
     move = (overlap - 1) / leverage + 1
-    prove every clock: SteadyClock {
-      if clock.explains(exchanges, limits) { move <= extreme.sign * (drift - clock.drift) }
-    }
-
-    if move > extreme.sign * drift + limits.max_drift { return none }
-    drift = Int(drift - extreme.sign * move)
+    if move > drift + limits.max_drift { return false }
+    drift = Int(drift - move)
   }
+}
+
+// The least and the most drift of any steady clock that explains the exchanges, or none if there's
+// no such clock.
+pub fn central_drifts(exchanges: [Exchange], limits: Limits) -> Drifts? {
+  demanded = try demands(exchanges, limits)
+  if demanded.slowest > demanded.fastest { none } else { demanded }
 }
 
 spec fn is_possible_drift(drift: Int, exchanges: [Exchange], limits: Limits) -> Bool {
@@ -196,10 +161,10 @@ proof fn product_is_between(low: Int, middle: Int, high: Int, factor: Int) {
 }
 
 // Whether some steady clock, with some delays, could have produced the exchanges.
-pub fn is_steady(exchanges: [Exchange], limits: Limits) -> Bool {
+pub fn is_explained(exchanges: [Exchange], limits: Limits) -> Bool {
   claim result == any clock: SteadyClock { clock.explains(exchanges, limits) }
 
-  exchanges.is_empty() or extreme_drift(exchanges, limits, :fastest) is not none
+  exchanges.is_empty() or is_steady(exchanges, limits)
 }
 
 // Whatever the two trips take, a steady clock allows the exchange that it timestamps.

@@ -4,8 +4,8 @@ import ./simulated { DriftPpb, OffsetSeconds, TrueClock, millisecond }
 test "20 ms of play over 100 minutes leaves 3.33 ppm either way" {
   exchanges = TrueClock {}.each_minute(0, 101)
   exact = Limits { max_drift: 500 * ppm, tolerance: 0 }
-  expect extreme_drift(exchanges, exact, :fastest) == 10 * ppm / 3
-  expect extreme_drift(exchanges, exact, :slowest) == -10 * ppm / 3
+  expect central_drifts(exchanges, exact)
+    == Drifts { slowest: -10 * ppm / 3, fastest: 10 * ppm / 3 }
 }
 
 test "a jump is only a step if neither drift nor delay can explain it" {
@@ -14,8 +14,8 @@ test "a jump is only a step if neither drift nor delay can explain it" {
   sign = each(-1, 1)
   before = TrueClock {}.each_minute(0, 1)
   most = sign * 50 * millisecond
-  expect is_steady(before + TrueClock { offset: most }.each_minute(1, 2), exact)
-  expect not is_steady(before + TrueClock { offset: most + sign }.each_minute(1, 2), exact)
+  expect is_explained(before + TrueClock { offset: most }.each_minute(1, 2), exact)
+  expect not is_explained(before + TrueClock { offset: most + sign }.each_minute(1, 2), exact)
 }
 
 test "no network makes a steady clock look unsteady" (
@@ -25,7 +25,7 @@ test "no network makes a steady clock look unsteady" (
   seed: Int,
 ) {
   exchanges = TrueClock { offset: offset * second, drift_ppb }.over_bad_network(count, seed)
-  expect is_steady(exchanges, simulated.limits)
+  expect is_explained(exchanges, simulated.limits)
 }
 
 // The slow way: every request and every reply together limit the line's slope.
@@ -45,10 +45,10 @@ fn drifts_by_pairs(exchanges: [Exchange], limits: Limits) -> (i128, i128)? {
 }
 
 fn expect_same_as_pairs(exchanges: [Exchange], limits: Limits) {
-  if exchanges.is_empty() { return }
-  expected = drifts_by_pairs(exchanges, limits)
-  expect extreme_drift(exchanges, limits, :slowest).map(drift => i128(drift)) == expected?.0
-  expect extreme_drift(exchanges, limits, :fastest).map(drift => i128(drift)) == expected?.1
+  found = central_drifts(exchanges, limits)
+  expect found.map(drifts => (i128(drifts.slowest), i128(drifts.fastest)))
+    == drifts_by_pairs(exchanges, limits)
+  expect is_explained(exchanges, limits) == (found is not none)
 }
 
 test "matches trying every pair, on any timestamps" (exchanges: List<Exchange>, limits: Limits) {

@@ -1,5 +1,5 @@
 // A clock's offset and drift, each with an uncertainty that covers every possible delay.
-import ./envelope { Drift, Limits, SteadyClock, ppm, scale }
+import ./envelope { Drift, Drifts, Limits, SteadyClock, ppm, scale }
 import ./exchange { Exchange }
 import ./regression
 
@@ -189,8 +189,7 @@ pub fn fit(exchanges: [Exchange], limits: Limits) -> Fit? {
   claim if result is some(line) { line.flags_limit(exchanges, limits) }
   claim if result is some(line) { line.hides_no_drift(exchanges, limits) }
 
-  slowest = try envelope.extreme_drift(exchanges, limits, :slowest)
-  fastest = try envelope.extreme_drift(exchanges, limits, :fastest)
+  Drifts { slowest, fastest } = try envelope.central_drifts(exchanges, limits)
 
   // The regression doesn't know that a message can't arrive before it's sent. If its slope breaks
   // that rule, the nearest that doesn't is closer to the truth.

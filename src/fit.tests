@@ -89,7 +89,7 @@ test "any timestamps are fitted exactly when they're steady" (
 ) {
   if exchanges.is_empty() { return }
   in_order = exchanges.sorted_by(exchange => exchange.reference_receive)
-  expect (fit(in_order, limits) is not none) == envelope.is_steady(in_order, limits)
+  expect (fit(in_order, limits) is not none) == envelope.is_explained(in_order, limits)
 }
 
 test "one delayed exchange after a week's silence moves neither the offset nor the drift" {

@@ -1,6 +1,6 @@
 // The times between which a run of exchanges was under way. A step that the run shows may have come
 // while its first request or its last reply was traveling, so its t2 and t3 alone can miss it.
-import ./envelope { Limits, SteadyClock, is_steady }
+import ./envelope { Limits, SteadyClock, is_explained }
 import ./exchange { Exchange }
 import ./fit { microsecond }
 import ./flight
@@ -231,6 +231,6 @@ pub fn of_run(log: [Exchange], first: Size, last: Size, limits: Limits) -> Mark 
 
   // A jump forward during an exchange looks like a trip as long as the jump. So the exchanges in
   // the middle only widen the interval if the step doesn't show without them.
-  if not is_steady(run.filter(one => is_inside(narrow, one, limits)), limits) { return narrow }
+  if not is_explained(run.filter(one => is_inside(narrow, one, limits)), limits) { return narrow }
   covering(hidden, of_flights(run, limits))
 }

@@ -1,5 +1,5 @@
 // Finds where a clock stepped, in exchanges that no steady clock explains.
-import ./envelope { Limits, SteadyClock, is_steady }
+import ./envelope { Limits, SteadyClock, is_explained }
 import ./exchange { Exchange }
 
 // Positions of exchanges. No steady clock explains those from `first` to `last`, inclusive.
@@ -32,13 +32,13 @@ fn run_at(end: End, exchanges: [Exchange], size: Int) -> [Exchange] {
 // It doubles and then bisects, so a nearby step is cheap to find in a long log.
 fn shortest_unsteady(end: End, exchanges: [Exchange], limits: Limits) -> Size? {
   claim if result is some(size) {
-    1 <= size <= exchanges.size and not is_steady(run_at(end, exchanges, size), limits)
+    1 <= size <= exchanges.size and not is_explained(run_at(end, exchanges, size), limits)
   } else {
-    is_steady(exchanges, limits)
+    is_explained(exchanges, limits)
   }
 
   var steady = 0, unsteady = min(1, exchanges.size)
-  while is_steady(run_at(end, exchanges, unsteady), limits) {
+  while is_explained(run_at(end, exchanges, unsteady), limits) {
     if unsteady == exchanges.size { return none }
     steady = unsteady
     unsteady = min(2 * unsteady, exchanges.size)
@@ -46,7 +46,7 @@ fn shortest_unsteady(end: End, exchanges: [Exchange], limits: Limits) -> Size? {
 
   while unsteady - steady > 1 {
     middle = (steady + unsteady) / 2
-    if is_steady(run_at(end, exchanges, middle), limits) {
+    if is_explained(run_at(end, exchanges, middle), limits) {
       steady = middle
     } else {
       unsteady = middle
@@ -61,7 +61,7 @@ fn next_break(exchanges: [Exchange], start: Size, limits: Limits) -> Size? {
   claim if result is some(at) {
     holds_step(exchanges, start, at + 1, limits)
   } else {
-    is_steady(exchanges[start..], limits)
+    is_explained(exchanges[start..], limits)
   }
 
   start + (try shortest_unsteady(:front, exchanges[start..], limits)) - 1
@@ -85,7 +85,7 @@ fn add_suspect(edit suspects: List<Suspect>, suspect: Suspect) {
 
 // The exchanges must be in the order that the reference received them.
 pub fn find_suspects(exchanges: [Exchange], limits: Limits) -> List<Suspect> {
-  claim result.is_empty() == is_steady(exchanges, limits)
+  claim result.is_empty() == is_explained(exchanges, limits)
   claim every suspect in result { suspect.is_justified(exchanges, limits) }
 
   var suspects = List<Suspect>(), upcoming = next_break(exchanges, 0, limits)
@@ -97,7 +97,7 @@ pub fn find_suspects(exchanges: [Exchange], limits: Limits) -> List<Suspect> {
     }
 
     // And this is why no step that shows goes without one.
-    invariant (suspects.is_empty() and upcoming is none) == is_steady(exchanges, limits)
+    invariant (suspects.is_empty() and upcoming is none) == is_explained(exchanges, limits)
 
     first = last_break(exchanges[..last + 1], limits)
 

@@ -63,7 +63,7 @@ test "a single step that shows is inside the likely interval" (
   after = TrueClock { offset: step, drift_ppb }.over_bad_network(40, seed)
   exchanges = before[..at] + after[at..]
   suspects = find_suspects(exchanges, limits)
-  expect suspects.size == if is_steady(exchanges, limits) { 0 } else { 1 }
+  expect suspects.size == if is_explained(exchanges, limits) { 0 } else { 1 }
   for suspect in suspects {
     expect suspect.first <= suspect.likely_first < at <= suspect.last
   }
@@ -76,10 +76,10 @@ test "on any timestamps, suspects are unsteady and what's between them is steady
   var from = 0
   for suspect in find_suspects(exchanges, any_limits) {
     expect suspect.first <= suspect.likely_first <= suspect.last
-    expect is_steady(exchanges[from..suspect.first], any_limits)
-    expect not is_steady(exchanges[suspect.first..suspect.last + 1], any_limits)
+    expect is_explained(exchanges[from..suspect.first], any_limits)
+    expect not is_explained(exchanges[suspect.first..suspect.last + 1], any_limits)
     from = suspect.last + 1
   }
 
-  expect is_steady(exchanges[from..], any_limits)
+  expect is_explained(exchanges[from..], any_limits)
 }
