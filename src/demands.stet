@@ -90,10 +90,6 @@ fn extreme_drift(
   }
 }
 
-// What the exchanges demand of a clock that doesn't step. Its drift was at least `slowest` at some
-// time, and at most `fastest` at some time. If those cross, the drift changed.
-pub data Drifts { slowest: Drift, fastest: Drift }
-
 fn demands_in_order(requests: [Exchange], replies: [Exchange], limits: Limits) -> Drifts? {
   Drifts {
     slowest: try extreme_drift(replies, requests, limits, :slowest),
@@ -101,7 +97,9 @@ fn demands_in_order(requests: [Exchange], replies: [Exchange], limits: Limits) -
   }
 }
 
-// It's none if they need a step, or a drift that's over the limit.
+// What the exchanges demand of a clock that doesn't step. Its drift was at least `slowest` at some
+// time, and at most `fastest` at some time, so if those cross, the drift changed. It's none if no
+// drift within the limit is enough.
 fn demands(exchanges: [Exchange], limits: Limits) -> Drifts? {
   // A log seldom has to be copied, since replies mostly leave in the order that requests came.
   if exchanges.is_sorted_by(one => one.reference_receive)

@@ -1,8 +1,9 @@
-// Which steady clocks could have produced a set of exchanges.
+// Which allowed clocks could have produced a set of exchanges.
 //
-// A steady clock's offset is a straight line over the reference's time. No message arrives before
-// it's sent, so each request puts a floor under that line, and each reply a ceiling over it. Delay
-// only moves them apart. The arithmetic here is exact, so rounding can't make them cross.
+// An allowed clock's offset is a curve over the reference's time, whose slope stays near one
+// central drift. No message arrives before it's sent, so each request puts a floor under that
+// curve, and each reply a ceiling over it. Delay only moves them apart. The arithmetic here is
+// exact, so rounding can't make them cross.
 part demands
 
 import ./exchange { Exchange }
@@ -18,9 +19,20 @@ pub type Tolerance = Int where it >= 0
 // What's assumed of a clock that doesn't step.
 pub data Limits {
   max_drift: MaxDrift,
-  tolerance: Tolerance,  // how many nanoseconds a timestamp may be from the line
+  wander: MaxDrift = 0,  // how far the drift may be from the central drift, either way
+  tolerance: Tolerance,  // how many nanoseconds a timestamp may be from the curve
   stray: Tolerance = 0,  // how much of that may be the clock itself, and not just rounding
 } where stray <= tolerance
+
+pub data Drifts { slowest: Drift, fastest: Drift }
+
+// The drifts that a clock with this central drift may have.
+pub fn Limits.around(self, central: Drift) -> Drifts {
+  Drifts {
+    slowest: max(central - @wander, -@max_drift),
+    fastest: min(central + @wander, @max_drift),
+  }
+}
 
 // A clock that never steps, as the claims describe it. At the reference's time zero, it's ahead by
 // the scaled offset `base`.
@@ -112,11 +124,15 @@ fn is_steady(exchanges: [Exchange], limits: Limits) -> Bool {
   }
 }
 
-// The least and the most drift of any steady clock that explains the exchanges, or none if there's
-// no such clock.
+// The least and the most central drift of any allowed clock that explains the exchanges, or none if
+// there's no such clock.
 pub fn central_drifts(exchanges: [Exchange], limits: Limits) -> Drifts? {
   demanded = try demands(exchanges, limits)
-  if demanded.slowest > demanded.fastest { none } else { demanded }
+  if demanded.slowest - demanded.fastest > 2 * limits.wander { return none }
+  Drifts {
+    slowest: limits.around(demanded.slowest).slowest,
+    fastest: limits.around(demanded.fastest).fastest,
+  }
 }
 
 spec fn is_possible_drift(drift: Int, exchanges: [Exchange], limits: Limits) -> Bool {
@@ -160,11 +176,13 @@ proof fn product_is_between(low: Int, middle: Int, high: Int, factor: Int) {
   claim middle * factor <= max(low * factor, high * factor)
 }
 
-// Whether some steady clock, with some delays, could have produced the exchanges.
+// Whether some allowed clock, with some delays, could have produced the exchanges.
 pub fn is_explained(exchanges: [Exchange], limits: Limits) -> Bool {
   claim result == any clock: SteadyClock { clock.explains(exchanges, limits) }
 
-  exchanges.is_empty() or is_steady(exchanges, limits)
+  if exchanges.is_empty() { return true }
+  if limits.wander == 0 { return is_steady(exchanges, limits) }
+  central_drifts(exchanges, limits) is not none
 }
 
 // Whatever the two trips take, a steady clock allows the exchange that it timestamps.

@@ -1,5 +1,5 @@
 import ./seconds { second }
-import ./simulated { DriftPpb, OffsetSeconds, TrueClock, millisecond }
+import ./simulated { DriftPpb, OffsetSeconds, TrueClock, WanderPpb, millisecond, minute, start }
 
 test "20 ms of play over 100 minutes leaves 3.33 ppm either way" {
   exchanges = TrueClock {}.each_minute(0, 101)
@@ -28,16 +28,30 @@ test "no network makes a steady clock look unsteady" (
   expect is_explained(exchanges, simulated.limits)
 }
 
-// The slow way: every request and every reply together limit the line's slope.
+test "with wander, a change in drift is only a step if it's over twice the wander" {
+  // The clock is right twice, 1000 minutes apart. Then 10 ppm more for as long is 600 ms.
+  limits = Limits { max_drift: 500 * ppm, wander: 5 * ppm, tolerance: 0 }
+  sign = each(-1, 1)
+  before = List.filled_by(2, at => TrueClock {}.exchange(start + 1000 * at * minute, 0, 0))
+  for (more, is_allowed) in [(0, true), (1, false)] {
+    clock = TrueClock { offset: sign * (600 * millisecond + more) }
+    exchanges = before + [clock.exchange(start + 2000 * minute, 0, 0)]
+    expect is_explained(exchanges, limits) == is_allowed
+  }
+}
+
+// The slow way: every request and every reply together limit the slope between them, and so the
+// central drift.
 fn drifts_by_pairs(exchanges: [Exchange], limits: Limits) -> (i128, i128)? {
-  var low = i128(-limits.max_drift), high = i128(limits.max_drift)
+  (limit, wander) = (i128(limits.max_drift), i128(limits.wander))
+  var low = -limit, high = limit
   for request in exchanges {
     for reply in exchanges {
       run = i128(reply.reference_send) - request.reference_receive
       rise = i128(reply.device_receive) - request.device_send - run + 2 * i128(limits.tolerance)
-      if run > 0 { high = min(high, (rise * scale).floor_div(run)) }
-      if run < 0 { low = max(low, -(rise * scale).floor_div(-run)) }
-      if run == 0 and rise < 0 { return none }
+      if rise * scale < -limit * run.abs() { return none }
+      if run > 0 { high = min(high, (rise * scale).floor_div(run) + wander) }
+      if run < 0 { low = max(low, -(rise * scale).floor_div(-run) - wander) }
     }
   }
 
@@ -58,9 +72,12 @@ test "matches trying every pair, on any timestamps" (exchanges: List<Exchange>, 
 test "matches trying every pair, on a clock that may step" (
   drift_ppb: DriftPpb,
   step: i16,
+  wander_ppb: WanderPpb,
   seed: Int,
 ) {
   before = TrueClock { drift_ppb }.over_bad_network(15, seed)
   after = TrueClock { offset: step, drift_ppb }.over_bad_network(15, seed ^ 1)
-  expect_same_as_pairs(before + after, simulated.limits)
+  for wander in [0, wander_ppb] {
+    expect_same_as_pairs(before + after, simulated.limits_with(wander))
+  }
 }

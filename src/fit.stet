@@ -139,7 +139,8 @@ spec fn passing(offset: Int, time: Int, drift: Int) -> SteadyClock {
   SteadyClock { base: offset - drift * time, drift }
 }
 
-// The scaled offsets that a clock with this drift could have at `time`.
+// The scaled offsets that a clock with this central drift could have at `time`, which is no earlier
+// than the last reply. It can have left a floor at its slowest, or a ceiling at its fastest.
 fn offsets_at(time: Int, exchanges: [Exchange], drift: Drift, limits: Limits) -> (i128, i128) {
   require not exchanges.is_empty()
   claim every clock: SteadyClock {
@@ -155,28 +156,13 @@ fn offsets_at(time: Int, exchanges: [Exchange], drift: Drift, limits: Limits) ->
     }
   }
 
-  band = envelope.band(exchanges, drift, limits.tolerance)
-  gained = i128(drift) * time
-  spec request = exchanges[band.floor_at]
-  spec reply = exchanges[band.ceiling_at]
-  prove every clock: SteadyClock {
-    if clock.allows(request, limits.tolerance) {
-      clock.offset(time) - (band.floor + gained)
-        >= (clock.drift - drift) * (time - request.reference_receive)
-    }
-  }
-
-  prove every clock: SteadyClock {
-    if clock.allows(reply, limits.tolerance) {
-      (band.ceiling + gained) - clock.offset(time)
-        >= (drift - clock.drift) * (time - reply.reference_send)
-    }
-  }
-
-  (band.floor + gained, band.ceiling + gained)
+  Drifts { slowest, fastest } = limits.around(drift)
+  floor = envelope.band(exchanges, slowest, limits.tolerance).floor
+  ceiling = envelope.band(exchanges, fastest, limits.tolerance).ceiling
+  (floor + i128(slowest) * time, ceiling + i128(fastest) * time)
 }
 
-// Returns none if no steady clock explains the exchanges. They must be in the order that the
+// Returns none if no allowed clock explains the exchanges. They must be in the order that the
 // reference received them.
 pub fn fit(exchanges: [Exchange], limits: Limits) -> Fit? {
   require not exchanges.is_empty()
@@ -208,21 +194,23 @@ pub fn fit(exchanges: [Exchange], limits: Limits) -> Fit? {
   prove passing(highest, at, fastest).explains(exchanges, limits)
   prove passing((low + high) / 2, at, drift).explains(exchanges, limits)
 
-  // Those are the lines, and the clock itself may be off its line at that moment.
+  // Those are the curves, and the clock itself may be off its curve at that moment.
   stray = i128(limits.stray) * scale
   var offset = covering((low + high) / 2, lowest - stray, highest + stray, scaled_microsecond)
 
-  // One exchange's quick request and another's quick reply can pin the line tighter than any one
-  // round trip does. The spec doesn't let the report say so.
+  // One exchange's quick request and another's quick reply can pin the offset tighter than any
+  // one round trip does. The spec doesn't let the report say so.
   best_round_trip = exchanges.map(each => each.round_trip()).min() else panic("there are exchanges")
   offset.uncertainty = max(offset.uncertainty, ceil_div(best_round_trip, 2 * microsecond))
 
+  // The drift itself may be further out than any central drift.
+  (least, most) = (limits.around(slowest).slowest, limits.around(fastest).fastest)
   has_drift = not is_one_moment(exchanges)
   Fit {
     at,
     offset,
-    drift: if has_drift { covering(drift, slowest, fastest, ppb) } else { none },
+    drift: if has_drift { covering(drift, least, most, ppb) } else { none },
     best_round_trip,
-    may_be_over_limit: has_drift and (slowest == -limits.max_drift or fastest == limits.max_drift),
+    may_be_over_limit: has_drift and (least == -limits.max_drift or most == limits.max_drift),
   }
 }

@@ -1,5 +1,7 @@
 import ./seconds { second }
-import ./simulated { DriftPpb, OffsetSeconds, TrueClock, millisecond, minute, start }
+import ./simulated {
+  Bend, DriftPpb, OffsetSeconds, TrueClock, WanderPpb, millisecond, minute, start,
+}
 
 const exact = Limits { max_drift: 500 * ppm, tolerance: 0 }
 
@@ -83,7 +85,46 @@ test "the truth is within the uncertainty, whatever the network does" (
   if result.drift is some(drift) { expect (drift.value - drift_ppb).abs() <= drift.uncertainty }
 }
 
-test "any timestamps are fitted exactly when they're steady" (
+test "so it is for a clock that wanders, with its drift at every moment" (
+  central_ppb: DriftPpb,
+  wander_ppb: WanderPpb,
+  more: u8,
+  seed: Int,
+) {
+  clock = simulated.wandering(central_ppb, wander_ppb, seed)
+  exchanges = clock.over_bad_network(1 + Int(more), seed)
+  result = fitted(exchanges, simulated.limits_with(wander_ppb))
+  error = (result.offset.value * microsecond - clock.offset_at(result.at)).abs()
+  expect error <= result.offset.uncertainty * microsecond
+  expect exchanges.any(one => one.round_trip() <= 2 * result.offset.uncertainty * microsecond)
+  drift = result.drift else return
+  for truth in clock.drifts_ppb(exchanges[0].reference_receive, result.at) {
+    expect (drift.value - truth).abs() <= drift.uncertainty
+    if truth.abs() == 500_000 { expect result.may_be_over_limit }
+  }
+}
+
+test "with wander, the offset follows a bend, and the drift's uncertainty reaches both sides" {
+  // The clock gains 6 ppm for 100 minutes, and then loses as fast. The network takes no time.
+  clock = TrueClock {
+    drift_ppb: 6000,
+    bends: [Bend { at: start + 100 * minute, drift_ppb: -6000 }],
+  }
+
+  exchanges = List.filled_by(151, at => clock.exchange(start + at * minute, 0, 0))
+  result = fitted(exchanges, Limits { ..exact, wander: 6 * ppm })
+  expect result.offset == Estimate { value: 18_000, uncertainty: 0 }
+  expect result.drift == Estimate { value: 0, uncertainty: 6000 }
+}
+
+test "with wander, a fit is flagged if the drift could reach the limit for a moment" {
+  // The central drift can be 250 ppm from the average, and the drift as far from that.
+  exchanges = List.filled_by(2, at => TrueClock {}.exchange(start + at * minute, 0, 0))
+  expect fitted(exchanges, Limits { ..exact, wander: 250 * ppm }).may_be_over_limit
+  expect not fitted(exchanges, Limits { ..exact, wander: 250 * ppm - 1 }).may_be_over_limit
+}
+
+test "any timestamps are fitted exactly when an allowed clock explains them" (
   exchanges: List<Exchange>,
   limits: Limits,
 ) {

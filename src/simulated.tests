@@ -12,12 +12,37 @@ pub const start = 1_700_000_000 * second
 pub const limits = Limits { max_drift: 500 * ppm, tolerance: 2 }
 
 pub type DriftPpb = Int where -500_000 <= it <= 500_000
+pub type WanderPpb = Int where 0 <= it <= 1_000_000
 pub type OffsetSeconds = Int where -2_000_000_000 <= it <= 2_000_000_000
 
-pub data TrueClock { offset: Int = 0, drift_ppb: Int = 0 }  // The offset is the one at `start`.
+pub fn limits_with(wander_ppb: WanderPpb) -> Limits {
+  Limits { ..limits, wander: wander_ppb * (ppm / 1000) }
+}
+
+// From this time on, the clock has this drift.
+pub data Bend { at: Int, drift_ppb: Int }
+
+pub data TrueClock {
+  offset: Int = 0,         // at `start`
+  drift_ppb: Int = 0,      // until the first bend
+  bends: List<Bend> = [],  // in order, from `start` on
+}
 
 pub fn TrueClock.offset_at(self, time: Int) -> Int {
-  @offset + Int((i128(time - start) * @drift_ppb).floor_div(second))
+  var gained = i128(0), latest = Bend { at: start, drift_ppb: @drift_ppb }
+  for bend in @bends {
+    if bend.at > time { break }
+    gained += i128(bend.at - latest.at) * latest.drift_ppb
+    latest = bend
+  }
+
+  @offset + Int((gained + i128(time - latest.at) * latest.drift_ppb).floor_div(second))
+}
+
+// Every drift that it has at some moment from one time to the other.
+pub fn TrueClock.drifts_ppb(self, from: Int, to: Int) -> List<Int> {
+  first = @bends.last_where(bend => bend.at <= from)?.drift_ppb else @drift_ppb
+  [first] + @bends.filter(bend => from < bend.at <= to).map(bend => bend.drift_ppb)
 }
 
 // An exchange whose request reaches the reference at `time`.
@@ -41,6 +66,20 @@ pub fn TrueClock.each_minute(self, from: Int, until: Int) -> List<Exchange> {
 
 // Anything from no time to a quarter of an hour, with each order of magnitude as likely.
 fn any_wait(edit rng: random.Rng) -> Int { rng.below(10.pow(rng.below(13))) }
+
+// An allowed clock, which bends at uneven times, and mostly as far as it may.
+pub fn wandering(central_ppb: DriftPpb, wander_ppb: WanderPpb, seed: Int) -> TrueClock {
+  (slowest, fastest) =
+    (max(central_ppb - wander_ppb, -500_000), min(central_ppb + wander_ppb, 500_000))
+  var rng = random.new(~seed), at = start, clock = TrueClock { drift_ppb: central_ppb }
+  for _ in 0..40 {
+    at += any_wait(edit rng)
+    drift_ppb = [slowest, fastest, slowest + rng.below(fastest - slowest + 1)][rng.below(3)]
+    clock.bends.push(Bend { at, drift_ppb })
+  }
+
+  clock
+}
 
 // Exchanges at uneven times, which may tie or overlap, over a wildly uneven network.
 pub fn TrueClock.over_bad_network(self, count: Int, seed: Int) -> List<Exchange> {

@@ -1,15 +1,15 @@
-// Finds where a clock stepped, in exchanges that no steady clock explains.
+// Finds where a clock stepped, in exchanges that no allowed clock explains.
 import ./envelope { Limits, SteadyClock, is_explained }
 import ./exchange { Exchange }
 
-// Positions of exchanges. No steady clock explains those from `first` to `last`, inclusive.
+// Positions of exchanges. No allowed clock explains those from `first` to `last`, inclusive.
 pub data Suspect {
   first: Size,
   likely_first: Size,  // If there's no other step nearby, the step is no earlier than this one.
   last: Size,
 }
 
-// No steady clock allows all the exchanges from position `from` up to `until`.
+// No allowed clock explains the exchanges from position `from` up to `until`.
 pub spec fn holds_step(exchanges: [Exchange], from: Int, until: Int, limits: Limits) -> Bool {
   0 <= from < until <= exchanges.size
     and every clock: SteadyClock { not clock.explains(exchanges[from..until], limits) }
@@ -28,32 +28,32 @@ fn run_at(end: End, exchanges: [Exchange], size: Int) -> [Exchange] {
   }
 }
 
-// The fewest exchanges at one end that no steady clock explains, or none if one explains them all.
+// The fewest exchanges at one end that no allowed clock explains, or none if one explains them all.
 // It doubles and then bisects, so a nearby step is cheap to find in a long log.
-fn shortest_unsteady(end: End, exchanges: [Exchange], limits: Limits) -> Size? {
+fn shortest_unexplained(end: End, exchanges: [Exchange], limits: Limits) -> Size? {
   claim if result is some(size) {
     1 <= size <= exchanges.size and not is_explained(run_at(end, exchanges, size), limits)
   } else {
     is_explained(exchanges, limits)
   }
 
-  var steady = 0, unsteady = min(1, exchanges.size)
-  while is_explained(run_at(end, exchanges, unsteady), limits) {
-    if unsteady == exchanges.size { return none }
-    steady = unsteady
-    unsteady = min(2 * unsteady, exchanges.size)
+  var explained = 0, unexplained = min(1, exchanges.size)
+  while is_explained(run_at(end, exchanges, unexplained), limits) {
+    if unexplained == exchanges.size { return none }
+    explained = unexplained
+    unexplained = min(2 * unexplained, exchanges.size)
   }
 
-  while unsteady - steady > 1 {
-    middle = (steady + unsteady) / 2
+  while unexplained - explained > 1 {
+    middle = (explained + unexplained) / 2
     if is_explained(run_at(end, exchanges, middle), limits) {
-      steady = middle
+      explained = middle
     } else {
-      unsteady = middle
+      unexplained = middle
     }
   }
 
-  unsteady
+  unexplained
 }
 
 // The first exchange that breaks with those since `start`.
@@ -64,14 +64,14 @@ fn next_break(exchanges: [Exchange], start: Size, limits: Limits) -> Size? {
     is_explained(exchanges[start..], limits)
   }
 
-  start + (try shortest_unsteady(:front, exchanges[start..], limits)) - 1
+  start + (try shortest_unexplained(:front, exchanges[start..], limits)) - 1
 }
 
 // The last exchange that breaks with those that follow it. There must be one.
 fn last_break(exchanges: [Exchange], limits: Limits) -> Size {
   claim holds_step(exchanges, result, exchanges.size, limits)
 
-  exchanges.size - (shortest_unsteady(:back, exchanges, limits) else panic("these hold a step"))
+  exchanges.size - (shortest_unexplained(:back, exchanges, limits) else panic("these hold a step"))
 }
 
 // Suspects that touch become one, so that a clock that's wrong throughout is reported once.
@@ -101,11 +101,11 @@ pub fn find_suspects(exchanges: [Exchange], limits: Limits) -> List<Suspect> {
 
     first = last_break(exchanges[..last + 1], limits)
 
-    // An exchange that contradicts itself can't start the next steady run.
+    // An exchange that contradicts itself can't start the next run.
     next = next_break(exchanges, if first == last { last + 1 } else { last }, limits)
 
-    // The steady run after the step pins the new line, and the step is after the last exchange that
-    // misses that line.
+    // The run after the step pins the new curve, and the step is after the last exchange that
+    // misses that curve.
     likely_first = last_break(exchanges[..next else exchanges.size], limits)
     add_suspect(edit suspects, Suspect { first, likely_first, last })
     upcoming = next

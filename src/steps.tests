@@ -1,6 +1,6 @@
 import ./envelope { ppm }
 import ./seconds { second }
-import ./simulated { DriftPpb, TrueClock, limits, millisecond, minute, start }
+import ./simulated { DriftPpb, TrueClock, WanderPpb, limits, millisecond, minute, start }
 
 // A clock that's `offset` ahead in the minutes from `from` up to `until`.
 fn ahead(offset: Int, from: Int, until: Int) -> List<Exchange> {
@@ -50,6 +50,16 @@ test "a clock that drifts past the limit is one suspect, until the limit is rais
 
 test "a slow network is never called a step" (drift_ppb: DriftPpb, count: u8, seed: Int) {
   expect find_suspects(TrueClock { drift_ppb }.over_bad_network(count, seed), limits) == []
+}
+
+test "nor is a drift that wanders as far as it may" (
+  central_ppb: DriftPpb,
+  wander_ppb: WanderPpb,
+  count: u8,
+  seed: Int,
+) {
+  exchanges = simulated.wandering(central_ppb, wander_ppb, seed).over_bad_network(count, seed)
+  expect find_suspects(exchanges, simulated.limits_with(wander_ppb)) == []
 }
 
 test "a single step that shows is inside the likely interval" (
