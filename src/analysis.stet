@@ -44,12 +44,14 @@ fn judge(exchanges: [Exchange], limits: Limits) -> Outcome {
 
 pub data Settings {
   max_drift: MaxDrift,
+  wander: MaxDrift = 0,
   tolerance: Tolerance?,  // With none, each device is allowed the rounding of its timestamps.
 }
 
 pub fn analyze(name: Str, device: Device, marked: [Mark], settings: Settings) -> Analysis {
   claim result.device == name
   claim result.limits.max_drift == settings.max_drift
+  claim result.limits.wander == settings.wander
   claim result.limits.tolerance == (settings.tolerance else device.rounding(settings.max_drift))
   claim result.limits.stray == (settings.tolerance else 0)
   claim every stretch in result.stretches {
@@ -68,8 +70,13 @@ pub fn analyze(name: Str, device: Device, marked: [Mark], settings: Settings) ->
     result.limits,
   )
 
-  tolerance = settings.tolerance else device.rounding(settings.max_drift)
-  limits = Limits { max_drift: settings.max_drift, tolerance, stray: settings.tolerance else 0 }
+  limits = Limits {
+    max_drift: settings.max_drift,
+    wander: settings.wander,
+    tolerance: settings.tolerance else device.rounding(settings.max_drift),
+    stray: settings.tolerance else 0,
+  }
+
   parts = marks.split(device.exchanges, marked, limits)
   stretches =
     parts.stretches.map(exchanges => Stretch { exchanges, outcome: judge(exchanges, limits) })

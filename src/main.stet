@@ -22,23 +22,27 @@ data Options {
   log: cli.FileOrDash,  // a CSV file with the columns device,t1,t2,t3,t4, or - for standard input
   steps: cli.File?,  // a CSV file of known steps, with the columns device,from,to
   max_drift: Ppm = 500,  // the fastest that a clock can drift, in parts per million
-  tolerance: Milliseconds?,  // how far a clock may stray from a line (default: the log's rounding)
+  wander: Ppm = 0,  // how far a clock's drift may vary either way, in parts per million
+  tolerance: Milliseconds?,  // how far a clock may stray from its fit (default: the log's rounding)
 }
 
 Options is cli.Cli {
   log as "LOG",
   steps as "--steps FILE",
   max_drift as "--max-drift PPM",
+  wander as "--wander PPM",
   tolerance as "--tolerance MS"
 }
 
 fn settings_of(options: Options) -> analysis.Settings {
   // A millionth of a ppm is one part in 10^12, and a millionth of a millisecond is a nanosecond.
   claim result.max_drift * 1_000_000_000_000 == options.max_drift.units * envelope.scale
+  claim result.wander * 1_000_000_000_000 == options.wander.units * envelope.scale
   claim result.tolerance == options.tolerance?.units
 
   analysis.Settings {
     max_drift: options.max_drift.units * (envelope.ppm / 1_000_000),
+    wander: options.wander.units * (envelope.ppm / 1_000_000),
     tolerance: options.tolerance?.units,
   }
 }

@@ -331,6 +331,112 @@ test "the remark comes after refusals, and before the count that's left out" wit
   })
 }
 
+// The clock gains 18 ppm for 2000 s, and then 22 ppm. Each trip takes 0.2 ms.
+const warming_log = """
+  device,t1,t2,t3,t4
+  a,999.999801,1000.000001,1000.000101,1000.000301
+  a,2000.017801,2000.000001,2000.000101,2000.018301
+  a,3000.035801,3000.000001,3000.000101,3000.036301
+  a,4000.057801,4000.000001,4000.000101,4000.058301
+  a,5000.079801,5000.000001,5000.000101,5000.080301
+
+  """
+
+test "a clock whose drift changes is fitted with --wander" with scenarios {
+  stdout = """
+    device         from           to  exchanges  offset_ms    ±ms  drift_ppm   ±ppm  best_rtt_ms
+    a       1000.000001  5000.000101          5    +80.000  0.202    +20.000  2.202        0.400
+
+    """
+  with_tool(() => {
+    expect run_command("- --wander 2", input: warming_log) == CommandResult { stdout }
+  })
+}
+
+test "each stretch has its own central drift, and --tolerance still adds to the ±" with scenarios {
+  later = """
+    a,6000.499801,6000.000001,6000.000101,6000.500301
+    a,7000.471801,7000.000001,7000.000101,7000.472301
+    a,8000.439801,8000.000001,8000.000101,8000.440301
+
+    """
+  stdout = """
+    device         from           to  exchanges  offset_ms    ±ms  drift_ppm   ±ppm  best_rtt_ms
+    a       1000.000001  5000.000101          5    +80.000  0.300    +20.000  3.250        0.400
+    a       6000.000001  8000.000101          3   +440.000  0.301    -30.000  3.501        0.400
+
+    """
+  with_tool(() => {
+    write_file("steps.csv", "device,from,to\na,5500,\n")
+    options = "--wander 2.5 --tolerance 0.05 --steps steps.csv"
+    expect run_command("- {options}", input: warming_log + later) == CommandResult { stdout }
+  })
+}
+
+test "a drift can't wander past --max-drift, and gets the remark if it may reach it"
+    with scenarios {
+  others = """
+    b,999.999801,1000.000001,1000.000101,1000.000301
+    b,1999.981801,2000.000001,2000.000101,1999.982301
+    b,2999.963801,3000.000001,3000.000101,2999.964301
+    c,999.999801,1000.000001,1000.000101,1000.000301
+    c,2000.009801,2000.000001,2000.000101,2000.010301
+    c,3000.019801,3000.000001,3000.000101,3000.020301
+
+    """
+  stdout = """
+    device         from           to  exchanges  offset_ms    ±ms  drift_ppm   ±ppm  best_rtt_ms
+    a       1000.000001  5000.000101          5    refused      -          -      -            -
+    b       1000.000001  3000.000101          3    -36.000  0.203    -18.000  6.203        0.400
+    c       1000.000001  3000.000101          3    +20.000  0.202    +10.000  6.202        0.400
+
+    a: unmarked step between 2999.996597 and 5005.000103 (lines 4 and 6)
+      To mark it, add this row to the --steps file: a,2999.996597,5005.000103
+      Network delay can't explain this. If the clock didn't jump, its drift is over 21 ppm
+      (--max-drift), or it strayed over 0.002 ms from a steady drift (--tolerance).
+
+    b: from 1000.000001 to 3000.000101 the drift may be over 21 ppm (--max-drift), which the ± doesn't cover
+
+    """
+  with_tool(() => {
+    expect run_command("- --wander 3 --max-drift 21", input: warming_log + others)
+      == CommandResult { exit_code: 1, stdout }
+  })
+}
+
+test "a delayed last reply moves the offset only within what the others allow" with scenarios {
+  log = """
+    device,t1,t2,t3,t4
+    a,999.999801,1000.000001,1000.000101,1000.000301
+    a,1064.001081,1064.000001,1064.000101,1064.001581
+    a,1128.002361,1128.000001,1128.000101,1128.002861
+    a,1192.003641,1192.000001,1192.000101,1192.004141
+    a,1256.004921,1256.000001,1256.000101,1259.005421
+
+    """
+  stdout = """
+    device         from           to  exchanges  offset_ms    ±ms  drift_ppm   ±ppm  best_rtt_ms
+    a       1000.000001  1256.000101          5     +5.152  0.433    +20.000  4.105        0.400
+
+    """
+  with_tool(() => {
+    expect run_command("- --wander 1", input: log) == CommandResult { stdout }
+  })
+}
+
+test "--wander is read and checked as --max-drift is, and is 0 by default" with scenarios {
+  with_tool(() => {
+    expect run_command("stepped.csv --wander 0") == run_command("stepped.csv")
+    expect run_command("steady.csv --wander 1000000").exit_code == 0
+    expect run_command("steady.csv --wander 1000001").stderr.contains("from 0 to 1000000")
+    for value in ["1000001", "-1", "0.0000001", "warm"] {
+      stderr = run_command("steady.csv --max-drift={value}").stderr
+        .replace("clockdrift: --max-drift", "clockdrift: --wander")
+      expect run_command("steady.csv --wander={value}") == CommandResult { exit_code: 2, stderr }
+    }
+  })
+}
+
 test "devices are in byte order, from their first t2 to their last t3" with scenarios {
   log = """
     b,1,1,2,2.0000019
