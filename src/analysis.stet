@@ -6,7 +6,12 @@ import ./input { Device }
 import ./marks { Mark }
 import ./steps { Suspect }
 
-pub type Outcome = fitted(Fit) | refused(List<Suspect>)
+pub data Refusal {
+  suspects: List<Suspect>,
+  wander: MaxDrift?,  // the least with which it would be fitted, if any would do
+}
+
+pub type Outcome = fitted(Fit) | refused(Refusal)
 
 // Exchanges with no marked step between them.
 pub data Stretch { exchanges: List<Exchange>, outcome: Outcome }
@@ -28,7 +33,7 @@ spec fn Outcome.is_right(self, exchanges: [Exchange], limits: Limits) -> Bool {
       and line.is_tight(exchanges, limits)
       and line.flags_limit(exchanges, limits)
       and line.hides_no_drift(exchanges, limits)
-    :refused(suspects) => not steady
+    :refused(Refusal { suspects, .. }) => not steady
       and suspects.size > 0
       and every suspect in suspects { suspect.is_justified(exchanges, limits) }
   }
@@ -39,7 +44,10 @@ fn judge(exchanges: [Exchange], limits: Limits) -> Outcome {
   claim result.is_right(exchanges, limits)
 
   if fit.fit(exchanges, limits) is some(line) { return :fitted(line) }
-  :refused(steps.find_suspects(exchanges, limits))
+  :refused(Refusal {
+    suspects: steps.find_suspects(exchanges, limits),
+    wander: envelope.least_wander(exchanges, limits),
+  })
 }
 
 pub data Settings {

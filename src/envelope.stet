@@ -11,6 +11,7 @@ import ./exchange { Exchange }
 // Drifts count in parts per `scale`, and scaled offsets in `scale`ths of a nanosecond.
 pub const scale = 1_000_000_000_000_000_000
 pub const ppm = scale / 1_000_000
+pub const ppb = ppm / 1000
 
 pub type Drift = Int where -scale <= it <= scale
 pub type MaxDrift = Int where 0 <= it <= scale
@@ -183,6 +184,13 @@ pub fn is_explained(exchanges: [Exchange], limits: Limits) -> Bool {
   if exchanges.is_empty() { return true }
   if limits.wander == 0 { return is_steady(exchanges, limits) }
   central_drifts(exchanges, limits) is not none
+}
+
+// The least wander, in whole parts per billion, with which an allowed clock explains the exchanges,
+// if the other limits stay. It's none if no wander would do.
+pub fn least_wander(exchanges: [Exchange], limits: Limits) -> MaxDrift? {
+  demanded = try demands(exchanges, limits)
+  max(demanded.slowest - demanded.fastest, 0).ceil_div(2 * ppb) * ppb
 }
 
 // Whatever the two trips take, a steady clock allows the exchange that it timestamps.

@@ -81,3 +81,39 @@ test "matches trying every pair, on a clock that may step" (
     expect_same_as_pairs(before + after, simulated.limits_with(wander))
   }
 }
+
+// `more` is any further wander.
+fn expect_least_wander_is_exact(exchanges: [Exchange], limits: Limits, more: MaxDrift) {
+  least = least_wander(exchanges, limits) else {
+    expect not is_explained(exchanges, Limits { ..limits, wander: scale })
+    return
+  }
+
+  expect least % ppb == 0
+  for wander in [least, min(least + more, scale)] {
+    expect is_explained(exchanges, Limits { ..limits, wander })
+  }
+
+  if least > 0 {
+    expect not is_explained(exchanges, Limits { ..limits, wander: least - ppb })
+  }
+}
+
+test "the least wander is enough, as is any more, on any timestamps" (
+  exchanges: List<Exchange>,
+  limits: Limits,
+  more: MaxDrift,
+) {
+  expect_least_wander_is_exact(exchanges, limits, more)
+}
+
+test "so it is for a clock that wanders, and it's no more than the clock's own" (
+  central_ppb: DriftPpb,
+  wander_ppb: WanderPpb,
+  more: MaxDrift,
+  seed: Int,
+) {
+  exchanges = simulated.wandering(central_ppb, wander_ppb, seed).over_bad_network(40, seed)
+  expect_least_wander_is_exact(exchanges, simulated.limits, more)
+  expect least_wander(exchanges, simulated.limits) is some(least) and least <= wander_ppb * ppb
+}

@@ -1,12 +1,11 @@
 // A clock's offset and drift, each with an uncertainty that covers every possible delay.
-import ./envelope { Drift, Drifts, Limits, SteadyClock, ppm, scale }
+import ./envelope { Drift, Drifts, Limits, SteadyClock, ppb, scale }
 import ./exchange { Exchange }
 import ./regression
 
 // The units of a fit. They're the last digits that are printed, so nothing is rounded afterward.
 pub const microsecond = 1000
 const scaled_microsecond = i128(scale) * microsecond
-const ppb = ppm / 1000
 
 pub data Estimate { value: i128, uncertainty: i128 }
 

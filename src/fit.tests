@@ -1,3 +1,4 @@
+import ./envelope { ppm }
 import ./seconds { second }
 import ./simulated {
   Bend, DriftPpb, OffsetSeconds, TrueClock, WanderPpb, millisecond, minute, start,

@@ -437,6 +437,92 @@ test "--wander is read and checked as --max-drift is, and is 0 by default" with 
   })
 }
 
+test "a refusal says how much wander it would take, and that much is enough" with scenarios {
+  refused = """
+    device         from           to  exchanges  offset_ms  ±ms  drift_ppm  ±ppm  best_rtt_ms
+    a       1000.000001  5000.000101          5    refused    -          -     -            -
+
+    a: unmarked step between 1999.517838 and 4000.478266 (lines 3 and 5)
+      To mark it, add this row to the --steps file: a,1999.517838,4000.478266
+      Network delay can't explain this. If the clock didn't jump, its drift is over 500 ppm
+      (--max-drift), or it strayed over 0.002 ms from a steady drift (--tolerance).
+    a: from 1000.000001 to 5000.000101 a clock with no step needs --wander 1.799 or more
+
+    """
+  fitted = """
+    device         from           to  exchanges  offset_ms    ±ms  drift_ppm   ±ppm  best_rtt_ms
+    a       1000.000001  5000.000101          5    +79.799  0.200    +20.000  1.800        0.400
+
+    """
+  with_tool(() => {
+    expect run_command("-", input: warming_log) == CommandResult { exit_code: 1, stdout: refused }
+    expect run_command("- --wander 1.799", input: warming_log) == CommandResult { stdout: fitted }
+
+    // With a little less, it takes all five exchanges to show.
+    stdout = refused
+      .replace("1999.517838", "994.999999")
+      .replace("4000.478266", "5005.000103")
+      .replace("lines 3 and 5", "lines 2 and 6")
+    expect run_command("- --wander 1.798", input: warming_log)
+      == CommandResult { exit_code: 1, stdout }
+  })
+}
+
+test "a 10 ms step shows among the bends, and would take far more wander" with scenarios {
+  later = """
+    a,5064.081209,5064.000001,5064.000101,5064.081709
+    a,5128.082617,5128.000001,5128.000101,5128.083117
+    a,5192.094025,5192.000001,5192.000101,5192.094525
+    a,5256.095433,5256.000001,5256.000101,5256.095933
+    a,5320.096841,5320.000001,5320.000101,5320.097341
+
+    """
+  stdout = """
+    device         from           to  exchanges  offset_ms  ±ms  drift_ppm  ±ppm  best_rtt_ms
+    a       1000.000001  5320.000101         10    refused    -          -     -            -
+
+    a: unmarked step between 5063.96902 and 5192.031082 (lines 7 and 9)
+      Most likely between 5127.96902 and 5192.031082 (lines 8 and 9).
+      To mark it, add this row to the --steps file: a,5063.96902,5192.031082
+      Network delay can't explain this. If the clock didn't jump, its drift is over 500 ppm
+      (--max-drift), or it strayed over 0.002 ms from a steady drift (--tolerance).
+    a: from 1000.000001 to 5320.000101 a clock with no step needs --wander 76.868 or more
+
+    """
+  with_tool(() => {
+    expect run_command("- --wander 3", input: warming_log + later)
+      == CommandResult { exit_code: 1, stdout }
+  })
+}
+
+test "each refused stretch that wander would fit gets its line, before the remarks" with scenarios {
+  // By stretch, the drift changes by 20 ppm, by too much, not at all and by 5 ppm.
+  log = """
+    a,1000,1000,1000,1000
+    a,1100,1100,1100,1100
+    a,1200.002,1200,1200,1200.002
+    a,2000,2000,2000,2000
+    a,2101,2100,2100,2101
+    a,3000,3000,3000,3000
+    a,3100.05,3100,3100,3100.05
+    a,4000,4000,4000,4000
+    a,4100,4100,4100,4100
+    a,4200.0005,4200,4200,4200.0005
+
+    """
+  with_tool(() => {
+    write_file("steps.csv", "device,from,to\na,1500,\na,2500,\na,3500,\n")
+    result = run_command("- --steps steps.csv --tolerance 0", input: "device,t1,t2,t3,t4\n{log}")
+    expect result.stdout.ends_with("""
+        (--max-drift), or it strayed over 0 ms from a steady drift (--tolerance).
+      a: from 1000 to 1200 a clock with no step needs --wander 10 or more
+      a: from 4000 to 4200 a clock with no step needs --wander 2.5 or more
+      a: from 3000 to 3100 the drift may be over 500 ppm (--max-drift), which the ± doesn't cover
+
+      """)
+  })
+}
+
 test "devices are in byte order, from their first t2 to their last t3" with scenarios {
   log = """
     b,1,1,2,2.0000019

@@ -2,7 +2,7 @@
 import csv
 import unicode
 import ./analysis { Analysis, Stretch }
-import ./envelope { Limits }
+import ./envelope { Limits, MaxDrift }
 import ./exchange { Exchange }
 import ./fit { Estimate }
 import ./interval
@@ -86,34 +86,43 @@ fn refusal(device: Str, exchanges: [Exchange], suspect: Suspect, limits: Limits)
   text + "  To mark it, add this row to the --steps file: {mark_row(device, times)}"
 }
 
-fn max_drift_ppm(limits: Limits) -> Text {
-  fixed_point(limits.max_drift, 12).without_trailing_zeros()
-}
+fn in_ppm(drift: MaxDrift) -> Text { fixed_point(drift, 12).without_trailing_zeros() }
 
 fn other_causes(limits: Limits) -> Text {
-  max_drift = max_drift_ppm(limits)
+  max_drift = in_ppm(limits.max_drift)
   tolerance = fixed_point(limits.tolerance, 6).without_trailing_zeros()
   "  Network delay can't explain this. If the clock didn't jump, its drift is over {max_drift} ppm\n"
     + "  (--max-drift), or it strayed over {tolerance} ms from a steady drift (--tolerance).\n"
 }
 
+fn needs_wander(device: Str, stretch: Stretch, wander: MaxDrift) -> Text {
+  (from, to) = row_times(stretch)
+  "{device}: from {from} to {to} a clock with no step needs --wander {in_ppm(wander)} or more\n"
+}
+
 fn over_limit(device: Str, stretch: Stretch, limits: Limits) -> Text {
   (from, to) = row_times(stretch)
-  "{device}: from {from} to {to} the drift may be over {max_drift_ppm(limits)} ppm (--max-drift), "
-    + "which the ± doesn't cover\n"
+  "{device}: from {from} to {to} the drift may be over {in_ppm(limits.max_drift)} ppm "
+    + "(--max-drift), which the ± doesn't cover\n"
 }
 
 fn remarks(result: Analysis) -> Text {
   device = result.device
   var text = ""
   for stretch in result.stretches {
-    :refused(suspects) = stretch.outcome else continue
-    for suspect in suspects {
+    :refused(refused) = stretch.outcome else continue
+    for suspect in refused.suspects {
       text.add(refusal(device, stretch.exchanges, suspect, result.limits))
     }
   }
 
   if not text.is_empty() { text.add(other_causes(result.limits)) }
+  for stretch in result.stretches {
+    if stretch.outcome is :refused(refused) and refused.wander is some(wander) {
+      text.add(needs_wander(device, stretch, wander))
+    }
+  }
+
   for stretch in result.stretches {
     if stretch.outcome is :fitted(line) and line.may_be_over_limit {
       text.add(over_limit(device, stretch, result.limits))

@@ -1,6 +1,6 @@
 // Makes the exchanges of a clock whose true offset and drift are known.
 import random
-import ./envelope { Limits, ppm }
+import ./envelope { Limits, ppb, ppm }
 import ./exchange { Exchange }
 import ./seconds { second }
 
@@ -16,7 +16,7 @@ pub type WanderPpb = Int where 0 <= it <= 1_000_000
 pub type OffsetSeconds = Int where -2_000_000_000 <= it <= 2_000_000_000
 
 pub fn limits_with(wander_ppb: WanderPpb) -> Limits {
-  Limits { ..limits, wander: wander_ppb * (ppm / 1000) }
+  Limits { ..limits, wander: wander_ppb * ppb }
 }
 
 // From this time on, the clock has this drift.
