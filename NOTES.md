@@ -1,7 +1,7 @@
 # Notes
 
 ## Open questions
-None.
+- **With no wander, should a log that leaves only one drift, such as exactly 1/3 ppm, be fitted?** A steady drift has to be a whole number of parts in 10^18, so it's refused, and said to need `--wander 0.001`. That takes a network with no delay at all, and timestamps that use up the whole tolerance. It stays as it was, since the default has to give the same table as before.
 
 ## Rules that must always hold
 An *allowed* clock never jumps, and its drift stays within `--wander` of one central drift in each stretch. Neither drift ever passes `--max-drift`. With no wander, it's a *steady* clock.
@@ -26,6 +26,7 @@ Rules 2, 4 and 5 hold within README.md's limits on a step back and on steps that
 - Column names may be in any order and case, other columns are ignored, and spaces, tabs and line breaks around a cell are dropped. Device names are compared exactly, and reported in byte order.
 - The default tolerance goes by the finest timestamp that each clock has in that device's rows, since loggers drop trailing zeros.
 - Exchanges that all have the same t2 and t3 give an offset, and their drift is `unknown`. That counts as fitted.
+- Drifts are worked out to a part in 10^18. With any wander, that's rounded in the clock's favor, so a stretch that needs exactly all of its wander may get a ± that's 0.001 wider.
 - Where the regression gives no drift, as for exchanges that share one midpoint, the central drift is midway between the least and the most that it can be.
 - A device's paragraph has its refusals and their explanation, then the wander that each refused stretch needs, then its remarks on the drift limit, each in the order of its stretches, and then the count of exchanges left out.
 - A negative round trip, beyond what the tolerance and drift allow, is a step during that exchange.

@@ -43,7 +43,9 @@ fn judge(exchanges: [Exchange], limits: Limits) -> Outcome {
   require not exchanges.is_empty()
   claim result.is_right(exchanges, limits)
 
-  if fit.fit(exchanges, limits) is some(line) { return :fitted(line) }
+  // The leeway would round some uncertainties up a whole digit, so it's only used if it's needed.
+  if fit.fit(exchanges, Limits { ..limits, leeway: 0 }) is some(line) { return :fitted(line) }
+  if limits.leeway > 0 and fit.fit(exchanges, limits) is some(line) { return :fitted(line) }
   :refused(Refusal {
     suspects: steps.find_suspects(exchanges, limits),
     wander: envelope.least_wander(exchanges, limits),
@@ -80,10 +82,9 @@ pub fn analyze(name: Str, device: Device, marked: [Mark], settings: Settings) ->
 
   limits = Limits {
     max_drift: settings.max_drift,
-    wander: settings.wander,
     tolerance: settings.tolerance else device.rounding(settings.max_drift),
     stray: settings.tolerance else 0,
-  }
+  }.with_wander(settings.wander)
 
   parts = marks.split(device.exchanges, marked, limits)
   stretches =

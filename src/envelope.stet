@@ -16,14 +16,23 @@ pub const ppb = ppm / 1000
 pub type Drift = Int where -scale <= it <= scale
 pub type MaxDrift = Int where 0 <= it <= scale
 pub type Tolerance = Int where it >= 0
+pub type Leeway = Int where 0 <= it <= 1
 
 // What's assumed of a clock that doesn't step.
 pub data Limits {
   max_drift: MaxDrift,
   wander: MaxDrift = 0,  // how far the drift may be from the central drift, either way
+  leeway: Leeway = 0,    // how much further it may be above it, for rounding
   tolerance: Tolerance,  // how many nanoseconds a timestamp may be from the curve
   stray: Tolerance = 0,  // how much of that may be the clock itself, and not just rounding
 } where stray <= tolerance
+
+// A real clock's central drift needn't be a whole number of parts. If it's 1/3 ppm, the drifts
+// around it reach into one more part than twice the wander. With no wander, a clock's drift is
+// taken to be whole.
+pub fn Limits.with_wander(self, wander: MaxDrift) -> Limits {
+  Limits { ..self, wander, leeway: min(wander, 1) }
+}
 
 pub data Drifts { slowest: Drift, fastest: Drift }
 
@@ -31,7 +40,7 @@ pub data Drifts { slowest: Drift, fastest: Drift }
 pub fn Limits.around(self, central: Drift) -> Drifts {
   Drifts {
     slowest: max(central - @wander, -@max_drift),
-    fastest: min(central + @wander, @max_drift),
+    fastest: min(central + @wander + @leeway, @max_drift),
   }
 }
 
@@ -129,11 +138,9 @@ fn is_steady(exchanges: [Exchange], limits: Limits) -> Bool {
 // there's no such clock.
 pub fn central_drifts(exchanges: [Exchange], limits: Limits) -> Drifts? {
   demanded = try demands(exchanges, limits)
-  if demanded.slowest - demanded.fastest > 2 * limits.wander { return none }
-  Drifts {
-    slowest: limits.around(demanded.slowest).slowest,
-    fastest: limits.around(demanded.fastest).fastest,
-  }
+  slowest = max(demanded.slowest - limits.wander - limits.leeway, -limits.max_drift)
+  fastest = min(demanded.fastest + limits.wander, limits.max_drift)
+  if slowest > fastest { none } else { Drifts { slowest, fastest } }
 }
 
 spec fn is_possible_drift(drift: Int, exchanges: [Exchange], limits: Limits) -> Bool {
@@ -182,7 +189,7 @@ pub fn is_explained(exchanges: [Exchange], limits: Limits) -> Bool {
   claim result == any clock: SteadyClock { clock.explains(exchanges, limits) }
 
   if exchanges.is_empty() { return true }
-  if limits.wander == 0 { return is_steady(exchanges, limits) }
+  if limits.wander + limits.leeway == 0 { return is_steady(exchanges, limits) }
   central_drifts(exchanges, limits) is not none
 }
 
@@ -190,7 +197,11 @@ pub fn is_explained(exchanges: [Exchange], limits: Limits) -> Bool {
 // if the other limits stay. It's none if no wander would do.
 pub fn least_wander(exchanges: [Exchange], limits: Limits) -> MaxDrift? {
   demanded = try demands(exchanges, limits)
-  max(demanded.slowest - demanded.fastest, 0).ceil_div(2 * ppb) * ppb
+  change = demanded.slowest - demanded.fastest
+  if change <= 0 { return 0 }
+
+  // Any wander at all brings one part of leeway.
+  max((change - 1).ceil_div(2 * ppb), 1) * ppb
 }
 
 // Whatever the two trips take, a steady clock allows the exchange that it timestamps.

@@ -51,7 +51,9 @@ fn drifts_by_pairs(exchanges: [Exchange], limits: Limits) -> (i128, i128)? {
       rise = i128(reply.device_receive) - request.device_send - run + 2 * i128(limits.tolerance)
       if rise * scale < -limit * run.abs() { return none }
       if run > 0 { high = min(high, (rise * scale).floor_div(run) + wander) }
-      if run < 0 { low = max(low, -(rise * scale).floor_div(-run) - wander) }
+      if run < 0 {
+        low = max(low, -(rise * scale).floor_div(-run) - wander - limits.leeway)
+      }
     }
   }
 
@@ -85,17 +87,17 @@ test "matches trying every pair, on a clock that may step" (
 // `more` is any further wander.
 fn expect_least_wander_is_exact(exchanges: [Exchange], limits: Limits, more: MaxDrift) {
   least = least_wander(exchanges, limits) else {
-    expect not is_explained(exchanges, Limits { ..limits, wander: scale })
+    expect not is_explained(exchanges, limits.with_wander(scale))
     return
   }
 
   expect least % ppb == 0
   for wander in [least, min(least + more, scale)] {
-    expect is_explained(exchanges, Limits { ..limits, wander })
+    expect is_explained(exchanges, limits.with_wander(wander))
   }
 
   if least > 0 {
-    expect not is_explained(exchanges, Limits { ..limits, wander: least - ppb })
+    expect not is_explained(exchanges, limits.with_wander(least - ppb))
   }
 }
 

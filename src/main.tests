@@ -495,6 +495,22 @@ test "a 10 ms step shows among the bends, and would take far more wander" with s
   })
 }
 
+test "a clock that uses all of its wander is fitted, whatever its central drift" with scenarios {
+  // The network takes no time, and the drift goes from 1/3 ppm to 4 ppm more.
+  log = """
+    device,t1,t2,t3,t4
+    a,60,60,60,60
+    a,120.00002,120,120,120.00002
+    a,180.00028,180,180,180.00028
+
+    """
+  with_tool(() => {
+    expect run_command("- --tolerance 0", input: log).stdout.ends_with("needs --wander 2 or more\n")
+    expect run_command("- --tolerance 0 --wander 2", input: log).exit_code == 0
+    expect run_command("- --tolerance 0 --wander 1.999999", input: log).exit_code == 1
+  })
+}
+
 test "each refused stretch that wander would fit gets its line, before the remarks" with scenarios {
   // By stretch, the drift changes by 20 ppm, by too much, not at all and by 5 ppm.
   log = """
