@@ -1,5 +1,5 @@
 // Decides, for each device, what's fitted and what's refused.
-import ./envelope { Limits, MaxDrift, SteadyClock, Tolerance }
+import ./envelope { Limits, MaxDrift, Tolerance, has_allowed_clock }
 import ./exchange { Exchange }
 import ./fit { Fit }
 import ./input { Device }
@@ -22,20 +22,29 @@ pub fn Analysis.is_fitted(self) -> Bool {
   not @stretches.is_empty() and @stretches.all(stretch => stretch.outcome is :fitted(_))
 }
 
+spec fn is_right_fit(line: Fit, exchanges: [Exchange], limits: Limits) -> Bool {
+  line.describes(exchanges)
+    and line.is_honest(exchanges, limits)
+    and line.respects_round_trip(exchanges)
+    and line.is_possible(exchanges, limits)
+    and line.is_tight(exchanges, limits)
+    and line.flags_limit(exchanges, limits)
+    and line.hides_no_drift(exchanges, limits)
+}
+
 spec fn Outcome.is_right(self, exchanges: [Exchange], limits: Limits) -> Bool {
-  steady = any clock: SteadyClock { clock.explains(exchanges, limits) }
+  strict = Limits { ..limits, leeway: 0 }
   match self {
-    :fitted(line) => steady
-      and line.describes(exchanges)
-      and line.is_honest(exchanges, limits)
-      and line.respects_round_trip(exchanges)
-      and line.is_possible(exchanges, limits)
-      and line.is_tight(exchanges, limits)
-      and line.flags_limit(exchanges, limits)
-      and line.hides_no_drift(exchanges, limits)
-    :refused(Refusal { suspects, .. }) => not steady
+    :fitted(line) => has_allowed_clock(exchanges, limits)
+      and if has_allowed_clock(exchanges, strict) {
+        is_right_fit(line, exchanges, strict)
+      } else {
+        is_right_fit(line, exchanges, limits)
+      }
+    :refused(Refusal { suspects, wander }) => not has_allowed_clock(exchanges, limits)
       and suspects.size > 0
-      and every suspect in suspects { suspect.is_justified(exchanges, limits) }
+      and (every suspect in suspects { suspect.is_justified(exchanges, limits) })
+      and envelope.is_least_wander(wander, exchanges, limits)
   }
 }
 
@@ -61,7 +70,7 @@ pub data Settings {
 pub fn analyze(name: Str, device: Device, marked: [Mark], settings: Settings) -> Analysis {
   claim result.device == name
   claim result.limits.max_drift == settings.max_drift
-  claim result.limits.wander == settings.wander
+  claim result.limits.wander == settings.wander and result.limits.leeway == min(settings.wander, 1)
   claim result.limits.tolerance == (settings.tolerance else device.rounding(settings.max_drift))
   claim result.limits.stray == (settings.tolerance else 0)
   claim every stretch in result.stretches {

@@ -4,7 +4,7 @@
 // central drift. No message arrives before it's sent, so each request puts a floor under that
 // curve, and each reply a ceiling over it. Delay only moves them apart. The arithmetic here is
 // exact, so rounding can't make them cross.
-part demands
+part demands, witness
 
 import ./exchange { Exchange }
 
@@ -31,6 +31,9 @@ pub data Limits {
 // around it reach into one more part than twice the wander. With no wander, a clock's drift is
 // taken to be whole.
 pub fn Limits.with_wander(self, wander: MaxDrift) -> Limits {
+  claim result.wander == wander and result.leeway == if wander == 0 { 0 } else { 1 }
+  claim result.max_drift == @max_drift and result.tolerance == @tolerance and result.stray == @stray
+
   Limits { ..self, wander, leeway: min(wander, 1) }
 }
 
@@ -44,25 +47,77 @@ pub fn Limits.around(self, central: Drift) -> Drifts {
   }
 }
 
-// A clock that never steps, as the claims describe it. At the reference's time zero, it's ahead by
-// the scaled offset `base`.
-pub spec data SteadyClock { base: Int, drift: Int }
+// Any clock at all, as the claims describe it. It has a scaled offset for each nanosecond of the
+// reference's time that an i128 can count. What it's allowed to do depends on its central drift.
+pub spec data DeviceClock { central: Int, offsets: List<Int> }
 
-pub spec fn SteadyClock.offset(self, time: Int) -> Int { @base + @drift * time }
-pub spec fn SteadyClock.reading(self, time: Int) -> Int { time * scale + @offset(time) }
+pub spec fn DeviceClock.offset(self, time: Int) -> Int {
+  opaque
+  @offsets.get(time - i128.min_value()) else 0
+}
+
+pub spec fn DeviceClock.drift(self, time: Int) -> Int { @offset(time + 1) - @offset(time) }
+pub spec fn DeviceClock.reading(self, time: Int) -> Int { time * scale + @offset(time) }
+
+// Its drift is between these at every moment, so it never jumps either.
+pub spec fn DeviceClock.drifts_within(self, slowest: Int, fastest: Int) -> Bool {
+  every time: i128 { slowest <= @drift(time) <= fastest }
+}
+
+pub spec fn Limits.least_drift(self, central: Int) -> Int { max(central - @wander, -@max_drift) }
+
+pub spec fn Limits.most_drift(self, central: Int) -> Int {
+  min(central + @wander + @leeway, @max_drift)
+}
+
+// It wanders no further than it may, though its drift may be over the limit.
+pub spec fn DeviceClock.wanders_within(self, limits: Limits) -> Bool {
+  @drifts_within(@central - limits.wander, @central + limits.wander + limits.leeway)
+}
+
+pub spec fn DeviceClock.is_allowed(self, limits: Limits) -> Bool {
+  -limits.max_drift <= @central <= limits.max_drift
+    and @drifts_within(limits.least_drift(@central), limits.most_drift(@central))
+}
 
 // The request left before it arrived, and so did the reply.
-pub spec fn SteadyClock.allows(self, exchange: Exchange, tolerance: Int) -> Bool {
+pub spec fn DeviceClock.allows(self, exchange: Exchange, tolerance: Int) -> Bool {
   (exchange.device_send - tolerance) * scale <= @reading(exchange.reference_receive)
     and @reading(exchange.reference_send) <= (exchange.device_receive + tolerance) * scale
 }
 
-pub spec fn SteadyClock.allows_all(self, exchanges: [Exchange], tolerance: Int) -> Bool {
+pub spec fn DeviceClock.allows_all(self, exchanges: [Exchange], tolerance: Int) -> Bool {
   every exchange in exchanges { @allows(exchange, tolerance) }
 }
 
-pub spec fn SteadyClock.explains(self, exchanges: [Exchange], limits: Limits) -> Bool {
-  -limits.max_drift <= @drift <= limits.max_drift and @allows_all(exchanges, limits.tolerance)
+pub spec fn DeviceClock.explains(self, exchanges: [Exchange], limits: Limits) -> Bool {
+  @is_allowed(limits) and @allows_all(exchanges, limits.tolerance)
+}
+
+pub spec fn has_allowed_clock(exchanges: [Exchange], limits: Limits) -> Bool {
+  any clock: DeviceClock { clock.explains(exchanges, limits) }
+}
+
+// What a clock gains between two times is what its drifts add up to.
+pub proof fn gain_is_within(clock: DeviceClock, slowest: Int, fastest: Int, from: Int, to: Int) {
+  require clock.drifts_within(slowest, fastest)
+  require i128.min_value() <= from <= i128.max_value(), i128.min_value() <= to <= i128.max_value()
+  decreases (to - from).abs()
+  claim if from <= to {
+    slowest * (to - from) <= clock.offset(to) - clock.offset(from) <= fastest * (to - from)
+  } else {
+    fastest * (to - from) <= clock.offset(to) - clock.offset(from) <= slowest * (to - from)
+  }
+
+  if from < to {
+    prove slowest <= clock.drift(i128(to - 1)) <= fastest
+    gain_is_within(clock, slowest, fastest, from, to - 1)
+  }
+
+  if to < from {
+    prove slowest <= clock.drift(i128(to)) <= fastest
+    gain_is_within(clock, slowest, fastest, from, to + 1)
+  }
 }
 
 // The least that a clock with this drift can have been ahead at time zero, scaled.
@@ -116,19 +171,48 @@ pub fn band(exchanges: [Exchange], drift: Drift, tolerance: Tolerance) -> Band {
 fn is_steady(exchanges: [Exchange], limits: Limits) -> Bool {
   require not exchanges.is_empty()
   claim terminates
+  claim if limits.wander + limits.leeway == 0 {
+    result == any drift: Drift { leaves_room(drift, exchanges, limits) }
+  }
 
   var drift: Drift = limits.max_drift
   loop {
+    invariant -limits.max_drift <= drift <= limits.max_drift
+    invariant every other: Drift {
+      if drift < other <= limits.max_drift {
+        not has_room(:fastest, other, exchanges, limits.tolerance)
+      }
+    }
+
     decreases drift + limits.max_drift
 
     tightest = band(exchanges, drift, limits.tolerance)
     overlap = tightest.floor - tightest.ceiling
-    if overlap <= 0 { return true }
+    if overlap <= 0 {
+      prove if limits.wander + limits.leeway == 0 { leaves_room(drift, exchanges, limits) }
+      return true
+    }
 
     leverage = i128(exchanges[tightest.ceiling_at].reference_send)
       - exchanges[tightest.floor_at].reference_receive
+    spec request = exchanges[tightest.floor_at]
+    spec reply = exchanges[tightest.ceiling_at]
+    prove every other: Drift {
+      room(request, reply, other, limits.tolerance) == (drift - other) * leverage - overlap
+    }
+
+    prove every other: Drift {
+      if leverage <= 0 and other <= drift {
+        not has_room(:slowest, other, exchanges, limits.tolerance)
+      }
+    }
+
     if leverage <= 0 { return false }
     move = (overlap - 1) / leverage + 1
+    prove every other: Drift {
+      if drift - other < move { not has_room(:fastest, other, exchanges, limits.tolerance) }
+    }
+
     if move > drift + limits.max_drift { return false }
     drift = Int(drift - move)
   }
@@ -137,66 +221,65 @@ fn is_steady(exchanges: [Exchange], limits: Limits) -> Bool {
 // The least and the most central drift of any allowed clock that explains the exchanges, or none if
 // there's no such clock.
 pub fn central_drifts(exchanges: [Exchange], limits: Limits) -> Drifts? {
+  claim if result is some(drifts) { drifts.slowest <= drifts.fastest }
+  claim every central: Drift {
+    leaves_room(central, exchanges, limits)
+      == (result is some(drifts) and drifts.slowest <= central <= drifts.fastest)
+  }
+
+  // If a clock past the limit could have produced them too, they reach the limit.
+  claim every clock: DeviceClock {
+    if clock.wanders_within(limits)
+        and clock.allows_all(exchanges, limits.tolerance)
+        and result is some(drifts) {
+      drifts.slowest <= max(clock.central, -limits.max_drift)
+        and drifts.fastest >= min(clock.central, limits.max_drift)
+    }
+  }
+
   demanded = try demands(exchanges, limits)
+  proof demands_reach(demanded, exchanges, limits)
   slowest = max(demanded.slowest - limits.wander - limits.leeway, -limits.max_drift)
   fastest = min(demanded.fastest + limits.wander, limits.max_drift)
   if slowest > fastest { none } else { Drifts { slowest, fastest } }
 }
 
-spec fn is_possible_drift(drift: Int, exchanges: [Exchange], limits: Limits) -> Bool {
-  any clock: SteadyClock { clock.drift == drift and clock.explains(exchanges, limits) }
-}
-
-// How far a reply's ceiling is above a request's floor, scaled.
-spec fn room(request: Exchange, reply: Exchange, drift: Int, tolerance: Int) -> Int {
-  run = reply.reference_send - request.reference_receive
-  (reply.device_receive - request.device_send - run + 2 * tolerance) * scale - drift * run
-}
-
-pub spec fn leaves_room(drift: Int, exchanges: [Exchange], limits: Limits) -> Bool {
-  -limits.max_drift <= drift <= limits.max_drift and every request in exchanges {
-    every reply in exchanges { room(request, reply, drift, limits.tolerance) >= 0 }
-  }
-}
-
-// The room changes in a straight line with the drift, so it can't run out between two that work.
-pub proof fn drifts_between_leave_room(
-  slow: Int,
-  drift: Int,
-  fast: Int,
-  exchanges: [Exchange],
-  limits: Limits,
-) {
-  require slow <= drift <= fast
-  require is_possible_drift(slow, exchanges, limits), is_possible_drift(fast, exchanges, limits)
-  claim leaves_room(slow, exchanges, limits) and leaves_room(fast, exchanges, limits)
-  claim leaves_room(drift, exchanges, limits)
-
-  prove every request in exchanges {
-    every reply in exchanges { room(request, reply, drift, limits.tolerance) >= 0 }
-  } by {
-    product_is_between(slow, drift, fast, reply.reference_send - request.reference_receive)
-  }
-}
-
-proof fn product_is_between(low: Int, middle: Int, high: Int, factor: Int) {
-  require low <= middle <= high
-  claim middle * factor <= max(low * factor, high * factor)
-}
-
 // Whether some allowed clock, with some delays, could have produced the exchanges.
 pub fn is_explained(exchanges: [Exchange], limits: Limits) -> Bool {
-  claim result == any clock: SteadyClock { clock.explains(exchanges, limits) }
+  claim result == has_allowed_clock(exchanges, limits)
 
+  proof room_is_all_it_takes(exchanges, limits)
   if exchanges.is_empty() { return true }
   if limits.wander + limits.leeway == 0 { return is_steady(exchanges, limits) }
   central_drifts(exchanges, limits) is not none
 }
 
+// With this much wander or more, an allowed clock explains the exchanges. With a part per billion
+// less, none does, and if there's no figure, none does with any wander.
+pub spec fn is_least_wander(figure: Int?, exchanges: [Exchange], limits: Limits) -> Bool {
+  (if figure is some(least) { least % ppb == 0 }) and every wander: MaxDrift {
+    if has_allowed_clock(exchanges, limits.with_wander(wander)) {
+      figure is some(least) and wander > least - ppb
+    } else {
+      not (figure is some(least) and wander >= least)
+    }
+  }
+}
+
 // The least wander, in whole parts per billion, with which an allowed clock explains the exchanges,
 // if the other limits stay. It's none if no wander would do.
 pub fn least_wander(exchanges: [Exchange], limits: Limits) -> MaxDrift? {
-  demanded = try demands(exchanges, limits)
+  claim is_least_wander(result, exchanges, limits)
+
+  found = demands(exchanges, limits)
+  prove every wander: MaxDrift {
+    has_allowed_clock(exchanges, limits.with_wander(wander))
+      == (found is some(drifts) and drifts.slowest - drifts.fastest <= 2 * wander + min(wander, 1))
+  } by {
+    demands_decide(found, exchanges, limits.with_wander(wander))
+  }
+
+  demanded = try found
   change = demanded.slowest - demanded.fastest
   if change <= 0 { return 0 }
 
@@ -204,19 +287,46 @@ pub fn least_wander(exchanges: [Exchange], limits: Limits) -> MaxDrift? {
   max((change - 1).ceil_div(2 * ppb), 1) * ppb
 }
 
-// Whatever the two trips take, a steady clock allows the exchange that it timestamps.
+pub proof fn more_wander_refuses_no_more(exchanges: [Exchange], limits: Limits, more: MaxDrift) {
+  require more >= limits.wander,
+    limits.leeway <= limits.wander,
+    has_allowed_clock(exchanges, limits)
+  claim has_allowed_clock(exchanges, limits.with_wander(more))
+
+  prove every clock: DeviceClock {
+    if clock.explains(exchanges, limits) { clock.explains(exchanges, limits.with_wander(more)) }
+  }
+}
+
+// Whatever the two trips take, a clock that never goes back allows the exchange that it timestamps.
 pub proof fn delay_is_never_a_step(
-  clock: SteadyClock,
+  clock: DeviceClock,
   exchange: Exchange,
   tolerance: Tolerance,
-  outbound: Int,
-  back: Int,
+  sent: i128,
+  received: i128,
 ) {
-  require clock.drift >= -scale, outbound >= 0, back >= 0
-  require (
-    exchange.device_send * scale - clock.reading(exchange.reference_receive - outbound)
-  ).abs() <= tolerance * scale
-  require (exchange.device_receive * scale - clock.reading(exchange.reference_send + back)).abs()
-    <= tolerance * scale
+  require clock.never_goes_back()
+  require sent <= exchange.reference_receive, exchange.reference_send <= received
+  require (exchange.device_send * scale - clock.reading(sent)).abs() <= tolerance * scale
+  require (exchange.device_receive * scale - clock.reading(received)).abs() <= tolerance * scale
   claim clock.allows(exchange, tolerance)
+
+  readings_rise(clock, sent, exchange.reference_receive)
+  readings_rise(clock, exchange.reference_send, received)
+}
+
+pub spec fn DeviceClock.never_goes_back(self) -> Bool {
+  every time: i128 { @drift(time) >= -scale }
+}
+
+pub proof fn readings_rise(clock: DeviceClock, from: i128, to: i128) {
+  require clock.never_goes_back(), from <= to
+  decreases to - from
+  claim clock.reading(from) <= clock.reading(to)
+
+  if from < to {
+    prove clock.drift(i128(to - 1)) >= -scale
+    readings_rise(clock, from, to - 1)
+  }
 }

@@ -1,5 +1,5 @@
 // A clock's offset and drift, each with an uncertainty that covers every possible delay.
-import ./envelope { Drift, Drifts, Limits, SteadyClock, ppb, scale }
+import ./envelope { Drift, Drifts, Limits, DeviceClock, Point, ppb, scale }
 import ./exchange { Exchange }
 import ./regression
 
@@ -22,6 +22,10 @@ spec fn Estimate.covers(self, truth: Int, unit: Int) -> Bool {
   (@value - @uncertainty) * unit <= truth <= (@value + @uncertainty) * unit
 }
 
+spec fn Estimate.covers_drifts(self, clock: DeviceClock) -> Bool {
+  every time: i128 { @covers(clock.drift(time), scale / 1_000_000_000) }
+}
+
 spec fn Estimate.error(self, truth: Int, unit: Int) -> Int {
   max(truth - @value * unit, @value * unit - truth)
 }
@@ -31,13 +35,13 @@ spec fn Estimate.needs_all(self, truth: Int, unit: Int) -> Bool {
 }
 
 // Any clock that could have produced the exchanges, with any delays, is within the uncertainty,
-// wherever it has strayed to from its line.
+// wherever it has strayed to from its curve. So is its drift at every moment.
 pub spec fn Fit.is_honest(self, exchanges: [Exchange], limits: Limits) -> Bool {
-  every clock: SteadyClock {
+  every clock: DeviceClock {
     if clock.explains(exchanges, limits) {
       @offset.covers(clock.offset(@at) - limits.stray * scale, 1000 * scale)
         and @offset.covers(clock.offset(@at) + limits.stray * scale, 1000 * scale)
-        and if @drift is some(drift) { drift.covers(clock.drift, scale / 1_000_000_000) }
+        and if @drift is some(drift) { drift.covers_drifts(clock) }
     }
   }
 }
@@ -45,11 +49,11 @@ pub spec fn Fit.is_honest(self, exchanges: [Exchange], limits: Limits) -> Bool {
 // The estimate is one of those clocks, to within its last digit. So however badly some exchanges
 // are delayed, they can't drag it anywhere that the others rule out.
 pub spec fn Fit.is_possible(self, exchanges: [Exchange], limits: Limits) -> Bool {
-  any clock: SteadyClock {
+  any clock: DeviceClock {
     clock.explains(exchanges, limits)
       and @offset.error(clock.offset(@at), 1000 * scale) < 1000 * scale
       and if @drift is some(drift) {
-        drift.error(clock.drift, scale / 1_000_000_000) < scale / 1_000_000_000
+        drift.error(clock.central, scale / 1_000_000_000) < scale / 1_000_000_000
       }
   }
 }
@@ -57,14 +61,15 @@ pub spec fn Fit.is_possible(self, exchanges: [Exchange], limits: Limits) -> Bool
 // With one less in its last digit, each uncertainty would miss one of those clocks, or else the
 // offset's would be under half the fastest round trip.
 pub spec fn Fit.is_tight(self, exchanges: [Exchange], limits: Limits) -> Bool {
-  (2 * 1000 * (@offset.uncertainty - 1) < @best_round_trip or any clock: SteadyClock {
+  (2 * 1000 * (@offset.uncertainty - 1) < @best_round_trip or any clock: DeviceClock {
     clock.explains(exchanges, limits)
       and (@offset.needs_all(clock.offset(@at) - limits.stray * scale, 1000 * scale)
         or @offset.needs_all(clock.offset(@at) + limits.stray * scale, 1000 * scale))
   })
     and if @drift is some(drift) {
-      any clock: SteadyClock {
-        clock.explains(exchanges, limits) and drift.needs_all(clock.drift, scale / 1_000_000_000)
+      any clock: DeviceClock {
+        clock.explains(exchanges, limits)
+          and any time: i128 { drift.needs_all(clock.drift(time), scale / 1_000_000_000) }
       }
     }
 }
@@ -77,22 +82,25 @@ pub spec fn Fit.respects_round_trip(self, exchanges: [Exchange]) -> Bool {
   }
 }
 
-// A fit with a drift is flagged just when a clock at exactly the limit, gaining or losing, could
-// have produced the exchanges.
+// A fit with a drift is flagged just when a clock that's at exactly the limit at some moment,
+// gaining or losing, could have produced the exchanges.
 pub spec fn Fit.flags_limit(self, exchanges: [Exchange], limits: Limits) -> Bool {
   @may_be_over_limit
-    == (@drift is not none and any clock: SteadyClock {
-      clock.drift.abs() == limits.max_drift and clock.explains(exchanges, limits)
+    == (@drift is not none and any clock: DeviceClock {
+      clock.explains(exchanges, limits)
+        and any time: i128 { clock.drift(time).abs() == limits.max_drift }
     })
 }
 
 // However fast the clock really drifts, a drift that isn't flagged is within its uncertainty.
 pub spec fn Fit.hides_no_drift(self, exchanges: [Exchange], limits: Limits) -> Bool {
-  every clock: SteadyClock {
-    if clock.allows_all(exchanges, limits.tolerance) and @drift is some(drift) {
+  every clock: DeviceClock {
+    if clock.wanders_within(limits)
+        and clock.allows_all(exchanges, limits.tolerance)
+        and @drift is some(drift) {
       @may_be_over_limit
-        or (clock.drift.abs() < limits.max_drift
-          and drift.covers(clock.drift, scale / 1_000_000_000))
+        or (clock.drifts_within(1 - limits.max_drift, limits.max_drift - 1)
+          and drift.covers_drifts(clock))
     }
   }
 }
@@ -133,39 +141,73 @@ fn covering(best: i128, low: i128, high: i128, unit: i128) -> Estimate {
   Estimate { value, uncertainty: max(value - low.floor_div(unit), ceil_div(high, unit) - value) }
 }
 
-// The clock with this drift that has this scaled offset at this time.
-spec fn passing(offset: Int, time: Int, drift: Int) -> SteadyClock {
-  SteadyClock { base: offset - drift * time, drift }
-}
-
 // The scaled offsets that a clock with this central drift could have at `time`, which is no earlier
 // than the last reply. It can have left a floor at its slowest, or a ceiling at its fastest.
 fn offsets_at(time: Int, exchanges: [Exchange], drift: Drift, limits: Limits) -> (i128, i128) {
   require not exchanges.is_empty()
-  claim every clock: SteadyClock {
+  claim every clock: DeviceClock {
     if clock.explains(exchanges, limits) and exchanges.all(one => one.reference_send <= time) {
-      (if clock.drift >= drift { clock.offset(time) >= result.0 })
-        and (if clock.drift <= drift { clock.offset(time) <= result.1 })
+      (if clock.central >= drift { clock.offset(time) >= result.0 })
+        and (if clock.central <= drift { clock.offset(time) <= result.1 })
     }
   }
 
-  claim if envelope.leaves_room(drift, exchanges, limits) {
+  claim if envelope.leaves_room(drift, exchanges, limits)
+      and exchanges.all(one => one.reference_send <= time) {
     result.0 <= result.1 and every offset: i128 {
-      if result.0 <= offset <= result.1 { passing(offset, time, drift).explains(exchanges, limits) }
+      if result.0 <= offset <= result.1 {
+        Point { time, offset }.is_over_floors(drift, exchanges, limits)
+          and Point { time, offset }.is_under_ceilings(drift, exchanges, limits)
+      }
     }
   }
 
   Drifts { slowest, fastest } = limits.around(drift)
-  floor = envelope.band(exchanges, slowest, limits.tolerance).floor
-  ceiling = envelope.band(exchanges, fastest, limits.tolerance).ceiling
-  (floor + i128(slowest) * time, ceiling + i128(fastest) * time)
+  (slow, fast) = (
+    envelope.band(exchanges, slowest, limits.tolerance),
+    envelope.band(exchanges, fastest, limits.tolerance),
+  )
+  (low, high) = (slow.floor + i128(slowest) * time, fast.ceiling + i128(fastest) * time)
+
+  spec request = exchanges[slow.floor_at]
+  spec reply = exchanges[fast.ceiling_at]
+  prove every clock: DeviceClock {
+    if clock.explains(exchanges, limits)
+        and clock.central >= drift
+        and request.reference_receive <= time {
+      clock.offset(time) >= low
+    }
+  } by {
+    envelope.gain_is_within(clock, slowest, limits.max_drift, request.reference_receive, time)
+  }
+
+  prove every clock: DeviceClock {
+    if clock.explains(exchanges, limits)
+        and clock.central <= drift
+        and reply.reference_send <= time {
+      clock.offset(time) <= high
+    }
+  } by {
+    envelope.gain_is_within(clock, -limits.max_drift, fastest, reply.reference_send, time)
+  }
+
+  prove if envelope.leaves_room(drift, exchanges, limits)
+      and request.reference_receive <= time
+      and reply.reference_send <= time {
+    low <= high
+  } by {
+    mul_monotonic(slowest, fastest, time - max(request.reference_receive, reply.reference_send))
+    cases request.reference_receive <= reply.reference_send
+  }
+
+  (low, high)
 }
 
 // Returns none if no allowed clock explains the exchanges. They must be in the order that the
 // reference received them.
 pub fn fit(exchanges: [Exchange], limits: Limits) -> Fit? {
   require not exchanges.is_empty()
-  claim (result is not none) == any clock: SteadyClock { clock.explains(exchanges, limits) }
+  claim (result is not none) == envelope.has_allowed_clock(exchanges, limits)
   claim if result is some(line) { line.is_honest(exchanges, limits) }
   claim if result is some(line) { line.respects_round_trip(exchanges) }
   claim if result is some(line) { line.describes(exchanges) }
@@ -174,6 +216,7 @@ pub fn fit(exchanges: [Exchange], limits: Limits) -> Fit? {
   claim if result is some(line) { line.flags_limit(exchanges, limits) }
   claim if result is some(line) { line.hides_no_drift(exchanges, limits) }
 
+  proof envelope.room_is_all_it_takes(exchanges, limits)
   Drifts { slowest, fastest } = try envelope.central_drifts(exchanges, limits)
 
   // The regression doesn't know that a message can't arrive before it's sent. If its slope breaks
@@ -188,10 +231,24 @@ pub fn fit(exchanges: [Exchange], limits: Limits) -> Fit? {
   (lowest, _) = offsets_at(at, exchanges, slowest, limits)
   (_, highest) = offsets_at(at, exchanges, fastest, limits)
   (low, high) = offsets_at(at, exchanges, drift, limits)
-  proof envelope.drifts_between_leave_room(slowest, drift, fastest, exchanges, limits)
-  prove passing(lowest, at, slowest).explains(exchanges, limits)
-  prove passing(highest, at, fastest).explains(exchanges, limits)
-  prove passing((low + high) / 2, at, drift).explains(exchanges, limits)
+  proof envelope.lowest_clock_explains(
+    Point { time: at, offset: lowest },
+    slowest,
+    exchanges,
+    limits,
+  )
+  proof envelope.lowest_clock_explains(
+    Point { time: at, offset: highest },
+    fastest,
+    exchanges,
+    limits,
+  )
+  proof envelope.lowest_clock_explains(
+    Point { time: at, offset: (low + high) / 2 },
+    drift,
+    exchanges,
+    limits,
+  )
 
   // Those are the curves, and the clock itself may be off its curve at that moment.
   stray = i128(limits.stray) * scale

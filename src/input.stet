@@ -1,6 +1,6 @@
 // Reads the user's CSV files.
 import csv
-import ./envelope { MaxDrift, SteadyClock, Tolerance, scale }
+import ./envelope { MaxDrift, DeviceClock, Tolerance, scale }
 import ./exchange { Exchange }
 import ./marks { Mark }
 import ./seconds { Resolution, Timestamp, second }
@@ -35,19 +35,19 @@ spec fn is_rounded(stamp: Int, exact: Int, unit: Int) -> Bool {
   exact - unit * scale <= stamp * scale <= exact + unit / 2 * scale
 }
 
-// With the default tolerance, a steady clock allows an exchange however its four times were
-// rounded.
+// With the default tolerance, a clock within the drift limit allows an exchange however its four
+// times were rounded.
 pub proof fn rounding_is_never_a_step(
   device: Device,
   max_drift: MaxDrift,
-  clock: SteadyClock,
+  clock: DeviceClock,
   logged: Exchange,
-  sent: Int,
-  arrived: Int,
-  replied: Int,
-  received: Int,
+  sent: i128,
+  arrived: i128,
+  replied: i128,
+  received: i128,
 ) {
-  require -max_drift <= clock.drift <= max_drift, sent <= arrived, replied <= received
+  require clock.drifts_within(-max_drift, max_drift), sent <= arrived, replied <= received
   require is_rounded(logged.device_send, clock.reading(sent), device.device_resolution)
   require is_rounded(logged.reference_receive, arrived * scale, device.reference_resolution)
   require is_rounded(logged.reference_send, replied * scale, device.reference_resolution)
@@ -55,10 +55,12 @@ pub proof fn rounding_is_never_a_step(
   claim clock.allows(logged, device.rounding(max_drift))
 
   unit = device.reference_resolution
-  prove clock.reading(sent) <= clock.reading(logged.reference_receive + unit)
-  prove clock.reading(logged.reference_send - unit / 2) <= clock.reading(received)
-  prove clock.drift * unit <= max_drift * unit
-  prove clock.drift * (unit / 2) <= scale * (unit / 2)
+  (t2, t3) = (logged.reference_receive, logged.reference_send)
+  envelope.readings_rise(clock, sent, t2 + unit)
+  envelope.readings_rise(clock, t3 - unit / 2, received)
+  envelope.gain_is_within(clock, -max_drift, max_drift, t2, t2 + unit)
+  envelope.gain_is_within(clock, -max_drift, max_drift, t3 - unit / 2, t3)
+  prove max_drift * (unit / 2) <= scale * (unit / 2)
 }
 
 fn invalid(row: csv.Reader, problem: Str) -> Invalid {

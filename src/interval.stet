@@ -1,6 +1,6 @@
 // The times between which a run of exchanges was under way. A step that the run shows may have come
 // while its first request or its last reply was traveling, so its t2 and t3 alone can miss it.
-import ./envelope { Limits, SteadyClock, is_explained }
+import ./envelope { Limits, DeviceClock, is_explained }
 import ./exchange { Exchange }
 import ./fit { microsecond }
 import ./flight
@@ -16,11 +16,11 @@ spec fn holds(interval: Mark, one: Exchange, limits: Limits) -> Bool {
     and flight.is_shown_before(one.device_receive, interval.to + 1, one, limits)
 }
 
-// Whatever steady clock the run rules out, an exchange that's inside the interval rules it out. So
+// Whatever allowed clock the run rules out, an exchange that's inside the interval rules it out. So
 // if the run shows a step, the interval holds one.
 spec fn holds_evidence(interval: Mark, run: [Exchange], limits: Limits) -> Bool {
-  every clock: SteadyClock {
-    if -limits.max_drift <= clock.drift <= limits.max_drift and not clock.explains(run, limits) {
+  every clock: DeviceClock {
+    if clock.is_allowed(limits) and not clock.explains(run, limits) {
       any one in run {
         holds(interval, one, limits) and not clock.allows(one, limits.tolerance)
       }

@@ -1,5 +1,5 @@
 // Finds where a clock stepped, in exchanges that no allowed clock explains.
-import ./envelope { Limits, SteadyClock, is_explained }
+import ./envelope { Limits, DeviceClock, is_explained }
 import ./exchange { Exchange }
 
 // Positions of exchanges. No allowed clock explains those from `first` to `last`, inclusive.
@@ -12,7 +12,7 @@ pub data Suspect {
 // No allowed clock explains the exchanges from position `from` up to `until`.
 pub spec fn holds_step(exchanges: [Exchange], from: Int, until: Int, limits: Limits) -> Bool {
   0 <= from < until <= exchanges.size
-    and every clock: SteadyClock { not clock.explains(exchanges[from..until], limits) }
+    and every clock: DeviceClock { not clock.explains(exchanges[from..until], limits) }
 }
 
 pub spec fn Suspect.is_justified(self, exchanges: [Exchange], limits: Limits) -> Bool {
