@@ -201,8 +201,6 @@ proof fn room_grows_inward(
     if run >= 0 {
       mul_monotonic(extreme.sign * inner, extreme.sign * drift, run)
     }
-
-    cases extreme
   }
 }
 
@@ -225,6 +223,8 @@ fn extreme_drift(
   var drift: Drift = extreme.sign * limits.max_drift
   loop {
     invariant -limits.max_drift <= drift <= limits.max_drift
+
+    // This is the reason that the search is right.
     invariant every other: Drift {
       if extreme.sign * drift < extreme.sign * other <= limits.max_drift {
         not has_room(extreme, other, later, limits.tolerance)
@@ -239,7 +239,6 @@ fn extreme_drift(
         has_room(extreme, other, later, limits.tolerance)
       }
     } by {
-      prove has_room(extreme, drift, later, limits.tolerance) by { cases extreme }
       room_grows_inward(extreme, drift, other, later, limits.tolerance)
     }
 
@@ -248,19 +247,11 @@ fn extreme_drift(
       if has_room(extreme, other, later, limits.tolerance) {
         worst.overlap <= extreme.sign * (drift - other) * worst.leverage
       }
-    } by {
-      cases extreme
     }
 
     // Each unit that the drift moves in takes the leverage off the overlap.
     if worst.leverage <= 0 { return none }
     move = (worst.overlap - 1) / worst.leverage + 1
-    prove every other: Drift {
-      if has_room(extreme, other, later, limits.tolerance) {
-        move <= extreme.sign * (drift - other)
-      }
-    }
-
     if move > extreme.sign * drift + limits.max_drift { return none }
     drift = Int(drift - extreme.sign * move)
   }

@@ -109,15 +109,8 @@ pub proof fn gain_is_within(clock: DeviceClock, slowest: Int, fastest: Int, from
     fastest * (to - from) <= clock.offset(to) - clock.offset(from) <= slowest * (to - from)
   }
 
-  if from < to {
-    prove slowest <= clock.drift(i128(to - 1)) <= fastest
-    gain_is_within(clock, slowest, fastest, from, to - 1)
-  }
-
-  if to < from {
-    prove slowest <= clock.drift(i128(to)) <= fastest
-    gain_is_within(clock, slowest, fastest, from, to + 1)
-  }
+  if from < to { gain_is_within(clock, slowest, fastest, from, to - 1) }
+  if to < from { gain_is_within(clock, slowest, fastest, from, to + 1) }
 }
 
 // The least that a clock with this drift can have been ahead at time zero, scaled.
@@ -199,12 +192,6 @@ fn is_steady(exchanges: [Exchange], limits: Limits) -> Bool {
     spec reply = exchanges[tightest.ceiling_at]
     prove every other: Drift {
       room(request, reply, other, limits.tolerance) == (drift - other) * leverage - overlap
-    }
-
-    prove every other: Drift {
-      if leverage <= 0 and other <= drift {
-        not has_room(:slowest, other, exchanges, limits.tolerance)
-      }
     }
 
     if leverage <= 0 { return false }
@@ -292,10 +279,6 @@ pub proof fn more_wander_refuses_no_more(exchanges: [Exchange], limits: Limits, 
     limits.leeway <= limits.wander,
     has_allowed_clock(exchanges, limits)
   claim has_allowed_clock(exchanges, limits.with_wander(more))
-
-  prove every clock: DeviceClock {
-    if clock.explains(exchanges, limits) { clock.explains(exchanges, limits.with_wander(more)) }
-  }
 }
 
 // Whatever the two trips take, a clock that never goes back allows the exchange that it timestamps.
@@ -325,8 +308,5 @@ pub proof fn readings_rise(clock: DeviceClock, from: i128, to: i128) {
   decreases to - from
   claim clock.reading(from) <= clock.reading(to)
 
-  if from < to {
-    prove clock.drift(i128(to - 1)) >= -scale
-    readings_rise(clock, from, to - 1)
-  }
+  if from < to { readings_rise(clock, from, to - 1) }
 }

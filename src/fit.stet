@@ -197,7 +197,6 @@ fn offsets_at(time: Int, exchanges: [Exchange], drift: Drift, limits: Limits) ->
     low <= high
   } by {
     mul_monotonic(slowest, fastest, time - max(request.reference_receive, reply.reference_send))
-    cases request.reference_receive <= reply.reference_send
   }
 
   (low, high)

@@ -62,16 +62,9 @@ proof fn lowest_drifts_within(
   claim if time >= Int.max_value() and time >= point.time { drift == limits.least_drift(central) }
   claim if time < Int.min_value() and time < point.time { drift == limits.most_drift(central) }
 
-  point_drifts(time, point, central, limits)
   if exchanges.last() is some(last) {
-    point_drifts(time, floor_point(last, limits.tolerance), central, limits)
     lowest_drifts_within(time, point, central, exchanges[..exchanges.size - 1], limits)
   }
-}
-
-proof fn point_drifts(time: Int, point: Point, central: Int, limits: Limits) {
-  claim point.least_at(time + 1, central, limits) - point.least_at(time, central, limits)
-    == if time >= point.time { limits.least_drift(central) } else { limits.most_drift(central) }
 }
 
 pub spec fn lowest_clock(
@@ -150,14 +143,11 @@ pub proof fn lowest_clock_explains(
   claim clock.drift(Int.max_value()) == limits.least_drift(central)
   claim clock.drift(Int.min_value() - 1) == limits.most_drift(central)
 
-  lowest_clock_at(point.time, point, central, exchanges, limits)
   prove every time: i128 {
     limits.least_drift(central) <= clock.drift(time) <= limits.most_drift(central)
       and (if time == Int.max_value() { clock.drift(time) == limits.least_drift(central) })
       and (if time == Int.min_value() - 1 { clock.drift(time) == limits.most_drift(central) })
   } by {
-    lowest_clock_at(time, point, central, exchanges, limits)
-    lowest_clock_at(time + 1, point, central, exchanges, limits)
     lowest_drifts_within(time, point, central, exchanges, limits)
   }
 
@@ -165,8 +155,6 @@ pub proof fn lowest_clock_explains(
   prove every one in exchanges { clock.allows(one, limits.tolerance) } by {
     lowest_clock_at(one.reference_receive, point, central, exchanges, limits)
     lowest_clock_at(one.reference_send, point, central, exchanges, limits)
-    prove clock.offset(one.reference_receive) >= floor_point(one, limits.tolerance).offset
-    prove clock.offset(one.reference_send) <= ceiling_height(one, limits.tolerance)
   }
 }
 
@@ -219,7 +207,6 @@ pub proof fn room_is_all_it_takes(exchanges: [Exchange], limits: Limits) {
       Point { time: 0, offset: 0 }
     }
 
-    floors_are_under_ceilings(central, exchanges, limits)
     lowest_clock_explains(point, central, exchanges, limits)
   }
 }
@@ -249,9 +236,9 @@ proof fn demands_reach(demanded: Drifts, exchanges: [Exchange], limits: Limits) 
     spec (low, high) =
       (clock.central - limits.wander, clock.central + limits.wander + limits.leeway)
     clock_has_room(clock, low, high, exchanges, limits.tolerance)
+
+    // A drift past the limit has room, so the limit does.
     room_grows_inward(:fastest, low, min(low, limits.max_drift), exchanges, limits.tolerance)
     room_grows_inward(:slowest, high, max(high, -limits.max_drift), exchanges, limits.tolerance)
-    prove has_room(:fastest, demanded.fastest, exchanges, limits.tolerance)
-      and has_room(:slowest, demanded.slowest, exchanges, limits.tolerance)
   }
 }
