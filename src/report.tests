@@ -1,10 +1,10 @@
 // These tests log a clock whose steps are known, and hold the printed report against that truth.
 // They use none of the program's reasoning about when an exchange was under way.
 import random
-import ./envelope { ppm }
+import ./envelope { ppb, ppm }
 import ./input
 import ./seconds { second }
-import ./simulated { DriftPpb, TrueClock, start }
+import ./simulated { DriftPpb, TrueClock, WanderPpb, start }
 
 const exchange_count = 16
 
@@ -12,7 +12,7 @@ type StepCount = Int where 0 <= it <= 4
 
 data Step { at: Int, size: Int }
 
-data History { clock: TrueClock, steps: List<Step>, log: Text }
+data History { clock: TrueClock, wander_ppb: WanderPpb, steps: List<Step>, log: Text }
 
 fn History.offset_at(self, time: Int) -> Int {
   @clock.offset_at(time) + @steps.sum(step => if step.at <= time { step.size } else { 0 })
@@ -58,10 +58,23 @@ fn make_legs(pace: Pace, edit rng: random.Rng) -> List<List<Int>> {
 }
 
 // A step may come in any leg of any `spacing`th exchange.
-fn make_history(pace: Pace, drift_ppb: Int, step_count: Int, spacing: Int, seed: Int) -> History {
+fn make_history(
+  pace: Pace,
+  drift_ppb: Int,
+  step_count: Int,
+  spacing: Int,
+  seed: Int,
+  wander_ppb: WanderPpb = 0,
+) -> History {
   var rng = random.new(seed)
   legs = make_legs(pace, edit rng)
-  var history = History { clock: TrueClock { drift_ppb }, steps: [], log: "device,t1,t2,t3,t4\n" }
+  clock = if wander_ppb == 0 {
+    TrueClock { drift_ppb }
+  } else {
+    simulated.wandering(drift_ppb, wander_ppb, seed)
+  }
+
+  var history = History { clock, wander_ppb, steps: [], log: "device,t1,t2,t3,t4\n" }
   var stepped = Set<Int>()
   for _ in 0..step_count {
     at = spacing * rng.below(exchange_count / spacing)
@@ -83,9 +96,11 @@ fn make_history(pace: Pace, drift_ppb: Int, step_count: Int, spacing: Int, seed:
   history
 }
 
-fn History.report(self, mark_rows: [Text]) -> Text {
+fn History.report(self, mark_rows: [Text]) -> Text { @report_with(mark_rows, @wander_ppb) }
+
+fn History.report_with(self, mark_rows: [Text], wander_ppb: Int) -> Text {
   marked = input.read_marks("device,from,to\n{mark_rows.join("\n")}").get("a") else []
-  settings = analysis.Settings { max_drift: 500 * ppm, tolerance: none }
+  settings = analysis.Settings { max_drift: 500 * ppm, wander: wander_ppb * ppb, tolerance: none }
   render([analysis.analyze("a", input.read_log(@log)["a"], marked, settings)])
 }
 
@@ -100,12 +115,15 @@ fn History.expect_truthful(self, report: Str) {
   for line in report.lines() {
     words = line.words().list()
     if words is ["a:", "left", "out", count, ..] { counted += billionths(count) / second }
-    ["a", _, to, count, offset, offset_bound, drift, drift_bound, _] = words else continue
+    ["a", from, to, count, offset, offset_bound, drift, drift_bound, _] = words else continue
     expect offset != "refused"
     error = (billionths(offset) / 1000 - @offset_at(billionths(to))).abs()
     expect error <= billionths(offset_bound) / 1000
-    expect drift == "unknown"
-      or (billionths(drift) - @clock.drift_ppb * 1_000_000).abs() <= billionths(drift_bound)
+    for truth in @clock.drifts_ppb(billionths(from), billionths(to)) {
+      expect drift == "unknown"
+        or (billionths(drift) - truth * 1_000_000).abs() <= billionths(drift_bound)
+    }
+
     counted += billionths(count) / second
   }
 
@@ -116,8 +134,9 @@ test "with every step marked, nothing is refused and every fit holds the truth" 
   drift_ppb: DriftPpb,
   step_count: StepCount,
   seed: Int,
+  wander_ppb: WanderPpb,
 ) {
-  history = make_history(each(Pace.all), drift_ppb, step_count, 1, seed)
+  history = make_history(each(Pace.all), drift_ppb, step_count, 1, seed, each(0, wander_ppb))
   history.expect_truthful(history.report(history.steps.map(step => "a,{seconds.format(step.at)},")))
 }
 
@@ -180,8 +199,61 @@ test "so it does for a step among exchanges that overlap" (drift_ppb: DriftPpb, 
   make_history(:overlapping, drift_ppb, 1, 1, seed).expect_steps_named()
 }
 
+test "so it does for a step in a clock that wanders" (
+  drift_ppb: DriftPpb,
+  wander_ppb: WanderPpb,
+  seed: Int,
+) {
+  make_history(each(Pace.all), drift_ppb, 1, 1, seed, wander_ppb).expect_steps_named()
+}
+
 test "so it does when a reference in whole seconds puts exchanges out of order" {
   make_history(:in_turn, 0, 3, 2, -2015263).expect_steps_named()
+}
+
+// Each row's times and count, and whether it's fitted.
+fn rows_of(report: Str) -> List<(Text, Bool)> {
+  report.lines().filter_map(line => {
+    ["a", from, to, count, offset, _, _, _, _] = line.words().list() else return none
+    ("from {from} to {to} ({count})", offset != "refused")
+  })
+}
+
+test "a stretch is fitted from the printed wander up, and marks cut the log the same with any" (
+  drift_ppb: DriftPpb,
+  wander_ppb: WanderPpb,
+  step_count: StepCount,
+  seed: Int,
+) {
+  var rng = random.new(seed)
+  history = make_history(each(Pace.all), drift_ppb, step_count, 1, seed, wander_ppb)
+  mark_rows = List.filled_by(rng.below(3), _ => {
+    "a,{seconds.format(start + up_to(10_000 * second, edit rng))},"
+  })
+
+  plain = history.report_with(mark_rows, 0)
+  rows = rows_of(plain)
+  needed = rows.map(((row, is_fitted)) => {
+    opening = "a: {row.cut_text(" (").0} a clock with no step needs --wander "
+    figure = plain.lines().filter_map(line => line.strip_prefix(opening)).first()
+    if is_fitted {
+      0
+    } else if figure is some(text) {
+      billionths(text.cut(' ').0) / 1_000_000
+    } else {
+      Int.max_value()
+    }
+  })
+
+  var tried: List<Int> = [wander_ppb, 1_000_000_000]
+  for least in needed {
+    if 0 < least < Int.max_value() { tried += [least - 1, least] }
+  }
+
+  for wander in tried {
+    expect rows_of(history.report_with(mark_rows, wander))
+      == List.filled_by(rows.size, at => (rows[at].0, wander >= needed[at]))
+  }
 }
 
 test "the likely interval stays inside the named one, even where it has no witness" {
