@@ -204,11 +204,69 @@ proof fn room_grows_inward(
   }
 }
 
+// The furthest drift toward this extreme that one floor and one ceiling leave room for.
+fn pair_bound(earlier: Exchange, later: Exchange, tolerance: Tolerance, extreme: Extreme) -> i128 {
+  require extreme.earlier.time(earlier) < extreme.later.time(later)
+  claim every drift: Drift {
+    match extreme {
+      :fastest => (room(earlier, later, drift, tolerance) >= 0) == (drift <= result)
+      :slowest => (room(later, earlier, drift, tolerance) >= 0) == (drift >= result)
+    }
+  }
+
+  leverage = i128(extreme.later.time(later)) - extreme.earlier.time(earlier)
+  overlap =
+    extreme.earlier.pressure(earlier, 0, tolerance) + extreme.later.pressure(later, 0, tolerance)
+  most = (-overlap).floor_div(leverage)
+  prove every drift: Drift { (drift * leverage <= -overlap) == (drift <= most) } by {
+    if drift <= most {
+      mul_monotonic(drift, most, leverage)
+    } else {
+      mul_monotonic(most + 1, drift, leverage)
+    }
+  }
+
+  prove every drift: Drift { (-drift * leverage <= -overlap) == (-drift <= most) } by {
+    if -drift <= most {
+      mul_monotonic(-drift, most, leverage)
+    } else {
+      mul_monotonic(most + 1, -drift, leverage)
+    }
+  }
+
+  prove every drift: Drift {
+    match extreme {
+      :fastest => room(earlier, later, drift, tolerance) == -overlap - drift * leverage
+      :slowest => room(later, earlier, drift, tolerance) == -overlap + drift * leverage
+    }
+  }
+
+  extreme.sign * most
+}
+
+// The bound of the pair that seems tightest, or the nearest drift to it that's within the limit.
+fn first_bound(earlier: [Exchange], later: [Exchange], limits: Limits, extreme: Extreme) -> Drift {
+  proved require every one in earlier { later.has(one) }
+  claim terminates
+  claim -limits.max_drift <= result <= limits.max_drift
+  claim every other: Drift {
+    if extreme.sign * result < extreme.sign * other <= limits.max_drift {
+      not has_room(extreme, other, later, limits.tolerance)
+    }
+  }
+
+  limit = extreme.sign * limits.max_drift
+  (from, to) = tightest_pair(earlier, later, limits.tolerance, extreme) else return limit
+  if extreme.later.time(later[to]) <= extreme.earlier.time(earlier[from]) { return limit }
+  bound = pair_bound(earlier[from], later[to], limits.tolerance, extreme)
+  Int(bound.clamp(-limits.max_drift, limits.max_drift))
+}
+
 // The slowest or fastest drift that a clock could have kept up between every two of the exchanges,
 // or none if that's past the other limit.
 //
-// This is Newton's method. It starts at the limit, and each round moves in just far enough to
-// uncross the worst floor and ceiling, so it never passes a drift that works.
+// This is Newton's method. It starts at one pair's bound, and each round moves in just far enough
+// to uncross the worst floor and ceiling, so it never passes a drift that works.
 fn extreme_drift(
   earlier: [Exchange],
   later: [Exchange],
@@ -220,7 +278,7 @@ fn extreme_drift(
   claim terminates
   claim is_bound(result, extreme, later, limits.max_drift, limits.tolerance)
 
-  var drift: Drift = extreme.sign * limits.max_drift
+  var drift: Drift = first_bound(earlier, later, limits, extreme)
   loop {
     invariant -limits.max_drift <= drift <= limits.max_drift
 

@@ -84,6 +84,21 @@ test "matches trying every pair, on a clock that may step" (
   }
 }
 
+// Only the speed depends on this. Floats may mistake a pair for one that's a few parts tighter.
+test "the search starts at its answer, or within a millionth of a ppm" (
+  central_ppb: DriftPpb,
+  wander_ppb: WanderPpb,
+  seed: Int,
+) {
+  requests = simulated.wandering(central_ppb, wander_ppb, seed).over_bad_network(40, seed)
+  replies = requests.sorted_by(one => one.reference_send)
+  extreme = each(Extreme.all)
+  (earlier, later) = if extreme == :fastest { (requests, replies) } else { (replies, requests) }
+  guess = first_bound(earlier, later, simulated.limits, extreme)
+  expect extreme_drift(earlier, later, simulated.limits, extreme) is some(answer)
+    and (guess - answer).abs() < ppm / 1_000_000
+}
+
 // `more` is any further wander.
 fn expect_least_wander_is_exact(exchanges: [Exchange], limits: Limits, more: MaxDrift) {
   least = least_wander(exchanges, limits) else {

@@ -56,3 +56,15 @@ make_log 1 1000000 10 0.002 > log.csv
 expect_exit 1 --wander 2
 least=$(sed -n 's/.*needs --wander \(.*\) or more/\1/p' report)
 expect_exit 0 --wander "$least"
+
+# A crystal that ages, from 0 to 4 ppm. Every exchange is on one bend, so a run that shows too much
+# wander takes most of the log, and finding it costs the most.
+awk 'BEGIN {
+  print "device,t1,t2,t3,t4"
+  for (now = 0; now < 10000000; now += 10) {
+    reading = now + 2e-13 * now * now
+    printf "d0,%.6f,%.6f,%.6f,%.6f\n", reading - 0.0002, now, now, reading + 0.0002
+  }
+}' > log.csv
+expect_exit 1 --wander 1.9
+expect_lines 1 'needs --wander 1\.98[0-9] or more'
