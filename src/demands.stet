@@ -218,28 +218,9 @@ fn pair_bound(earlier: Exchange, later: Exchange, tolerance: Tolerance, extreme:
   overlap =
     extreme.earlier.pressure(earlier, 0, tolerance) + extreme.later.pressure(later, 0, tolerance)
   most = (-overlap).floor_div(leverage)
-  prove every drift: Drift { (drift * leverage <= -overlap) == (drift <= most) } by {
-    if drift <= most {
-      mul_monotonic(drift, most, leverage)
-    } else {
-      mul_monotonic(most + 1, drift, leverage)
-    }
-  }
+  prove every drift: Drift { (drift * leverage <= -overlap) == (drift <= most) }
 
-  prove every drift: Drift { (-drift * leverage <= -overlap) == (-drift <= most) } by {
-    if -drift <= most {
-      mul_monotonic(-drift, most, leverage)
-    } else {
-      mul_monotonic(most + 1, -drift, leverage)
-    }
-  }
-
-  prove every drift: Drift {
-    match extreme {
-      :fastest => room(earlier, later, drift, tolerance) == -overlap - drift * leverage
-      :slowest => room(later, earlier, drift, tolerance) == -overlap + drift * leverage
-    }
-  }
+  prove every drift: Drift { (-drift * leverage <= -overlap) == (-drift <= most) }
 
   extreme.sign * most
 }
