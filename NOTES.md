@@ -27,6 +27,7 @@ Rules 2, 4 and 5 hold within README.md's limits on a step back and on steps that
 - The default tolerance goes by the finest timestamp that each clock has in that device's rows, since loggers drop trailing zeros.
 - Exchanges that all have the same t2 and t3 give an offset, and their drift is `unknown`. That counts as fitted.
 - Drifts are worked out to a part in 10^18. With any wander, that's rounded in the clock's favor, so a stretch that needs exactly all of its wander may get a ± that's 0.001 wider.
+- The drift's ± and the remark on the drift limit count the whole wander around every central drift that's possible, even if the exchanges leave the clock no time in the stretch to reach that far.
 - Where the regression gives no drift, as for exchanges that share one midpoint, the central drift is midway between the least and the most that it can be.
 - A device's paragraph has its refusals and their explanation, then the wander that each refused stretch needs, then its remarks on the drift limit, each in the order of its stretches, and then the count of exchanges left out.
 - A negative round trip, beyond what the tolerance and drift allow, is a step during that exchange.

@@ -27,13 +27,40 @@ fan     3010  4010.001          2  +4970.000   5.003    -10.000  10.005       10
 pump    1000  4000.001          4  +2150.000  10.002    +50.000   6.668       20.000
 ```
 
-The offset is the device's clock minus the reference's at the time in `to`, so **positive means the device is ahead**. Positive drift means that it's gaining. Each ± is a worst case for a clock that's within `--max-drift` and `--tolerance`, and not a standard deviation. `best_rtt_ms` is the fastest round trip, without the time that the reference took to reply.
+The offset is the device's clock minus the reference's at the time in `to`, so **positive means the device is ahead**. Positive drift means that it's gaining. Each ± is a worst case for a clock that's within `--max-drift`, `--wander` and `--tolerance`, and not a standard deviation. `best_rtt_ms` is the fastest round trip, without the time that the reference took to reply.
 
-A clock that's over `--max-drift` can still be fitted, if its log is short or its network slow. So a row gets this remark if a steady clock at exactly that limit, gaining or losing, could have produced it, wherever the estimate lies. A drift that's `unknown` gets none, and the exit code doesn't change.
+A clock that's over `--max-drift` can still be fitted, if its log is short or its network slow. So a row gets this remark if a clock that reached exactly that limit at some moment, gaining or losing, could have produced it, wherever the estimate lies. A drift that's `unknown` gets none, and the exit code doesn't change.
 
     a: from 1000.01 to 1576.011 the drift may be over 500 ppm (--max-drift), which the ± doesn't cover
 
 It exits with 0 if everything was fitted, 1 if something was refused or marks left a device nothing to fit, 2 for bad input or options, and 3 if the output couldn't be written (141 for a closed pipe).
+
+## Clocks that wander
+A real clock's drift changes with the temperature. This one gains 18 ppm and then 22, so by default it's refused:
+
+    tmp/clockdrift examples/warming.csv
+
+```
+device         from           to  exchanges  offset_ms  ±ms  drift_ppm  ±ppm  best_rtt_ms
+gate    1000.000001  5000.000101          5    refused    -          -     -            -
+
+gate: unmarked step between 1999.517838 and 4000.478266 (lines 3 and 5)
+  To mark it, add this row to the --steps file: gate,1999.517838,4000.478266
+  Network delay can't explain this. If the clock didn't jump, its drift is over 500 ppm
+  (--max-drift), or it strayed over 0.002 ms from a steady drift (--tolerance).
+gate: from 1000.000001 to 5000.000101 a clock with no step needs --wander 1.799 or more
+```
+
+The last line has the least multiple of 0.001 with which that stretch would be fitted, with your other options unchanged. About 2 ppm may be a warm afternoon, where 70 is more likely a jump. If no wander would do, there's no such line. Give the wander that your clocks can really have:
+
+    tmp/clockdrift examples/warming.csv --wander 2
+
+```
+device         from           to  exchanges  offset_ms    ±ms  drift_ppm   ±ppm  best_rtt_ms
+gate    1000.000001  5000.000101          5    +80.000  0.202    +20.000  2.202        0.400
+```
+
+The offset now follows the clock's bends. `drift_ppm` is the *central* drift that it wanders around, and its ± reaches every drift that the clock could have had at any moment of the stretch.
 
 ## Input
 The log is a CSV file, or `-` for standard input, with the header `device,t1,t2,t3,t4`: the device sends, the reference receives, the reference replies and the device receives. Times are decimal seconds from any epoch, such as `1700000000.250000`. Rows may be in any order.
@@ -46,14 +73,15 @@ A device's name is printed as it is, once the spaces around it are dropped. One 
 |-|-|
 | `--steps FILE` | Known steps, as CSV with the header `device,from,to`, in the reference's time. Leave `to` empty if you know the moment. Exchanges that may overlap a mark are left out, and counted. |
 | `--max-drift PPM` | The fastest that a clock can drift. The default is 500. |
-| `--tolerance MS` | How far a timestamp may be from a straight line. One that you give is also added to the offset's ±, since the clock may be that far off its line. The default allows only for rounding: one unit in the last digit of the device's timestamps, plus one in the reference's, so 2 ms for a log in milliseconds. If the device's are far finer, it also covers the drift in one of the reference's units. Raise it for clocks that wander with temperature, or that tick more coarsely than they're logged. |
+| `--wander PPM` | How far a clock's drift may be, either way, from one central drift in each stretch. The default is 0. |
+| `--tolerance MS` | How far a timestamp may be from the clock's line, which only `--wander` lets bend. One that you give is also added to the offset's ±, since the clock may be that far off its line. The default allows only for rounding: one unit in the last digit of the device's timestamps, plus one in the reference's, so 2 ms for a log in milliseconds. If the device's are far finer, it also covers the drift in one of the reference's units. Raise it for clocks that tick more coarsely than they're logged. |
 
 ## Method
-A *steady* clock's offset is a straight line, no steeper than `--max-drift`. No message arrives before it's sent, so each request puts a floor under that line and each reply a ceiling over it, and delay only moves them apart.
+An *allowed* clock never jumps. Its drift may change at any time, but stays within `--wander` of one central drift, and neither passes `--max-drift`. So its offset is a line that can bend only so far. With no wander the line is straight, and the clock is *steady*. No message arrives before it's sent, so each request puts a floor under that line and each reply a ceiling over it, and delay only moves them apart.
 
-- **The step test** asks whether any line passes between all the floors and ceilings. If none does, the shortest runs of exchanges that show it are named. The step came between the first and last exchange of a run, or while one of them was in flight.
+- **The step test** asks whether any such line passes between all the floors and ceilings. If none does, the shortest runs of exchanges that show it are named. The step came between the first and last exchange of a run, or while one of them was in flight.
 - **The uncertainty** reaches to every line that does pass. The offset's also reaches `--tolerance` past them, if you give one, and is never less than half the fastest round trip.
-- **The estimate** takes its drift from a Theil-Sen regression over the fastest exchanges, weighted against any delay beyond the usual, and kept among the lines that pass. An exchange that's far from the rest still has a say if their scatter leaves more open than its delay does. Its offset is midway between the floors and ceilings at that drift.
+- **The estimate** takes its central drift from a Theil-Sen regression over the fastest exchanges, weighted against any delay beyond the usual, and kept among the lines that pass. An exchange that's far from the rest still has a say if their scatter leaves more open than its delay does. Its offset is midway between the least and the most that an allowed clock with that central drift could be ahead at `to`.
 
 A step that's smaller than the round trip can look just like a change in delay, and one in a long gap between exchanges can look like drift. No test can see those, and the uncertainty assumes that there are none, so mark the steps that you know of.
 
@@ -61,33 +89,37 @@ A step *back* during an exchange takes as much off its round trip, so it can hid
 
 ## Limits
 - **A step refuses only its own stretch.** Other devices, and the same device beyond a mark, are still fitted.
-- **A clock that bends by more than the tolerance is refused.** A change in drift can't always be told from a step, and one line would misreport either.
+- **A clock that bends by more than the wander and the tolerance allow is refused.** A change in drift can't always be told from a step, and one fit would misreport either.
+- **The wander that a refusal asks for is only a floor.** Delay can hide some of a bend, so give the wander that your clocks can really have, or the ± may miss. The clock above is 80 ms ahead, but `--wander 1.799` gives 79.799 ± 0.200.
+- **The more wander you allow, the larger a step can hide between two exchanges.** Each ppm can hide up to 2 ms more in a gap of 1000 s.
 - **A step back is taken to hide at most 5 s of a trip,** where no exchange on its other side shows more. A longer one may be fitted, and the true offset can then be outside the ±. There's no option for it, so if your trips can be longer, widen the mark.
 - **Two steps close together aren't allowed for.** A named interval can then miss its step by up to 5 s, or be as wide as a jump forward that came during an exchange. With both steps inside one mark, a fit can cross the mark.
 - **One device's rows are taken to keep one precision.** If some are in whole seconds and others in milliseconds, the rounding can be called a step, so you must give `--tolerance`.
 - **The reference is the truth.** Its own step shows as one in every device, and has to be marked for each. A reply before its receipt (t3 before t2) refuses the file.
 
 ## What's proved
-These hold for any timestamps, marks and limits, and any steady clock whose drift is a whole number of parts in 10^18. Apart from the first, they start from the files and options as they were read, and end where the report is laid out.
+These hold for any timestamps, marks and limits, and any allowed clock whose central drift, and whose drift in each nanosecond, is a whole number of parts in 10^18. With `--wander`, a stretch that no such clock explains is allowed one more part of drift, for rounding. Apart from the first, they start from the files and options as they were read, and end where the report is laid out.
 
 **A log that's cut off**
 - Part of a line is never read as a row. The log is cut at its last line ending, with one warning if that leaves anything out, and none otherwise.
 
 **Which exchanges, and which limits**
-- Each device is judged with its own marks, and with `--max-drift` and `--tolerance` as you gave them. The default tolerance covers timestamps that were rounded down or to the nearest unit.
+- Each device is judged with its own marks, and with `--max-drift`, `--wander` and `--tolerance` as you gave them. The default tolerance covers timestamps that were rounded down or to the nearest unit.
 - Only a mark splits a device's exchanges. Each is in exactly one stretch, or is counted as left out.
 - An exchange is left out only if it's near a mark, or is the next one beyond those that are. Near means within 5 s, the median round trip or twice the exchange's length, whichever is longest, plus rounding.
 
 **A fit**
-- A slow network is never called a step. A stretch is fitted if a steady clock could have produced it, with any delays, and is refused otherwise.
-- That clock's true drift, and its offset at the time in `to`, are within the uncertainty, after rounding to the printed digits. That holds even if it has wandered from its line by a `--tolerance` that you gave, and the drift is then the line's. The drift is `unknown` only if every exchange has the same t2 and t3.
-- The offset's uncertainty is at least half the fastest round trip. Beyond that, neither uncertainty is wider than it has to be to reach every such clock from the estimate.
+- A slow network is never called a step. A stretch is fitted if an allowed clock could have produced it, with any delays, and is refused otherwise.
+- More wander never turns a fitted stretch into a refused one.
+- That clock's true drift at every moment, and its offset at the time in `to`, are within the uncertainty, after rounding to the printed digits. That holds even if it has strayed from its line by a `--tolerance` that you gave, and the drift is then the line's. The drift is `unknown` only if every exchange has the same t2 and t3.
+- The offset's uncertainty is at least half the fastest round trip. Beyond that, neither uncertainty is wider than it has to be to reach every such clock from the estimate. For the drift, that counts moments outside the stretch too.
 - The estimate is itself such a clock, to its last digit. So delayed exchanges can't drag it anywhere that the others rule out.
-- A fit is flagged for the remark just when it has a drift, and a clock at exactly `--max-drift` could have produced it. So a steady clock that's any faster, with its timestamps within the tolerance, is refused, or flagged, or has an `unknown` drift.
+- A fit is flagged for the remark just when it has a drift, and an allowed clock that's at exactly `--max-drift` at some moment, in the stretch or outside it, could have produced it. So a clock that's ever any faster, but is within the wander and the tolerance, is refused, or flagged, or has an `unknown` drift.
 
 **Steps**
+- The wander that a refusal asks for is a multiple of 0.001 ppm, and is exact: with it the stretch is fitted, and with 0.001 less it's refused. There's no figure just when no wander would do.
 - No fit crosses a mark. All of its exchanges were over before the mark, or all began after it, from the request leaving to the reply arriving.
-- A refusal names at least one run of exchanges, and no steady clock explains any run that it names. Enough of the run to show that was under way within the times that the message opens with, so those hold a step.
+- A refusal names at least one run of exchanges, and no allowed clock explains any run that it names. Enough of the run to show that was under way within the times that the message opens with, so those hold a step.
 
 Those last two hold for any delay if the clock didn't go back during an exchange, and ran at half speed or more. If it did go back, no log can rule out every hidden delay, and they hold only if:
 - each trip that was under way then took at most 5 s, and
@@ -98,10 +130,12 @@ Those last two hold for any delay if the clock didn't go back during an exchange
 - That a log that's cut off gets the same report and exit code as its whole lines, and the warning's words and line number.
 - Writing numbers as digits, laying out the report, the row suggested for the steps file, and the exit codes.
 - That a flagged fit's remark is printed, and that a clock over `--max-drift` gets it however its timestamps were rounded.
+- That a refusal's figure is printed, and in which order, and that marks cut a log into the same stretches with any wander.
+- That the offset is midway between its least and its most, and that a clock is fitted if it uses all of its wander around a drift such as 1/3 ppm.
 - That each name is either refused, or printed as it is and matched by its suggested row.
 - That a hidden trip of over 5 s is caught too, if it's the nearest exchange to the step, there's another just beyond it, and the two don't overlap.
 - Exactly which exchanges near a mark are kept.
 - That delayed exchanges don't move the estimate among the lines that pass, when the others agree.
 - That every step that shows is named, that a lone step's interval is narrow, and the "most likely" interval inside one.
-- The whole report, against simulated clocks with known steps, delays, overlaps and rounding. No real device's log has been tried.
-- That no input makes it panic. A million exchanges take a second or two, and about 130 MB.
+- The whole report, against simulated clocks with known steps, bends, delays, overlaps and rounding. No real device's log has been tried.
+- That no input makes it panic. A million exchanges take a second or two to fit, and 130 to 200 MB. Refusing a slow bend in as many takes about 4 s, or 5 to 20 s with `--wander`.
