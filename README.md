@@ -138,4 +138,4 @@ Those last two hold for any delay if the clock didn't go back during an exchange
 - That delayed exchanges don't move the estimate among the lines that pass, when the others agree.
 - That every step that shows is named, that a lone step's interval is narrow, and the "most likely" interval inside one.
 - The whole report, against simulated clocks with known steps, bends, delays, overlaps and rounding. No real device's log has been tried.
-- That no input makes it panic. A million exchanges take a second or two to fit, and 130 to 200 MB. Refusing a slow bend in as many takes about 4 s, or 5 to 20 s with `--wander`.
+- That no input makes it panic. A million exchanges take a second or two to fit, and 130 to 200 MB. Refusing a slow bend in as many takes 4 or 5 s. With `--wander` it takes 7 to 12 s, or 25 s if the reference also replied out of order.
