@@ -1,7 +1,7 @@
 # Notes
 
 ## Open questions
-- **With no wander, should a log that leaves only one drift, such as exactly 1/3 ppm, be fitted?** A steady drift has to be a whole number of parts in 10^18, so it's refused, and said to need `--wander 0.001`. That takes a network with no delay at all, and timestamps that use up the whole tolerance. It stays as it was, since the default has to give the same table as before.
+None.
 
 ## Rules that must always hold
 An *allowed* clock never jumps, and its drift stays within `--wander` of one central drift in each stretch. Neither drift ever passes `--max-drift`. With no wander, it's a *steady* clock.
@@ -16,8 +16,11 @@ An *allowed* clock never jumps, and its drift stays within `--wander` of one cen
 8. A steady clock that drifts faster than `--max-drift` is refused, or gets the remark, or has its drift shown as `unknown`.
 9. The `--wander` that a refusal asks for is exact: with it the stretch is fitted, and with 0.001 less it's refused.
 10. Allowing more wander never turns a fitted stretch into a refused one.
+11. An allowed clock's true offset at the time in `--at` is within its uncertainty. Rules 3 and 5 hold there too, so no offset is carried across a marked step.
+12. If that time is a fitted row's `to`, the offset and its uncertainty are that row's.
+13. `--at` only adds the second table to the report.
 
-Rules 2, 4 and 5 hold within README.md's limits on a step back and on steps that are close together.
+Rules 2, 4, 5 and 11 hold within README.md's limits on a step back and on steps that are close together.
 
 ## Other rules
 - A row with an empty name or timestamp is a bad row. A log with no exchanges is refused too.
@@ -27,6 +30,7 @@ Rules 2, 4 and 5 hold within README.md's limits on a step back and on steps that
 - The default tolerance goes by the finest timestamp that each clock has in that device's rows, since loggers drop trailing zeros.
 - Exchanges that all have the same t2 and t3 give an offset, and their drift is `unknown`. That counts as fitted.
 - Drifts are worked out to a part in 10^18. With any wander, that's rounded in the clock's favor, so a stretch that needs exactly all of its wander may get a ± that's 0.001 wider.
+- With no wander, a drift has to be a whole number of those parts. So a log that leaves only a drift such as exactly 1/3 ppm is refused, and said to need `--wander 0.001`.
 - The drift's ± and the remark on the drift limit count the whole wander around every central drift that's possible, even if the exchanges leave the clock no time in the stretch to reach that far.
 - Where the regression gives no drift, as for exchanges that share one midpoint, the central drift is midway between the least and the most that it can be.
 - A device's paragraph has its refusals and their explanation, then the wander that each refused stretch needs, then its remarks on the drift limit, each in the order of its stretches, and then the count of exchanges left out.
@@ -37,3 +41,5 @@ Rules 2, 4 and 5 hold within README.md's limits on a step back and on steps that
 - An exchange may overlap a mark if the mark is within one round trip of its t2 to t3. That's its own round trip or the device's median, whichever is longer, widened for the tolerance and the drift limit. A mark's own times are taken as exact.
 - An exchange is also left out if the clock may have gone back during it. That's asked of those within 5 s of a mark, and of the nearest on each side. It's kept if an exchange across the mark shows that the clock there couldn't have given its timestamp. For those within 5 s, that's the nearest one that's over 5 s from every mark, and they're all left out if there's none before the next mark. All are also checked against the nearest across the mark, if there is one.
 - A mark for a device that isn't in the log gets a warning on standard error, and doesn't change the exit code.
+- `--at` takes each offset from the stretch that no mark separates from that time. It's `unknown` if that stretch is refused or has no exchanges left, or if the time is in a mark, which includes both of its ends. A device that marks left nothing to fit still gets its row.
+- The time in `--at` is taken as exact, and doesn't change the default tolerance. It has a timestamp's range, and loses its digits past the nanosecond too. Spaces around it make it a bad option.
