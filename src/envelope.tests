@@ -1,3 +1,4 @@
+import random
 import ./seconds { second }
 import ./simulated { DriftPpb, OffsetSeconds, TrueClock, WanderPpb, millisecond, minute, start }
 
@@ -133,4 +134,74 @@ test "so it is for a clock that wanders, and it's no more than the clock's own" 
   exchanges = simulated.wandering(central_ppb, wander_ppb, seed).over_bad_network(40, seed)
   expect_least_wander_is_exact(exchanges, simulated.limits, more)
   expect least_wander(exchanges, simulated.limits) is some(least) and least <= wander_ppb * ppb
+}
+
+test "between two exchanges, the furthest clock may have neither extreme drift" {
+  // Each trip takes 10 ms. A line that's 10 ms out at both ends is level, and any tilt brings its
+  // middle nearer. As far again past the end, the most tilted lines are three times as far out.
+  exchanges = TrueClock {}.each_minute(0, 2)
+  exact = Limits { max_drift: 500 * ppm, tolerance: 0 }
+  centrals = central_drifts(exchanges, exact) else panic("a steady clock was refused")
+  most = i128(10 * millisecond) * scale
+  expect offsets_at(start + minute / 2, centrals, exchanges, exact)
+    == Offsets { least: -most, most }
+
+  // The drifts are whole parts, so they stop just short of 333 1/3 ppm.
+  beyond = offsets_at(start + each(-1, 2) * minute, centrals, exchanges, exact)
+  expect beyond.least == -beyond.most and 3 * most - 2 * minute < beyond.most <= 3 * most
+}
+
+// The slow way: every central drift, with every floor and ceiling carried to `time` at both of its
+// extreme drifts.
+fn offsets_by_trial(time: Int, centrals: Drifts, exchanges: [Exchange], limits: Limits) -> Offsets {
+  var reach = Offsets { least: i128.max_value(), most: i128.min_value() }
+  for central in centrals.slowest..=centrals.fastest {
+    slow = i128(max(central - limits.wander, -limits.max_drift))
+    fast = i128(min(central + limits.wander + limits.leeway, limits.max_drift))
+    var least = i128.min_value(), most = i128.max_value()
+    for one in exchanges {
+      (t2, t3) = (i128(one.reference_receive), i128(one.reference_send))
+      floor = (one.device_send - t2 - limits.tolerance) * scale
+      ceiling = (one.device_receive - t3 + limits.tolerance) * scale
+      least = max(least, floor + min(slow * (time - t2), fast * (time - t2)))
+      most = min(most, ceiling + max(slow * (time - t3), fast * (time - t3)))
+    }
+
+    reach = Offsets { least: min(reach.least, least), most: max(reach.most, most) }
+  }
+
+  reach
+}
+
+test "the offsets at any time match trying every central drift, on any timestamps" (
+  time: Int,
+  slowest: Drift,
+  more: u8,
+  exchanges: List<Exchange>,
+  limits: Limits,
+) {
+  if exchanges.is_empty() { return }
+  centrals = Drifts { slowest, fastest: min(slowest + more, scale) }
+  if max(slowest.abs(), centrals.fastest.abs()) > limits.max_drift { return }
+  expect offsets_at(time, centrals, exchanges, limits)
+    == offsets_by_trial(time, centrals, exchanges, limits)
+}
+
+test "so they do where a few parts of drift decide which exchange is tightest" (
+  max_drift: u8,
+  wander: u8,
+  seed: Int,
+) {
+  // Over decades, one part in 10^18 comes to a nanosecond or more.
+  var rng = random.new(seed)
+  limits = Limits { max_drift, tolerance: 0 }.with_wander(each(0, wander / 8))
+  exchanges = List.filled_by(6, _ => {
+    TrueClock {}.exchange(rng.below(4 * scale), rng.below(300), rng.below(300), rng.below(scale))
+  })
+
+  centrals = central_drifts(exchanges, limits) else panic("a steady clock was refused")
+  for time in [rng.below(5 * scale), exchanges[0].reference_receive, exchanges[0].reference_send] {
+    expect offsets_at(time, centrals, exchanges, limits)
+      == offsets_by_trial(time, centrals, exchanges, limits)
+  }
 }
