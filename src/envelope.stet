@@ -127,9 +127,9 @@ fn ceiling_of(exchange: Exchange, drift: Drift, tolerance: Tolerance) -> i128 {
 
 // The highest floor and the lowest ceiling for one drift, with the position of the exchange that
 // sets each. If they cross, no clock has that drift.
-pub data Band { floor: i128, floor_at: Size, ceiling: i128, ceiling_at: Size }
+data Band { floor: i128, floor_at: Size, ceiling: i128, ceiling_at: Size }
 
-pub fn band(exchanges: [Exchange], drift: Drift, tolerance: Tolerance) -> Band {
+fn band(exchanges: [Exchange], drift: Drift, tolerance: Tolerance) -> Band {
   require not exchanges.is_empty()
   claim result.floor_at < exchanges.size and result.ceiling_at < exchanges.size
   claim result.floor == floor_of(exchanges[result.floor_at], drift, tolerance)

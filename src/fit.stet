@@ -1,5 +1,5 @@
 // A clock's offset and drift, each with an uncertainty that covers every possible delay.
-import ./envelope { Drift, Drifts, Limits, DeviceClock, Point, ppb, scale }
+import ./envelope { Drift, Drifts, Limits, DeviceClock, ppb, scale }
 import ./exchange { Exchange }
 import ./regression
 
@@ -9,6 +9,13 @@ const scaled_microsecond = i128(scale) * microsecond
 
 pub data Estimate { value: i128, uncertainty: i128 }
 
+// The allowed clocks that could have produced some exchanges, unrounded.
+pub data Clocks {
+  limits: Limits,
+  centrals: Drifts,  // the least and the most that their central drift can be
+  central: Drift,    // the best guess at it
+} where centrals.slowest <= central <= centrals.fastest
+
 pub data Fit {
   at: Int,                // the time of the reference's last reply
   offset: Estimate,       // how many microseconds the device was ahead then
@@ -16,6 +23,7 @@ pub data Fit {
   best_round_trip: i128,  // in nanoseconds
   // The drift's uncertainty stops at the limit, and not where the exchanges rule a drift out.
   may_be_over_limit: Bool,
+  clocks: Clocks,  // what the estimates were taken from
 }
 
 spec fn Estimate.covers(self, truth: Int, unit: Int) -> Bool {
@@ -127,6 +135,12 @@ fn is_one_moment(exchanges: [Exchange]) -> Bool {
   })
 }
 
+fn fastest_round_trip(exchanges: [Exchange]) -> i128 {
+  require not exchanges.is_empty()
+
+  (exchanges.min_by(one => one.round_trip()) else panic("there are exchanges")).round_trip()
+}
+
 fn ceil_div(amount: i128, unit: i128) -> i128 { -(-amount).floor_div(unit) }
 
 // Rounds `best` to whole units, and then reaches from there to both `low` and `high`.
@@ -141,65 +155,25 @@ fn covering(best: i128, low: i128, high: i128, unit: i128) -> Estimate {
   Estimate { value, uncertainty: max(value - low.floor_div(unit), ceil_div(high, unit) - value) }
 }
 
-// The scaled offsets that a clock with this central drift could have at `time`, which is no earlier
-// than the last reply. It can have left a floor at its slowest, or a ceiling at its fastest.
-fn offsets_at(time: Int, exchanges: [Exchange], drift: Drift, limits: Limits) -> (i128, i128) {
+// How many microseconds the device was ahead at `time`, if it didn't step between the exchanges and
+// then. They must be the ones that the clocks were fitted to.
+pub fn Clocks.offset_at(self, time: Int, exchanges: [Exchange]) -> Estimate {
   require not exchanges.is_empty()
-  claim every clock: DeviceClock {
-    if clock.explains(exchanges, limits) and exchanges.all(one => one.reference_send <= time) {
-      (if clock.central >= drift { clock.offset(time) >= result.0 })
-        and (if clock.central <= drift { clock.offset(time) <= result.1 })
-    }
-  }
 
-  claim if envelope.leaves_room(drift, exchanges, limits)
-      and exchanges.all(one => one.reference_send <= time) {
-    result.0 <= result.1 and every offset: i128 {
-      if result.0 <= offset <= result.1 {
-        Point { time, offset }.is_over_floors(drift, exchanges, limits)
-          and Point { time, offset }.is_under_ceilings(drift, exchanges, limits)
-      }
-    }
-  }
+  all = envelope.offsets_at(time, @centrals, exchanges, @limits)
+  likely =
+    envelope.offsets_at(time, Drifts { slowest: @central, fastest: @central }, exchanges, @limits)
 
-  Drifts { slowest, fastest } = limits.around(drift)
-  (slow, fast) = (
-    envelope.band(exchanges, slowest, limits.tolerance),
-    envelope.band(exchanges, fastest, limits.tolerance),
-  )
-  (low, high) = (slow.floor + i128(slowest) * time, fast.ceiling + i128(fastest) * time)
+  // Those are the curves, and the clock itself may be off its curve at that moment.
+  stray = i128(@limits.stray) * scale
+  midway = (likely.least + likely.most) / 2
+  var offset = covering(midway, all.least - stray, all.most + stray, scaled_microsecond)
 
-  spec request = exchanges[slow.floor_at]
-  spec reply = exchanges[fast.ceiling_at]
-  prove every clock: DeviceClock {
-    if clock.explains(exchanges, limits)
-        and clock.central >= drift
-        and request.reference_receive <= time {
-      clock.offset(time) >= low
-    }
-  } by {
-    envelope.gain_is_within(clock, slowest, limits.max_drift, request.reference_receive, time)
-  }
-
-  prove every clock: DeviceClock {
-    if clock.explains(exchanges, limits)
-        and clock.central <= drift
-        and reply.reference_send <= time {
-      clock.offset(time) <= high
-    }
-  } by {
-    envelope.gain_is_within(clock, -limits.max_drift, fastest, reply.reference_send, time)
-  }
-
-  prove if envelope.leaves_room(drift, exchanges, limits)
-      and request.reference_receive <= time
-      and reply.reference_send <= time {
-    low <= high
-  } by {
-    mul_monotonic(slowest, fastest, time - max(request.reference_receive, reply.reference_send))
-  }
-
-  (low, high)
+  // One exchange's quick request and another's quick reply can pin the offset tighter than any
+  // one round trip does. The spec doesn't let the report say so.
+  offset.uncertainty =
+    max(offset.uncertainty, ceil_div(fastest_round_trip(exchanges), 2 * microsecond))
+  offset
 }
 
 // Returns none if no allowed clock explains the exchanges. They must be in the order that the
@@ -216,7 +190,8 @@ pub fn fit(exchanges: [Exchange], limits: Limits) -> Fit? {
   claim if result is some(line) { line.hides_no_drift(exchanges, limits) }
 
   proof envelope.room_is_all_it_takes(exchanges, limits)
-  Drifts { slowest, fastest } = try envelope.central_drifts(exchanges, limits)
+  centrals = try envelope.central_drifts(exchanges, limits)
+  Drifts { slowest, fastest } = centrals
 
   // The regression doesn't know that a message can't arrive before it's sent. If its slope breaks
   // that rule, the nearest that doesn't is closer to the truth.
@@ -224,48 +199,18 @@ pub fn fit(exchanges: [Exchange], limits: Limits) -> Fit? {
     .map(slope => (slope * F64(scale)).to_int_clamped(slowest, fastest))
   drift = proposed else (slowest + fastest) / 2
 
-  // Since no exchange is later than this, the slowest clock is the furthest behind by then, and
-  // the fastest is the furthest ahead.
+  clocks = Clocks { limits, centrals, central: drift }
   at = exchange.last_reply(exchanges)
-  (lowest, _) = offsets_at(at, exchanges, slowest, limits)
-  (_, highest) = offsets_at(at, exchanges, fastest, limits)
-  (low, high) = offsets_at(at, exchanges, drift, limits)
-  proof envelope.lowest_clock_explains(
-    Point { time: at, offset: lowest },
-    slowest,
-    exchanges,
-    limits,
-  )
-  proof envelope.lowest_clock_explains(
-    Point { time: at, offset: highest },
-    fastest,
-    exchanges,
-    limits,
-  )
-  proof envelope.lowest_clock_explains(
-    Point { time: at, offset: (low + high) / 2 },
-    drift,
-    exchanges,
-    limits,
-  )
-
-  // Those are the curves, and the clock itself may be off its curve at that moment.
-  stray = i128(limits.stray) * scale
-  var offset = covering((low + high) / 2, lowest - stray, highest + stray, scaled_microsecond)
-
-  // One exchange's quick request and another's quick reply can pin the offset tighter than any
-  // one round trip does. The spec doesn't let the report say so.
-  best_round_trip = exchanges.map(each => each.round_trip()).min() else panic("there are exchanges")
-  offset.uncertainty = max(offset.uncertainty, ceil_div(best_round_trip, 2 * microsecond))
 
   // The drift itself may be further out than any central drift.
   (least, most) = (limits.around(slowest).slowest, limits.around(fastest).fastest)
   has_drift = not is_one_moment(exchanges)
   Fit {
     at,
-    offset,
+    offset: clocks.offset_at(at, exchanges),
     drift: if has_drift { covering(drift, least, most, ppb) } else { none },
-    best_round_trip,
+    best_round_trip: fastest_round_trip(exchanges),
     may_be_over_limit: has_drift and (least == -limits.max_drift or most == limits.max_drift),
+    clocks,
   }
 }

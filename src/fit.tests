@@ -18,6 +18,11 @@ test "one exchange gives its midpoint, within half its round trip, and no drift"
     drift: none,
     best_round_trip: 40 * millisecond,
     may_be_over_limit: false,
+    clocks: Clocks {
+      limits: exact,
+      centrals: Drifts { slowest: -500 * ppm, fastest: 500 * ppm },
+      central: 0,
+    },
   }
 }
 
@@ -139,4 +144,60 @@ test "one delayed exchange after a week's silence moves neither the offset nor t
   late = clock.exchange(start + 10_000 * minute, second, 10 * millisecond)
   result = fitted(clock.each_minute(0, 100) + [late])
   expect (result.offset.value, result.drift?.value else 0) == (12_000_000, 20_000)
+}
+
+fn offset_at(time: Int, exchanges: [Exchange], limits: Limits = exact) -> Estimate {
+  fitted(exchanges, limits).clocks.offset_at(time, exchanges)
+}
+
+test "one exchange gives the offset at any time, less surely by the drift limit" {
+  // A minute at 500 ppm is 30 ms.
+  exchanges = TrueClock { offset: second }.each_minute(0, 1)
+  expect offset_at(start + each(-1, 1) * minute, exchanges)
+    == Estimate { value: 1_000_000, uncertainty: 40_000 }
+}
+
+test "between exchanges, the offset follows a bend, and is least sure far from them" {
+  // The clock gains 6 ppm for 100 minutes, and then loses as fast. The network takes no time.
+  clock = TrueClock {
+    drift_ppb: 6000,
+    bends: [Bend { at: start + 100 * minute, drift_ppb: -6000 }],
+  }
+
+  exchanges = [0, 50, 150, 200].map(at => clock.exchange(start + at * minute, 0, 0))
+  limits = Limits { ..exact, wander: 6 * ppm }
+  expect offset_at(start + 25 * minute, exchanges, limits)
+    == Estimate { value: 9000, uncertainty: 0 }
+
+  // From 50 to 150, it could as well have lost first.
+  expect offset_at(start + 100 * minute, exchanges, limits)
+    == Estimate { value: 18_000, uncertainty: 18_000 }
+}
+
+test "at no time is the offset surer than half the fastest round trip" {
+  clock = TrueClock {}
+  exchanges = [clock.exchange(start, 0, second), clock.exchange(start + 2, second, 0)]
+  expect offset_at(start + 1, exchanges) == Estimate { value: 0, uncertainty: 500_000 }
+}
+
+test "the truth is within the uncertainty before, among and after the exchanges" (
+  central_ppb: DriftPpb,
+  wander_ppb: WanderPpb,
+  more: u8,
+  seed: Int,
+) {
+  wander = each(0, wander_ppb)
+  clock = simulated.wandering(central_ppb, wander, seed)
+  exchanges = clock.over_bad_network(1 + Int(more), seed)
+  result = fitted(exchanges, simulated.limits_with(wander))
+  expect result.clocks.offset_at(result.at, exchanges) == result.offset
+
+  // The simulated clock drops fractions of a nanosecond, which can't take it past a microsecond.
+  for tenths in -5..=15 {
+    time = start + (result.at - start) / 10 * tenths
+    offset = result.clocks.offset_at(time, exchanges)
+    error = (offset.value * microsecond - clock.offset_at(time)).abs()
+    expect error <= offset.uncertainty * microsecond
+    expect exchanges.any(one => one.round_trip() <= 2 * offset.uncertainty * microsecond)
+  }
 }
