@@ -1,7 +1,7 @@
 // Decides, for each device, what's fitted and what's refused.
 import ./envelope { Limits, MaxDrift, Tolerance, has_allowed_clock }
 import ./exchange { Exchange }
-import ./fit { Fit }
+import ./fit { Estimate, Fit }
 import ./input { Device }
 import ./marks { Mark }
 import ./steps { Suspect }
@@ -16,10 +16,25 @@ pub type Outcome = fitted(Fit) | refused(Refusal)
 // Exchanges with no marked step between them.
 pub data Stretch { exchanges: List<Exchange>, outcome: Outcome }
 
-pub data Analysis { device: Text, limits: Limits, stretches: List<Stretch>, left_out: Int }
+pub data Analysis {
+  device: Text,
+  limits: Limits,
+  marks: List<Mark>,
+  stretches: List<Stretch>,
+  left_out: Int,
+}
 
 pub fn Analysis.is_fitted(self) -> Bool {
   not @stretches.is_empty() and @stretches.all(stretch => stretch.outcome is :fitted(_))
+}
+
+// How many microseconds the device was ahead at `time`, by the fit that no mark separates from it.
+// It's none if there's no such fit. One from across a mark would be wrong by the whole step.
+pub fn Analysis.offset_at(self, time: Int) -> Estimate? {
+  gap = try marks.gap_around(time, @marks)
+  stretch = try @stretches.first_where(one => gap.has(one.exchanges[0].reference_receive))
+  :fitted(line) = stretch.outcome else return none
+  line.clocks.offset_at(time, stretch.exchanges)
 }
 
 spec fn is_right_fit(line: Fit, exchanges: [Exchange], limits: Limits) -> Bool {
@@ -98,5 +113,5 @@ pub fn analyze(name: Str, device: Device, marked: [Mark], settings: Settings) ->
   parts = marks.split(device.exchanges, marked, limits)
   stretches =
     parts.stretches.map(exchanges => Stretch { exchanges, outcome: judge(exchanges, limits) })
-  Analysis { device: name, limits, stretches, left_out: parts.left_out }
+  Analysis { device: name, limits, marks: marked, stretches, left_out: parts.left_out }
 }

@@ -205,3 +205,24 @@ pub fn split(exchanges: [Exchange], marks: [Mark], limits: Limits) -> Split {
   proof timeline.order_of_marks_is_ignored(stretches, marks)
   Split { left_out: exchanges.size - stretches.sum(stretch => stretch.size), stretches }
 }
+
+// The times that no mark separates from some moment. Neither end is one of them.
+pub data Gap { after: i128, before: i128 }
+
+pub fn Gap.has(self, time: Int) -> Bool { @after < time < @before }
+
+// Returns none if the time is in a mark, where the step may have come or be still to come.
+pub fn gap_around(time: Int, marks: [Mark]) -> Gap? {
+  var gap = Gap { after: i128.min_value(), before: i128.max_value() }
+  for mark in marks {
+    if mark.to < time {
+      gap.after = max(gap.after, mark.to)
+    } else if mark.from > time {
+      gap.before = min(gap.before, mark.from)
+    } else {
+      return none
+    }
+  }
+
+  gap
+}

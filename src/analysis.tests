@@ -1,0 +1,43 @@
+import ./envelope { ppm }
+import ./seconds { second }
+import ./simulated { TrueClock, minute, start }
+
+// The clock is right for three minutes, and is 5 s ahead from the sixth to the eighth.
+fn analyze_stepped(marked: [Mark]) -> Analysis {
+  exchanges = TrueClock {}.each_minute(0, 4) + TrueClock { offset: 5 * second }.each_minute(6, 9)
+  analyze("a", Device { exchanges }, marked, Settings { max_drift: 500 * ppm, tolerance: 0 })
+}
+
+fn minutes(from: Int, to: Int) -> Mark {
+  Mark { from: start + from * minute, to: start + to * minute }
+}
+
+test "the offset comes from the time's own side of a mark, and is unknown inside it" {
+  mark = each(minutes(4, 5), minutes(4, 4))
+  result = analyze_stepped([mark])
+  expect result.offset_at(each(start - minute, mark.from - 1))?.value == 0
+  expect result.offset_at(each(mark.to + 1, start + 99 * minute))?.value == 5_000_000
+  expect result.offset_at(each(mark.from, mark.from / 2 + mark.to / 2, mark.to)) is none
+}
+
+test "it's unknown between two marks with no exchange, and past a mark with none beyond it" {
+  result = analyze_stepped([minutes(20, 20), minutes(5, 5), minutes(-9, -9), minutes(4, 4)])
+  for time in [start - 10 * minute, start + 4 * minute + 1, start + 21 * minute] {
+    expect result.offset_at(time) is none
+  }
+
+  expect result.offset_at(start - 8 * minute)?.value == 0
+  expect result.offset_at(start + 19 * minute)?.value == 5_000_000
+}
+
+test "a mark inside another doesn't end it" {
+  result = analyze_stepped([minutes(1, 5), minutes(2, 2)])
+  expect result.offset_at(start + 4 * minute) is none
+  expect result.offset_at(start + 5 * minute + 1)?.value == 5_000_000
+}
+
+test "it's unknown throughout a refused stretch, and known in the next" {
+  result = analyze_stepped([Mark { from: start + 450 * second, to: start + 450 * second }])
+  expect result.offset_at(start + each(-1, 0, 7) * minute) is none
+  expect result.offset_at(start + 8 * minute)?.value == 5_000_000
+}
