@@ -6,7 +6,8 @@ import ./analysis { Analysis }
 import ./envelope
 import ./input { Device }
 import ./marks { Mark }
-import ./report
+import ./report { DeviceOffset }
+import ./seconds
 
 const program = "clockdrift"
 const exit_refused: u8 = 1
@@ -17,6 +18,19 @@ type Millionths = Decimal(6)
 type Ppm = Millionths where 0 <= it <= 1_000_000, "must be from 0 to 1000000"
 type Milliseconds = Millionths where it >= 0, "can't be negative"
 
+// A moment in the reference's time, written like a timestamp in the log.
+data Time { nanos: Int }
+
+Time is Shown {
+  fn text(self) -> Text { seconds.format(@nanos) }
+}
+
+Time is FromText {
+  misfit = "must be seconds, such as 1700000000.25, within ±9223372036"
+
+  fn read(text: Str) -> Time? { Time { nanos: (try seconds.parse(text)).nanos } }
+}
+
 // Estimates each device's clock offset and drift from logged timestamp exchanges.
 data Options {
   log: cli.FileOrDash,  // a CSV file with the columns device,t1,t2,t3,t4, or - for standard input
@@ -24,6 +38,7 @@ data Options {
   max_drift: Ppm = 500,  // the fastest that a clock can drift, in parts per million
   wander: Ppm = 0,  // how far a clock's drift may vary either way, in parts per million
   tolerance: Milliseconds?,  // how far a clock may stray from its fit (default: the log's rounding)
+  at: Time?,  // also give every device's offset at this time, in the reference's seconds
 }
 
 Options is cli.Cli {
@@ -31,7 +46,8 @@ Options is cli.Cli {
   steps as "--steps FILE",
   max_drift as "--max-drift PPM",
   wander as "--wander PPM",
-  tolerance as "--tolerance MS"
+  tolerance as "--tolerance MS",
+  at as "--at TIME"
 }
 
 fn settings_of(options: Options) -> analysis.Settings {
@@ -129,9 +145,19 @@ claim before input.read_log(text) {
 fn main() -> u8 {
   options = cli.read<Options>(program) catch e { return cli.report(e) }
   results = analyze_files(options) catch e { return report_error(exit_bad_input, e.message) }
-  io.with_stdout(add => add(report.render(results))) catch e {
+  var output = report.render(results), is_complete = results.all(result => result.is_fitted())
+  if options.at is some(time) {
+    offsets = results.map(result => {
+      DeviceOffset { device: result.device, offset: result.offset_at(time.nanos) }
+    })
+
+    output.add("\n{report.render_offsets(time.nanos, offsets)}")
+    if offsets.any(one => one.offset is none) { is_complete = false }
+  }
+
+  io.with_stdout(add => add(output)) catch e {
     return report_error(exit_output_lost, "the output is incomplete: {e.text()}")
   }
 
-  if results.all(result => result.is_fitted()) { 0 } else { exit_refused }
+  if is_complete { 0 } else { exit_refused }
 }

@@ -1,4 +1,5 @@
 // Lays out the results: a table with a row for each stretch, and then each device's remarks.
+// A second table can give each device's offset at one time.
 import csv
 import unicode
 import ./analysis { Analysis, Stretch }
@@ -138,19 +139,37 @@ fn remarks(result: Analysis) -> Text {
   text
 }
 
+// The device is on the left, and its figures are on the right.
+fn lay_out(rows: [List<Text>]) -> Text {
+  alignments = List.filled_by(rows[0].size, at => if at == 0 { unicode.Align.left } else { :right })
+  unicode.format_table(rows, alignments)
+}
+
 pub fn render(results: [Analysis]) -> Text {
   var rows: List<List<Text>> = [headings]
   for result in results {
     for stretch in result.stretches { rows.push(table_row(result.device, stretch)) }
   }
 
-  alignments =
-    List.filled_by(headings.size, at => if at == 0 { unicode.Align.left } else { :right })
-  var text = unicode.format_table(rows, alignments)
+  var text = lay_out(rows)
   for result in results {
     paragraph = remarks(result)
     if not paragraph.is_empty() { text.add("\n{paragraph}") }
   }
 
   text
+}
+
+// One device's offset at a chosen time, or none if there's no fit to give it from.
+pub data DeviceOffset { device: Text, offset: Estimate? }
+
+pub fn render_offsets(time: Int, offsets: [DeviceOffset]) -> Text {
+  var rows: List<List<Text>> = [["device", "at", "offset_ms", "±ms"]]
+  for one in offsets {
+    var cells: List<Text> = [one.device, seconds.format(time)]
+    cells += if one.offset is some(offset) { estimate_cells(offset) } else { ["unknown", "-"] }
+    rows.push(cells)
+  }
+
+  lay_out(rows)
 }
