@@ -45,6 +45,7 @@ spec fn is_right_fit(line: Fit, exchanges: [Exchange], limits: Limits) -> Bool {
     and line.is_tight(exchanges, limits)
     and line.flags_limit(exchanges, limits)
     and line.hides_no_drift(exchanges, limits)
+    and line.keeps_clocks(exchanges, limits)
 }
 
 spec fn Outcome.is_right(self, exchanges: [Exchange], limits: Limits) -> Bool {
@@ -83,7 +84,7 @@ pub data Settings {
 }
 
 pub fn analyze(name: Str, device: Device, marked: [Mark], settings: Settings) -> Analysis {
-  claim result.device == name
+  claim result.device == name and result.marks == marked
   claim result.limits.max_drift == settings.max_drift
   claim result.limits.wander == settings.wander and result.limits.leeway == min(settings.wander, 1)
   claim result.limits.tolerance == (settings.tolerance else device.rounding(settings.max_drift))

@@ -1,5 +1,5 @@
 // A clock's offset and drift, each with an uncertainty that covers every possible delay.
-import ./envelope { Drift, Drifts, Limits, DeviceClock, ppb, scale }
+import ./envelope { Drift, Drifts, Limits, DeviceClock, Offsets, ppb, scale }
 import ./exchange { Exchange }
 import ./regression
 
@@ -128,6 +128,17 @@ pub spec fn Fit.describes(self, exchanges: [Exchange]) -> Bool {
     and every one in exchanges { one.round_trip() >= @best_round_trip }
 }
 
+// The row's offset and drift are those of its clocks, so asking them about `at` gives the same.
+pub spec fn Fit.keeps_clocks(self, exchanges: [Exchange], limits: Limits) -> Bool {
+  exchanges.size > 0
+    and @clocks.limits == limits
+    and @clocks.are_all(exchanges)
+    and @offset == @clocks.offset_at(@at, exchanges)
+    and if @drift is some(drift) {
+      drift.error(@clocks.central, scale / 1_000_000_000) < scale / 1_000_000_000
+    }
+}
+
 fn is_one_moment(exchanges: [Exchange]) -> Bool {
   exchanges.all(one => {
     one.reference_receive == exchanges[0].reference_receive
@@ -137,6 +148,8 @@ fn is_one_moment(exchanges: [Exchange]) -> Bool {
 
 fn fastest_round_trip(exchanges: [Exchange]) -> i128 {
   require not exchanges.is_empty()
+  claim any one in exchanges { one.round_trip() == result }
+  claim every one in exchanges { one.round_trip() >= result }
 
   (exchanges.min_by(one => one.round_trip()) else panic("there are exchanges")).round_trip()
 }
@@ -148,18 +161,69 @@ fn covering(best: i128, low: i128, high: i128, unit: i128) -> Estimate {
   require unit > 0
   claim (result.value - result.uncertainty) * unit <= low
   claim (result.value + result.uncertainty) * unit >= high
-  claim result.error(best, unit) < unit
+  claim 2 * result.error(best, unit) <= unit
   claim result.needs_all(low, unit) or result.needs_all(high, unit)
 
   value = (best + unit / 2).floor_div(unit)
   Estimate { value, uncertainty: max(value - low.floor_div(unit), ceil_div(high, unit) - value) }
 }
 
+// They have just the central drifts that the exchanges leave room for.
+pub spec fn Clocks.are_all(self, exchanges: [Exchange]) -> Bool {
+  every central: Drift {
+    envelope.leaves_room(central, exchanges, @limits)
+      == (@centrals.slowest <= central <= @centrals.fastest)
+  }
+}
+
+// Every allowed clock's offset at `time` is within the uncertainty, wherever it has strayed to.
+pub spec fn Estimate.is_honest_at(self, time: Int, exchanges: [Exchange], limits: Limits) -> Bool {
+  every clock: DeviceClock {
+    if clock.explains(exchanges, limits) {
+      @covers(clock.offset(time) - limits.stray * scale, 1000 * scale)
+        and @covers(clock.offset(time) + limits.stray * scale, 1000 * scale)
+    }
+  }
+}
+
+// The uncertainty is at least half the fastest round trip. With one less in its last digit, it
+// would be under that, or would miss an allowed clock.
+pub spec fn Estimate.is_tight_at(self, time: Int, exchanges: [Exchange], limits: Limits) -> Bool {
+  (any one in exchanges { one.round_trip() <= 2 * 1000 * @uncertainty })
+    and ((every one in exchanges { one.round_trip() > 2 * 1000 * (@uncertainty - 1) })
+      or any clock: DeviceClock {
+        clock.explains(exchanges, limits)
+          and (@needs_all(clock.offset(time) - limits.stray * scale, 1000 * scale)
+            or @needs_all(clock.offset(time) + limits.stray * scale, 1000 * scale))
+      })
+}
+
+// To its last digit, it's midway between the least and the most that an allowed clock with the
+// estimated central drift could be ahead, and such a clock could be just that far ahead.
+pub spec fn Estimate.is_midway_at(self, time: Int, exchanges: [Exchange], clocks: Clocks) -> Bool {
+  central = Drifts { slowest: clocks.central, fastest: clocks.central }
+  any offsets: Offsets {
+    offsets.are_extremes(time, central, exchanges, clocks.limits)
+      and 2 * @error((offsets.least + offsets.most) / 2, 1000 * scale) <= 1000 * scale
+      and envelope.is_reached(
+        (offsets.least + offsets.most) / 2,
+        time,
+        clocks.central,
+        exchanges,
+        clocks.limits,
+      )
+  }
+}
+
 // How many microseconds the device was ahead at `time`, if it didn't step between the exchanges and
 // then. They must be the ones that the clocks were fitted to.
 pub fn Clocks.offset_at(self, time: Int, exchanges: [Exchange]) -> Estimate {
   require not exchanges.is_empty()
+  claim if @are_all(exchanges) { result.is_honest_at(time, exchanges, @limits) }
+  claim if @are_all(exchanges) { result.is_tight_at(time, exchanges, @limits) }
+  claim if @are_all(exchanges) { result.is_midway_at(time, exchanges, self) }
 
+  proof envelope.room_is_all_it_takes(exchanges, @limits)
   all = envelope.offsets_at(time, @centrals, exchanges, @limits)
   likely =
     envelope.offsets_at(time, Drifts { slowest: @central, fastest: @central }, exchanges, @limits)
@@ -188,6 +252,7 @@ pub fn fit(exchanges: [Exchange], limits: Limits) -> Fit? {
   claim if result is some(line) { line.is_tight(exchanges, limits) }
   claim if result is some(line) { line.flags_limit(exchanges, limits) }
   claim if result is some(line) { line.hides_no_drift(exchanges, limits) }
+  claim if result is some(line) { line.keeps_clocks(exchanges, limits) }
 
   proof envelope.room_is_all_it_takes(exchanges, limits)
   centrals = try envelope.central_drifts(exchanges, limits)
@@ -203,6 +268,8 @@ pub fn fit(exchanges: [Exchange], limits: Limits) -> Fit? {
   at = exchange.last_reply(exchanges)
 
   // The drift itself may be further out than any central drift.
+  proof envelope.some_clock_explains(slowest, exchanges, limits)
+  proof envelope.some_clock_explains(fastest, exchanges, limits)
   (least, most) = (limits.around(slowest).slowest, limits.around(fastest).fastest)
   has_drift = not is_one_moment(exchanges)
   Fit {

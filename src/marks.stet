@@ -206,6 +206,11 @@ pub fn split(exchanges: [Exchange], marks: [Mark], limits: Limits) -> Split {
   Split { left_out: exchanges.size - stretches.sum(stretch => stretch.size), stretches }
 }
 
+// Every mark was over before both times, or began after both.
+pub spec fn is_unmarked_between(a: Int, b: Int, marks: [Mark]) -> Bool {
+  every mark in marks { mark.to < min(a, b) or mark.from > max(a, b) }
+}
+
 // The times that no mark separates from some moment. Neither end is one of them.
 pub data Gap { after: i128, before: i128 }
 
@@ -213,8 +218,16 @@ pub fn Gap.has(self, time: Int) -> Bool { @after < time < @before }
 
 // Returns none if the time is in a mark, where the step may have come or be still to come.
 pub fn gap_around(time: Int, marks: [Mark]) -> Gap? {
+  claim every other: Int {
+    (result is some(gap) and gap.has(other)) == is_unmarked_between(time, other, marks)
+  }
+
   var gap = Gap { after: i128.min_value(), before: i128.max_value() }
-  for mark in marks {
+  for at, mark in marks {
+    invariant every other: Int {
+      gap.has(other) == is_unmarked_between(time, other, marks[..at])
+    }
+
     if mark.to < time {
       gap.after = max(gap.after, mark.to)
     } else if mark.from > time {

@@ -158,6 +158,31 @@ pub proof fn lowest_clock_explains(
   }
 }
 
+pub spec fn some_clock(central: Int, exchanges: [Exchange], limits: Limits) -> DeviceClock {
+  lowest_clock(first_floor(exchanges, limits), central, exchanges, limits)
+}
+
+spec fn first_floor(exchanges: [Exchange], limits: Limits) -> Point {
+  if exchanges.first() is some(one) {
+    floor_point(one, limits.tolerance)
+  } else {
+    Point { time: 0, offset: 0 }
+  }
+}
+
+// A central drift that leaves room has a clock, with both of its extreme drifts at some time.
+pub proof fn some_clock_explains(central: Int, exchanges: [Exchange], limits: Limits) {
+  require leaves_room(central, exchanges, limits)
+
+  spec clock = some_clock(central, exchanges, limits)
+  claim clock.explains(exchanges, limits) and clock.central == central
+  claim clock.drift(Int.max_value()) == limits.least_drift(central)
+  claim clock.drift(Int.min_value() - 1) == limits.most_drift(central)
+
+  floors_are_under_ceilings(central, exchanges, limits)
+  lowest_clock_explains(first_floor(exchanges, limits), central, exchanges, limits)
+}
+
 // A clock's slowest drift is slow enough for the exchanges that it allows, and its fastest is fast
 // enough.
 pub proof fn clock_has_room(
@@ -201,13 +226,7 @@ pub proof fn room_is_all_it_takes(exchanges: [Exchange], limits: Limits) {
   claim every central: Drift {
     if leaves_room(central, exchanges, limits) { has_allowed_clock(exchanges, limits) }
   } by {
-    spec point = if exchanges.first() is some(one) {
-      floor_point(one, limits.tolerance)
-    } else {
-      Point { time: 0, offset: 0 }
-    }
-
-    lowest_clock_explains(point, central, exchanges, limits)
+    some_clock_explains(central, exchanges, limits)
   }
 }
 
