@@ -28,11 +28,48 @@ pub fn Analysis.is_fitted(self) -> Bool {
   not @stretches.is_empty() and @stretches.all(stretch => stretch.outcome is :fitted(_))
 }
 
+// The position of the stretch that no mark separates from `time`, if there is one.
+fn Analysis.find_stretch(self, time: Int) -> Size? {
+  claim if result is some(at) { at < @stretches.size }
+  claim every at, stretch in @stretches {
+    if @has_own_gaps() {
+      (result == at) == marks.is_beside(time, stretch.exchanges, @marks)
+    }
+  }
+
+  gap = try marks.gap_around(time, @marks)
+  @stretches.find_where(one => gap.has(one.exchanges[0].reference_receive))
+}
+
 // How many microseconds the device was ahead at `time`, by the fit that no mark separates from it.
 // It's none if there's no such fit. One from across a mark would be wrong by the whole step.
 pub fn Analysis.offset_at(self, time: Int) -> Estimate? {
-  gap = try marks.gap_around(time, @marks)
-  stretch = try @stretches.first_where(one => gap.has(one.exchanges[0].reference_receive))
+  claim if @is_sound() and result is some(offset) {
+    any stretch in @stretches {
+      marks.is_beside(time, stretch.exchanges, @marks)
+        and stretch.outcome is :fitted(line)
+        and offset.is_honest_at(time, stretch.exchanges, line.clocks.limits)
+        and offset.is_tight_at(time, stretch.exchanges, line.clocks.limits)
+        and offset.is_midway_at(time, stretch.exchanges, line.clocks)
+    }
+  }
+
+  // A fit that can give the offset always does, and at its last reply it gives its own figures.
+  claim every stretch in @stretches {
+    if @is_sound() and stretch.outcome is :fitted(line) {
+      (if marks.is_beside(time, stretch.exchanges, @marks) { result is not none })
+        and if time == line.at { result == line.offset }
+    }
+  }
+
+  prove every stretch in @stretches {
+    if @is_sound() and stretch.outcome is :fitted(line) {
+      line.keeps_clocks(stretch.exchanges, line.clocks.limits)
+        and marks.is_beside(line.at, stretch.exchanges, @marks)
+    }
+  }
+
+  stretch = @stretches[try @find_stretch(time)]
   :fitted(line) = stretch.outcome else return none
   line.clocks.offset_at(time, stretch.exchanges)
 }
@@ -64,6 +101,15 @@ spec fn Outcome.is_right(self, exchanges: [Exchange], limits: Limits) -> Bool {
   }
 }
 
+spec fn Analysis.has_own_gaps(self) -> Bool {
+  marks.have_own_gaps(@stretches.map(stretch => stretch.exchanges), @marks)
+}
+
+spec fn Analysis.is_sound(self) -> Bool {
+  @has_own_gaps()
+    and every stretch in @stretches { stretch.outcome.is_right(stretch.exchanges, @limits) }
+}
+
 fn judge(exchanges: [Exchange], limits: Limits) -> Outcome {
   require not exchanges.is_empty()
   claim result.is_right(exchanges, limits)
@@ -85,6 +131,7 @@ pub data Settings {
 
 pub fn analyze(name: Str, device: Device, marked: [Mark], settings: Settings) -> Analysis {
   claim result.device == name and result.marks == marked
+  claim result.is_sound()
   claim result.limits.max_drift == settings.max_drift
   claim result.limits.wander == settings.wander and result.limits.leeway == min(settings.wander, 1)
   claim result.limits.tolerance == (settings.tolerance else device.rounding(settings.max_drift))

@@ -190,6 +190,7 @@ pub fn split(exchanges: [Exchange], marks: [Mark], limits: Limits) -> Split {
   claim every stretch in result.stretches { crosses_no_mark(stretch, exchanges, marks, limits) }
 
   claim accounts_for(exchanges, result.stretches, result.left_out, marks, limits)
+  claim have_own_gaps(result.stretches, marks)
 
   in_order = marks.sorted_by(mark => mark.from)
   usual_round_trip = median_round_trip(exchanges)
@@ -203,12 +204,59 @@ pub fn split(exchanges: [Exchange], marks: [Mark], limits: Limits) -> Split {
 
   stretches = timeline.stretches()
   proof timeline.order_of_marks_is_ignored(stretches, marks)
+  proof parts_have_own_gaps(stretches, exchanges, marks, limits)
   Split { left_out: exchanges.size - stretches.sum(stretch => stretch.size), stretches }
 }
 
 // Every mark was over before both times, or began after both.
 pub spec fn is_unmarked_between(a: Int, b: Int, marks: [Mark]) -> Bool {
   every mark in marks { mark.to < min(a, b) or mark.from > max(a, b) }
+}
+
+// No mark comes between the time and any of the stretch's timestamps, or holds the time.
+pub spec fn is_beside(time: Int, stretch: [Exchange], marks: [Mark]) -> Bool {
+  every one in stretch {
+    is_unmarked_between(time, one.reference_receive, marks)
+      and is_unmarked_between(time, one.reference_send, marks)
+  }
+}
+
+// Each stretch has a gap between the marks to itself.
+pub spec fn have_own_gaps(stretches: [List<Exchange>], marks: [Mark]) -> Bool {
+  every at, stretch in stretches {
+    stretch.size > 0
+      and is_beside(stretch[0].reference_receive, stretch, marks)
+      and every earlier in 0..at {
+        stretches[earlier].size > 0
+          and not is_unmarked_between(
+            stretches[earlier][0].reference_receive,
+            stretch[0].reference_receive,
+            marks,
+          )
+      }
+  }
+}
+
+proof fn parts_have_own_gaps(
+  stretches: [List<Exchange>],
+  log: [Exchange],
+  marks: [Mark],
+  limits: Limits,
+) {
+  require are_parts_of(stretches, log, marks, limits)
+  require every stretch in stretches { crosses_no_mark(stretch, log, marks, limits) }
+  claim have_own_gaps(stretches, marks)
+
+  prove every stretch in stretches { is_beside(stretch[0].reference_receive, stretch, marks) }
+  prove every at, stretch in stretches {
+    every earlier in 0..at {
+      not is_unmarked_between(
+        stretches[earlier][0].reference_receive,
+        stretch[0].reference_receive,
+        marks,
+      )
+    }
+  }
 }
 
 // The times that no mark separates from some moment. Neither end is one of them.
