@@ -725,6 +725,21 @@ test "--at a row's `to` gives that row's figures" with scenarios {
   })
 }
 
+test "--at only adds its table, whatever the report says" with scenarios {
+  // There's a remark, a refusal, an exchange that's left out, and both warnings.
+  log = "{pump_log}{jumping_fan}valve,1,2"
+  with_tool(() => {
+    write_file("steps.csv", "device,from,to\npump,4000,\nfam,1,\n")
+    command = "- --steps steps.csv --max-drift 55 {each("", "--wander 2", "--tolerance 3000")}"
+    plain = run_command(command, input: log)
+    result = run_command("{command} --at {each(-9223372036, 2000, 9223372036)}", input: log)
+    expect result.stderr == plain.stderr
+    expect result.stdout.strip_prefix("{plain.stdout}\n") is some(added)
+      and added.lines().map(line => line.cut(' ').0) == ["device", "fan", "pump"]
+      and result.exit_code == if added.contains("unknown") { 1 } else { plain.exit_code }
+  })
+}
+
 test "--at takes only a timestamp" with scenarios {
   with_tool(() => {
     time = each("12:30", "", "1e3", "+5", ".5", "5.", "5s", "9223372037")
@@ -913,4 +928,20 @@ test "any timestamps, marks and limits get a report" (
 
   output = report_of("device,t1,t2,t3,t4\n{rows.join("")}", marked, settings)
   expect (output is none) == exchanges.is_empty()
+}
+
+test "and at any time, an offset or none" (
+  exchanges: List<Exchange>,
+  marked: List<Mark>,
+  settings: analysis.Settings,
+  time: Int,
+) {
+  if exchanges.is_empty() { return }
+  device = Device { exchanges: exchanges.sorted_by(one => one.reference_receive) }
+  result = analysis.analyze("a", device, marked, settings)
+  for at in [time, Int.min_value(), Int.max_value()] {
+    offset = result.offset_at(at)
+    if marked.is_empty() { expect (offset is not none) == result.is_fitted() }
+    expect report.render_offsets(at, [DeviceOffset { device: "a", offset }]).lines().size == 2
+  }
 }

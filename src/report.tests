@@ -99,9 +99,13 @@ fn make_history(
 fn History.report(self, mark_rows: [Text]) -> Text { @report_with(mark_rows, @wander_ppb) }
 
 fn History.report_with(self, mark_rows: [Text], wander_ppb: Int) -> Text {
+  render([@analyze(mark_rows, wander_ppb)])
+}
+
+fn History.analyze(self, mark_rows: [Text], wander_ppb: Int) -> Analysis {
   marked = input.read_marks("device,from,to\n{mark_rows.join("\n")}").get("a") else []
   settings = analysis.Settings { max_drift: 500 * ppm, wander: wander_ppb * ppb, tolerance: none }
-  render([analysis.analyze("a", input.read_log(@log)["a"], marked, settings)])
+  analysis.analyze("a", input.read_log(@log)["a"], marked, settings)
 }
 
 // A printed number, in billionths of its unit.
@@ -138,6 +142,48 @@ test "with every step marked, nothing is refused and every fit holds the truth" 
 ) {
   history = make_history(each(Pace.all), drift_ppb, step_count, 1, seed, each(0, wander_ppb))
   history.expect_truthful(history.report(history.steps.map(step => "a,{seconds.format(step.at)},")))
+}
+
+// The offset and its uncertainty, as the second table prints them.
+fn printed_offset(result: Analysis, time: Int) -> (Text, Text) {
+  text = render_offsets(time, [DeviceOffset { device: "a", offset: result.offset_at(time) }])
+  lines = text.lines()
+  ["a", at, offset, bound] = lines[1].words().list() else panic("there's no row")
+  expect billionths(at) == time
+  (offset, bound)
+}
+
+test "with every step marked, the offset at any time holds the truth, and at `to` is the row's" (
+  drift_ppb: DriftPpb,
+  step_count: StepCount,
+  seed: Int,
+  wander_ppb: WanderPpb,
+) {
+  history = make_history(each(Pace.all), drift_ppb, step_count, 1, seed, each(0, wander_ppb))
+  mark_rows = history.steps.map(step => "a,{seconds.format(step.at)},")
+  result = history.analyze(mark_rows, history.wander_ppb)
+  var rng = random.new(seed), row_ends = List<Int>()
+  for line in render([result]).lines() {
+    ["a", _, to, _, offset, bound, _, _, _] = line.words().list() else continue
+    expect printed_offset(result, billionths(to)) == (offset, bound)
+    row_ends.push(billionths(to))
+  }
+
+  for near in [start] + row_ends + history.steps.map(step => step.at) {
+    for distance in [0, 1, up_to(10_000 * second, edit rng)] {
+      for time in [near - distance, near + distance] {
+        (offset, bound) = printed_offset(result, time)
+        has_fit = row_ends.any(to => {
+          not history.steps.any(step => min(to, time) <= step.at <= max(to, time))
+        })
+
+        expect (offset != "unknown") == has_fit
+        if not has_fit { continue }
+        expect (billionths(offset) / 1000 - history.offset_at(time)).abs()
+          <= billionths(bound) / 1000
+      }
+    }
+  }
 }
 
 test "a clock over the drift limit is refused, or gets the remark, or has an unknown drift" (

@@ -24,11 +24,13 @@ expect_lines() {
   [ "$found" = "$1" ] || { echo "expected $1 lines with '$2', but got $found"; head report; exit 1; }
 }
 
-make_log 1 1000000 1000000 | "$PROGRAM" - > report
+make_log 1 1000000 1000000 | "$PROGRAM" - --at 5000005 > report
 expect_lines 1 ' 1000000  *+199999.800  *10.00[23]  *+20.000 '
+expect_lines 1 '^d0  *5000005  *+100000.100  *10.00[23]$'
 
-make_log 20000 50 50 | "$PROGRAM" - > report
+make_log 20000 50 50 | "$PROGRAM" - --at 255 > report
 expect_lines 20000 ' 50  *+9.800  *10.00[23]  *+20.000 '
+expect_lines 20000 ' 255  *+5.100  *10.00[23]$'
 
 make_log 1 1000000 10 > log.csv
 code=0
@@ -40,6 +42,11 @@ expect_lines 99999 'unmarked step between'
 { echo device,from,to; sed -n 's/.*--steps file: //p' report; } > steps.csv
 "$PROGRAM" log.csv --steps steps.csv > report
 expect_lines 100000 ' +20.000 '
+
+# --at finds its stretch among all those marks, and only adds its table.
+"$PROGRAM" log.csv --steps steps.csv --at 9999945 > with_table
+head -n "$(wc -l < report)" with_table | cmp - report
+tail -n 1 with_table | grep -q '^d0  *9999945  *+100198998.900  *10.00[23]$'
 
 # Part of one more row gets a warning, and changes nothing else.
 printf 'd0,10000199.990000,10000000.000000,10000000.000000,1' >> log.csv

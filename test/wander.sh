@@ -42,7 +42,7 @@ expect_lines 19 'needs --wander 1\.9[0-9]* or more'
 
 # With it, only that one is refused, and the others' true offsets are within their ±. That's no
 # wider than one exchange leaves open: its round trip, with the rounding of the log and the report.
-expect_exit 1 --wander 2
+expect_exit 1 --wander 2 --at 30000
 expect_lines 1 'unmarked step'
 expect_lines 1 '^d0: unmarked step between 43198\.[0-9]* and 43200\.'
 awk '$4 == 50000 && $5 != "refused" {
@@ -50,6 +50,14 @@ awk '$4 == 50000 && $5 != "refused" {
   error = $5 - ($3 * 0.02 + 0.002 * sin($3 * turn + substr($1, 2)) / turn)
   if (-$6 <= error && error <= $6 && $6 <= 0.406) good++
 } END { exit good != 19 }' report || { echo "expected 19 true offsets"; cat report; exit 1; }
+
+# So are their offsets in the middle of the day.
+expect_lines 1 '^d0  *30000  *unknown  *-$'
+awk '$2 == 30000 && $3 != "unknown" {
+  turn = 2 * atan2(0, -1) / 86400
+  error = $3 - ($2 * 0.02 + 0.002 * sin($2 * turn + substr($1, 2)) / turn)
+  if (-$4 <= error && error <= $4 && $4 <= 0.406) good++
+} END { exit good != 19 }' report || { echo "expected 19 true offsets at 30000"; cat report; exit 1; }
 
 # One device, for four months.
 make_log 1 1000000 10 0.002 > log.csv
