@@ -33,7 +33,7 @@ A clock that's over `--max-drift` can still be fitted, if its log is short or it
 
     a: from 1000.01 to 1576.011 the drift may be over 500 ppm (--max-drift), which the ± doesn't cover
 
-It exits with 0 if everything was fitted, 1 if something was refused or marks left a device nothing to fit, 2 for bad input or options, and 3 if the output couldn't be written (141 for a closed pipe).
+It exits with 0 if everything was fitted, 1 if something was refused, marks left a device nothing to fit or `--at` found no fit for one, 2 for bad input or options, and 3 if the output couldn't be written (141 for a closed pipe).
 
 ## Clocks that wander
 A real clock's drift changes with the temperature. This one gains 18 ppm and then 22, so by default it's refused:
@@ -62,6 +62,26 @@ gate    1000.000001  5000.000101          5    +80.000  0.202    +20.000  2.202 
 
 The offset now follows the clock's bends. `drift_ppm` is the *central* drift that it wanders around, and its ± reaches every drift that the clock could have had at any moment of the stretch.
 
+## Every offset at one time
+To line up the devices' own logs, give `--at` a moment in the reference's time. A second table follows the report, with a row for each device:
+
+    tmp/clockdrift examples/log.csv --steps examples/steps.csv --at 3500
+
+```
+device  from        to  exchanges  offset_ms     ±ms  drift_ppm    ±ppm  best_rtt_ms
+fan     1010  2010.001          2    -10.000   5.003    -10.000  10.005       10.000
+fan     3010  4010.001          2  +4970.000   5.003    -10.000  10.005       10.000
+pump    1000  4000.001          4  +2150.000  10.002    +50.000   6.668       20.000
+
+device    at  offset_ms     ±ms
+fan     3500  +4975.100   5.003
+pump    3500  +2125.000  10.002
+```
+
+Each offset comes from the fit that no mark separates from that time, just as the one at `to` does, so it follows a wandering clock's bends. The time may be between exchanges, before the first or after the last. The ± grows as it gets further outside them, and assumes that the clock didn't step on the way.
+
+A row has `unknown` and `-`, and the exit code is 1, if that stretch is refused, if it has no exchanges, or if the time is in a mark. Here that's so for the fan with `--at 2500`, the moment of its step.
+
 ## Input
 The log is a CSV file, or `-` for standard input, with the header `device,t1,t2,t3,t4`: the device sends, the reference receives, the reference replies and the device receives. Times are decimal seconds from any epoch, such as `1700000000.250000`. Rows may be in any order.
 
@@ -72,6 +92,7 @@ A device's name is printed as it is, once the spaces around it are dropped. One 
 | Option | Meaning |
 |-|-|
 | `--steps FILE` | Known steps, as CSV with the header `device,from,to`, in the reference's time. Leave `to` empty if you know the moment. Exchanges that may overlap a mark are left out, and counted. |
+| `--at TIME` | Also give every device's offset at this moment of the reference's time, written like a timestamp in the log. |
 | `--max-drift PPM` | The fastest that a clock can drift. The default is 500. |
 | `--wander PPM` | How far a clock's drift may be, either way, from one central drift in each stretch. The default is 0. |
 | `--tolerance MS` | How far a timestamp may be from the clock's line, which only `--wander` lets bend. One that you give is also added to the offset's ±, since the clock may be that far off its line. The default allows only for rounding: one unit in the last digit of the device's timestamps, plus one in the reference's, so 2 ms for a log in milliseconds. If the device's are far finer, it also covers the drift in one of the reference's units. Raise it for clocks that tick more coarsely than they're logged. |
@@ -81,7 +102,7 @@ An *allowed* clock never jumps. Its drift may change at any time, but stays with
 
 - **The step test** asks whether any such line passes between all the floors and ceilings. If none does, the shortest runs of exchanges that show it are named. The step came between the first and last exchange of a run, or while one of them was in flight.
 - **The uncertainty** reaches to every line that does pass. The offset's also reaches `--tolerance` past them, if you give one, and is never less than half the fastest round trip.
-- **The estimate** takes its central drift from a Theil-Sen regression over the fastest exchanges, weighted against any delay beyond the usual, and kept among the lines that pass. An exchange that's far from the rest still has a say if their scatter leaves more open than its delay does. Its offset is midway between the least and the most that an allowed clock with that central drift could be ahead at `to`.
+- **The estimate** takes its central drift from a Theil-Sen regression over the fastest exchanges, weighted against any delay beyond the usual, and kept among the lines that pass. An exchange that's far from the rest still has a say if their scatter leaves more open than its delay does. Its offset is midway between the least and the most that an allowed clock with that central drift could be ahead at `to`, or at the time in `--at`.
 
 A step that's smaller than the round trip can look just like a change in delay, and one in a long gap between exchanges can look like drift. No test can see those, and the uncertainty assumes that there are none, so mark the steps that you know of.
 
@@ -113,8 +134,14 @@ These hold for any timestamps, marks and limits, and any allowed clock whose cen
 - More wander never turns a fitted stretch into a refused one.
 - That clock's true drift at every moment, and its offset at the time in `to`, are within the uncertainty, after rounding to the printed digits. That holds even if it has strayed from its line by a `--tolerance` that you gave, and the drift is then the line's. The drift is `unknown` only if every exchange has the same t2 and t3.
 - The offset's uncertainty is at least half the fastest round trip. Beyond that, neither uncertainty is wider than it has to be to reach every such clock from the estimate. For the drift, that counts moments outside the stretch too.
+- The offset is midway between the least and the most that such a clock with the estimated central drift could be ahead, to its last digit.
 - The estimate is itself such a clock, to its last digit. So delayed exchanges can't drag it anywhere that the others rule out.
 - A fit is flagged for the remark just when it has a drift, and an allowed clock that's at exactly `--max-drift` at some moment, in the stretch or outside it, could have produced it. So a clock that's ever any faster, but is within the wander and the tolerance, is refused, or flagged, or has an `unknown` drift.
+
+**The offset at a chosen time**
+- A device has one just when it has a fitted stretch that no mark separates from that time, and the time isn't in a mark. It comes from that stretch.
+- What's said above of the offset at `to` holds for it too: it's midway, the true offset is within its uncertainty, and that's at least half the fastest round trip and otherwise no wider than it has to be.
+- At a fitted row's `to`, the offset and its uncertainty are that row's.
 
 **Steps**
 - The wander that a refusal asks for is a multiple of 0.001 ppm, and is exact: with it the stretch is fitted, and with 0.001 less it's refused. There's no figure just when no wander would do.
@@ -131,11 +158,12 @@ Those last two hold for any delay if the clock didn't go back during an exchange
 - Writing numbers as digits, laying out the report, the row suggested for the steps file, and the exit codes.
 - That a flagged fit's remark is printed, and that a clock over `--max-drift` gets it however its timestamps were rounded.
 - That a refusal's figure is printed, and in which order, and that marks cut a log into the same stretches with any wander.
-- That the offset is midway between its least and its most, and that a clock is fitted if it uses all of its wander around a drift such as 1/3 ppm.
+- That `--at` only adds its table, and that the table has each device's offset for the time that you gave, in order.
+- That a clock is fitted if it uses all of its wander around a drift such as 1/3 ppm.
 - That each name is either refused, or printed as it is and matched by its suggested row.
 - That a hidden trip of over 5 s is caught too, if it's the nearest exchange to the step, there's another just beyond it, and the two don't overlap.
 - Exactly which exchanges near a mark are kept.
 - That delayed exchanges don't move the estimate among the lines that pass, when the others agree.
 - That every step that shows is named, that a lone step's interval is narrow, and the "most likely" interval inside one.
 - The whole report, against simulated clocks with known steps, bends, delays, overlaps and rounding. No real device's log has been tried.
-- That no input makes it panic. A million exchanges take a second or two to fit, and 130 to 200 MB. Refusing a slow bend in as many takes 4 or 5 s. With `--wander` it takes 7 to 12 s, or 25 s if the reference also replied out of order.
+- That no input makes it panic. A million exchanges take a second or two to fit, and 130 to 200 MB. `--at` adds up to a second and a half. Refusing a slow bend in as many takes 4 or 5 s. With `--wander` it takes 7 to 12 s, or 25 s if the reference also replied out of order.
