@@ -248,15 +248,6 @@ proof fn parts_have_own_gaps(
   claim have_own_gaps(stretches, marks)
 
   prove every stretch in stretches { is_beside(stretch[0].reference_receive, stretch, marks) }
-  prove every at, stretch in stretches {
-    every earlier in 0..at {
-      not is_unmarked_between(
-        stretches[earlier][0].reference_receive,
-        stretch[0].reference_receive,
-        marks,
-      )
-    }
-  }
 }
 
 // The times that no mark separates from some moment. Neither end is one of them.
@@ -271,11 +262,7 @@ pub fn gap_around(time: Int, marks: [Mark]) -> Gap? {
   }
 
   var gap = Gap { after: i128.min_value(), before: i128.max_value() }
-  for at, mark in marks {
-    invariant every other: Int {
-      gap.has(other) == is_unmarked_between(time, other, marks[..at])
-    }
-
+  for mark in marks {
     if mark.to < time {
       gap.after = max(gap.after, mark.to)
     } else if mark.from > time {

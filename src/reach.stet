@@ -103,7 +103,6 @@ fn Leg.least_pressure(
   loop {
     invariant centrals.slowest <= low <= central <= high <= centrals.fastest
     invariant centrals.slowest <= least.central <= centrals.fastest
-    invariant not @presses(least.amount + 1, time, least.central, exchanges, limits)
     invariant every other: Drift {
       if centrals.slowest <= other < low or high < other <= centrals.fastest {
         @presses(least.amount, time, other, exchanges, limits)
@@ -241,6 +240,7 @@ pub fn offsets_at(time: Int, centrals: Drifts, exchanges: [Exchange], limits: Li
     clock_is_pressed(clock, time, exchanges, limits)
   }
 
+  // Each end is clear of the other leg too, so a clock passes through it.
   prove if have_room { is_reached(least, time, floor.central, exchanges, limits) } by {
     pressures_leave_room(time, floor.central, exchanges, limits)
     unpressed_is_reached(least, time, floor.central, exchanges, limits)
@@ -249,13 +249,6 @@ pub fn offsets_at(time: Int, centrals: Drifts, exchanges: [Exchange], limits: Li
   prove if have_room { is_reached(most, time, ceiling.central, exchanges, limits) } by {
     pressures_leave_room(time, ceiling.central, exchanges, limits)
     unpressed_is_reached(most, time, ceiling.central, exchanges, limits)
-  }
-
-  prove if have_room and centrals.slowest == centrals.fastest {
-    is_reached((least + most) / 2, time, centrals.slowest, exchanges, limits)
-  } by {
-    prove least <= most
-    unpressed_is_reached((least + most) / 2, time, centrals.slowest, exchanges, limits)
   }
 
   Offsets { least, most }

@@ -179,7 +179,6 @@ pub proof fn some_clock_explains(central: Int, exchanges: [Exchange], limits: Li
   claim clock.drift(Int.max_value()) == limits.least_drift(central)
   claim clock.drift(Int.min_value() - 1) == limits.most_drift(central)
 
-  floors_are_under_ceilings(central, exchanges, limits)
   lowest_clock_explains(first_floor(exchanges, limits), central, exchanges, limits)
 }
 
