@@ -1,0 +1,41 @@
+# Reviews
+
+## 2027-01-06, at cf5d0ca
+
+### Tried
+- 20,000 simulated clocks with known answers: wander, lopsided delays, overlaps, rounding from seconds to nanoseconds, at most one step (marked or not), and `--at` before, among and after the exchanges. None gave a false step, a truth outside its ± when the step was marked or absent, a named interval that missed, a suggested row that didn't work, or a report that `--at` changed.
+- 10,000 logs with and without a few badly delayed exchanges. Only those far from the rest dragged the estimate (see below).
+- A million exchanges in nine shapes. The slowest took 10 s. A million devices, or a million marks, take about 1 GB.
+- The edges of `--at` and of a mark, huge limits, repeated options, a byte order mark, doubled rows, joined logs, files cut short, a link, and the report piped back in.
+
+### Bugs
+**1. A distant mark hides an unmarked step back, and `--at` then gives a wrong offset.** This clock has a marked step at 500, and is set back an hour during its last exchange, at 3000:
+
+    device,t1,t2,t3,t4
+    a,99.990,100.000,100.000,100.010
+    a,199.990,200.000,200.000,200.010
+    a,1000.990,1000.000,1000.000,1001.010
+    a,2000.990,2000.000,2000.000,2001.010
+    a,3000.990,3000.000,3000.000,-598.990
+
+Run it with `--at 3001`, and a steps file whose one row is `a,500,`.
+
+- Right: the second stretch is refused, with a step named during line 6. The offset at 3001 is `unknown`, and the exit code is 1. SPEC.md has an unmarked step refused, and NOTES.md calls a negative round trip a step. The mark can't explain it, since the clock read only about 500 then, and this request left when it read 3000.990. A step back of a minute (t4 is `2941.010`) does get that answer.
+- Got: both stretches fitted, "left out 1 exchange that may overlap a marked step", and exit code 0. The offset at 3001 is `+1000.000 ± 36.024`, where the truth is -3599000.
+- The same happens in a log's first exchange, with a later mark. For a clock that resets to 1970 in its last exchange, a mark 30 days and 43,188 good exchanges earlier was enough.
+
+**2. (Minor) Two kinds of file that NOTES.md allows are refused,** with exit code 2. Each should get its report.
+- "Other columns are ignored", but the header `device,t1,t2,t3,t4,note,note` with the row `a,1,1,1,1,x,y` gets "two columns have the same name". So does `note,Note`.
+- Spaces around a cell are said to be dropped, but the row `"a" ,1,1,1,1` gets "there's text after a cell's closing quote". A space before the opening quote is refused too.
+
+### For the owner to decide
+These may be deliberate, but each gave a wrong figure with exit code 0. Rows are `t1,t2,t3,t4`.
+
+1. **`--tolerance` replaces the allowance for rounding.** The whole-second rows `1000,1000,1000,1000` and `2000,2000,2000,2000` could come from a clock that's 800 ms ahead. They get 0.000 ± 2000.000, but with `--tolerance 5` they get ± 10.000. Should a tolerance below the log's rounding get a warning?
+2. **With `--steps` twice, the first file is ignored without a word.** Take `999.990,1000.000,1000.000,1000.010` and `2000.290,2000.000,2000.000,2000.310`, with the step at 1500 marked in the first file. One fit crosses it, and `--at 1400` gives +120.000 ± 12.000 for a clock at 0. Should it read both, or refuse? A mark whose name is mistyped gives the same figures, but with a warning.
+3. **A steps file that's cut off can still be read.** `a,1100,1900` cut to `a,1100,` marks one moment. With a 300 ms step at 1500, `--at 1400` then gave +300.000 ± 26.400 for a clock at 0, and no warning.
+4. **A jump forward in the last exchange passes for a slow reply, however large.** After two good rows, `2999.990,3000.000,3000.000,1700000000.010` (a device getting the date) gives 0.000 ± 36.024 at 3001. It mustn't be called a step, but should a round trip of 54 years get a remark?
+5. **A fit with an `unknown` drift gets no remark on the drift limit, though `--at` rests on that limit.** The one row `999.990,1000.000,1000.000,1000.010` gives 0.000 ± 512.000 at 2000, which misses a clock at 600 ppm.
+6. **One delayed exchange after a silence can still drag the estimate.** Six exchanges a minute apart all say 0 ms, with round trips of 20 to 30 ms. One more a day later, whose request took 1 s, moves the offset then from 0.000 to -495.172. Its ± of 507.172 does cover the truth.
+
+I also saw the limits that README.md gives: a step in a long gap that looks like drift, a hidden trip of over 5 s, two steps in one mark, the least wander missing the truth, mixed precision, t3 before t2, and a cut inside a quoted cell (that one is in NOTES.md). Each behaves as described, and the first four can give a wrong offset with no warning. Earlier tickets settled most of them.
