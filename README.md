@@ -119,36 +119,43 @@ A step *back* during an exchange takes as much off its round trip, so it can hid
 - **The reference is the truth.** Its own step shows as one in every device, and has to be marked for each. A reply before its receipt (t3 before t2) refuses the file.
 
 ## What's proved
-These hold for any timestamps, marks and limits, and any allowed clock whose central drift, and whose drift in each nanosecond, is a whole number of parts in 10^18. With `--wander`, a stretch that no such clock explains is allowed one more part of drift, for rounding. Apart from the first, they start from the files and options as they were read, and end where the report is laid out.
+The rules below hold for any timestamps, marks and limits. Apart from the first, they're about the figures that are worked out: reading the files and options, and printing the report, are only tested.
+
+What they say of a true offset or drift assumes an allowed clock (see Method), with no unmarked step, whose timestamps are within the tolerance of its line. A `--tolerance` that you give replaces the default, so it has to cover the log's rounding as well as the clock's straying.
+
+The proofs count drifts in whole parts in 10^18. With `--wander`, a stretch is allowed one more part if it needs it, for rounding.
 
 **A log that's cut off**
 - Part of a line is never read as a row. The log is cut at its last line ending, with one warning if that leaves anything out, and none otherwise.
 
 **Which exchanges, and which limits**
-- Each device is judged with its own marks, and with `--max-drift`, `--wander` and `--tolerance` as you gave them. The default tolerance covers timestamps that were rounded down or to the nearest unit.
+- Each device is judged with its own marks, and with `--max-drift`, `--wander` and `--tolerance` as you gave them. The default tolerance covers timestamps that were rounded down or to the nearest unit, if a device's rows keep one precision.
 - Only a mark splits a device's exchanges. Each is in exactly one stretch, or is counted as left out.
-- An exchange is left out only if it's near a mark, or is the next one beyond those that are. Near means within 5 s, the median round trip or twice the exchange's length, whichever is longest, plus rounding.
+- An exchange is left out only if it's near a mark, or is the next one beyond those that are, however far off. Near means within 5 s, the median round trip or twice the exchange's length, whichever is longest, plus four times the tolerance.
+
+That length is t1 to t4 plus t2 to t3, so it includes any jump during the exchange, and a large jump makes even a distant mark near. An exchange that's left out gets no step test, so a step that only it shows isn't refused (see REVIEWS.md).
 
 **A fit**
 - A slow network is never called a step. A stretch is fitted if an allowed clock could have produced it, with any delays, and is refused otherwise.
 - More wander never turns a fitted stretch into a refused one.
-- That clock's true drift at every moment, and its offset at the time in `to`, are within the uncertainty, after rounding to the printed digits. That holds even if it has strayed from its line by a `--tolerance` that you gave, and the drift is then the line's. The drift is `unknown` only if every exchange has the same t2 and t3.
-- The offset's uncertainty is at least half the fastest round trip. Beyond that, neither uncertainty is wider than it has to be to reach every such clock from the estimate. For the drift, that counts moments outside the stretch too.
-- The offset is midway between the least and the most that such a clock with the estimated central drift could be ahead, to its last digit.
-- The estimate is itself such a clock, to its last digit. So delayed exchanges can't drag it anywhere that the others rule out.
-- A fit is flagged for the remark just when it has a drift, and an allowed clock that's at exactly `--max-drift` at some moment, in the stretch or outside it, could have produced it. So a clock that's ever any faster, but is within the wander and the tolerance, is refused, or flagged, or has an `unknown` drift.
+- The clock's true drift at every moment, and its offset at the time in `to`, are within the uncertainty, after rounding to the printed digits. That holds even if it strays from its line within a `--tolerance` that you gave, and the drift is then the line's.
+- The drift is `unknown` only if every exchange has the same t2 and t3.
+- The offset's uncertainty is at least half the fastest round trip. Beyond that, neither uncertainty is wider than it has to be to reach every *possible* clock, which is an allowed one that could have produced the stretch. For the drift, that counts moments outside the stretch too.
+- The offset is midway between the least and the most that a possible clock with the estimated central drift could be ahead, to its last digit.
+- The estimate is itself a possible clock, to its last digit. So delayed exchanges can't drag it anywhere that the others rule out. How far they move it short of that is only tested, and one after a long silence can move it by half its delay.
+- A fit is flagged for the remark on `--max-drift` just when its drift is known, and a possible clock reaches that limit at some moment, even outside the stretch. So a clock that breaks only that limit is refused, or flagged, or has an `unknown` drift.
 
 **The offset at a chosen time**
 - A device has one just when it has a fitted stretch that no mark separates from that time, and the time isn't in a mark. It comes from that stretch.
-- What's said above of the offset at `to` holds for it too: it's midway, the true offset is within its uncertainty, and that's at least half the fastest round trip and otherwise no wider than it has to be.
+- What's said above of the offset at `to` holds for it too: it's midway, the true offset is within its uncertainty, and that's at least half the fastest round trip and otherwise no wider than it has to be. The clock has to be an allowed one all the way to that time, which no exchange checks before the first or after the last.
 - At a fitted row's `to`, the offset and its uncertainty are that row's.
 
 **Steps**
 - The wander that a refusal asks for is a multiple of 0.001 ppm, and is exact: with it the stretch is fitted, and with 0.001 less it's refused. There's no figure just when no wander would do.
 - No fit crosses a mark. All of its exchanges were over before the mark, or all began after it, from the request leaving to the reply arriving.
-- A refusal names at least one run of exchanges, and no allowed clock explains any run that it names. Enough of the run to show that was under way within the times that the message opens with, so those hold a step.
+- A refusal names at least one interval, and no allowed clock explains the exchanges inside it. So the clock stepped there, or broke one of your limits. That doesn't cover the narrower "most likely" interval.
 
-Those last two hold for any delay if the clock didn't go back during an exchange, and ran at half speed or more. If it did go back, no log can rule out every hidden delay, and they hold only if:
+Those last two assume a clock that runs at half speed or more. They hold for any delay, unless it went back during an exchange. If it did, no log can rule out every hidden delay, and they hold only if:
 - each trip that was under way then took at most 5 s, and
 - there was no second step close by, other than one with its own mark. Close means before the nearest exchange that's over 10 s away, on either side. Two steps inside one mark are close too.
 
@@ -164,6 +171,6 @@ Those last two hold for any delay if the clock didn't go back during an exchange
 - That a hidden trip of over 5 s is caught too, if it's the nearest exchange to the step, there's another just beyond it, and the two don't overlap.
 - Exactly which exchanges near a mark are kept.
 - That delayed exchanges don't move the estimate among the lines that pass, when the others agree.
-- That every step that shows is named, that a lone step's interval is narrow, and the "most likely" interval inside one.
+- That every step that shows within a stretch is named, that a lone step's interval is narrow, and the "most likely" interval inside one.
 - The whole report, against simulated clocks with known steps, bends, delays, overlaps and rounding. No real device's log has been tried.
 - That no input makes it panic. A million exchanges take a second or two to fit, and 130 to 200 MB. `--at` adds up to a second and a half. Refusing a slow bend in as many takes 4 or 5 s. With `--wander` it takes 7 to 12 s, or 25 s if the reference also replied out of order.
