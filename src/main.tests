@@ -640,10 +640,12 @@ test "--at has no offset for a refused stretch, and its table comes last" with s
   })
 }
 
-fn run_fan_at(time: Str, steps: Str) -> CommandResult {
+fn run_rows_at(time: Str, log: Str, steps: Str) -> CommandResult {
   write_file("steps.csv", "device,from,to\n{steps}")
-  run_command("- --steps steps.csv --at {time}", input: "device,t1,t2,t3,t4\n{jumping_fan}")
+  run_command("- --steps steps.csv --at {time}", input: "device,t1,t2,t3,t4\n{log}")
 }
+
+fn run_fan_at(time: Str, steps: Str) -> CommandResult { run_rows_at(time, jumping_fan, steps) }
 
 test "--at uses the fit on its own side of a mark" with scenarios {
   stdout = """
@@ -747,6 +749,70 @@ test "--at takes only a timestamp" with scenarios {
     expect result.exit_code == 2 and result.stdout == ""
     expect result.stderr.starts_with("clockdrift: --at")
       and result.stderr.contains("must be seconds")
+  })
+}
+
+// The last request left at 300 and took 8 s. The clock went back 8.98 s at 301, which hides that.
+const hidden_trip = """
+  a,99.990,100.000,100.000,100.010
+  a,199.990,200.000,200.000,200.010
+  a,300.000,308.000,308.000,300.020
+
+  """
+
+test "a fit doesn't cross a mark that's given twice" with scenarios {
+  stdout = """
+    device  from   to  exchanges  offset_ms     ±ms  drift_ppm     ±ppm  best_rtt_ms
+    a        100  200          2      0.000  12.000      0.000  240.000       20.000
+
+    a: left out 1 exchange that may overlap a marked step
+
+    device   at  offset_ms  ±ms
+    a       308    unknown    -
+
+    """
+  with_tool(() => {
+    steps = each("a,301,", "a,301,\na,301,", "a,300.5,301.5\na,301,")
+    expect run_rows_at("308", hidden_trip, steps) == CommandResult { exit_code: 1, stdout }
+  })
+}
+
+test "marks that overlap lose no good exchange" with scenarios {
+  log = """
+    a,99.990,100.000,100.000,100.010
+    a,199.990,200.000,200.000,200.010
+    a,302.990,302.000,302.000,303.010
+    a,304.990,304.000,304.000,305.010
+
+    """
+  stdout = """
+    device  from   to  exchanges  offset_ms     ±ms  drift_ppm     ±ppm  best_rtt_ms
+    a        100  200          2      0.000  12.000      0.000  240.000       20.000
+    a        302  304          2  +1000.000  12.000      0.000  500.000       20.000
+
+    a: from 302 to 304 the drift may be over 500 ppm (--max-drift), which the ± doesn't cover
+
+    device   at  offset_ms     ±ms
+    a       304  +1000.000  12.000
+
+    """
+  with_tool(() => {
+    expect run_rows_at("304", log, "a,300,300.5\na,299.5,300\na,300.2,") == CommandResult { stdout }
+  })
+}
+
+test "two marks that are close together give no false step" with scenarios {
+  log = hidden_trip + "a,391.010,400.000,400.000,391.030\na,491.010,500.000,500.000,491.030\n"
+  stdout = """
+    device  from   to  exchanges  offset_ms     ±ms  drift_ppm     ±ppm  best_rtt_ms
+    a        100  200          2      0.000  12.000      0.000  240.000       20.000
+    a        400  500          2  -8980.000  12.000      0.000  240.000       20.000
+
+    a: left out 1 exchange that may overlap a marked step
+
+    """
+  with_tool(() => {
+    expect run_rows(log, "a,301,\na,301.2,") == CommandResult { stdout }
   })
 }
 
