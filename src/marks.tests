@@ -75,6 +75,16 @@ test "an exchange whose delay a step back hid is left out, however long it was" 
   expect sizes(parts) == [5, 5] and parts.left_out == 1
 }
 
+test "whatever other marks there are, on either side of it" (others: List<u8>) {
+  setback = each(500 * millisecond, 8 * second, 4 * minute)
+  caught = each(caught_request(setback), caught_reply(setback))
+
+  // They're anywhere between the first exchange and the last.
+  marks = [moment(step)] + others.map(at => moment(start + minute + Int(at) * 4 * second))
+  parts = split(around_step([caught], setback), marks, limits)
+  expect not parts.stretches.any(stretch => stretch.has(caught))
+}
+
 test "so are several that were under way together, within 5 s" {
   setback = 4 * second
   caught = each(caught_request(setback), caught_reply(setback))

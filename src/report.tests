@@ -186,6 +186,33 @@ test "with every step marked, the offset at any time holds the truth, and at `to
   }
 }
 
+fn row_from(from: Int, to: Int) -> Text { "a,{seconds.format(from)},{seconds.format(to)}" }
+
+test "no answer changes if a mark is repeated, has others inside it, or comes in pieces" (
+  drift_ppb: DriftPpb,
+  step_count: StepCount,
+  seed: Int,
+) {
+  history = make_history(each(Pace.all), drift_ppb, step_count, 1, seed)
+  var rng = random.new(seed), times: List<Int> = [start]
+  var plain_rows = List<Text>(), other_rows = List<Text>()
+  for step in history.steps {
+    (from, to) = (step.at - up_to(10 * second, edit rng), step.at + up_to(10 * second, edit rng))
+    whole = row_from(from, to)
+    pieces: List<Text> = [row_from(from, step.at), row_from(step.at, to)]
+    plain_rows.push(whole)
+    other_rows += if rng.below(2) == 0 { [whole] } else { pieces }
+    inside = pieces + [whole, row_from(step.at, step.at), row_from(from, from), row_from(to, to)]
+    for _ in 0..rng.below(3) { other_rows.push(inside[rng.below(inside.size)]) }
+    times += [from - 1, from, step.at, to, to + 1]
+  }
+
+  rng.shuffle(edit other_rows)
+  (plain, other) = (history.analyze(plain_rows, 0), history.analyze(other_rows, 0))
+  expect render([other]) == render([plain])
+  for time in times { expect other.offset_at(time) == plain.offset_at(time) }
+}
+
 test "a clock over the drift limit is refused, or gets the remark, or has an unknown drift" (
   seed: Int,
 ) {
