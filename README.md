@@ -91,7 +91,7 @@ A device's name is printed as it is, once the spaces around it are dropped. One 
 
 | Option | Meaning |
 |-|-|
-| `--steps FILE` | Known steps, as CSV with the header `device,from,to`, in the reference's time. Leave `to` empty if you know the moment. Exchanges that may overlap a mark are left out, and counted. |
+| `--steps FILE` | Known steps, as CSV with the header `device,from,to`, in the reference's time. Leave `to` empty if you know the moment. A device's marks that share a moment count as one. Exchanges that may overlap a mark are left out, and counted. |
 | `--at TIME` | Also give every device's offset at this moment of the reference's time, written like a timestamp in the log. |
 | `--max-drift PPM` | The fastest that a clock can drift. The default is 500. |
 | `--wander PPM` | How far a clock's drift may be, either way, from one central drift in each stretch. The default is 0. |
@@ -130,6 +130,7 @@ The proofs count drifts in whole parts in 10^18. With `--wander`, a stretch is a
 
 **Which exchanges, and which limits**
 - Each device is judged with its own marks, and with `--max-drift`, `--wander` and `--tolerance` as you gave them. The default tolerance covers timestamps that were rounded down or to the nearest unit, if a device's rows keep one precision.
+- Marks that share a moment become one, from the earliest start to the latest end, and others stay apart. The rules below are about the marks that this leaves.
 - Only a mark splits a device's exchanges. Each is in exactly one stretch, or is counted as left out.
 - An exchange is left out only if it's near a mark, or is the next one beyond those that are, however far off. Near means within 5 s, the median round trip or twice the exchange's length, whichever is longest, plus four times the tolerance.
 
@@ -168,7 +169,8 @@ Those last two assume a clock that runs at half speed or more. They hold for any
 - That `--at` only adds its table, and that the table has each device's offset for the time that you gave, in order.
 - That a clock is fitted if it uses all of its wander around a drift such as 1/3 ppm.
 - That each name is either refused, or printed as it is and matched by its suggested row.
-- That a hidden trip of over 5 s is caught too, if it's the nearest exchange to the step, there's another just beyond it, and the two don't overlap.
+- That a hidden trip of over 5 s is caught too, if it's the nearest exchange to the step, there's another beyond it, and the two don't overlap, however many marks lie between them.
+- That repeating a mark, or adding one inside another, changes no answer.
 - Exactly which exchanges near a mark are kept.
 - That delayed exchanges don't move the estimate among the lines that pass, when the others agree.
 - That every step that shows within a stretch is named, that a lone step's interval is narrow, and the "most likely" interval inside one.

@@ -130,7 +130,7 @@ pub data Settings {
 }
 
 pub fn analyze(name: Str, device: Device, marked: [Mark], settings: Settings) -> Analysis {
-  claim result.device == name and result.marks == marked
+  claim result.device == name and marks.is_merged(result.marks, marked)
   claim result.is_sound()
   claim result.limits.max_drift == settings.max_drift
   claim result.limits.wander == settings.wander and result.limits.leeway == min(settings.wander, 1)
@@ -141,14 +141,14 @@ pub fn analyze(name: Str, device: Device, marked: [Mark], settings: Settings) ->
   }
 
   claim every stretch in result.stretches {
-    marks.crosses_no_mark(stretch.exchanges, device.exchanges, marked, result.limits)
+    marks.crosses_no_mark(stretch.exchanges, device.exchanges, result.marks, result.limits)
   }
 
   claim marks.accounts_for(
     device.exchanges,
     result.stretches.map(stretch => stretch.exchanges),
     result.left_out,
-    marked,
+    result.marks,
     result.limits,
   )
 
@@ -161,5 +161,5 @@ pub fn analyze(name: Str, device: Device, marked: [Mark], settings: Settings) ->
   parts = marks.split(device.exchanges, marked, limits)
   stretches =
     parts.stretches.map(exchanges => Stretch { exchanges, outcome: judge(exchanges, limits) })
-  Analysis { device: name, limits, marks: marked, stretches, left_out: parts.left_out }
+  Analysis { device: name, limits, marks: parts.marks, stretches, left_out: parts.left_out }
 }

@@ -10,7 +10,61 @@ import ./setback { Border }
 // The clock stepped at some time in this interval, by the reference's clock.
 pub data Mark { from: Int, to: Int } where from <= to
 
+spec fn Mark.holds(self, inner: Mark) -> Bool { @from <= inner.from and inner.to <= @to }
+
+// They're in order, and no two share a moment.
+spec fn are_separate(marks: [Mark]) -> Bool {
+  every j in 0..marks.size {
+    every i in 0..j { marks[i].to < marks[j].from }
+  }
+}
+
+// The marks reach from one end of it to the other, and each shares a moment with the next.
+spec fn Mark.is_made_of(self, marks: [Mark]) -> Bool {
+  (any mark in marks { mark.from == @from }) and every time in @from..@to {
+    any mark in marks { mark.from <= time < mark.to }
+  }
+}
+
+// Marks that share a moment have become one, and nothing else has changed but their order.
+pub spec fn is_merged(merged: [Mark], marked: [Mark]) -> Bool {
+  are_separate(merged)
+    and (every whole in merged { whole.is_made_of(marked) })
+    and every mark in marked {
+      any whole in merged { whole.holds(mark) }
+    }
+}
+
+fn merge(marked: [Mark]) -> List<Mark> {
+  claim is_merged(result, marked)
+
+  in_order = marked.sorted_by(mark => mark.from)
+  var merged = List<Mark>()
+  for at, mark in in_order {
+    invariant are_separate(merged)
+    invariant every whole in merged { whole.is_made_of(marked) }
+    invariant every whole in merged {
+      every later in at..in_order.size { whole.from <= in_order[later].from }
+    }
+
+    invariant every done in 0..at {
+      any whole in merged { whole.holds(in_order[done]) }
+    }
+
+    if merged.last() is some(latest) and mark.from <= latest.to {
+      merged[merged.size - 1].to = max(latest.to, mark.to)
+    } else {
+      merged.push(mark)
+    }
+
+    prove merged[merged.size - 1].holds(mark)
+  }
+
+  merged
+}
+
 pub data Split {
+  marks: List<Mark>,  // one for each step
   stretches: List<List<Exchange>>,
   left_out: Int,  // how many exchanges may have been under way during a step
 }
@@ -185,27 +239,27 @@ pub spec fn accounts_for(
 }
 
 // Marks may overlap, and be in any order. The exchanges keep theirs.
-pub fn split(exchanges: [Exchange], marks: [Mark], limits: Limits) -> Split {
+pub fn split(exchanges: [Exchange], marked: [Mark], limits: Limits) -> Split {
   require not exchanges.is_empty()
-  claim every stretch in result.stretches { crosses_no_mark(stretch, exchanges, marks, limits) }
+  claim is_merged(result.marks, marked)
+  claim every stretch in result.stretches {
+    crosses_no_mark(stretch, exchanges, result.marks, limits)
+  }
 
-  claim accounts_for(exchanges, result.stretches, result.left_out, marks, limits)
-  claim have_own_gaps(result.stretches, marks)
+  claim accounts_for(exchanges, result.stretches, result.left_out, result.marks, limits)
+  claim have_own_gaps(result.stretches, result.marks)
 
-  in_order = marks.sorted_by(mark => mark.from)
-  usual_round_trip = median_round_trip(exchanges)
+  marks = merge(marked)
   timeline = Timeline {
     log: exchanges,
-    marks: in_order,
-    ends: latest_ends(in_order),
-    usual_round_trip,
+    marks,
+    usual_round_trip: median_round_trip(exchanges),
     limits,
   }
 
   stretches = timeline.stretches()
-  proof timeline.order_of_marks_is_ignored(stretches, marks)
   proof parts_have_own_gaps(stretches, exchanges, marks, limits)
-  Split { left_out: exchanges.size - stretches.sum(stretch => stretch.size), stretches }
+  Split { marks, left_out: exchanges.size - stretches.sum(stretch => stretch.size), stretches }
 }
 
 // Every mark was over before both times, or began after both.

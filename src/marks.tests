@@ -5,6 +5,11 @@ fn moment(time: Int) -> Mark { Mark { from: time, to: time } }
 
 fn sizes(parts: Split) -> List<Int> { parts.stretches.map(stretch => stretch.size) }
 
+test "marks become one if they share a moment, and not if they're a nanosecond apart" {
+  marked = [Mark { from: 5, to: 9 }, moment(10), Mark { from: 1, to: 5 }, moment(2), moment(10)]
+  expect merge(marked) == [Mark { from: 1, to: 9 }, moment(10)]
+}
+
 test "a mark splits the exchanges, unless it's outside them" {
   exchanges = TrueClock {}.each_minute(0, 5)
   expect sizes(split(exchanges, [], limits)) == [5]
@@ -157,5 +162,6 @@ test "matches checking every exchange against every mark" (spans: List<(u8, u8)>
     previous = time
   }
 
-  expect split(exchanges, marks, limits) == Split { stretches: expected, left_out }
+  parts = split(exchanges, marks, limits)
+  expect parts.stretches == expected and parts.left_out == left_out
 }

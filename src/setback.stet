@@ -47,7 +47,8 @@ pub fn latest_receipt(exchange: Exchange, later: Exchange, limits: Limits) -> i1
   flight.latest(exchange.device_receive, later, limits)
 }
 
-// One end of a stretch, where it meets a mark. Only exchanges up to the next mark are beyond it.
+// One end of a stretch, where it meets a mark. The witness has to come before any further mark, but
+// the neighbor needn't.
 pub data Border {
   time: Int,            // the mark's end that's nearer to the stretch
   nearest: Int,         // when the reference received the stretch's exchange that's nearest to it

@@ -30,38 +30,9 @@ fn time_in_flight(exchange: Exchange, usual_round_trip: i128, limits: Limits) ->
   (min(sent, exchange.reference_receive - reach), max(received, exchange.reference_send + reach))
 }
 
-// For each mark, the latest end of it and those before it.
-fn latest_ends(marks: [Mark]) -> List<Int> {
-  claim are_latest_ends(result, marks)
-
-  var ends = List<Int>(), latest = Int.min_value()
-  for mark in marks {
-    latest = max(latest, mark.to)
-    ends.push(latest)
-  }
-
-  ends
-}
-
-spec fn are_latest_ends(ends: [Int], marks: [Mark]) -> Bool {
-  ends.size == marks.size and every at in 0..marks.size {
-    (every earlier in 0..at + 1 { marks[earlier].to <= ends[at] })
-      and any earlier in 0..at + 1 { marks[earlier].to == ends[at] }
-  }
-}
-
 // A device's exchanges and its marks, which are arranged so that an exchange is quick to place.
-type Timeline {
-  log: [Exchange],
-  marks: List<Mark>,
-  ends: List<Int>,
-  usual_round_trip: i128,
-  limits: Limits,
-}
-  claim every j in 0..@marks.size {
-    every i in 0..j { @marks[i].from <= @marks[j].from }
-  }
-  claim are_latest_ends(@ends, @marks)
+type Timeline { log: [Exchange], marks: [Mark], usual_round_trip: i128, limits: Limits }
+  claim are_separate(@marks)
   claim is_usual(@usual_round_trip, @log)
 
 // How many marks came before the exchange, or none if its own timestamps may overlap one.
@@ -74,7 +45,7 @@ fn Timeline.marks_passed(self, exchange: Exchange) -> Size? {
 
   (sent, received) = time_in_flight(exchange, @usual_round_trip, @limits)
   begun = @marks.partition_point(mark => mark.from <= received)
-  if begun > 0 and @ends[begun - 1] >= sent { none } else { begun }
+  if begun > 0 and @marks[begun - 1].to >= sent { none } else { begun }
 }
 
 // Exchanges by the number of marks that came before them.
@@ -120,9 +91,26 @@ fn Timeline.can_witness(self, exchange: Exchange, passed: Int) -> Bool {
   require 0 <= passed <= @marks.size
   claim if result { is_settled(exchange, @marks, @limits) }
 
-  (passed == 0 or setback.are_far_apart(@ends[passed - 1], exchange.reference_receive, @limits))
+  (passed == 0 or setback.are_far_apart(@marks[passed - 1].to, exchange.reference_receive, @limits))
     and (passed == @marks.size
       or setback.are_far_apart(exchange.reference_send, @marks[passed].from, @limits))
+}
+
+// The nearest exchange before a group, however many marks lie between them.
+fn last_before(groups: Groups, passed: Int) -> Exchange? {
+  for count in reverse 0..passed {
+    if groups.get(count) is some(group) { return group.last() }
+  }
+
+  none
+}
+
+fn first_after(groups: Groups, passed: Int, mark_count: Size) -> Exchange? {
+  for count in passed + 1..=mark_count {
+    if groups.get(count) is some(group) { return group.first() }
+  }
+
+  none
 }
 
 // Where a group meets the marks before it, if there are any.
@@ -140,7 +128,7 @@ fn Timeline.start_of(self, groups: Groups, passed: Int) -> Border? {
   }
 
   if passed == 0 { return none }
-  neighbor = groups.get(passed - 1)?.last()
+  neighbor = last_before(groups, passed)
   witness = groups.get(passed - 1)?.last_where(one => @can_witness(one, passed - 1))
   prove if witness is some(earlier) {
     @log.has(earlier) and is_settled(earlier, @marks, @limits) and every one in groups[passed] {
@@ -159,13 +147,12 @@ fn Timeline.start_of(self, groups: Groups, passed: Int) -> Border? {
   }
 
   prove every other in @log {
-    if @ends[passed - 1] < other.reference_receive < nearest {
+    if @marks[passed - 1].to < other.reference_receive < nearest {
       is_near_mark(other, @marks, @usual_round_trip, @limits)
     }
   }
 
-  prove any mark in @marks { mark.to == @ends[passed - 1] }
-  Border { time: @ends[passed - 1], nearest, neighbor, witness }
+  Border { time: @marks[passed - 1].to, nearest, neighbor, witness }
 }
 
 // Where it meets the marks after it.
@@ -184,7 +171,7 @@ fn Timeline.end_of(self, groups: Groups, passed: Int) -> Border? {
 
   if passed == @marks.size { return none }
   group = groups[passed]
-  neighbor = groups.get(passed + 1)?.first()
+  neighbor = first_after(groups, passed, @marks.size)
   witness = groups.get(passed + 1)?.first_where(one => @can_witness(one, passed + 1))
   prove if witness is some(later) {
     @log.has(later) and is_settled(later, @marks, @limits) and every one in group {
@@ -250,25 +237,4 @@ fn Timeline.stretches(self) -> List<List<Exchange>> {
   }
 
   stretches
-}
-
-// What's shown for the timeline's marks holds for them in the user's order too.
-proof fn Timeline.order_of_marks_is_ignored(self, stretches: [List<Exchange>], marks: [Mark]) {
-  require every mark in marks { @marks.has(mark) }
-  require every mark in @marks { marks.has(mark) }
-  claim every stretch in stretches {
-    if crosses_no_mark(stretch, @log, @marks, @limits) {
-      crosses_no_mark(stretch, @log, marks, @limits)
-    }
-  }
-
-  claim if are_parts_of(stretches, @log, @marks, @limits) {
-    are_parts_of(stretches, @log, marks, @limits)
-  }
-
-  claim every one in @log {
-    if may_be_left_out(one, @log, @marks, @usual_round_trip, @limits) {
-      may_be_left_out(one, @log, marks, @usual_round_trip, @limits)
-    }
-  }
 }
