@@ -816,6 +816,45 @@ test "two marks that are close together give no false step" with scenarios {
   })
 }
 
+test "a distant mark doesn't hide a step back" with scenarios {
+  // Each clock goes back an hour, a in its last exchange and b in its first.
+  log = """
+    a,99.990,100.000,100.000,100.010
+    a,199.990,200.000,200.000,200.010
+    a,1000.990,1000.000,1000.000,1001.010
+    a,2000.990,2000.000,2000.000,2001.010
+    a,3000.990,3000.000,3000.000,-598.990
+    b,3699.990,100.000,100.000,100.010
+    b,199.990,200.000,200.000,200.010
+    b,299.990,300.000,300.000,300.010
+
+    """
+  stdout = """
+    device  from    to  exchanges  offset_ms     ±ms  drift_ppm     ±ppm  best_rtt_ms
+    a        100   200          2      0.000  12.000      0.000  240.000       20.000
+    a       1000  3000          3    refused       -          -        -            -
+    b        100   300          3    refused       -          -        -            -
+
+    a: unmarked step between 2999.476261 and 3005.002, during the exchange at 3000 (line 6)
+      To mark it, add this row to the --steps file: a,2999.476261,3005.002
+      Network delay can't explain this. If the clock didn't jump, its drift is over 500 ppm
+      (--max-drift), or it strayed over 2 ms from a steady drift (--tolerance).
+
+    b: unmarked step between 94.998 and 100.073964, during the exchange at 100 (line 7)
+      To mark it, add this row to the --steps file: b,94.998,100.073964
+      Network delay can't explain this. If the clock didn't jump, its drift is over 500 ppm
+      (--max-drift), or it strayed over 2 ms from a steady drift (--tolerance).
+
+    device    at  offset_ms  ±ms
+    a       3001    unknown    -
+    b       3001    unknown    -
+
+    """
+  with_tool(() => {
+    expect run_rows_at("3001", log, "a,500,\nb,3500,") == CommandResult { exit_code: 1, stdout }
+  })
+}
+
 test "devices are in byte order, from their first t2 to their last t3" with scenarios {
   log = """
     b,1,1,2,2.0000019
