@@ -173,15 +173,15 @@ spec fn are_parts_of(
   }
 }
 
-// At least half of the round trips are this long.
+// It's at most 5 s, or else at least half of the round trips are this long. A negative one isn't.
 spec fn is_usual(round_trip: Int, log: [Exchange]) -> Bool {
-  2 * log.count(one => one.round_trip().abs() >= round_trip) >= log.size
+  2 * log.count(one => max(one.round_trip(), 5 * second) >= round_trip) >= log.size
 }
 
+// Only time that the clock counted forward widens it, so no step back makes a distant mark near.
 spec fn widest_reach(one: Exchange, usual_round_trip: Int, limits: Limits) -> Int {
-  duration =
-    (one.device_receive - one.device_send).abs() + one.reference_send - one.reference_receive
-  max(max(5 * second, usual_round_trip), 2 * duration) + 4 * limits.tolerance
+  counted = one.device_receive - one.device_send
+  max(max(5 * second, usual_round_trip), 2 * counted) + 4 * limits.tolerance
 }
 
 spec fn is_near_mark(one: Exchange, marks: [Mark], usual_round_trip: Int, limits: Limits) -> Bool {

@@ -43,6 +43,20 @@ test "the reach is an exchange's own round trip, even a negative one, or else th
   expect split(slow, mark, limits).left_out == 1
 }
 
+test "no steps back, however many or large, leave an exchange out for a distant mark" (
+  setbacks: List<(u8, u32)>,
+) {
+  var exchanges = TrueClock {}.each_minute(0, 5)
+  for (at, size) in setbacks {
+    edit one = exchanges[at % 5]
+    one.device_receive = one.device_send - Int(size) * second
+  }
+
+  distance = each(5 * second + millisecond, 1000 * minute)
+  marks = [moment(start - distance), moment(start + 4 * minute + distance)]
+  expect split(exchanges, marks, limits).stretches == [exchanges]
+}
+
 test "an exchange that rounding or drift could put on either side of a mark is left out" {
   instant = [TrueClock {}.exchange(start, 0, 0)]
   rounded = Limits { ..limits, tolerance: millisecond }
