@@ -20,6 +20,7 @@ An *allowed* clock never jumps, and its drift stays within `--wander` of one cen
 12. If that time is a fitted row's `to`, the offset and its uncertainty are that row's.
 13. `--at` only adds the second table to the report.
 14. Repeating a mark, or adding one inside another, never changes an answer.
+15. An exchange is never left out for a distant mark just because its clock went back a long way.
 
 Rules 2, 4, 5 and 11 hold within README.md's limits on a step back and on steps that are close together.
 
@@ -40,7 +41,7 @@ Rules 2, 4, 5 and 11 hold within README.md's limits on a step back and on steps 
 - A slow exchange in the middle of a run widens its interval only if the step doesn't show without it.
 - Suspect intervals with no exchange between them are reported as one.
 - A device's marks that share a moment count as one, from the earliest start to the latest end. Others are separate steps, however close.
-- An exchange may overlap a mark if the mark is within one round trip of its t2 to t3. That's its own round trip or the device's median, whichever is longer, widened for the tolerance and the drift limit. A mark's own times are taken as exact.
+- An exchange may overlap a mark if the mark is within one round trip of its t2 to t3. That's its own round trip or the device's median, whichever is longer, widened for the tolerance and the drift limit. A negative round trip counts as its size or 5 s, whichever is less, in the median too. A mark's own times are taken as exact.
 - An exchange is also left out if the clock may have gone back during it. That's asked of those within 5 s of a mark, and of the nearest on each side. It's kept if an exchange across the mark shows that the clock there couldn't have given its timestamp. For those within 5 s, that's the nearest one that's over 5 s from every mark, and they're all left out if there's none before the next mark. All are also checked against the nearest across the mark, if there is one, however many marks lie between the two. An exchange that may itself overlap a mark is never the one that they're checked against.
 - A mark for a device that isn't in the log gets a warning on standard error, and doesn't change the exit code.
 - `--at` takes each offset from the stretch that no mark separates from that time. It's `unknown` if that stretch is refused or has no exchanges left, or if the time is in a mark, which includes both of its ends. A device that marks left nothing to fit still gets its row.

@@ -114,6 +114,7 @@ A step *back* during an exchange takes as much off its round trip, so it can hid
 - **The wander that a refusal asks for is only a floor.** Delay can hide some of a bend, so give the wander that your clocks can really have, or the ± may miss. The clock above is 80 ms ahead, but `--wander 1.799` gives 79.799 ± 0.200.
 - **The more wander you allow, the larger a step can hide between two exchanges.** Each ppm can hide up to 2 ms more in a gap of 1000 s.
 - **A step back is taken to hide at most 5 s of a trip,** where no exchange on its other side shows more. A longer one may be fitted, and the true offset can then be outside the ±. There's no option for it, so if your trips can be longer, widen the mark.
+- **A marked step back during a trip of over 5 s may be refused until you widen the mark.** In deciding what may overlap a mark, a negative round trip counts as its size or 5 s, whichever is less. Widen the mark to reach the exchange that the refusal names.
 - **Two steps close together aren't allowed for.** A named interval can then miss its step by up to 5 s, or be as wide as a jump forward that came during an exchange. With both steps inside one mark, a fit can cross the mark.
 - **One device's rows are taken to keep one precision.** If some are in whole seconds and others in milliseconds, the rounding can be called a step, so you must give `--tolerance`.
 - **The reference is the truth.** Its own step shows as one in every device, and has to be marked for each. A reply before its receipt (t3 before t2) refuses the file.
@@ -132,9 +133,9 @@ The proofs count drifts in whole parts in 10^18. With `--wander`, a stretch is a
 - Each device is judged with its own marks, and with `--max-drift`, `--wander` and `--tolerance` as you gave them. The default tolerance covers timestamps that were rounded down or to the nearest unit, if a device's rows keep one precision.
 - Marks that share a moment become one, from the earliest start to the latest end, and others stay apart. The rules below are about the marks that this leaves.
 - Only a mark splits a device's exchanges. Each is in exactly one stretch, or is counted as left out.
-- An exchange is left out only if it's near a mark, or is the next one beyond those that are, however far off. Near means within 5 s, the median round trip or twice the exchange's length, whichever is longest, plus four times the tolerance.
+- An exchange is left out only if it's near a mark, or is the next one beyond those that are, however far off. Near means within 5 s, the median round trip or twice the time from t1 to t4, whichever is longest, plus four times the tolerance. A step back never makes a distant mark near, however large it is.
 
-That length is t1 to t4 plus t2 to t3, so it includes any jump during the exchange, and a large jump makes even a distant mark near. An exchange that's left out gets no step test, so a step that only it shows isn't refused (see REVIEWS.md).
+A jump forward during an exchange looks like a slow trip, so a large one does make a distant mark near.
 
 **A fit**
 - A slow network is never called a step. A stretch is fitted if an allowed clock could have produced it, with any delays, and is refused otherwise.

@@ -855,6 +855,16 @@ test "a distant mark doesn't hide a step back" with scenarios {
   })
 }
 
+test "a marked step back in a trip of over 5 s is refused until the mark is widened"
+    with scenarios {
+  // The last reply took 8 s, and the clock went back a minute at 307.
+  log = "a,199.990,200.000,200.000,200.010\na,299.990,300.000,300.000,248.000\n"
+  with_tool(() => {
+    expect run_rows(log, "a,307,").stdout.contains("during the exchange at 300 (line 3)")
+    expect run_rows(log, "a,305,307").exit_code == 0
+  })
+}
+
 test "devices are in byte order, from their first t2 to their last t3" with scenarios {
   log = """
     b,1,1,2,2.0000019

@@ -30,17 +30,29 @@ test "so is one whose round trip a step made look short" {
   expect split(exchanges, [moment(start + 2 * minute - 8 * millisecond)], limits).left_out == 1
 }
 
-test "the reach is an exchange's own round trip, even a negative one, or else the median" {
+test "the reach is an exchange's own round trip, or else the median" {
   mark = [moment(start + 2 * minute + 15 * second)]
   var quick = TrueClock {}.each_minute(0, 5)
   quick[0].device_receive += 20 * second
   expect split(quick, mark, limits).left_out == 0
-  quick[2].device_receive -= 20 * second
+  quick[2].device_receive += 20 * second
   expect split(quick, mark, limits).left_out == 1
 
   var slow = List.filled_by(5, at => TrueClock {}.exchange(start + at * minute, 0, 20 * second))
   slow[2] = TrueClock {}.exchange(start + 2 * minute, 0, 0)
   expect split(slow, mark, limits).left_out == 1
+}
+
+test "a negative round trip counts as its size or 5 s, whichever is less, in the median too" {
+  (size, reach) = each((3 * second, 3 * second), (20 * second, 5 * second))
+  var exchanges = TrueClock {}.each_minute(0, 9)
+  for at in each<List<Int>>([2], [4, 5, 6, 7, 8]) {
+    exchanges[at].device_receive = exchanges[at].device_send - size
+  }
+
+  edge = start + 2 * minute + reach + limits.tolerance
+  expect split(exchanges, [moment(edge)], limits).left_out == 1
+  expect split(exchanges, [moment(edge + 1)], limits).left_out == 0
 }
 
 test "no steps back, however many or large, leave an exchange out for a distant mark" (

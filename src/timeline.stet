@@ -8,13 +8,21 @@ spec fn has_passed(exchange: Exchange, marks: [Mark], count: Int, limits: Limits
   }
 }
 
+// A negative round trip shows how far the clock went back, and not how long the trips took.
+fn assumed_round_trip(exchange: Exchange) -> i128 {
+  measured = exchange.round_trip()
+  if measured >= 0 { measured } else { min(-measured, setback.longest_hidden_trip) }
+}
+
 fn median_round_trip(exchanges: [Exchange]) -> i128 {
   require not exchanges.is_empty()
   claim is_usual(result, exchanges)
 
-  in_order = exchanges.map(exchange => exchange.round_trip().abs()).sorted()
+  in_order = exchanges.map(exchange => assumed_round_trip(exchange)).sorted()
   middle = (exchanges.size - 1) / 2
   prove in_order[middle..].count(trip => trip >= in_order[middle]) == exchanges.size - middle
+  prove exchanges.count(one => assumed_round_trip(one) >= in_order[middle])
+    >= exchanges.size - middle
   in_order[middle]
 }
 
@@ -24,7 +32,7 @@ fn time_in_flight(exchange: Exchange, usual_round_trip: i128, limits: Limits) ->
   claim result.0 >= exchange.reference_receive - widest_reach(exchange, usual_round_trip, limits)
   claim result.1 <= exchange.reference_send + widest_reach(exchange, usual_round_trip, limits)
 
-  reach = max(exchange.round_trip().abs(), usual_round_trip) + limits.tolerance
+  reach = max(assumed_round_trip(exchange), usual_round_trip) + limits.tolerance
   sent = flight.earliest(exchange.device_send, exchange, limits)
   received = flight.latest(exchange.device_receive, exchange, limits)
   (min(sent, exchange.reference_receive - reach), max(received, exchange.reference_send + reach))
