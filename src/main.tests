@@ -865,6 +865,38 @@ test "a marked step back in a trip of over 5 s is refused until the mark is wide
   })
 }
 
+test "--at doesn't carry a fit toward left-out exchanges that contradict it" with scenarios {
+  // Both clocks restart from 0 at 1000, and a is set right at 1050.
+  log = """
+    a,1.990,1002.000,1002.000,2.010
+    a,3.990,1004.000,1004.000,4.010
+    a,1099.990,1100.000,1100.000,1100.010
+    a,1199.990,1200.000,1200.000,1200.010
+    b,1.990,1002.000,1002.000,2.010
+    b,3.990,1004.000,1004.000,4.010
+    b,99.990,1100.000,1100.000,100.010
+    b,199.990,1200.000,1200.000,200.010
+
+    """
+  stdout = """
+    device  from    to  exchanges     offset_ms     ±ms  drift_ppm     ±ppm  best_rtt_ms
+    a       1100  1200          2         0.000  12.000      0.000  240.000       20.000
+    b       1100  1200          2  -1000000.000  12.000      0.000  240.000       20.000
+
+    a: left out 2 exchanges that may overlap a marked step
+
+    b: left out 2 exchanges that may overlap a marked step
+
+    device    at     offset_ms     ±ms
+    a       1003       unknown       -
+    b       1003  -1000000.000  35.280
+
+    """
+  with_tool(() => {
+    expect run_rows_at("1003", log, "a,1000,\nb,1000,") == CommandResult { exit_code: 1, stdout }
+  })
+}
+
 test "devices are in byte order, from their first t2 to their last t3" with scenarios {
   log = """
     b,1,1,2,2.0000019
