@@ -102,10 +102,15 @@ fn History.report_with(self, mark_rows: [Text], wander_ppb: Int) -> Text {
   render([@analyze(mark_rows, wander_ppb)])
 }
 
+fn row_from(from: Int, to: Int) -> Text { "a,{seconds.format(from)},{seconds.format(to)}" }
+
+fn settings_with(wander_ppb: Int) -> analysis.Settings {
+  analysis.Settings { max_drift: 500 * ppm, wander: wander_ppb * ppb, tolerance: none }
+}
+
 fn History.analyze(self, mark_rows: [Text], wander_ppb: Int) -> Analysis {
   marked = input.read_marks("device,from,to\n{mark_rows.join("\n")}").get("a") else []
-  settings = analysis.Settings { max_drift: 500 * ppm, wander: wander_ppb * ppb, tolerance: none }
-  analysis.analyze("a", input.read_log(@log)["a"], marked, settings)
+  analysis.analyze("a", input.read_log(@log)["a"], marked, settings_with(wander_ppb))
 }
 
 // A printed number, in billionths of its unit.
@@ -153,6 +158,50 @@ fn printed_offset(result: Analysis, time: Int) -> (Text, Text) {
   (offset, bound)
 }
 
+// NOTES.md's rule for when there's an offset. The marks are moments.
+fn History.should_have_offset(self, time: Int, result: Analysis, marked: [Int]) -> Bool {
+  device = input.read_log(@log)["a"]
+  result.stretches.any(stretch => {
+    kept = stretch.exchanges
+    (from, to) = (kept[0].reference_receive, exchange.last_reply(kept))
+    exchanges = device.exchanges.filter(one => {
+      (t2, t3) = (one.reference_receive, one.reference_send)
+      is_toward_time = (time < from and t2 < from) or (time > to and t3 > to)
+      kept.has(one)
+        or (is_toward_time and is_unmarked(t2, to, marked) and is_unmarked(t3, to, marked))
+    })
+
+    put_back = input.Device { ..device, exchanges }
+    is_unmarked(time, to, marked)
+      and analysis.analyze("a", put_back, [], settings_with(@wander_ppb)).is_fitted()
+  })
+}
+
+fn is_unmarked(a: Int, b: Int, marked: [Int]) -> Bool {
+  not marked.any(at => min(a, b) <= at <= max(a, b))
+}
+
+test "whichever steps are marked, there's an offset just where no exchange contradicts its fit" (
+  drift_ppb: DriftPpb,
+  step_count: StepCount,
+  seed: Int,
+  wander_ppb: WanderPpb,
+) {
+  history = make_history(each(Pace.all), drift_ppb, step_count, 1, seed, each(0, wander_ppb))
+
+  // A mark that misses its step by a little leaves out the exchanges that show it.
+  var rng = random.new(seed)
+  marked = history.steps.map(step => step.at + (rng.below(3) - 1) * rng.below(6 * second))
+  result = history.analyze(marked.map(at => row_from(at, at)), history.wander_ppb)
+  for stretch in result.stretches {
+    (from, to) = (stretch.exchanges[0].reference_receive, exchange.last_reply(stretch.exchanges))
+    for time in [from - second, from - 1, from, to, to + 1, to + second] {
+      expect (result.offset_at(time) is not none)
+        == history.should_have_offset(time, result, marked)
+    }
+  }
+}
+
 test "with every step marked, the offset at any time holds the truth, and at `to` is the row's" (
   drift_ppb: DriftPpb,
   step_count: StepCount,
@@ -185,8 +234,6 @@ test "with every step marked, the offset at any time holds the truth, and at `to
     }
   }
 }
-
-fn row_from(from: Int, to: Int) -> Text { "a,{seconds.format(from)},{seconds.format(to)}" }
 
 test "no answer changes if a mark is repeated, has others inside it, or comes in pieces" (
   drift_ppb: DriftPpb,
