@@ -21,6 +21,7 @@ An *allowed* clock never jumps, and its drift stays within `--wander` of one cen
 13. `--at` only adds the second table to the report.
 14. Repeating a mark, or adding one inside another, never changes an answer.
 15. An exchange is never left out for a distant mark just because its clock went back a long way.
+16. `--at` never carries a fit toward left-out exchanges, on its side of a mark, that contradict it.
 
 Rules 2, 4, 5 and 11 hold within README.md's limits on a step back and on steps that are close together.
 
@@ -45,4 +46,5 @@ Rules 2, 4, 5 and 11 hold within README.md's limits on a step back and on steps 
 - An exchange is also left out if the clock may have gone back during it. That's asked of those within 5 s of a mark, and of the nearest on each side. It's kept if an exchange across the mark shows that the clock there couldn't have given its timestamp. For those within 5 s, that's the nearest one that's over 5 s from every mark, and they're all left out if there's none before the next mark. All are also checked against the nearest across the mark, if there is one, however many marks lie between the two. An exchange that may itself overlap a mark is never the one that they're checked against.
 - A mark for a device that isn't in the log gets a warning on standard error, and doesn't change the exit code.
 - `--at` takes each offset from the stretch that no mark separates from that time. It's `unknown` if that stretch is refused or has no exchanges left, or if the time is in a mark, which includes both of its ends. A device that marks left nothing to fit still gets its row.
+- For a time before a fit's `from`, `--at` looks at the left-out exchanges with a t2 before `from`, and for one after its `to`, at those with a t3 after `to`. It counts only those whose t2 and t3 are in no mark, and have no mark between them and the fit. If the stretch would be refused with them put back, the offset is `unknown`. Otherwise they have no effect on it.
 - The time in `--at` is taken as exact, and doesn't change the default tolerance. It has a timestamp's range, and loses its digits past the nanosecond too. Spaces around it make it a bad option.

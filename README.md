@@ -80,7 +80,7 @@ pump    3500  +2125.000  10.002
 
 Each offset comes from the fit that no mark separates from that time, just as the one at `to` does, so it follows a wandering clock's bends. The time may be between exchanges, before the first or after the last. The ± grows as it gets further outside them, and assumes that the clock didn't step on the way.
 
-A row has `unknown` and `-`, and the exit code is 1, if that stretch is refused, if it has no exchanges, or if the time is in a mark. Here that's so for the fan with `--at 2500`, the moment of its step.
+A row has `unknown` and `-`, and the exit code is 1, if that stretch is refused, if it has no exchanges, or if the time is in a mark. Here that's so for the fan with `--at 2500`, the moment of its step. It's also so for a time before a fit's `from` or after its `to`, if exchanges that were left out on that side, short of any mark, contradict the fit.
 
 ## Input
 The log is a CSV file, or `-` for standard input, with the header `device,t1,t2,t3,t4`: the device sends, the reference receives, the reference replies and the device receives. Times are decimal seconds from any epoch, such as `1700000000.250000`. Rows may be in any order.
@@ -115,6 +115,7 @@ A step *back* during an exchange takes as much off its round trip, so it can hid
 - **The more wander you allow, the larger a step can hide between two exchanges.** Each ppm can hide up to 2 ms more in a gap of 1000 s.
 - **A step back is taken to hide at most 5 s of a trip,** where no exchange on its other side shows more. A longer one may be fitted, and the true offset can then be outside the ±. There's no option for it, so if your trips can be longer, widen the mark.
 - **A marked step back during a trip of over 5 s may be refused until you widen the mark.** In deciding what may overlap a mark, a negative round trip counts as its size or 5 s, whichever is less. Widen the mark to reach the exchange that the refusal names.
+- **A step that only left-out exchanges show isn't named.** The first table still has the fit of the others. If `--at` is `unknown` because of them, no remark says why.
 - **Two steps close together aren't allowed for.** A named interval can then miss its step by up to 5 s, or be as wide as a jump forward that came during an exchange. With both steps inside one mark, a fit can cross the mark.
 - **One device's rows are taken to keep one precision.** If some are in whole seconds and others in milliseconds, the rounding can be called a step, so you must give `--tolerance`.
 - **The reference is the truth.** Its own step shows as one in every device, and has to be marked for each. A reply before its receipt (t3 before t2) refuses the file.

@@ -21,7 +21,7 @@ pub data Analysis {
   limits: Limits,
   marks: List<Mark>,
   stretches: List<Stretch>,
-  left_out: Int,
+  left_out: List<Exchange>,
 }
 
 pub fn Analysis.is_fitted(self) -> Bool {
@@ -41,8 +41,22 @@ fn Analysis.find_stretch(self, time: Int) -> Size? {
   @stretches.find_where(one => gap.has(one.exchanges[0].reference_receive))
 }
 
+// The left-out exchanges that are past the same end of a stretch as `time`, with no mark between.
+fn Analysis.left_out_toward(self, time: Int, stretch: [Exchange]) -> List<Exchange> {
+  require not stretch.is_empty()
+
+  gap = marks.gap_around(time, @marks) else return []
+  (from, to) = (stretch[0].reference_receive, exchange.last_reply(stretch))
+  @left_out.filter(one => {
+    gap.has(one.reference_receive)
+      and gap.has(one.reference_send)
+      and (max(time, one.reference_receive) < from or min(time, one.reference_send) > to)
+  })
+}
+
 // How many microseconds the device was ahead at `time`, by the fit that no mark separates from it.
-// It's none if there's no such fit. One from across a mark would be wrong by the whole step.
+// It's none if there's no such fit. One from across a mark would be wrong by the whole step. It's
+// also none if the exchanges that were left out on the way to that time contradict the fit.
 pub fn Analysis.offset_at(self, time: Int) -> Estimate? {
   claim if @is_sound() and result is some(offset) {
     any stretch in @stretches {
@@ -71,6 +85,11 @@ pub fn Analysis.offset_at(self, time: Int) -> Estimate? {
 
   stretch = @stretches[try @find_stretch(time)]
   :fitted(line) = stretch.outcome else return none
+  beyond = @left_out_toward(time, stretch.exchanges)
+  if not beyond.is_empty() and not envelope.is_explained(stretch.exchanges + beyond, @limits) {
+    return none
+  }
+
   line.clocks.offset_at(time, stretch.exchanges)
 }
 

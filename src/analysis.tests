@@ -41,3 +41,37 @@ test "it's unknown throughout a refused stretch, and known in the next" {
   expect result.offset_at(start + each(-1, 0, 7) * minute) is none
   expect result.offset_at(start + 8 * minute)?.value == 5_000_000
 }
+
+// The clock is right for three minutes. There's a mark a minute before those, and a minute after.
+fn analyze_with(odd: Exchange) -> Analysis {
+  exchanges = (TrueClock {}.each_minute(0, 4) + [odd]).sorted_by(one => one.reference_receive)
+  marked = [minutes(-1, -1), minutes(4, 4)]
+  result =
+    analyze("a", Device { exchanges }, marked, Settings { max_drift: 500 * ppm, tolerance: 0 })
+  expect result.left_out == [odd] and result.is_fitted()
+  result
+}
+
+fn an_hour_ahead(time: Int, hold: Int = 0) -> Exchange {
+  TrueClock { offset: 60 * minute }.exchange(time, 0, 0, hold)
+}
+
+// Whether there's an offset just before the fit, at each of its ends, and just after it.
+fn Analysis.known_at_ends(self) -> List<Bool> {
+  [-1, 0, 3 * minute, 3 * minute + 1].map(time => @offset_at(start + time) is not none)
+}
+
+test "a left-out exchange that contradicts a fit counts past each end that it's past itself" {
+  early = an_hour_ahead(start - minute + 1)
+  expect analyze_with(early).known_at_ends() == [false, true, true, true]
+  late = an_hour_ahead(start, hold: 4 * minute - 1)
+  expect analyze_with(late).known_at_ends() == [true, true, true, false]
+  both = an_hour_ahead(start - 1, hold: 4 * minute)
+  expect analyze_with(both).known_at_ends() == [false, true, true, false]
+}
+
+test "it doesn't count if its t2 or its t3 is in a mark, or beyond one" {
+  further = each(0, 1)
+  time = each(start - minute - further, start + 4 * minute - second + further)
+  expect analyze_with(an_hour_ahead(time, hold: second)).known_at_ends() == [true, true, true, true]
+}

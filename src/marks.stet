@@ -66,7 +66,7 @@ fn merge(marked: [Mark]) -> List<Mark> {
 pub data Split {
   marks: List<Mark>,  // one for each step
   stretches: List<List<Exchange>>,
-  left_out: Int,  // how many exchanges may have been under way during a step
+  left_out: List<Exchange>,  // those that may have been under way during a step
 }
 
 // The reference replied before the mark, however its timestamp was rounded. The reply also arrived
@@ -222,17 +222,24 @@ spec fn leaves_out_little(
   }
 }
 
+spec fn are_the_rest(left_out: [Exchange], stretches: [List<Exchange>], log: [Exchange]) -> Bool {
+  (every one in left_out { log.has(one) }) and every one in log {
+    left_out.has(one) == not any stretch in stretches { stretch.has(one) }
+  }
+}
+
 // Only a mark splits the log or leaves an exchange out, and all those that it leaves out are
-// counted.
+// listed.
 pub spec fn accounts_for(
   log: [Exchange],
   stretches: [List<Exchange>],
-  left_out: Int,
+  left_out: [Exchange],
   marks: [Mark],
   limits: Limits,
 ) -> Bool {
   are_parts_of(stretches, log, marks, limits)
-    and stretches.sum(stretch => stretch.size) + left_out == log.size
+    and stretches.sum(stretch => stretch.size) + left_out.size == log.size
+    and are_the_rest(left_out, stretches, log)
     and any usual: i128 {
       is_usual(usual, log) and leaves_out_little(stretches, log, marks, usual, limits)
     }
@@ -257,9 +264,9 @@ pub fn split(exchanges: [Exchange], marked: [Mark], limits: Limits) -> Split {
     limits,
   }
 
-  stretches = timeline.stretches()
+  (stretches, left_out) = timeline.split()
   proof parts_have_own_gaps(stretches, exchanges, marks, limits)
-  Split { marks, left_out: exchanges.size - stretches.sum(stretch => stretch.size), stretches }
+  Split { marks, stretches, left_out }
 }
 
 // Every mark was over before both times, or began after both.

@@ -21,26 +21,26 @@ test "a mark splits the exchanges, unless it's outside them" {
 test "an exchange that may have been in flight is left out" {
   exchanges = TrueClock {}.each_minute(0, 5)
   parts = split(exchanges, [moment(start + 2 * minute + each(-20, 0, 20) * millisecond)], limits)
-  expect sizes(parts) == [2, 2] and parts.left_out == 1
+  expect sizes(parts) == [2, 2] and parts.left_out.size == 1
 }
 
 test "so is one whose round trip a step made look short" {
   var exchanges = TrueClock {}.each_minute(0, 5)
   exchanges[2].device_receive -= 19 * millisecond
-  expect split(exchanges, [moment(start + 2 * minute - 8 * millisecond)], limits).left_out == 1
+  expect split(exchanges, [moment(start + 2 * minute - 8 * millisecond)], limits).left_out.size == 1
 }
 
 test "the reach is an exchange's own round trip, or else the median" {
   mark = [moment(start + 2 * minute + 15 * second)]
   var quick = TrueClock {}.each_minute(0, 5)
   quick[0].device_receive += 20 * second
-  expect split(quick, mark, limits).left_out == 0
+  expect split(quick, mark, limits).left_out.size == 0
   quick[2].device_receive += 20 * second
-  expect split(quick, mark, limits).left_out == 1
+  expect split(quick, mark, limits).left_out.size == 1
 
   var slow = List.filled_by(5, at => TrueClock {}.exchange(start + at * minute, 0, 20 * second))
   slow[2] = TrueClock {}.exchange(start + 2 * minute, 0, 0)
-  expect split(slow, mark, limits).left_out == 1
+  expect split(slow, mark, limits).left_out.size == 1
 }
 
 test "a negative round trip counts as its size or 5 s, whichever is less, in the median too" {
@@ -51,8 +51,8 @@ test "a negative round trip counts as its size or 5 s, whichever is less, in the
   }
 
   edge = start + 2 * minute + reach + limits.tolerance
-  expect split(exchanges, [moment(edge)], limits).left_out == 1
-  expect split(exchanges, [moment(edge + 1)], limits).left_out == 0
+  expect split(exchanges, [moment(edge)], limits).left_out.size == 1
+  expect split(exchanges, [moment(edge + 1)], limits).left_out.size == 0
 }
 
 test "no steps back, however many or large, leave an exchange out for a distant mark" (
@@ -73,12 +73,12 @@ test "an exchange that rounding or drift could put on either side of a mark is l
   instant = [TrueClock {}.exchange(start, 0, 0)]
   rounded = Limits { ..limits, tolerance: millisecond }
   side = each(-1, 1)
-  expect split(instant, [moment(start + side * millisecond)], rounded).left_out == 1
-  expect split(instant, [moment(start + side * minute)], rounded).left_out == 0
+  expect split(instant, [moment(start + side * millisecond)], rounded).left_out.size == 1
+  expect split(instant, [moment(start + side * minute)], rounded).left_out.size == 0
 
   // This clock counts 30 ms less than the 60 s that the request takes.
   slow = [TrueClock { drift_ppb: -500_000 }.exchange(start, minute, 0)]
-  expect split(slow, [moment(start - minute)], limits).left_out == 1
+  expect split(slow, [moment(start - minute)], limits).left_out.size == 1
 }
 
 const step = start + 10 * minute
@@ -103,7 +103,7 @@ test "an exchange whose delay a step back hid is left out, however long it was" 
   setback = each(500 * millisecond, 4 * minute)
   caught = each(caught_request(setback), caught_reply(setback))
   parts = split(around_step([caught], setback), [moment(step)], limits)
-  expect sizes(parts) == [5, 5] and parts.left_out == 1
+  expect sizes(parts) == [5, 5] and parts.left_out.size == 1
 }
 
 test "whatever other marks there are, on either side of it" (others: List<u8>) {
@@ -121,7 +121,7 @@ test "so are several that were under way together, within 5 s" {
   caught = each(caught_request(setback), caught_reply(setback))
   other = Exchange { ..caught, reference_receive: caught.reference_receive - 1 }
   parts = split(around_step([other, caught], setback), [moment(step)], limits)
-  expect sizes(parts) == [5, 5] and parts.left_out == 2
+  expect sizes(parts) == [5, 5] and parts.left_out.size == 2
 }
 
 test "even if an unmarked step came between the witness and the mark" {
@@ -189,5 +189,5 @@ test "matches checking every exchange against every mark" (spans: List<(u8, u8)>
   }
 
   parts = split(exchanges, marks, limits)
-  expect parts.stretches == expected and parts.left_out == left_out
+  expect parts.stretches == expected and parts.left_out.size == left_out
 }

@@ -130,8 +130,8 @@ fn remarks(result: Analysis) -> Text {
     }
   }
 
-  if result.left_out > 0 {
-    count = result.left_out.with_noun("exchange", "exchanges")
+  if not result.left_out.is_empty() {
+    count = result.left_out.size.with_noun("exchange", "exchanges")
     ending = if result.stretches.is_empty() { ", which leaves nothing to fit" } else { "" }
     text.add("{device}: left out {count} that may overlap a marked step{ending}\n")
   }

@@ -222,12 +222,9 @@ test "with every step marked, the offset at any time holds the truth, and at `to
     for distance in [0, 1, up_to(10_000 * second, edit rng)] {
       for time in [near - distance, near + distance] {
         (offset, bound) = printed_offset(result, time)
-        has_fit = row_ends.any(to => {
-          not history.steps.any(step => min(to, time) <= step.at <= max(to, time))
-        })
-
-        expect (offset != "unknown") == has_fit
-        if not has_fit { continue }
+        has_offset = history.should_have_offset(time, result, history.steps.map(step => step.at))
+        expect (offset != "unknown") == has_offset
+        if not has_offset { continue }
         expect (billionths(offset) / 1000 - history.offset_at(time)).abs()
           <= billionths(bound) / 1000
       }

@@ -72,10 +72,11 @@ spec fn Timeline.has_grouped(self, groups: Groups) -> Bool {
     }
 }
 
-fn Timeline.group(self) -> Groups {
-  claim @has_grouped(result)
+// Also returns the exchanges that are in no group, since they may overlap a mark.
+fn Timeline.group(self) -> (Groups, List<Exchange>) {
+  claim @has_grouped(result.0)
 
-  var groups = Groups()
+  var groups = Groups(), overlapping = List<Exchange>()
   for at, exchange in @log {
     invariant every passed, group in groups {
       0 <= passed <= @marks.size
@@ -88,10 +89,14 @@ fn Timeline.group(self) -> Groups {
       if @marks_passed(one) is some(passed) { groups.has(passed) and groups[passed].has(one) }
     }
 
-    if @marks_passed(exchange) is some(passed) { groups.get_or_insert(passed, []).push(exchange) }
+    if @marks_passed(exchange) is some(passed) {
+      groups.get_or_insert(passed, []).push(exchange)
+    } else {
+      overlapping.push(exchange)
+    }
   }
 
-  groups
+  (groups, overlapping)
 }
 
 // Whether an exchange that came after this many marks is far from all of them.
@@ -197,31 +202,36 @@ fn Timeline.end_of(self, groups: Groups, passed: Int) -> Border? {
   Border { time: @marks[passed].from, nearest, neighbor, witness }
 }
 
-// One group, without the exchanges whose delay a step back may have hidden.
-fn Timeline.trim(self, groups: Groups, passed: Int) -> List<Exchange> {
-  proved require @has_grouped(groups) and groups.has(passed)
-  claim is_part_of(result, @log)
-  claim every one in result { has_passed(one, @marks, passed, @limits) }
-  claim every one in groups[passed] {
-    result.has(one) or may_be_left_out(one, @log, @marks, @usual_round_trip, @limits)
-  }
-
-  claim crosses_no_mark(result, @log, @marks, @limits)
-
-  (start, end) = (@start_of(groups, passed), @end_of(groups, passed))
-  groups[passed].filter(exchange => {
-    not (start is some(border) and border.may_catch_request(exchange, @limits))
-      and not (end is some(border) and border.may_catch_reply(exchange, @limits))
-  })
+fn may_be_caught(exchange: Exchange, start: Border?, end: Border?, limits: Limits) -> Bool {
+  (start is some(border) and border.may_catch_request(exchange, limits))
+    or (end is some(border) and border.may_catch_reply(exchange, limits))
 }
 
-fn Timeline.stretches(self) -> List<List<Exchange>> {
-  claim every stretch in result { crosses_no_mark(stretch, @log, @marks, @limits) }
-  claim are_parts_of(result, @log, @marks, @limits)
-  claim leaves_out_little(result, @log, @marks, @usual_round_trip, @limits)
+// Divides one group into its stretch, and the exchanges whose delay a step back may have hidden.
+fn Timeline.trim(self, groups: Groups, passed: Int) -> (List<Exchange>, List<Exchange>) {
+  proved require @has_grouped(groups) and groups.has(passed)
+  claim is_part_of(result.0, @log)
+  claim every one in result.0 { has_passed(one, @marks, passed, @limits) }
+  claim every one in groups[passed] {
+    result.0.has(one) or may_be_left_out(one, @log, @marks, @usual_round_trip, @limits)
+  }
 
-  groups = @group()
-  var stretches = List<List<Exchange>>()
+  claim crosses_no_mark(result.0, @log, @marks, @limits)
+
+  (start, end) = (@start_of(groups, passed), @end_of(groups, passed))
+  (
+    groups[passed].filter(one => not may_be_caught(one, start, end, @limits)),
+    groups[passed].filter(one => may_be_caught(one, start, end, @limits)),
+  )
+}
+
+// Returns the stretches, and the exchanges that are left out of them.
+fn Timeline.split(self) -> (List<List<Exchange>>, List<Exchange>) {
+  claim every stretch in result.0 { crosses_no_mark(stretch, @log, @marks, @limits) }
+  claim accounts_for(@log, result.0, result.1, @marks, @limits)
+
+  (groups, overlapping) = @group()
+  var stretches = List<List<Exchange>>(), left_out = overlapping
   for passed in 0..@marks.size + 1 {
     invariant every stretch in stretches {
       passed > 0 and every one in stretch {
@@ -239,10 +249,11 @@ fn Timeline.stretches(self) -> List<List<Exchange>> {
     }
 
     if not groups.has(passed) { continue }
-    stretch = @trim(groups, passed)
+    (stretch, caught) = @trim(groups, passed)
     prove every earlier in stretches { are_apart(earlier, stretch, @marks, @limits) }
     if not stretch.is_empty() { stretches.push(stretch) }
+    left_out += caught
   }
 
-  stretches
+  (stretches, left_out)
 }
