@@ -260,6 +260,31 @@ test "the limits can be changed" with scenarios {
   })
 }
 
+test "a second steps file is refused, so that neither is ignored" with scenarios {
+  log = """
+    device,t1,t2,t3,t4
+    a,999.990,1000.000,1000.000,1000.010
+    a,2000.290,2000.000,2000.000,2000.310
+
+    """
+  with_tool(() => {
+    write_file("first.csv", "device,from,to\na,1500,\n")
+    write_file("second.csv", "device,from,to\na,5000,\n")
+    result = run_command("- --steps first.csv --steps second.csv --at 1400", input: log)
+    expect result.exit_code == 2 and result.stdout == ""
+    expect result.stderr.starts_with("clockdrift: --steps was given twice")
+  })
+}
+
+test "so is any option that's repeated, even with the same value" with scenarios {
+  option = each("--steps", "--max-drift", "--wander", "--tolerance", "--at")
+  with_tool(() => {
+    result = run_command("{option} 100 steady.csv {option}{each(" 100", "=100", " 200")}")
+    expect result.exit_code == 2 and result.stdout == ""
+    expect result.stderr.starts_with("clockdrift: {option} was given twice")
+  })
+}
+
 test "a short log of a clock that's over the drift limit gets a remark" with scenarios {
   // The clock gains 520 ppm.
   log = """
