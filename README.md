@@ -97,6 +97,8 @@ A device's name is printed as it is, once the spaces around it are dropped. One 
 | `--wander PPM` | How far a clock's drift may be, either way, from one central drift in each stretch. The default is 0. |
 | `--tolerance MS` | How far a timestamp may be from the clock's line, which only `--wander` lets bend. One that you give is also added to the offset's ±, since the clock may be that far off its line. The default allows only for rounding: one unit in the last digit of the device's timestamps, plus one in the reference's, so 2 ms for a log in milliseconds. If the device's are far finer, it also covers the drift in one of the reference's units. Raise it for clocks that tick more coarsely than they're logged. |
 
+Each of these may be given only once. A repeat, even with the same value, gets exit code 2, no report, and a message that names the option.
+
 ## Method
 An *allowed* clock never jumps. Its drift may change at any time, but stays within `--wander` of one central drift, and neither passes `--max-drift`. So its offset is a line that can bend only so far. With no wander the line is straight, and the clock is *steady*. No message arrives before it's sent, so each request puts a floor under that line and each reply a ceiling over it, and delay only moves them apart.
 

@@ -143,7 +143,7 @@ claim before input.read_log(text) {
 }
 
 fn main() -> u8 {
-  options = cli.read<Options>(program) catch e { return cli.report(e) }
+  options = cli.read<Options>(program, reject_repeats: true) catch e { return cli.report(e) }
   results = analyze_files(options) catch e { return report_error(exit_bad_input, e.message) }
   var output = report.render(results), is_complete = results.all(result => result.is_fitted())
   if options.at is some(time) {
