@@ -948,6 +948,36 @@ test "a suggested row marks its device, even if the name needs quotes" with scen
   })
 }
 
+test "ignored columns may share a name, and a quoted cell may have spaces around it"
+    with scenarios {
+  log = """
+    device,t1,t2,t3,t4,note,note,Note
+    "a" ,99.990,100.000,100.000,100.010, "x, y" ,y,z
+     "a",\t"199.990"\t,200.000,200.000,200.010,x,y,z
+    a,1000.990,1000.000,1000.000,1001.010,,,
+    a,2000.990,2000.000,2000.000,2001.010,,,
+
+    """
+  stdout = """
+    device  from    to  exchanges  offset_ms     ±ms  drift_ppm     ±ppm  best_rtt_ms
+    a        100   200          2      0.000  12.000      0.000  240.000       20.000
+    a       1000  2000          2  +1000.000  12.000      0.000   24.000       20.000
+
+    """
+  with_tool(() => {
+    write_file("steps.csv", "device,from,to,why,why\n \"a\" , \"500\" ,,x,y\n")
+    expect run_command("- --steps steps.csv", input: log) == CommandResult { stdout }
+  })
+}
+
+test "a column that's read may not be repeated" with scenarios {
+  log = "device,t1,t2,t3,t4,T4\na,99.990,100.000,100.000,100.010,105.010\n"
+  with_tool(() => {
+    expect run_command("-", input: log)
+      == bad_input("log: two columns have the same name, on line 1")
+  })
+}
+
 fn bad_name(role: Str, line: Int) -> CommandResult {
   bad_input("{role}: line {line}: the device's name has a character that can't be printed")
 }
