@@ -29,7 +29,9 @@ Rules 2, 4, 5 and 11 hold within README.md's limits on a step back and on steps 
 - A row with an empty name or timestamp is a bad row. A log with no exchanges is refused too.
 - A log that's cut off gets its warning even if it's then refused. A CR with no LF after it isn't a line ending. A line break inside a quoted cell is one, so a log that's cut off on a later line of that cell is refused for its unclosed quote.
 - A timestamp must be within ±9223372036 seconds. Digits past the nanosecond are dropped, and exponents aren't read.
-- Column names may be in any order and case, other columns are ignored, and spaces, tabs and line breaks around a cell are dropped. Device names are compared exactly, and reported in byte order.
+- Column names may be in any order and case, and other columns are ignored, even if they share a name. A repeat of a column that's read refuses the file, in any case of letters.
+- Spaces, tabs and line breaks around a cell's text are dropped, and so are spaces and tabs outside its quotes. Any other stray quote refuses the file.
+- Device names are compared exactly, and reported in byte order.
 - The default tolerance goes by the finest timestamp that each clock has in that device's rows, since loggers drop trailing zeros.
 - Exchanges that all have the same t2 and t3 give an offset, and their drift is `unknown`. That counts as fitted.
 - Drifts are worked out to a part in 10^18. With any wander, that's rounded in the clock's favor, so a stretch that needs exactly all of its wander may get a ± that's 0.001 wider.

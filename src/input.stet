@@ -63,32 +63,64 @@ pub proof fn rounding_is_never_a_step(
   prove max_drift * (unit / 2) <= scale * (unit / 2)
 }
 
-fn invalid(row: csv.Reader, problem: Str) -> Invalid {
-  Invalid { message: "line {row.line}: {problem}" }
+// A row has one cell for each of the header's names.
+type Row { line: Int, names: [Text], cells: [Text] }
+
+fn invalid(row: Row, problem: Str) -> Invalid { Invalid { message: "line {row.line}: {problem}" } }
+
+// Returns the header's names. Each of `columns` has to be there once, but others may be repeated.
+fn read_header(edit reader: csv.Reader, columns: [Str]) -> List<Text> {
+  names: List<Text> = if reader.next() {
+    reader.row.map(name => name.trim().lower_ascii())
+  } else {
+    []
+  }
+
+  if columns.any(column => names.count(name => name == column) > 1) {
+    fail csv.ParseError { line: reader.line, kind: :duplicate_column }
+  }
+
+  if not columns.all(column => names.any(name => name == column)) {
+    fail Invalid { message: "the first line must name the columns {columns.join(",")}" }
+  }
+
+  names
 }
 
-fn for_each_row(text: Str, columns: [Str], handle: fn(csv.Reader) fails Invalid) {
-  {
-    var row = csv.named_reader(text, ',')
-    row.rename_columns(name => name.trim().lower_ascii())
-    for column in columns {
-      if not row.names.any(name => name == column) {
-        fail Invalid { message: "the first line must name the columns {columns.join(",")}" }
-      }
-    }
+// This can't use csv.named_reader, which refuses any repeated name.
+fn for_each_row(text: Str, columns: [Str], handle: fn(Row) fails Invalid) {
+  // Trimming copies the text, and makes a whole run a third slower, so most files skip it.
+  is_padded = [" \"", "\t\"", "\" ", "\"\t"].any(pair => text.contains(pair))
+  trimmed: Text = if is_padded {
+    csv.repair(text, ',', csv.Leniency { trim_around_quotes: true })
+  } else {
+    ""
+  }
 
-    while row.next() { handle(row) }
+  var reader = csv.reader(if is_padded { trimmed[..] } else { text }, ',')
+  {
+    names = read_header(edit reader, columns)
+    reader.max_cells = names.size
+    while reader.next() {
+      if reader.row.size < names.size {
+        fail csv.ParseError { line: reader.line, kind: :wrong_cell_count }
+      }
+
+      handle(Row { line: reader.line, names, cells: reader.row })
+    }
   } catch csv.ParseError(e) {
-    fail Invalid { message: "{e}" }
+    kind: csv.ErrorKind = if e.kind is :too_many_cells { :wrong_cell_count } else { e.kind }
+    fail Invalid { message: "{csv.ParseError { ..e, kind }}" }
   }
 }
 
-fn cell(row: csv.Reader, column: Str) -> Text {
-  (row.get(column) else panic("the header was checked")).trim()
+fn cell(row: Row, column: Str) -> Text {
+  at = row.names.find_where(name => name == column) else panic("the header was checked")
+  row.cells[at].trim()
 }
 
 // The report prints a name as it is, so that the row that a refusal suggests matches it.
-fn device_name(row: csv.Reader) -> Text {
+fn device_name(row: Row) -> Text {
   name = cell(row, "device")
   if name.is_empty() { fail invalid(row, "the device has no name") }
   if name.chars.any(c => c.is_unsafe_to_print()) {
@@ -98,7 +130,7 @@ fn device_name(row: csv.Reader) -> Text {
   name
 }
 
-fn timestamp(row: csv.Reader, column: Str) -> Timestamp {
+fn timestamp(row: Row, column: Str) -> Timestamp {
   seconds.parse(cell(row, column))
     else fail invalid(row, "{column} must be seconds, such as 1700000000.25, within ±9223372036")
 }

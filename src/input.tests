@@ -59,6 +59,11 @@ test "ignored columns, quotes and spaces never change what's read" (notes: List<
   expect read_marks(steps) == read_marks("device,from,to\n{quoted},1,\nb,2,3")
 }
 
+test "even if a file has just one space or tab beside a quote" {
+  name = each(` "a"`, `"a" `, "\t\"a\"", "\"a\"\t")
+  expect read_log("{header}{name},1,2,3,4") == read_log("{header}a,1,2,3,4")
+}
+
 test "a repeat of a column that's read is refused, however it's written" {
   message = "two columns have the same name, on line 2"
   expect problem("\n{each("device", "T1", " t2", `"t3"`, ` " T4" `)},{header}") == message
