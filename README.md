@@ -151,7 +151,8 @@ A jump forward during an exchange looks like a slow trip, so a large one does ma
 - A fit is flagged for the remark on `--max-drift` just when its drift is known, and a possible clock reaches that limit at some moment, even outside the stretch. So a clock that breaks only that limit is refused, or flagged, or has an `unknown` drift.
 
 **The offset at a chosen time**
-- A device has one just when it has a fitted stretch that no mark separates from that time, and the time isn't in a mark. It comes from that stretch.
+- A device has one just when it has a fitted stretch that no mark separates from that time, the time isn't in a mark, and left-out exchanges don't contradict the fit. It comes from that stretch.
+- They contradict it if it would be refused with them put back. For a time before `from`, that counts those with a t2 before `from`, and for a time after `to`, those with a t3 after `to`. It doesn't count one whose t2 or t3 is in a mark or beyond it.
 - What's said above of the offset at `to` holds for it too: it's midway, the true offset is within its uncertainty, and that's at least half the fastest round trip and otherwise no wider than it has to be. The clock has to be an allowed one all the way to that time, which no exchange checks before the first or after the last.
 - At a fitted row's `to`, the offset and its uncertainty are that row's.
 

@@ -1,5 +1,5 @@
 // Decides, for each device, what's fitted and what's refused.
-import ./envelope { Limits, MaxDrift, Tolerance, has_allowed_clock }
+import ./envelope { DeviceClock, Limits, MaxDrift, Tolerance, has_allowed_clock }
 import ./exchange { Exchange }
 import ./fit { Estimate, Fit }
 import ./input { Device }
@@ -41,17 +41,45 @@ fn Analysis.find_stretch(self, time: Int) -> Size? {
   @stretches.find_where(one => gap.has(one.exchanges[0].reference_receive))
 }
 
-// The left-out exchanges that are past the same end of a stretch as `time`, with no mark between.
-fn Analysis.left_out_toward(self, time: Int, stretch: [Exchange]) -> List<Exchange> {
-  require not stretch.is_empty()
+// The exchange and the time are past the same end of the stretch, with no mark between them.
+spec fn is_toward(one: Exchange, time: Int, stretch: [Exchange], marked: [Mark]) -> Bool {
+  are_early = stretch.first() is some(first)
+    and time < first.reference_receive
+    and one.reference_receive < first.reference_receive
+  are_late = every kept in stretch {
+    time > kept.reference_send and one.reference_send > kept.reference_send
+  }
 
-  gap = marks.gap_around(time, @marks) else return []
+  (are_early or are_late)
+    and marks.is_unmarked_between(time, one.reference_receive, marked)
+    and marks.is_unmarked_between(time, one.reference_send, marked)
+}
+
+// One allowed clock could have produced both the stretch and what was left out toward that time.
+spec fn Analysis.may_carry(self, stretch: [Exchange], time: Int) -> Bool {
+  any clock: DeviceClock {
+    clock.explains(stretch, @limits) and every one in @left_out {
+      if is_toward(one, time, stretch, @marks) { clock.allows(one, @limits.tolerance) }
+    }
+  }
+}
+
+// Whether a fitted stretch would be refused, with what was left out toward `time` put back.
+fn Analysis.is_contradicted(self, stretch: [Exchange], time: Int) -> Bool {
+  require not stretch.is_empty()
+  claim if has_allowed_clock(stretch, @limits) { result == not @may_carry(stretch, time) }
+  claim if exchange.is_last_reply(time, stretch) { not result }
+
+  gap = marks.gap_around(time, @marks) else return false
   (from, to) = (stretch[0].reference_receive, exchange.last_reply(stretch))
-  @left_out.filter(one => {
+  beyond = @left_out.filter(one => {
     gap.has(one.reference_receive)
       and gap.has(one.reference_send)
       and (max(time, one.reference_receive) < from or min(time, one.reference_send) > to)
   })
+
+  prove every one in @left_out { beyond.has(one) == is_toward(one, time, stretch, @marks) }
+  not beyond.is_empty() and not envelope.is_explained(stretch + beyond, @limits)
 }
 
 // How many microseconds the device was ahead at `time`, by the fit that no mark separates from it.
@@ -61,6 +89,7 @@ pub fn Analysis.offset_at(self, time: Int) -> Estimate? {
   claim if @is_sound() and result is some(offset) {
     any stretch in @stretches {
       marks.is_beside(time, stretch.exchanges, @marks)
+        and @may_carry(stretch.exchanges, time)
         and stretch.outcome is :fitted(line)
         and offset.is_honest_at(time, stretch.exchanges, line.clocks.limits)
         and offset.is_tight_at(time, stretch.exchanges, line.clocks.limits)
@@ -71,8 +100,9 @@ pub fn Analysis.offset_at(self, time: Int) -> Estimate? {
   // A fit that can give the offset always does, and at its last reply it gives its own figures.
   claim every stretch in @stretches {
     if @is_sound() and stretch.outcome is :fitted(line) {
-      (if marks.is_beside(time, stretch.exchanges, @marks) { result is not none })
-        and if time == line.at { result == line.offset }
+      (if marks.is_beside(time, stretch.exchanges, @marks) and @may_carry(stretch.exchanges, time) {
+        result is not none
+      }) and if time == line.at { result == line.offset }
     }
   }
 
@@ -85,11 +115,7 @@ pub fn Analysis.offset_at(self, time: Int) -> Estimate? {
 
   stretch = @stretches[try @find_stretch(time)]
   :fitted(line) = stretch.outcome else return none
-  beyond = @left_out_toward(time, stretch.exchanges)
-  if not beyond.is_empty() and not envelope.is_explained(stretch.exchanges + beyond, @limits) {
-    return none
-  }
-
+  if @is_contradicted(stretch.exchanges, time) { return none }
   line.clocks.offset_at(time, stretch.exchanges)
 }
 

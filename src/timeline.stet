@@ -57,15 +57,14 @@ fn Timeline.marks_passed(self, exchange: Exchange) -> Size? {
 }
 
 // Exchanges by the number of marks that came before them.
-type Groups = Map<Int, List<Exchange>>
+type Groups = List<List<Exchange>>
 
 spec fn Timeline.has_grouped(self, groups: Groups) -> Bool {
-  (every passed, group in groups {
-    0 <= passed <= @marks.size
-      and group.size > 0
-      and is_part_of(group, @log)
-      and every one in group { @log.has(one) and has_passed(one, @marks, passed, @limits) }
-  })
+  groups.size == @marks.size + 1
+    and (every passed, group in groups {
+      is_part_of(group, @log)
+        and every one in group { @log.has(one) and has_passed(one, @marks, passed, @limits) }
+    })
     and every one in @log {
       is_near_mark(one, @marks, @usual_round_trip, @limits)
         or any _, group in groups { group.has(one) }
@@ -75,22 +74,29 @@ spec fn Timeline.has_grouped(self, groups: Groups) -> Bool {
 // Also returns the exchanges that are in no group, since they may overlap a mark.
 fn Timeline.group(self) -> (Groups, List<Exchange>) {
   claim @has_grouped(result.0)
+  claim result.0.sum(group => group.size) + result.1.size == @log.size
+  claim are_the_rest(result.1, result.0, @log)
 
-  var groups = Groups(), overlapping = List<Exchange>()
+  var groups = List.filled(@marks.size + 1, List<Exchange>()), overlapping = List<Exchange>()
   for at, exchange in @log {
+    invariant groups.size == @marks.size + 1
+    invariant groups.sum(group => group.size) + overlapping.size == at
+    invariant every one in overlapping { @log.has(one) and @marks_passed(one) is none }
     invariant every passed, group in groups {
-      0 <= passed <= @marks.size
-        and group.size > 0
-        and every one in group { @marks_passed(one) == passed }
+      every one in group { @marks_passed(one) == passed }
     }
 
     invariant every _, group in groups { is_part_of(group, @log[..at]) }
     invariant every one in @log[..at] {
-      if @marks_passed(one) is some(passed) { groups.has(passed) and groups[passed].has(one) }
+      if @marks_passed(one) is some(passed) {
+        groups[passed].has(one)
+      } else {
+        overlapping.has(one)
+      }
     }
 
     if @marks_passed(exchange) is some(passed) {
-      groups.get_or_insert(passed, []).push(exchange)
+      groups[passed].push(exchange)
     } else {
       overlapping.push(exchange)
     }
@@ -109,26 +115,9 @@ fn Timeline.can_witness(self, exchange: Exchange, passed: Int) -> Bool {
       or setback.are_far_apart(exchange.reference_send, @marks[passed].from, @limits))
 }
 
-// The nearest exchange before a group, however many marks lie between them.
-fn last_before(groups: Groups, passed: Int) -> Exchange? {
-  for count in reverse 0..passed {
-    if groups.get(count) is some(group) { return group.last() }
-  }
-
-  none
-}
-
-fn first_after(groups: Groups, passed: Int, mark_count: Size) -> Exchange? {
-  for count in passed + 1..=mark_count {
-    if groups.get(count) is some(group) { return group.first() }
-  }
-
-  none
-}
-
 // Where a group meets the marks before it, if there are any.
 fn Timeline.start_of(self, groups: Groups, passed: Int) -> Border? {
-  proved require @has_grouped(groups) and groups.has(passed)
+  proved require @has_grouped(groups) and 0 <= passed < groups.size and groups[passed].size > 0
   claim every one in groups[passed] {
     (result is some(border) and border.may_catch_request(one, @limits))
       or request_is_clear(one, @log, @marks, @limits)
@@ -141,15 +130,16 @@ fn Timeline.start_of(self, groups: Groups, passed: Int) -> Border? {
   }
 
   if passed == 0 { return none }
-  neighbor = last_before(groups, passed)
-  witness = groups.get(passed - 1)?.last_where(one => @can_witness(one, passed - 1))
+  neighbor = groups[..passed].last_where(other => not other.is_empty())?.last()
+  witness = groups[passed - 1].last_where(one => @can_witness(one, passed - 1))
   prove if witness is some(earlier) {
     @log.has(earlier) and is_settled(earlier, @marks, @limits) and every one in groups[passed] {
       is_alone_between(@marks[passed - 1], earlier, one, @marks, @limits)
     }
   }
 
-  nearest = groups[passed].map(one => one.reference_receive).min() else panic("no group is empty")
+  nearest =
+    groups[passed].map(one => one.reference_receive).min() else panic("the group isn't empty")
   prove every count, group in groups {
     every other in group {
       (if count < passed { is_before(other, @marks[passed - 1], @limits) })
@@ -170,7 +160,7 @@ fn Timeline.start_of(self, groups: Groups, passed: Int) -> Border? {
 
 // Where it meets the marks after it.
 fn Timeline.end_of(self, groups: Groups, passed: Int) -> Border? {
-  proved require @has_grouped(groups) and groups.has(passed)
+  proved require @has_grouped(groups) and 0 <= passed < groups.size and groups[passed].size > 0
   claim every one in groups[passed] {
     (result is some(border) and border.may_catch_reply(one, @limits))
       or reply_is_clear(one, @log, @marks, @limits)
@@ -184,15 +174,15 @@ fn Timeline.end_of(self, groups: Groups, passed: Int) -> Border? {
 
   if passed == @marks.size { return none }
   group = groups[passed]
-  neighbor = first_after(groups, passed, @marks.size)
-  witness = groups.get(passed + 1)?.first_where(one => @can_witness(one, passed + 1))
+  neighbor = groups[passed + 1..].first_where(other => not other.is_empty())?.first()
+  witness = groups[passed + 1].first_where(one => @can_witness(one, passed + 1))
   prove if witness is some(later) {
     @log.has(later) and is_settled(later, @marks, @limits) and every one in group {
       is_alone_between(@marks[passed], one, later, @marks, @limits)
     }
   }
 
-  nearest = group.map(one => one.reference_receive).max() else panic("no group is empty")
+  nearest = group.map(one => one.reference_receive).max() else panic("the group isn't empty")
   prove every other in @log {
     if nearest < other.reference_receive < @marks[passed].from {
       is_near_mark(other, @marks, @usual_round_trip, @limits)
@@ -209,7 +199,7 @@ fn may_be_caught(exchange: Exchange, start: Border?, end: Border?, limits: Limit
 
 // Divides one group into its stretch, and the exchanges whose delay a step back may have hidden.
 fn Timeline.trim(self, groups: Groups, passed: Int) -> (List<Exchange>, List<Exchange>) {
-  proved require @has_grouped(groups) and groups.has(passed)
+  proved require @has_grouped(groups) and 0 <= passed < groups.size and groups[passed].size > 0
   claim is_part_of(result.0, @log)
   claim every one in result.0 { has_passed(one, @marks, passed, @limits) }
   claim every one in groups[passed] {
@@ -217,6 +207,10 @@ fn Timeline.trim(self, groups: Groups, passed: Int) -> (List<Exchange>, List<Exc
   }
 
   claim crosses_no_mark(result.0, @log, @marks, @limits)
+  claim result.0.size + result.1.size == groups[passed].size
+  claim every one in result.0 { groups[passed].has(one) }
+  claim every one in result.1 { groups[passed].has(one) }
+  claim every one in groups[passed] { result.0.has(one) != result.1.has(one) }
 
   (start, end) = (@start_of(groups, passed), @end_of(groups, passed))
   (
@@ -248,12 +242,42 @@ fn Timeline.split(self) -> (List<List<Exchange>>, List<Exchange>) {
       }
     }
 
-    if not groups.has(passed) { continue }
+    invariant are_parts_of(stretches, @log, @marks, @limits)
+    invariant every stretch in stretches { crosses_no_mark(stretch, @log, @marks, @limits) }
+    invariant stretches.sum(stretch => stretch.size)
+        + left_out.size
+        + groups[passed..].sum(group => group.size)
+      == @log.size
+    invariant every one in left_out { @log.has(one) }
+    invariant every one in left_out {
+      every stretch in stretches { not stretch.has(one) }
+    }
+
+    invariant every one in left_out {
+      every count in passed..groups.size { not groups[count].has(one) }
+    }
+
+    invariant every one in @log {
+      left_out.has(one)
+        or (any stretch in stretches { stretch.has(one) })
+        or any count in passed..groups.size { groups[count].has(one) }
+    }
+
+    if groups[passed].is_empty() { continue }
     (stretch, caught) = @trim(groups, passed)
     prove every earlier in stretches { are_apart(earlier, stretch, @marks, @limits) }
+    prove every one in caught {
+      every earlier in stretches { not earlier.has(one) }
+    }
+
+    prove every one in caught {
+      every count in passed + 1..groups.size { not groups[count].has(one) }
+    }
+
     if not stretch.is_empty() { stretches.push(stretch) }
     left_out += caught
   }
 
+  prove leaves_out_little(stretches, @log, @marks, @usual_round_trip, @limits)
   (stretches, left_out)
 }
