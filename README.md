@@ -134,7 +134,7 @@ The proofs count drifts in whole parts in 10^18. With `--wander`, a stretch is a
 
 **Which exchanges, and which limits**
 - Each device is judged with its own marks, and with `--max-drift`, `--wander` and `--tolerance` as you gave them. The default tolerance covers timestamps that were rounded down or to the nearest unit, if a device's rows keep one precision.
-- Marks that share a moment become one, from the earliest start to the latest end, and others stay apart. The rules below are about the marks that this leaves.
+- Marks that share a moment become one, from the earliest start to the latest end, and others stay apart. Repeating a mark, or adding one inside another, leaves the same marks. The rules below are about those.
 - Only a mark splits a device's exchanges. Each is in exactly one stretch, or is counted as left out.
 - An exchange is left out only if it's near a mark, or is the next one beyond those that are, however far off. Near means within 5 s, the median round trip or twice the time from t1 to t4, whichever is longest, plus four times the tolerance. A step back never makes a distant mark near, however large it is.
 
@@ -175,7 +175,7 @@ Those last two assume a clock that runs at half speed or more. They hold for any
 - That a clock is fitted if it uses all of its wander around a drift such as 1/3 ppm.
 - That each name is either refused, or printed as it is and matched by its suggested row.
 - That a hidden trip of over 5 s is caught too, if it's the nearest exchange to the step, there's another beyond it, and the two don't overlap, however many marks lie between them.
-- That repeating a mark, or adding one inside another, changes no answer.
+- That the whole report stays the same when a mark is repeated, or one is added inside another.
 - Exactly which exchanges near a mark are kept.
 - That delayed exchanges don't move the estimate among the lines that pass, when the others agree.
 - That every step that shows within a stretch is named, that a lone step's interval is narrow, and the "most likely" interval inside one.

@@ -12,6 +12,12 @@ pub data Mark { from: Int, to: Int } where from <= to
 
 spec fn Mark.holds(self, inner: Mark) -> Bool { @from <= inner.from and inner.to <= @to }
 
+spec fn are_inside(inner: [Mark], outer: [Mark]) -> Bool {
+  every mark in inner {
+    any other in outer { other.holds(mark) }
+  }
+}
+
 // They're in order, and no two share a moment.
 spec fn are_separate(marks: [Mark]) -> Bool {
   every j in 0..marks.size {
@@ -30,9 +36,7 @@ spec fn Mark.is_made_of(self, marks: [Mark]) -> Bool {
 pub spec fn is_merged(merged: [Mark], marked: [Mark]) -> Bool {
   are_separate(merged)
     and (every whole in merged { whole.is_made_of(marked) })
-    and every mark in marked {
-      any whole in merged { whole.holds(mark) }
-    }
+    and are_inside(marked, merged)
 }
 
 fn merge(marked: [Mark]) -> List<Mark> {
@@ -61,6 +65,50 @@ fn merge(marked: [Mark]) -> List<Mark> {
   }
 
   merged
+}
+
+// Repeating a mark, adding one inside another or changing their order leaves the same steps.
+pub proof fn repeats_are_ignored(a: [Mark], b: [Mark]) {
+  require are_inside(a, b) and are_inside(b, a)
+  claim merge(a) == merge(b)
+
+  stays_inside(merge(a), a, merge(b), b)
+  stays_inside(merge(b), b, merge(a), a)
+  separate_marks_match(merge(a), merge(b))
+}
+
+proof fn stays_inside(merged_inner: [Mark], inner: [Mark], merged_outer: [Mark], outer: [Mark]) {
+  require is_merged(merged_inner, inner), is_merged(merged_outer, outer), are_inside(inner, outer)
+  claim are_inside(merged_inner, merged_outer)
+
+  prove are_inside(inner, merged_outer)
+  prove every whole in merged_inner {
+    any other in merged_outer { other.from <= whole.from <= other.to }
+  }
+
+  prove every whole in merged_inner {
+    every other in merged_outer { not (whole.from <= other.to < whole.to) }
+  } by {
+    whole.has_no_hole(other.to, inner)
+  }
+}
+
+proof fn Mark.has_no_hole(self, time: Int, marks: [Mark]) {
+  require @is_made_of(marks)
+  claim if @from <= time < @to {
+    any mark in marks { mark.from <= time < mark.to }
+  }
+}
+
+proof fn separate_marks_match(a: [Mark], b: [Mark]) {
+  require are_separate(a), are_separate(b), are_inside(a, b), are_inside(b, a)
+  decreases a.size
+  claim a == b
+
+  if a.size > 0 and b.size > 0 {
+    prove a[0] == b[0]
+    separate_marks_match(a[1..], b[1..])
+  }
 }
 
 pub data Split {
