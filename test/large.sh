@@ -52,3 +52,20 @@ tail -n 1 with_table | grep -q '^d0  *9999945  *+100198998.900  *10.00[23]$'
 printf 'd0,10000199.990000,10000000.000000,10000000.000000,1' >> log.csv
 "$PROGRAM" log.csv --steps steps.csv 2> warning | cmp - report
 echo 'clockdrift: log: line 1000002 has no line ending, so it was left out' | cmp - warning
+
+# Half of the log comes just after a reboot that's marked a million times, and is left out. It shows
+# that the clock was wrong then, so the other half's fit isn't carried back to it.
+awk 'BEGIN {
+  print "device,t1,t2,t3,t4"
+  for (i = 0; i < 1000000; i++) {
+    now = i < 500000 ? 1001 + i * 0.000006 : i
+    reading = i < 500000 ? now - 1000 : now
+    printf "d0,%.6f,%.6f,%.6f,%.6f\n", reading - 0.01, now, now, reading + 0.01
+  }
+}' > log.csv
+awk 'BEGIN { print "device,from,to"; for (i = 0; i < 1000000; i++) print "d0,1000," }' > steps.csv
+code=0
+"$PROGRAM" log.csv --steps steps.csv --at 1003 > report || code=$?
+[ "$code" = 1 ] || { echo "expected exit code 1, but got $code"; exit 1; }
+expect_lines 1 '^d0  *500000  *999999  *500000  *0.000 '
+expect_lines 1 '^d0  *1003  *unknown  *-$'
