@@ -78,6 +78,7 @@ fn Analysis.is_contradicted(self, stretch: [Exchange], time: Int) -> Bool {
       and (max(time, one.reference_receive) < from or min(time, one.reference_send) > to)
   })
 
+  // These are just the exchanges that `may_carry` asks a clock to allow.
   prove every one in @left_out { beyond.has(one) == is_toward(one, time, stretch, @marks) }
   not beyond.is_empty() and not envelope.is_explained(stretch + beyond, @limits)
 }

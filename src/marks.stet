@@ -46,7 +46,6 @@ fn merge(marked: [Mark]) -> List<Mark> {
   var merged = List<Mark>()
   for at, mark in in_order {
     invariant are_separate(merged)
-    invariant every whole in merged { whole.is_made_of(marked) }
     invariant every whole in merged {
       every later in at..in_order.size { whole.from <= in_order[later].from }
     }
@@ -60,8 +59,6 @@ fn merge(marked: [Mark]) -> List<Mark> {
     } else {
       merged.push(mark)
     }
-
-    prove merged[merged.size - 1].holds(mark)
   }
 
   merged
@@ -74,7 +71,6 @@ pub proof fn repeats_are_ignored(a: [Mark], b: [Mark]) {
 
   stays_inside(merge(a), a, merge(b), b)
   stays_inside(merge(b), b, merge(a), a)
-  separate_marks_match(merge(a), merge(b))
 }
 
 proof fn stays_inside(merged_inner: [Mark], inner: [Mark], merged_outer: [Mark], outer: [Mark]) {
@@ -82,6 +78,8 @@ proof fn stays_inside(merged_inner: [Mark], inner: [Mark], merged_outer: [Mark],
   claim are_inside(merged_inner, merged_outer)
 
   prove are_inside(inner, merged_outer)
+
+  // Each one starts in an outer mark, and can't run past its end, since none of its parts does.
   prove every whole in merged_inner {
     any other in merged_outer { other.from <= whole.from <= other.to }
   }
@@ -97,17 +95,6 @@ proof fn Mark.has_no_hole(self, time: Int, marks: [Mark]) {
   require @is_made_of(marks)
   claim if @from <= time < @to {
     any mark in marks { mark.from <= time < mark.to }
-  }
-}
-
-proof fn separate_marks_match(a: [Mark], b: [Mark]) {
-  require are_separate(a), are_separate(b), are_inside(a, b), are_inside(b, a)
-  decreases a.size
-  claim a == b
-
-  if a.size > 0 and b.size > 0 {
-    prove a[0] == b[0]
-    separate_marks_match(a[1..], b[1..])
   }
 }
 

@@ -79,7 +79,6 @@ fn Timeline.group(self) -> (Groups, List<Exchange>) {
 
   var groups = List.filled(@marks.size + 1, List<Exchange>()), overlapping = List<Exchange>()
   for at, exchange in @log {
-    invariant groups.size == @marks.size + 1
     invariant groups.sum(group => group.size) + overlapping.size == at
     invariant every one in overlapping { @log.has(one) and @marks_passed(one) is none }
     invariant every passed, group in groups {
@@ -146,12 +145,6 @@ fn Timeline.start_of(self, groups: Groups, passed: Int) -> Border? {
         and if count > passed {
           is_after(other, @marks[passed], @limits) and nearest < @marks[passed].from
         }
-    }
-  }
-
-  prove every other in @log {
-    if @marks[passed - 1].to < other.reference_receive < nearest {
-      is_near_mark(other, @marks, @usual_round_trip, @limits)
     }
   }
 
@@ -243,12 +236,10 @@ fn Timeline.split(self) -> (List<List<Exchange>>, List<Exchange>) {
     }
 
     invariant are_parts_of(stretches, @log, @marks, @limits)
-    invariant every stretch in stretches { crosses_no_mark(stretch, @log, @marks, @limits) }
     invariant stretches.sum(stretch => stretch.size)
         + left_out.size
         + groups[passed..].sum(group => group.size)
       == @log.size
-    invariant every one in left_out { @log.has(one) }
     invariant every one in left_out {
       every stretch in stretches { not stretch.has(one) }
     }
@@ -278,6 +269,5 @@ fn Timeline.split(self) -> (List<List<Exchange>>, List<Exchange>) {
     left_out += caught
   }
 
-  prove leaves_out_little(stretches, @log, @marks, @usual_round_trip, @limits)
   (stretches, left_out)
 }
