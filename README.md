@@ -80,7 +80,7 @@ pump    3500  +2125.000  10.002
 
 Each offset comes from the fit that no mark separates from that time, just as the one at `to` does, so it follows a wandering clock's bends. The time may be between exchanges, before the first or after the last. The ± grows as it gets further outside them, and assumes that the clock didn't step on the way.
 
-A row has `unknown` and `-`, and the exit code is 1, if that stretch is refused, if it has no exchanges, or if the time is in a mark. Here that's so for the fan with `--at 2500`, the moment of its step. It's also so for a time before a fit's `from` or after its `to`, if exchanges that were left out on that side, short of any mark, contradict the fit.
+A row has `unknown` and `-`, and the exit code is 1, if that stretch is refused, if it has no exchanges, or if the time is in a mark. Here that's so for the fan with `--at 2500`, the moment of its step. The offset is also `unknown` for a time before a fit's `from` or after its `to`, if exchanges that were left out on that side, short of any mark, contradict the fit.
 
 ## Input
 The log is a CSV file, or `-` for standard input, with the header `device,t1,t2,t3,t4`: the device sends, the reference receives, the reference replies and the device receives. Times are decimal seconds from any epoch, such as `1700000000.250000`. Rows may be in any order.
@@ -118,7 +118,7 @@ A step *back* during an exchange takes as much off its round trip, so it can hid
 - **A step back is taken to hide at most 5 s of a trip,** where no exchange on its other side shows more. A longer one may be fitted, and the true offset can then be outside the ±. There's no option for it, so if your trips can be longer, widen the mark.
 - **A marked step back during a trip of over 5 s may be refused until you widen the mark.** In deciding what may overlap a mark, a negative round trip counts as its size or 5 s, whichever is less. Widen the mark to reach the exchange that the refusal names.
 - **A step that only left-out exchanges show isn't named.** The first table still has the fit of the others. If `--at` is `unknown` because of them, no remark says why.
-- **Two steps close together aren't allowed for.** A named interval can then miss its step by up to 5 s, or be as wide as a jump forward that came during an exchange. With both steps inside one mark, a fit can cross the mark.
+- **Two steps close together aren't allowed for.** A named interval can then miss its step by up to 5 s, or be as wide as a jump forward that came during an exchange. With both steps inside one mark, or in marks that share a moment, a fit can cross the mark.
 - **One device's rows are taken to keep one precision.** If some are in whole seconds and others in milliseconds, the rounding can be called a step, so you must give `--tolerance`.
 - **The reference is the truth.** Its own step shows as one in every device, and has to be marked for each. A reply before its receipt (t3 before t2) refuses the file.
 
@@ -153,7 +153,7 @@ A jump forward during an exchange looks like a slow trip, so a large one does ma
 **The offset at a chosen time**
 - A device has one just when it has a fitted stretch that no mark separates from that time, the time isn't in a mark, and left-out exchanges don't contradict the fit. It comes from that stretch.
 - They contradict it if it would be refused with them put back. For a time before `from`, that counts those with a t2 before `from`, and for a time after `to`, those with a t3 after `to`. It doesn't count one whose t2 or t3 is in a mark or beyond it.
-- What's said above of the offset at `to` holds for it too: it's midway, the true offset is within its uncertainty, and that's at least half the fastest round trip and otherwise no wider than it has to be. The clock has to be an allowed one all the way to that time, which no exchange checks before the first or after the last.
+- What's said above of the offset at `to` holds for it too: it's midway, the true offset is within its uncertainty, and that's at least half the fastest round trip and otherwise no wider than it has to be. The clock has to be an allowed one all the way to that time, which only left-out exchanges can check before `from` or after `to`.
 - At a fitted row's `to`, the offset and its uncertainty are that row's.
 
 **Steps**
@@ -174,7 +174,7 @@ Those last two assume a clock that runs at half speed or more. They hold for any
 - That `--at` only adds its table, and that the table has each device's offset for the time that you gave, in order.
 - That a clock is fitted if it uses all of its wander around a drift such as 1/3 ppm.
 - That each name is either refused, or printed as it is and matched by its suggested row.
-- That a hidden trip of over 5 s is caught too, if it's the nearest exchange to the step, there's another beyond it, and the two don't overlap, however many marks lie between them.
+- That a hidden trip of over 5 s is caught too, if it's the nearest exchange to the step, there's another beyond it, and the two don't overlap. Other marks may lie between them, but no other step.
 - That the whole report stays the same when a mark is repeated, or one is added inside another.
 - Exactly which exchanges near a mark are kept.
 - That delayed exchanges don't move the estimate among the lines that pass, when the others agree.

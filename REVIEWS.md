@@ -1,5 +1,7 @@
 # Reviews
 
+Nothing in these two reviews is still open. Their three bugs are fixed, and so are a second `--steps` and the offset after a marked reboot. The owner settled the other points as the program stands.
+
 ## 2027-01-06, at cf5d0ca
 
 ### Tried

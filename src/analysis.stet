@@ -85,7 +85,7 @@ fn Analysis.is_contradicted(self, stretch: [Exchange], time: Int) -> Bool {
 
 // How many microseconds the device was ahead at `time`, by the fit that no mark separates from it.
 // It's none if there's no such fit. One from across a mark would be wrong by the whole step. It's
-// also none if the exchanges that were left out on the way to that time contradict the fit.
+// also none if the exchanges that were left out on that side of the fit contradict it.
 pub fn Analysis.offset_at(self, time: Int) -> Estimate? {
   claim if @is_sound() and result is some(offset) {
     any stretch in @stretches {
