@@ -3,7 +3,9 @@ import server/scenarios { CommandResult, run_command, start_command, write_file 
 import ./exchange { Exchange }
 import ./seconds
 
-// The device is 2 s ahead at first and gains 50 ppm. Each trip takes 10 ms.
+const header = "device,t1,t2,t3,t4\n"
+
+// The pump is 2 s ahead at first and gains 50 ppm. Each trip takes 10 ms.
 const steady_log = """
   device,t1,t2,t3,t4
   pump,1001.990000,1000.000000,1000.000000,1002.010000
@@ -34,6 +36,17 @@ fn with_tool(scene: fn()) {
   scenarios.run(main, autostart: false, files: files.map(x => (x.0, x.1.bytes)), scene)
 }
 
+// Gives the log on standard input, with a steps file that has these rows.
+fn run_with_steps(
+  log: Str,
+  steps: Str,
+  options: Str = "",
+  columns: Str = "device,from,to",
+) -> CommandResult {
+  write_file("steps.csv", "{columns}\n{steps}")
+  run_command("- --steps steps.csv {options}", input: log)
+}
+
 fn bad_input(message: Str) -> CommandResult {
   CommandResult { exit_code: 2, stderr: "clockdrift: {message}\n" }
 }
@@ -62,11 +75,6 @@ test "an unmarked step is refused and named, and other devices are still fitted"
   })
 }
 
-fn run_marked(rows: Str) -> CommandResult {
-  write_file("steps.csv", "device,from,to\n{rows}")
-  run_command("stepped.csv --steps steps.csv")
-}
-
 test "a marked step splits the fit" with scenarios {
   stdout = """
     device  from    to  exchanges  offset_ms     ±ms  drift_ppm    ±ppm  best_rtt_ms
@@ -75,17 +83,18 @@ test "a marked step splits the fit" with scenarios {
     valve   1000  1000          1   -500.000  12.000    unknown       -       20.000
 
     """
-  with_tool(() => { expect run_marked("fan,2500,") == CommandResult { stdout } })
-}
+  with_tool(() => {
+    expect run_with_steps(stepped_log, "fan,2500,") == CommandResult { stdout }
 
-fn run_rows(log: Str, steps: Str) -> CommandResult {
-  write_file("steps.csv", "device,from,to\n{steps}")
-  run_command("- --steps steps.csv", input: "device,t1,t2,t3,t4\n{log}")
+    // The same steps file works for a log that's in a file.
+    expect run_command("stepped.csv --steps steps.csv") == CommandResult { stdout }
+  })
 }
 
 test "rounding doesn't put an exchange on the wrong side of a mark" with scenarios {
   // The second exchange came at 20.0007, just after the step.
   log = """
+    device,t1,t2,t3,t4
     a,10.000,10.000,10.000,10.000
     a,25.000,20.000,20.000,25.000
     a,35.000,30.000,30.000,35.000
@@ -100,13 +109,14 @@ test "rounding doesn't put an exchange on the wrong side of a mark" with scenari
 
     """
   with_tool(() => {
-    expect run_rows(log, "a,20.0004,") == CommandResult { stdout }
+    expect run_with_steps(log, "a,20.0004,") == CommandResult { stdout }
   })
 }
 
 test "a request that was traveling when the clock went back isn't fitted" with scenarios {
   // The last request took 500 ms, and the clock went back 508 ms meanwhile.
   log = """
+    device,t1,t2,t3,t4
     a,99.990000,100,100.000000,100.010
     a,199.990,200,200,200.010
     a,299.500,300,300,299.502
@@ -119,13 +129,16 @@ test "a request that was traveling when the clock went back isn't fitted" with s
     a: left out 1 exchange that may overlap a marked step
 
     """
-  with_tool(() => { expect run_rows(log, "a,299.7,") == CommandResult { stdout } })
+  with_tool(() => {
+    expect run_with_steps(log, "a,299.7,") == CommandResult { stdout }
+  })
 }
 
 test "nor is one that another exchange overtook" with scenarios {
   // The last request left at 99, and the clock went back 1405 ms at 100. It's the only exchange
   // after the mark, so nothing clears the one at 99.5 either.
   log = """
+    device,t1,t2,t3,t4
     a,89.990000,90.000000,90,90.010
     a,99.490,99.5,99.5,99.510
     a,99.000,100.4,100.4,99.005
@@ -138,12 +151,14 @@ test "nor is one that another exchange overtook" with scenarios {
     a: left out 2 exchanges that may overlap a marked step
 
     """
-  with_tool(() => { expect run_rows(log, "a,100,") == CommandResult { stdout } })
+  with_tool(() => {
+    expect run_with_steps(log, "a,100,") == CommandResult { stdout }
+  })
 }
 
 test "the row that a refusal suggests resolves it" with scenarios {
   with_tool(() => {
-    result = run_marked(each("fan,1999.476261,3000.523739", "fan,2000,3000"))
+    result = run_with_steps(stepped_log, each("fan,1999.476261,3000.523739", "fan,2000,3000"))
     expect result.exit_code == 0
     expect result.stdout.ends_with("\nfan: left out 2 exchanges that may overlap a marked step\n")
   })
@@ -152,17 +167,18 @@ test "the row that a refusal suggests resolves it" with scenarios {
 test "a mark in the wrong place or on the wrong device doesn't excuse a step" with scenarios {
   with_tool(() => {
     (row, from) = each(("fan,1500,", "1994.998"), ("valve,2500,", "1999.476261"))
-    result = run_marked(row)
+    result = run_with_steps(stepped_log, row)
     expect result.exit_code == 1 and result.stdout.contains("fan: unmarked step between {from} and")
-    expect run_marked("fam,2500,").stderr == "clockdrift: steps: fam isn't in the log\n"
+    expect run_with_steps(stepped_log, "fam,2500,").stderr
+      == "clockdrift: steps: fam isn't in the log\n"
   })
 }
 
 test "marks that leave a device nothing to fit exit with 1, and bad ones with 2" with scenarios {
   with_tool(() => {
-    result = run_marked("fan,0,9000")
+    result = run_with_steps(stepped_log, "fan,0,9000")
     expect result.exit_code == 1 and result.stdout.ends_with("which leaves nothing to fit\n")
-    expect run_marked(",1,2") == bad_input("steps: line 2: the device has no name")
+    expect run_with_steps(stepped_log, ",1,2") == bad_input("steps: line 2: the device has no name")
   })
 }
 
@@ -173,7 +189,7 @@ test "a refusal narrows a small step, and names a step inside an exchange" with 
       fan: unmarked step between 994.998 and 3000.523739 (lines 3 and 5)
         Most likely between 1999.476261 and 3000.523739 (lines 4 and 5).
       """)
-    expect run_command("-", input: "device,t1,t2,t3,t4\nfan,50,7,7,20\n").stdout
+    expect run_command("-", input: "{header}fan,50,7,7,20\n").stdout
       .contains("fan: unmarked step between 0 and 14, during the exchange at 7 (line 2)\n")
   })
 }
@@ -181,6 +197,7 @@ test "a refusal narrows a small step, and names a step inside an exchange" with 
 test "the named interval holds a step that came while a request was traveling" with scenarios {
   // The third request left at 299.5, and the clock went back 600 ms at 299.7.
   log = """
+    device,t1,t2,t3,t4
     a,99.990,100.000,100.000,100.010
     a,199.990,200,200,200.010
     a,299.500,300,300,299.410
@@ -188,26 +205,29 @@ test "the named interval holds a step that came while a request was traveling" w
 
     """
   with_tool(() => {
-    expect run_rows(log, "").stdout.contains("a: unmarked step between 299.436281 and 300.073964,")
+    expect run_with_steps(log, "").stdout
+      .contains("a: unmarked step between 299.436281 and 300.073964,")
   })
 }
 
 test "so it does if another exchange came and went while a reply was traveling" with scenarios {
   // The second reply arrived at 102, and the clock went back 3 s at 101.5.
   log = """
+    device,t1,t2,t3,t4
     a,79.990,80.000,80.000,80.010
     a,99.990,100,100,99.000
     a,100.490,100.5,100.5,100.510
 
     """
   with_tool(() => {
-    expect run_rows(log, "").stdout.contains(" and 105.002, during the exchange")
+    expect run_with_steps(log, "").stdout.contains(" and 105.002, during the exchange")
   })
 }
 
 test "a jump forward during an exchange is named between its neighbors" with scenarios {
   // The device started from zero, and was set to the right date while it waited for a reply.
   log = """
+    device,t1,t2,t3,t4
     a,59.990,1700000060.000,1700000060.000,60.010
     a,119.990,1700000120,1700000120,120.010
     a,179.990,1700000180,1700000180,1700000180.010
@@ -216,13 +236,13 @@ test "a jump forward during an exchange is named between its neighbors" with sce
 
     """
   with_tool(() => {
-    expect run_rows(log, "").stdout.contains("file: a,1700000119.946026,1700000240.053974\n")
+    expect run_with_steps(log, "").stdout.contains("file: a,1700000119.946026,1700000240.053974\n")
   })
 }
 
 test "rounded timestamps on a fast network aren't called a step" with scenarios {
   // The offset is a steady half a millisecond, which rounds either way.
-  log = "device,t1,t2,t3,t4\na,1.000,1.000,1.000,1.000\na,2.001,2.000,2.000,2.001\na,3,3,3,3\n"
+  log = "{header}a,1.000,1.000,1.000,1.000\na,2.001,2.000,2.000,2.001\na,3,3,3,3\n"
   with_tool(() => {
     expect run_command("-", input: log).exit_code == 0
     expect run_command("- --tolerance 0", input: log).exit_code == 1
@@ -232,7 +252,8 @@ test "rounded timestamps on a fast network aren't called a step" with scenarios 
 test "a reference in whole seconds leaves the truth within the uncertainty" with scenarios {
   // The device was right at 20, and gains 500 ppm. The request arrived at 20.99991.
   with_tool(() => {
-    expect run_rows("a,21.000400,20,20,21.000420\n", "").stdout.contains("+1000.410  1000.511")
+    expect run_with_steps("{header}a,21.000400,20,20,21.000420\n", "").stdout
+      .contains("+1000.410  1000.511")
   })
 }
 
@@ -350,8 +371,7 @@ test "the remark comes after refusals, and before the count that's left out" wit
 
     """
   with_tool(() => {
-    write_file("steps.csv", "device,from,to\na,1499,1501\n")
-    expect run_command("- --steps steps.csv --max-drift 100.5", input: log)
+    expect run_with_steps(log, "a,1499,1501\n", "--max-drift 100.5")
       == CommandResult { exit_code: 1, stdout }
   })
 }
@@ -392,9 +412,8 @@ test "each stretch has its own central drift, and --tolerance still adds to the 
 
     """
   with_tool(() => {
-    write_file("steps.csv", "device,from,to\na,5500,\n")
-    options = "--wander 2.5 --tolerance 0.05 --steps steps.csv"
-    expect run_command("- {options}", input: warming_log + later) == CommandResult { stdout }
+    options = "--wander 2.5 --tolerance 0.05"
+    expect run_with_steps(warming_log + later, "a,5500,\n", options) == CommandResult { stdout }
   })
 }
 
@@ -539,6 +558,7 @@ test "a clock that uses all of its wander is fitted, whatever its central drift"
 test "each refused stretch that wander would fit gets its line, before the remarks" with scenarios {
   // By stretch, the drift changes by 20 ppm, by too much, not at all and by 5 ppm.
   log = """
+    device,t1,t2,t3,t4
     a,1000,1000,1000,1000
     a,1100,1100,1100,1100
     a,1200.002,1200,1200,1200.002
@@ -552,8 +572,7 @@ test "each refused stretch that wander would fit gets its line, before the remar
 
     """
   with_tool(() => {
-    write_file("steps.csv", "device,from,to\na,1500,\na,2500,\na,3500,\n")
-    result = run_command("- --steps steps.csv --tolerance 0", input: "device,t1,t2,t3,t4\n{log}")
+    result = run_with_steps(log, "a,1500,\na,2500,\na,3500,\n", "--tolerance 0")
     expect result.stdout.ends_with("""
         (--max-drift), or it strayed over 0 ms from a steady drift (--tolerance).
       a: from 1000 to 1200 a clock with no step needs --wander 10 or more
@@ -564,15 +583,7 @@ test "each refused stretch that wander would fit gets its line, before the remar
   })
 }
 
-// The pump is 2 s ahead at first and gains 50 ppm. Each trip takes 10 ms.
-const pump_log = """
-  device,t1,t2,t3,t4
-  pump,1001.990000,1000.000000,1000.000000,1002.010000
-  pump,2002.040000,2000.000000,2000.000000,2002.060000
-  pump,3002.090000,3000.000000,3000.000000,3002.110000
-  pump,4002.140000,4000.000000,4000.000000,4002.160000
-
-  """
+const pump_log = steady_log + "pump,4002.140000,4000.000000,4000.000000,4002.160000\n"
 
 // The fan loses 10 ppm, and jumps 5 s forward between 2400 and 3400.
 const jumping_fan = """
@@ -665,13 +676,6 @@ test "--at has no offset for a refused stretch, and its table comes last" with s
   })
 }
 
-fn run_rows_at(time: Str, log: Str, steps: Str) -> CommandResult {
-  write_file("steps.csv", "device,from,to\n{steps}")
-  run_command("- --steps steps.csv --at {time}", input: "device,t1,t2,t3,t4\n{log}")
-}
-
-fn run_fan_at(time: Str, steps: Str) -> CommandResult { run_rows_at(time, jumping_fan, steps) }
-
 test "--at uses the fit on its own side of a mark" with scenarios {
   stdout = """
     device  from    to  exchanges  offset_ms    ±ms  drift_ppm    ±ppm  best_rtt_ms
@@ -683,19 +687,21 @@ test "--at uses the fit on its own side of a mark" with scenarios {
 
     """
   with_tool(() => {
-    expect run_fan_at("3900.02", "fan,3000,") == CommandResult { stdout }
+    expect run_with_steps(header + jumping_fan, "fan,3000,", "--at 3900.02")
+      == CommandResult { stdout }
 
     // That's so even where the other fit has the nearer exchange.
-    expect run_fan_at("2600", "fan,2500,").stdout.ends_with("fan     2600  +4988.000  13.006\n")
+    expect run_with_steps(header + jumping_fan, "fan,2500,", "--at 2600").stdout
+      .ends_with("fan     2600  +4988.000  13.006\n")
   })
 }
 
 test "--at exits with 1 if marks leave it no fit, though every stretch is fitted" with scenarios {
   with_tool(() => {
     steps = each("fan,3000,", "fan,2500,3000", "fan,3000,3100", "fan,2900,\nfan,3100,")
-    result = run_fan_at("3000", steps)
+    result = run_with_steps(header + jumping_fan, steps, "--at 3000")
     expect result.exit_code == 1 and result.stdout.ends_with("\nfan     3000    unknown    -\n")
-    expect run_fan_at("2000", steps).exit_code == 0
+    expect run_with_steps(header + jumping_fan, steps, "--at 2000").exit_code == 0
   })
 }
 
@@ -710,19 +716,20 @@ test "--at has a row for a device that has none in the first table" with scenari
 
     """
   with_tool(() => {
-    expect run_fan_at("9500", "fan,0,9000") == CommandResult { exit_code: 1, stdout }
+    expect run_with_steps(header + jumping_fan, "fan,0,9000", "--at 9500")
+      == CommandResult { exit_code: 1, stdout }
   })
 }
 
 test "--at still exits with 1 if another stretch is refused" with scenarios {
   with_tool(() => {
-    result = run_fan_at("4400", "fan,4000,")
+    result = run_with_steps(header + jumping_fan, "fan,4000,", "--at 4400")
     expect result.exit_code == 1 and result.stdout.ends_with("\nfan     4400  +4970.000  5.002\n")
   })
 }
 
 test "--at may be negative, adds --tolerance and needs no drift" with scenarios {
-  log = "device,t1,t2,t3,t4\na,-99.753000,-100.000000,-100.000000,-99.747000\n"
+  log = "{header}a,-99.753000,-100.000000,-100.000000,-99.747000\n"
   stdout = """
     device  from    to  exchanges  offset_ms    ±ms  drift_ppm  ±ppm  best_rtt_ms
     a       -100  -100          1   +250.000  5.000    unknown     -        6.000
@@ -756,10 +763,10 @@ test "--at only adds its table, whatever the report says" with scenarios {
   // There's a remark, a refusal, an exchange that's left out, and both warnings.
   log = "{pump_log}{jumping_fan}valve,1,2"
   with_tool(() => {
-    write_file("steps.csv", "device,from,to\npump,4000,\nfam,1,\n")
-    command = "- --steps steps.csv --max-drift 55 {each("", "--wander 2", "--tolerance 3000")}"
-    plain = run_command(command, input: log)
-    result = run_command("{command} --at {each(-9223372036, 2000, 9223372036)}", input: log)
+    steps = "pump,4000,\nfam,1,\n"
+    options = "--max-drift 55 {each("", "--wander 2", "--tolerance 3000")}"
+    plain = run_with_steps(log, steps, options)
+    result = run_with_steps(log, steps, "{options} --at {each(-9223372036, 2000, 9223372036)}")
     expect result.stderr == plain.stderr
     expect result.stdout.strip_prefix("{plain.stdout}\n") is some(added)
       and added.lines().map(line => line.cut(' ').0) == ["device", "fan", "pump"]
@@ -779,6 +786,7 @@ test "--at takes only a timestamp" with scenarios {
 
 // The last request left at 300 and took 8 s. The clock went back 8.98 s at 301, which hides that.
 const hidden_trip = """
+  device,t1,t2,t3,t4
   a,99.990,100.000,100.000,100.010
   a,199.990,200.000,200.000,200.010
   a,300.000,308.000,308.000,300.020
@@ -798,12 +806,13 @@ test "a fit doesn't cross a mark that's given twice" with scenarios {
     """
   with_tool(() => {
     steps = each("a,301,", "a,301,\na,301,", "a,300.5,301.5\na,301,")
-    expect run_rows_at("308", hidden_trip, steps) == CommandResult { exit_code: 1, stdout }
+    expect run_with_steps(hidden_trip, steps, "--at 308") == CommandResult { exit_code: 1, stdout }
   })
 }
 
 test "marks that overlap lose no good exchange" with scenarios {
   log = """
+    device,t1,t2,t3,t4
     a,99.990,100.000,100.000,100.010
     a,199.990,200.000,200.000,200.010
     a,302.990,302.000,302.000,303.010
@@ -822,7 +831,8 @@ test "marks that overlap lose no good exchange" with scenarios {
 
     """
   with_tool(() => {
-    expect run_rows_at("304", log, "a,300,300.5\na,299.5,300\na,300.2,") == CommandResult { stdout }
+    expect run_with_steps(log, "a,300,300.5\na,299.5,300\na,300.2,", "--at 304")
+      == CommandResult { stdout }
   })
 }
 
@@ -837,13 +847,14 @@ test "two marks that are close together give no false step" with scenarios {
 
     """
   with_tool(() => {
-    expect run_rows(log, "a,301,\na,301.2,") == CommandResult { stdout }
+    expect run_with_steps(log, "a,301,\na,301.2,") == CommandResult { stdout }
   })
 }
 
 test "a distant mark doesn't hide a step back" with scenarios {
   // Each clock goes back an hour, a in its last exchange and b in its first.
   log = """
+    device,t1,t2,t3,t4
     a,99.990,100.000,100.000,100.010
     a,199.990,200.000,200.000,200.010
     a,1000.990,1000.000,1000.000,1001.010
@@ -876,23 +887,25 @@ test "a distant mark doesn't hide a step back" with scenarios {
 
     """
   with_tool(() => {
-    expect run_rows_at("3001", log, "a,500,\nb,3500,") == CommandResult { exit_code: 1, stdout }
+    expect run_with_steps(log, "a,500,\nb,3500,", "--at 3001")
+      == CommandResult { exit_code: 1, stdout }
   })
 }
 
 test "a marked step back in a trip of over 5 s is refused until the mark is widened"
     with scenarios {
   // The last reply took 8 s, and the clock went back a minute at 307.
-  log = "a,199.990,200.000,200.000,200.010\na,299.990,300.000,300.000,248.000\n"
+  log = "{header}a,199.990,200.000,200.000,200.010\na,299.990,300.000,300.000,248.000\n"
   with_tool(() => {
-    expect run_rows(log, "a,307,").stdout.contains("during the exchange at 300 (line 3)")
-    expect run_rows(log, "a,305,307").exit_code == 0
+    expect run_with_steps(log, "a,307,").stdout.contains("during the exchange at 300 (line 3)")
+    expect run_with_steps(log, "a,305,307").exit_code == 0
   })
 }
 
 test "--at doesn't carry a fit toward left-out exchanges that contradict it" with scenarios {
   // Both clocks restart from 0 at 1000, and a is set right at 1050.
   log = """
+    device,t1,t2,t3,t4
     a,1.990,1002.000,1002.000,2.010
     a,3.990,1004.000,1004.000,4.010
     a,1099.990,1100.000,1100.000,1100.010
@@ -918,12 +931,14 @@ test "--at doesn't carry a fit toward left-out exchanges that contradict it" wit
 
     """
   with_tool(() => {
-    expect run_rows_at("1003", log, "a,1000,\nb,1000,") == CommandResult { exit_code: 1, stdout }
+    expect run_with_steps(log, "a,1000,\nb,1000,", "--at 1003")
+      == CommandResult { exit_code: 1, stdout }
   })
 }
 
 test "devices are in byte order, from their first t2 to their last t3" with scenarios {
   log = """
+    device,t1,t2,t3,t4
     b,1,1,2,2.0000019
     B,1,1,2,2.0000019
     c,1,1,2,2.0000019
@@ -936,14 +951,14 @@ test "devices are in byte order, from their first t2 to their last t3" with scen
     c          1   2          1     +0.001  1001.002    unknown     -        0.001
 
     """
-  with_tool(() => { expect run_rows(log, "") == CommandResult { stdout } })
+  with_tool(() => { expect run_with_steps(log, "") == CommandResult { stdout } })
 }
 
 test "a suggested row marks its device, even if the name needs quotes" with scenarios {
-  log = stepped_log.trim_prefix("device,t1,t2,t3,t4\n").replace("fan", `"Fan, ""B"""`)
+  log = stepped_log.replace("fan", `"Fan, ""B"""`)
   with_tool(() => {
-    (_, some(rest)) = run_rows(log, "").stdout.cut_text("--steps file: ") else panic("no row")
-    result = run_rows(log, rest.cut('\n').0)
+    (_, some(rest)) = run_with_steps(log, "").stdout.cut_text("--steps file: ") else panic("no row")
+    result = run_with_steps(log, rest.cut('\n').0)
     expect result.exit_code == 0 and result.stderr == ""
   })
 }
@@ -965,8 +980,8 @@ test "ignored columns may share a name, and a quoted cell may have spaces around
 
     """
   with_tool(() => {
-    write_file("steps.csv", "device,from,to,why,why\n \"a\" , \"500\" ,,x,y\n")
-    expect run_command("- --steps steps.csv", input: log) == CommandResult { stdout }
+    steps = " \"a\" , \"500\" ,,x,y\n"
+    expect run_with_steps(log, steps, columns: "device,from,to,why,why") == CommandResult { stdout }
   })
 }
 
@@ -983,11 +998,11 @@ fn bad_name(role: Str, line: Int) -> CommandResult {
 }
 
 test "a name with a control character is a bad row, in the log or the steps file" with scenarios {
-  first = "pump,1000.000,1000.010,1000.011,1000.021\n"
+  first = "{header}pump,1000.000,1000.010,1000.011,1000.021\n"
   times = "2000.000,2000.010,2000.011,2000.021\n"
   with_tool(() => {
-    expect run_rows("{first}pu\tmp,{times}", "") == bad_name("log", 3)
-    expect run_rows("{first}pump,{times}", "pu\u{1b}mp,1500,\n") == bad_name("steps", 2)
+    expect run_with_steps("{first}pu\tmp,{times}", "") == bad_name("log", 3)
+    expect run_with_steps("{first}pump,{times}", "pu\u{1b}mp,1500,\n") == bad_name("steps", 2)
   })
 }
 
@@ -1001,7 +1016,7 @@ test "a device's name can't send commands to the terminal" with scenarios {
 test "a log that can't be read exits with 2" with scenarios {
   with_tool(() => {
     expect run_command("x") == bad_input("\"x\": no such file or folder")
-    expect run_command("-", input: "device,t1,t2,t3,t4\n,1,2,3,4\n")
+    expect run_command("-", input: "{header},1,2,3,4\n")
       == bad_input("log: line 2: the device has no name")
     write_file("binary", [0xff, '\n'])
     expect run_command("binary") == bad_input("log: it isn't UTF-8 text")
@@ -1047,8 +1062,7 @@ test "so is standard input, but a steps file's last row needs no line ending" wi
 
     """
   with_tool(() => {
-    write_file("steps.csv", "device,from,to\nfan,2400,2600")
-    expect run_command("- --steps steps.csv", input: log.replace("\n", "\r\n"))
+    expect run_with_steps(log.replace("\n", "\r\n"), "fan,2400,2600")
       == CommandResult { stdout, stderr: cut_off_warning(6) }
   })
 }
@@ -1056,7 +1070,7 @@ test "so is standard input, but a steps file's last row needs no line ending" wi
 test "a log whose only row has no line ending has no exchanges" with scenarios {
   stderr = cut_off_warning(2) + "clockdrift: log: there are no exchanges\n"
   with_tool(() => {
-    expect run_command("-", input: "device,t1,t2,t3,t4\na,1000.000,1000.010,1000.011,1000.021")
+    expect run_command("-", input: "{header}a,1000.000,1000.010,1000.011,1000.021")
       == CommandResult { exit_code: 2, stderr }
   })
 }
@@ -1128,7 +1142,7 @@ test "any timestamps, marks and limits get a report" (
     "a,{times.map(time => seconds.format(time)).join(",")}\n"
   })
 
-  output = report_of("device,t1,t2,t3,t4\n{rows.join("")}", marked, settings)
+  output = report_of("{header}{rows.join("")}", marked, settings)
   expect (output is none) == exchanges.is_empty()
 }
 
