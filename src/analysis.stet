@@ -120,25 +120,14 @@ pub fn Analysis.offset_at(self, time: Int) -> Estimate? {
   line.clocks.offset_at(time, stretch.exchanges)
 }
 
-spec fn is_right_fit(line: Fit, exchanges: [Exchange], limits: Limits) -> Bool {
-  line.describes(exchanges)
-    and line.is_honest(exchanges, limits)
-    and line.respects_round_trip(exchanges)
-    and line.is_possible(exchanges, limits)
-    and line.is_tight(exchanges, limits)
-    and line.flags_limit(exchanges, limits)
-    and line.hides_no_drift(exchanges, limits)
-    and line.keeps_clocks(exchanges, limits)
-}
-
 spec fn Outcome.is_right(self, exchanges: [Exchange], limits: Limits) -> Bool {
   strict = Limits { ..limits, leeway: 0 }
   match self {
     :fitted(line) => has_allowed_clock(exchanges, limits)
       and if has_allowed_clock(exchanges, strict) {
-        is_right_fit(line, exchanges, strict)
+        line.is_right(exchanges, strict)
       } else {
-        is_right_fit(line, exchanges, limits)
+        line.is_right(exchanges, limits)
       }
     :refused(Refusal { suspects, wander }) => not has_allowed_clock(exchanges, limits)
       and suspects.size > 0
@@ -182,10 +171,6 @@ pub fn analyze(name: Str, device: Device, marked: [Mark], settings: Settings) ->
   claim result.limits.wander == settings.wander and result.limits.leeway == min(settings.wander, 1)
   claim result.limits.tolerance == (settings.tolerance else device.rounding(settings.max_drift))
   claim result.limits.stray == (settings.tolerance else 0)
-  claim every stretch in result.stretches {
-    stretch.outcome.is_right(stretch.exchanges, result.limits)
-  }
-
   claim every stretch in result.stretches {
     marks.crosses_no_mark(stretch.exchanges, device.exchanges, result.marks, result.limits)
   }

@@ -26,12 +26,18 @@ pub data Fit {
   clocks: Clocks,  // what the estimates were taken from
 }
 
+// What each estimate's last digit is worth: a microsecond, and a part per billion. The claims have
+// their own figures for these, so that a slip in the code's units can't change the claims too.
+const offset_digit_nanos = 1000
+const offset_digit = i128(scale) * offset_digit_nanos
+const drift_digit = scale / 1_000_000_000
+
 spec fn Estimate.covers(self, truth: Int, unit: Int) -> Bool {
   (@value - @uncertainty) * unit <= truth <= (@value + @uncertainty) * unit
 }
 
 spec fn Estimate.covers_drifts(self, clock: DeviceClock) -> Bool {
-  every time: i128 { @covers(clock.drift(time), scale / 1_000_000_000) }
+  every time: i128 { @covers(clock.drift(time), drift_digit) }
 }
 
 spec fn Estimate.error(self, truth: Int, unit: Int) -> Int {
@@ -42,57 +48,88 @@ spec fn Estimate.needs_all(self, truth: Int, unit: Int) -> Bool {
   @error(truth, unit) > (@uncertainty - 1) * unit
 }
 
-// Any clock that could have produced the exchanges, with any delays, is within the uncertainty,
-// wherever it has strayed to from its curve. So is its drift at every moment.
-pub spec fn Fit.is_honest(self, exchanges: [Exchange], limits: Limits) -> Bool {
+// Any clock that could have produced the exchanges, with any delays, has its offset at `time`
+// within the uncertainty, wherever it has strayed to from its curve.
+pub spec fn Estimate.is_honest_at(self, time: Int, exchanges: [Exchange], limits: Limits) -> Bool {
   every clock: DeviceClock {
     if clock.explains(exchanges, limits) {
-      @offset.covers(clock.offset(@at) - limits.stray * scale, 1000 * scale)
-        and @offset.covers(clock.offset(@at) + limits.stray * scale, 1000 * scale)
-        and if @drift is some(drift) { drift.covers_drifts(clock) }
+      @covers(clock.offset(time) - limits.stray * scale, offset_digit)
+        and @covers(clock.offset(time) + limits.stray * scale, offset_digit)
     }
   }
+}
+
+// The offset's uncertainty is at least half of some exchange's round trip. This doesn't call
+// `round_trip`, so that a slip there can't change the rule too.
+spec fn Estimate.respects_round_trip(self, exchanges: [Exchange]) -> Bool {
+  any one in exchanges {
+    (one.device_receive - one.device_send) - (one.reference_send - one.reference_receive)
+      <= 2 * offset_digit_nanos * @uncertainty
+  }
+}
+
+// The offset's uncertainty is at least half the fastest round trip. With one less in its last
+// digit, it would be under that, or would miss one of those clocks.
+pub spec fn Estimate.is_tight_at(self, time: Int, exchanges: [Exchange], limits: Limits) -> Bool {
+  @respects_round_trip(exchanges)
+    and ((every one in exchanges {
+      one.round_trip() > 2 * offset_digit_nanos * (@uncertainty - 1)
+    })
+      or any clock: DeviceClock {
+        clock.explains(exchanges, limits)
+          and (@needs_all(clock.offset(time) - limits.stray * scale, offset_digit)
+            or @needs_all(clock.offset(time) + limits.stray * scale, offset_digit))
+      })
+}
+
+// To its last digit, it's midway between the least and the most that an allowed clock with the
+// estimated central drift could be ahead, and such a clock could be just that far ahead.
+pub spec fn Estimate.is_midway_at(self, time: Int, exchanges: [Exchange], clocks: Clocks) -> Bool {
+  central = Drifts { slowest: clocks.central, fastest: clocks.central }
+  any offsets: Offsets {
+    offsets.are_extremes(time, central, exchanges, clocks.limits)
+      and 2 * @error((offsets.least + offsets.most) / 2, offset_digit) <= offset_digit
+      and envelope.is_reached(
+        (offsets.least + offsets.most) / 2,
+        time,
+        clocks.central,
+        exchanges,
+        clocks.limits,
+      )
+  }
+}
+
+// Each of those clocks is within both uncertainties, with its drift at every moment.
+spec fn Fit.is_honest(self, exchanges: [Exchange], limits: Limits) -> Bool {
+  @offset.is_honest_at(@at, exchanges, limits) and every clock: DeviceClock {
+    if clock.explains(exchanges, limits) and @drift is some(drift) { drift.covers_drifts(clock) }
+  }
+}
+
+// Neither uncertainty is wider than it has to be.
+spec fn Fit.is_tight(self, exchanges: [Exchange], limits: Limits) -> Bool {
+  @offset.is_tight_at(@at, exchanges, limits)
+    and if @drift is some(drift) {
+      any clock: DeviceClock {
+        clock.explains(exchanges, limits)
+          and any time: i128 { drift.needs_all(clock.drift(time), drift_digit) }
+      }
+    }
 }
 
 // The estimate is one of those clocks, to within its last digit. So however badly some exchanges
 // are delayed, they can't drag it anywhere that the others rule out.
-pub spec fn Fit.is_possible(self, exchanges: [Exchange], limits: Limits) -> Bool {
+spec fn Fit.is_possible(self, exchanges: [Exchange], limits: Limits) -> Bool {
   any clock: DeviceClock {
     clock.explains(exchanges, limits)
-      and @offset.error(clock.offset(@at), 1000 * scale) < 1000 * scale
-      and if @drift is some(drift) {
-        drift.error(clock.central, scale / 1_000_000_000) < scale / 1_000_000_000
-      }
-  }
-}
-
-// With one less in its last digit, each uncertainty would miss one of those clocks, or else the
-// offset's would be under half the fastest round trip.
-pub spec fn Fit.is_tight(self, exchanges: [Exchange], limits: Limits) -> Bool {
-  (2 * 1000 * (@offset.uncertainty - 1) < @best_round_trip or any clock: DeviceClock {
-    clock.explains(exchanges, limits)
-      and (@offset.needs_all(clock.offset(@at) - limits.stray * scale, 1000 * scale)
-        or @offset.needs_all(clock.offset(@at) + limits.stray * scale, 1000 * scale))
-  })
-    and if @drift is some(drift) {
-      any clock: DeviceClock {
-        clock.explains(exchanges, limits)
-          and any time: i128 { drift.needs_all(clock.drift(time), scale / 1_000_000_000) }
-      }
-    }
-}
-
-// The offset's uncertainty is at least half of some exchange's round trip.
-pub spec fn Fit.respects_round_trip(self, exchanges: [Exchange]) -> Bool {
-  any one in exchanges {
-    (one.device_receive - one.device_send) - (one.reference_send - one.reference_receive)
-      <= 2 * 1000 * @offset.uncertainty
+      and @offset.error(clock.offset(@at), offset_digit) < offset_digit
+      and if @drift is some(drift) { drift.error(clock.central, drift_digit) < drift_digit }
   }
 }
 
 // A fit with a drift is flagged just when a clock that's at exactly the limit at some moment,
 // gaining or losing, could have produced the exchanges.
-pub spec fn Fit.flags_limit(self, exchanges: [Exchange], limits: Limits) -> Bool {
+spec fn Fit.flags_limit(self, exchanges: [Exchange], limits: Limits) -> Bool {
   @may_be_over_limit
     == (@drift is not none and any clock: DeviceClock {
       clock.explains(exchanges, limits)
@@ -101,7 +138,7 @@ pub spec fn Fit.flags_limit(self, exchanges: [Exchange], limits: Limits) -> Bool
 }
 
 // However fast the clock really drifts, a drift that isn't flagged is within its uncertainty.
-pub spec fn Fit.hides_no_drift(self, exchanges: [Exchange], limits: Limits) -> Bool {
+spec fn Fit.hides_no_drift(self, exchanges: [Exchange], limits: Limits) -> Bool {
   every clock: DeviceClock {
     if clock.wanders_within(limits)
         and clock.allows_all(exchanges, limits.tolerance)
@@ -134,9 +171,18 @@ pub spec fn Fit.keeps_clocks(self, exchanges: [Exchange], limits: Limits) -> Boo
     and @clocks.limits == limits
     and @clocks.are_all(exchanges)
     and @offset == @clocks.offset_at(@at, exchanges)
-    and if @drift is some(drift) {
-      drift.error(@clocks.central, scale / 1_000_000_000) < scale / 1_000_000_000
-    }
+    and if @drift is some(drift) { drift.error(@clocks.central, drift_digit) < drift_digit }
+}
+
+// All that's proved of a fit.
+pub spec fn Fit.is_right(self, exchanges: [Exchange], limits: Limits) -> Bool {
+  @describes(exchanges)
+    and @is_honest(exchanges, limits)
+    and @is_tight(exchanges, limits)
+    and @is_possible(exchanges, limits)
+    and @flags_limit(exchanges, limits)
+    and @hides_no_drift(exchanges, limits)
+    and @keeps_clocks(exchanges, limits)
 }
 
 fn is_one_moment(exchanges: [Exchange]) -> Bool {
@@ -176,45 +222,6 @@ pub spec fn Clocks.are_all(self, exchanges: [Exchange]) -> Bool {
   }
 }
 
-// Every allowed clock's offset at `time` is within the uncertainty, wherever it has strayed to.
-pub spec fn Estimate.is_honest_at(self, time: Int, exchanges: [Exchange], limits: Limits) -> Bool {
-  every clock: DeviceClock {
-    if clock.explains(exchanges, limits) {
-      @covers(clock.offset(time) - limits.stray * scale, 1000 * scale)
-        and @covers(clock.offset(time) + limits.stray * scale, 1000 * scale)
-    }
-  }
-}
-
-// The uncertainty is at least half the fastest round trip. With one less in its last digit, it
-// would be under that, or would miss an allowed clock.
-pub spec fn Estimate.is_tight_at(self, time: Int, exchanges: [Exchange], limits: Limits) -> Bool {
-  (any one in exchanges { one.round_trip() <= 2 * 1000 * @uncertainty })
-    and ((every one in exchanges { one.round_trip() > 2 * 1000 * (@uncertainty - 1) })
-      or any clock: DeviceClock {
-        clock.explains(exchanges, limits)
-          and (@needs_all(clock.offset(time) - limits.stray * scale, 1000 * scale)
-            or @needs_all(clock.offset(time) + limits.stray * scale, 1000 * scale))
-      })
-}
-
-// To its last digit, it's midway between the least and the most that an allowed clock with the
-// estimated central drift could be ahead, and such a clock could be just that far ahead.
-pub spec fn Estimate.is_midway_at(self, time: Int, exchanges: [Exchange], clocks: Clocks) -> Bool {
-  central = Drifts { slowest: clocks.central, fastest: clocks.central }
-  any offsets: Offsets {
-    offsets.are_extremes(time, central, exchanges, clocks.limits)
-      and 2 * @error((offsets.least + offsets.most) / 2, 1000 * scale) <= 1000 * scale
-      and envelope.is_reached(
-        (offsets.least + offsets.most) / 2,
-        time,
-        clocks.central,
-        exchanges,
-        clocks.limits,
-      )
-  }
-}
-
 // How many microseconds the device was ahead at `time`, if it didn't step between the exchanges and
 // then. They must be the ones that the clocks were fitted to.
 pub fn Clocks.offset_at(self, time: Int, exchanges: [Exchange]) -> Estimate {
@@ -245,14 +252,7 @@ pub fn Clocks.offset_at(self, time: Int, exchanges: [Exchange]) -> Estimate {
 pub fn fit(exchanges: [Exchange], limits: Limits) -> Fit? {
   require not exchanges.is_empty()
   claim (result is not none) == envelope.has_allowed_clock(exchanges, limits)
-  claim if result is some(line) { line.is_honest(exchanges, limits) }
-  claim if result is some(line) { line.respects_round_trip(exchanges) }
-  claim if result is some(line) { line.describes(exchanges) }
-  claim if result is some(line) { line.is_possible(exchanges, limits) }
-  claim if result is some(line) { line.is_tight(exchanges, limits) }
-  claim if result is some(line) { line.flags_limit(exchanges, limits) }
-  claim if result is some(line) { line.hides_no_drift(exchanges, limits) }
-  claim if result is some(line) { line.keeps_clocks(exchanges, limits) }
+  claim if result is some(line) { line.is_right(exchanges, limits) }
 
   proof envelope.room_is_all_it_takes(exchanges, limits)
   centrals = try envelope.central_drifts(exchanges, limits)
