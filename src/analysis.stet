@@ -18,7 +18,7 @@ pub data Stretch { exchanges: List<Exchange>, outcome: Outcome }
 
 pub data Analysis {
   device: Text,
-  limits: Limits,
+  limits: Limits,  // These decide what's refused. A fit's own may leave out the leeway.
   marks: List<Mark>,
   stretches: List<Stretch>,
   left_out: List<Exchange>,
@@ -86,12 +86,16 @@ fn Analysis.is_contradicted(self, stretch: [Exchange], time: Int) -> Bool {
 // How many microseconds the device was ahead at `time`, by the fit that no mark separates from it.
 // It's none if there's no such fit. One from across a mark would be wrong by the whole step. It's
 // also none if the exchanges that were left out on that side of the fit contradict it.
+//
+// To contradict a fit is to get it refused, so that goes by the device's limits, leeway and all.
+// The figures go by the fit's own limits, which may have no leeway, so that they match its row's.
 pub fn Analysis.offset_at(self, time: Int) -> Estimate? {
   claim if @is_sound() and result is some(offset) {
     any stretch in @stretches {
       marks.is_beside(time, stretch.exchanges, @marks)
         and @may_carry(stretch.exchanges, time)
         and stretch.outcome is :fitted(line)
+        and line.clocks.limits == @limits.needed_for(stretch.exchanges)
         and offset.is_honest_at(time, stretch.exchanges, line.clocks.limits)
         and offset.is_tight_at(time, stretch.exchanges, line.clocks.limits)
         and offset.is_midway_at(time, stretch.exchanges, line.clocks)
@@ -121,14 +125,9 @@ pub fn Analysis.offset_at(self, time: Int) -> Estimate? {
 }
 
 spec fn Outcome.is_right(self, exchanges: [Exchange], limits: Limits) -> Bool {
-  strict = Limits { ..limits, leeway: 0 }
   match self {
     :fitted(line) => has_allowed_clock(exchanges, limits)
-      and if has_allowed_clock(exchanges, strict) {
-        line.is_right(exchanges, strict)
-      } else {
-        line.is_right(exchanges, limits)
-      }
+      and line.is_right(exchanges, limits.needed_for(exchanges))
     :refused(Refusal { suspects, wander }) => not has_allowed_clock(exchanges, limits)
       and suspects.size > 0
       and (every suspect in suspects { suspect.is_justified(exchanges, limits) })
@@ -149,9 +148,7 @@ fn judge(exchanges: [Exchange], limits: Limits) -> Outcome {
   require not exchanges.is_empty()
   claim result.is_right(exchanges, limits)
 
-  // The leeway would round some uncertainties up a whole digit, so it's only used if it's needed.
-  if fit.fit(exchanges, Limits { ..limits, leeway: 0 }) is some(line) { return :fitted(line) }
-  if limits.leeway > 0 and fit.fit(exchanges, limits) is some(line) { return :fitted(line) }
+  if fit.fit(exchanges, limits) is some(line) { return :fitted(line) }
   :refused(Refusal {
     suspects: steps.find_suspects(exchanges, limits),
     wander: envelope.least_wander(exchanges, limits),

@@ -16,6 +16,9 @@ pub const ppb = ppm / 1000
 pub type Drift = Int where -scale <= it <= scale
 pub type MaxDrift = Int where 0 <= it <= scale
 pub type Tolerance = Int where it >= 0
+
+// A real clock's central drift needn't be a whole number of parts. If it's 1/3 ppm, the drifts
+// around it reach into one more part than twice the wander. The leeway is that part.
 pub type Leeway = Int where 0 <= it <= 1
 
 // What's assumed of a clock that doesn't step.
@@ -27,15 +30,23 @@ pub data Limits {
   stray: Tolerance = 0,  // how much of that may be the clock itself, and not just rounding
 } where stray <= tolerance
 
-// A real clock's central drift needn't be a whole number of parts. If it's 1/3 ppm, the drifts
-// around it reach into one more part than twice the wander. With no wander, a clock's drift is
-// taken to be whole.
+// Any wander comes with the leeway. With none, a clock's drift is taken to be whole.
 pub fn Limits.with_wander(self, wander: MaxDrift) -> Limits {
   claim result.wander == wander and result.leeway == if wander == 0 { 0 } else { 1 }
   claim result.max_drift == @max_drift and result.tolerance == @tolerance and result.stray == @stray
 
   Limits { ..self, wander, leeway: min(wander, 1) }
 }
+
+pub fn Limits.without_leeway(self) -> Limits {
+  claim result.leeway == 0 and result.wander == @wander
+  claim result.max_drift == @max_drift and result.tolerance == @tolerance and result.stray == @stray
+
+  Limits { ..self, leeway: 0 }
+}
+
+// They allow only a steady clock, whose drift never changes.
+fn Limits.is_steady(self) -> Bool { @wander == 0 and @leeway == 0 }
 
 pub data Drifts { slowest: Drift, fastest: Drift }
 
@@ -96,6 +107,11 @@ pub spec fn DeviceClock.explains(self, exchanges: [Exchange], limits: Limits) ->
 
 pub spec fn has_allowed_clock(exchanges: [Exchange], limits: Limits) -> Bool {
   any clock: DeviceClock { clock.explains(exchanges, limits) }
+}
+
+// The same limits, but with the leeway only if no clock explains the exchanges without it.
+pub spec fn Limits.needed_for(self, exchanges: [Exchange]) -> Limits {
+  if has_allowed_clock(exchanges, @without_leeway()) { @without_leeway() } else { self }
 }
 
 // What a clock gains between two times is what its drifts add up to.
@@ -161,12 +177,11 @@ fn band(exchanges: [Exchange], drift: Drift, tolerance: Tolerance) -> Band {
 // Whether one straight line passes between all the floors and ceilings. This is the search in
 // `extreme_drift`, but a line needs only the highest floor and the lowest ceiling, in any order.
 // That makes it twice as fast, and finding a step takes many of these.
-fn is_steady(exchanges: [Exchange], limits: Limits) -> Bool {
+fn has_straight_line(exchanges: [Exchange], limits: Limits) -> Bool {
   require not exchanges.is_empty()
+  proved require limits.is_steady()
   claim terminates
-  claim if limits.wander + limits.leeway == 0 {
-    result == any drift: Drift { leaves_room(drift, exchanges, limits) }
-  }
+  claim result == any drift: Drift { leaves_room(drift, exchanges, limits) }
 
   var drift: Drift = limits.max_drift
   loop {
@@ -182,7 +197,7 @@ fn is_steady(exchanges: [Exchange], limits: Limits) -> Bool {
     tightest = band(exchanges, drift, limits.tolerance)
     overlap = tightest.floor - tightest.ceiling
     if overlap <= 0 {
-      prove if limits.wander + limits.leeway == 0 { leaves_room(drift, exchanges, limits) }
+      prove leaves_room(drift, exchanges, limits)
       return true
     }
 
@@ -237,7 +252,7 @@ pub fn is_explained(exchanges: [Exchange], limits: Limits) -> Bool {
 
   proof room_is_all_it_takes(exchanges, limits)
   if exchanges.is_empty() { return true }
-  if limits.wander + limits.leeway == 0 { return is_steady(exchanges, limits) }
+  if limits.is_steady() { return has_straight_line(exchanges, limits) }
   central_drifts(exchanges, limits) is not none
 }
 

@@ -11,7 +11,7 @@ pub data Estimate { value: i128, uncertainty: i128 }
 
 // The allowed clocks that could have produced some exchanges, unrounded.
 pub data Clocks {
-  limits: Limits,
+  limits: Limits,    // the device's, but without the leeway unless these exchanges need it
   centrals: Drifts,  // the least and the most that their central drift can be
   central: Drift,    // the best guess at it
 } where centrals.slowest <= central <= centrals.fastest
@@ -247,9 +247,8 @@ pub fn Clocks.offset_at(self, time: Int, exchanges: [Exchange]) -> Estimate {
   offset
 }
 
-// Returns none if no allowed clock explains the exchanges. They must be in the order that the
-// reference received them.
-pub fn fit(exchanges: [Exchange], limits: Limits) -> Fit? {
+// Fits with just these limits, whether or not their leeway is needed.
+fn fit_within(exchanges: [Exchange], limits: Limits) -> Fit? {
   require not exchanges.is_empty()
   claim (result is not none) == envelope.has_allowed_clock(exchanges, limits)
   claim if result is some(line) { line.is_right(exchanges, limits) }
@@ -280,4 +279,17 @@ pub fn fit(exchanges: [Exchange], limits: Limits) -> Fit? {
     may_be_over_limit: has_drift and (least == -limits.max_drift or most == limits.max_drift),
     clocks,
   }
+}
+
+// Returns none if no allowed clock explains the exchanges. They must be in the order that the
+// reference received them.
+pub fn fit(exchanges: [Exchange], limits: Limits) -> Fit? {
+  require not exchanges.is_empty()
+  claim (result is not none) == envelope.has_allowed_clock(exchanges, limits)
+  claim if result is some(line) { line.is_right(exchanges, limits.needed_for(exchanges)) }
+
+  // The leeway would round some uncertainties up a whole digit, so it's only used if it's needed.
+  strict = limits.without_leeway()
+  if fit_within(exchanges, strict) is some(line) { return line }
+  if strict == limits { none } else { fit_within(exchanges, limits) }
 }

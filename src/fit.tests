@@ -123,6 +123,16 @@ test "with wander, the offset follows a bend, and the drift's uncertainty reache
   expect result.drift == Estimate { value: 0, uncertainty: 6000 }
 }
 
+test "a fit uses the leeway only if it needs it" {
+  // The network takes no time, and the drift goes from 0 or 1/3 ppm to 4 ppm more.
+  (gain, leeway) = each((0, 0), (20_000, 1))
+  offsets = [0, gain, 2 * gain + 240_000]
+  exchanges =
+    List.filled_by(3, at => TrueClock { offset: offsets[at] }.exchange(start + at * minute, 0, 0))
+  result = fitted(exchanges, exact.with_wander(2 * ppm))
+  expect result.clocks.limits.leeway == leeway and result.drift?.uncertainty == 2000 + leeway
+}
+
 test "with wander, a fit is flagged if the drift could reach the limit for a moment" {
   // The central drift can be 250 ppm from the average, and the drift as far from that.
   exchanges = List.filled_by(2, at => TrueClock {}.exchange(start + at * minute, 0, 0))
