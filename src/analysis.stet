@@ -1,7 +1,10 @@
 // Decides, for each device, what's fitted and what's refused.
+part chosen_time
+
 import ./envelope { DeviceClock, Limits, MaxDrift, Tolerance, has_allowed_clock }
 import ./exchange { Exchange }
 import ./fit { Estimate, Fit }
+import ./gaps
 import ./input { Device }
 import ./marks { Mark }
 import ./steps { Suspect }
@@ -28,102 +31,6 @@ pub fn Analysis.is_fitted(self) -> Bool {
   not @stretches.is_empty() and @stretches.all(stretch => stretch.outcome is :fitted(_))
 }
 
-// The position of the stretch that no mark separates from `time`, if there is one.
-fn Analysis.find_stretch(self, time: Int) -> Size? {
-  claim if result is some(at) { at < @stretches.size }
-  claim every at, stretch in @stretches {
-    if @has_own_gaps() {
-      (result == at) == marks.is_beside(time, stretch.exchanges, @marks)
-    }
-  }
-
-  gap = try marks.gap_around(time, @marks)
-  @stretches.find_where(one => gap.has(one.exchanges[0].reference_receive))
-}
-
-// The exchange and the time are past the same end of the stretch, with no mark between them.
-spec fn is_toward(one: Exchange, time: Int, stretch: [Exchange], marked: [Mark]) -> Bool {
-  are_early = stretch.first() is some(first)
-    and time < first.reference_receive
-    and one.reference_receive < first.reference_receive
-  are_late = every kept in stretch {
-    time > kept.reference_send and one.reference_send > kept.reference_send
-  }
-
-  (are_early or are_late)
-    and marks.is_unmarked_between(time, one.reference_receive, marked)
-    and marks.is_unmarked_between(time, one.reference_send, marked)
-}
-
-// One allowed clock could have produced both the stretch and what was left out toward that time.
-spec fn Analysis.may_carry(self, stretch: [Exchange], time: Int) -> Bool {
-  any clock: DeviceClock {
-    clock.explains(stretch, @limits) and every one in @left_out {
-      if is_toward(one, time, stretch, @marks) { clock.allows(one, @limits.tolerance) }
-    }
-  }
-}
-
-// Whether a fitted stretch would be refused, with what was left out toward `time` put back.
-fn Analysis.is_contradicted(self, stretch: [Exchange], time: Int) -> Bool {
-  require not stretch.is_empty()
-  claim if has_allowed_clock(stretch, @limits) { result == not @may_carry(stretch, time) }
-  claim if exchange.is_last_reply(time, stretch) { not result }
-
-  gap = marks.gap_around(time, @marks) else return false
-  (from, to) = (stretch[0].reference_receive, exchange.last_reply(stretch))
-  beyond = @left_out.filter(one => {
-    gap.has(one.reference_receive)
-      and gap.has(one.reference_send)
-      and (max(time, one.reference_receive) < from or min(time, one.reference_send) > to)
-  })
-
-  // These are just the exchanges that `may_carry` asks a clock to allow.
-  prove every one in @left_out { beyond.has(one) == is_toward(one, time, stretch, @marks) }
-  not beyond.is_empty() and not envelope.is_explained(stretch + beyond, @limits)
-}
-
-// How many microseconds the device was ahead at `time`, by the fit that no mark separates from it.
-// It's none if there's no such fit. One from across a mark would be wrong by the whole step. It's
-// also none if the exchanges that were left out on that side of the fit contradict it.
-//
-// To contradict a fit is to get it refused, so that goes by the device's limits, leeway and all.
-// The figures go by the fit's own limits, which may have no leeway, so that they match its row's.
-pub fn Analysis.offset_at(self, time: Int) -> Estimate? {
-  claim if @is_sound() and result is some(offset) {
-    any stretch in @stretches {
-      marks.is_beside(time, stretch.exchanges, @marks)
-        and @may_carry(stretch.exchanges, time)
-        and stretch.outcome is :fitted(line)
-        and line.clocks.limits == @limits.needed_for(stretch.exchanges)
-        and offset.is_honest_at(time, stretch.exchanges, line.clocks.limits)
-        and offset.is_tight_at(time, stretch.exchanges, line.clocks.limits)
-        and offset.is_midway_at(time, stretch.exchanges, line.clocks)
-    }
-  }
-
-  // A fit that can give the offset always does, and at its last reply it gives its own figures.
-  claim every stretch in @stretches {
-    if @is_sound() and stretch.outcome is :fitted(line) {
-      (if marks.is_beside(time, stretch.exchanges, @marks) and @may_carry(stretch.exchanges, time) {
-        result is not none
-      }) and if time == line.at { result == line.offset }
-    }
-  }
-
-  prove every stretch in @stretches {
-    if @is_sound() and stretch.outcome is :fitted(line) {
-      line.keeps_clocks(stretch.exchanges, line.clocks.limits)
-        and marks.is_beside(line.at, stretch.exchanges, @marks)
-    }
-  }
-
-  stretch = @stretches[try @find_stretch(time)]
-  :fitted(line) = stretch.outcome else return none
-  if @is_contradicted(stretch.exchanges, time) { return none }
-  line.clocks.offset_at(time, stretch.exchanges)
-}
-
 spec fn Outcome.is_right(self, exchanges: [Exchange], limits: Limits) -> Bool {
   match self {
     :fitted(line) => has_allowed_clock(exchanges, limits)
@@ -136,7 +43,7 @@ spec fn Outcome.is_right(self, exchanges: [Exchange], limits: Limits) -> Bool {
 }
 
 spec fn Analysis.has_own_gaps(self) -> Bool {
-  marks.have_own_gaps(@stretches.map(stretch => stretch.exchanges), @marks)
+  gaps.have_own_gaps(@stretches.map(stretch => stretch.exchanges), @marks)
 }
 
 spec fn Analysis.is_sound(self) -> Bool {
