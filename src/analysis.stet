@@ -7,6 +7,7 @@ import ./fit { Estimate, Fit }
 import ./gaps
 import ./input { Device }
 import ./marks { Mark }
+import ./split
 import ./steps { Suspect }
 
 pub data Refusal {
@@ -76,10 +77,10 @@ pub fn analyze(name: Str, device: Device, marked: [Mark], settings: Settings) ->
   claim result.limits.tolerance == (settings.tolerance else device.rounding(settings.max_drift))
   claim result.limits.stray == (settings.tolerance else 0)
   claim every stretch in result.stretches {
-    marks.crosses_no_mark(stretch.exchanges, device.exchanges, result.marks, result.limits)
+    split.crosses_no_mark(stretch.exchanges, device.exchanges, result.marks, result.limits)
   }
 
-  claim marks.accounts_for(
+  claim split.accounts_for(
     device.exchanges,
     result.stretches.map(stretch => stretch.exchanges),
     result.left_out,
@@ -93,8 +94,9 @@ pub fn analyze(name: Str, device: Device, marked: [Mark], settings: Settings) ->
     stray: settings.tolerance else 0,
   }.with_wander(settings.wander)
 
-  parts = marks.split(device.exchanges, marked, limits)
+  merged = marks.merge(marked)
+  parts = split.split(device.exchanges, merged, limits)
   stretches =
     parts.stretches.map(exchanges => Stretch { exchanges, outcome: judge(exchanges, limits) })
-  Analysis { device: name, limits, marks: parts.marks, stretches, left_out: parts.left_out }
+  Analysis { device: name, limits, marks: merged, stretches, left_out: parts.left_out }
 }

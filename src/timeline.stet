@@ -1,5 +1,5 @@
 // Places a device's exchanges among its marks.
-part of marks
+part of split
 
 // The exchange is after the first `count` marks, and before the rest.
 spec fn has_passed(exchange: Exchange, marks: [Mark], count: Int, limits: Limits) -> Bool {
