@@ -206,9 +206,9 @@ pub fn split(exchanges: [Exchange], marks: [Mark], limits: Limits) -> Split {
     limits,
   }
 
-  (stretches, left_out) = timeline.split()
-  proof parts_have_own_gaps(stretches, exchanges, marks, limits)
-  Split { stretches, left_out }
+  parts = timeline.split()
+  proof parts_have_own_gaps(parts.stretches, exchanges, marks, limits)
+  parts
 }
 
 proof fn parts_have_own_gaps(

@@ -26,16 +26,22 @@ fn median_round_trip(exchanges: [Exchange]) -> i128 {
   in_order[middle]
 }
 
+data TimeInFlight { sent: i128, received: i128 }
+
 // The device sent before the reference's first timestamp and received after its second, by up to
 // a round trip. A step in mid-flight distorts the measured round trip, so the usual one counts too.
-fn time_in_flight(exchange: Exchange, usual_round_trip: i128, limits: Limits) -> (i128, i128) {
-  claim result.0 >= exchange.reference_receive - widest_reach(exchange, usual_round_trip, limits)
-  claim result.1 <= exchange.reference_send + widest_reach(exchange, usual_round_trip, limits)
+fn time_in_flight(exchange: Exchange, usual_round_trip: i128, limits: Limits) -> TimeInFlight {
+  claim result.sent >= exchange.reference_receive - widest_reach(exchange, usual_round_trip, limits)
+  claim result.received
+    <= exchange.reference_send + widest_reach(exchange, usual_round_trip, limits)
 
   reach = max(assumed_round_trip(exchange), usual_round_trip) + limits.tolerance
   sent = flight.earliest(exchange.device_send, exchange, limits)
   received = flight.latest(exchange.device_receive, exchange, limits)
-  (min(sent, exchange.reference_receive - reach), max(received, exchange.reference_send + reach))
+  TimeInFlight {
+    sent: min(sent, exchange.reference_receive - reach),
+    received: max(received, exchange.reference_send + reach),
+  }
 }
 
 // A device's exchanges and its marks, which are arranged so that an exchange is quick to place.
@@ -51,7 +57,7 @@ fn Timeline.marks_passed(self, exchange: Exchange) -> Size? {
     is_near_mark(exchange, @marks, @usual_round_trip, @limits)
   }
 
-  (sent, received) = time_in_flight(exchange, @usual_round_trip, @limits)
+  TimeInFlight { sent, received } = time_in_flight(exchange, @usual_round_trip, @limits)
   begun = @marks.partition_point(mark => mark.from <= received)
   if begun > 0 and @marks[begun - 1].to >= sent { none } else { begun }
 }
@@ -71,11 +77,15 @@ spec fn Timeline.has_grouped(self, groups: Groups) -> Bool {
     }
 }
 
-// Also returns the exchanges that are in no group, since they may overlap a mark.
-fn Timeline.group(self) -> (Groups, List<Exchange>) {
-  claim @has_grouped(result.0)
-  claim result.0.sum(group => group.size) + result.1.size == @log.size
-  claim are_the_rest(result.1, result.0, @log)
+data Grouping {
+  groups: Groups,
+  overlapping: List<Exchange>,  // those that are in no group, since they may overlap a mark
+}
+
+fn Timeline.group(self) -> Grouping {
+  claim @has_grouped(result.groups)
+  claim result.groups.sum(group => group.size) + result.overlapping.size == @log.size
+  claim are_the_rest(result.overlapping, result.groups, @log)
 
   var groups = List.filled(@marks.size + 1, List<Exchange>()), overlapping = List<Exchange>()
   for at, exchange in @log {
@@ -101,7 +111,7 @@ fn Timeline.group(self) -> (Groups, List<Exchange>) {
     }
   }
 
-  (groups, overlapping)
+  Grouping { groups, overlapping }
 }
 
 // Whether an exchange that came after this many marks is far from all of them.
@@ -190,34 +200,37 @@ fn may_be_caught(exchange: Exchange, start: Border?, end: Border?, limits: Limit
     or (end is some(border) and border.may_catch_reply(exchange, limits))
 }
 
-// Divides one group into its stretch, and the exchanges whose delay a step back may have hidden.
-fn Timeline.trim(self, groups: Groups, passed: Int) -> (List<Exchange>, List<Exchange>) {
-  proved require @has_grouped(groups) and 0 <= passed < groups.size and groups[passed].size > 0
-  claim is_part_of(result.0, @log)
-  claim every one in result.0 { has_passed(one, @marks, passed, @limits) }
-  claim every one in groups[passed] {
-    result.0.has(one) or may_be_left_out(one, @log, @marks, @usual_round_trip, @limits)
-  }
-
-  claim crosses_no_mark(result.0, @log, @marks, @limits)
-  claim result.0.size + result.1.size == groups[passed].size
-  claim every one in result.0 { groups[passed].has(one) }
-  claim every one in result.1 { groups[passed].has(one) }
-  claim every one in groups[passed] { result.0.has(one) != result.1.has(one) }
-
-  (start, end) = (@start_of(groups, passed), @end_of(groups, passed))
-  (
-    groups[passed].filter(one => not may_be_caught(one, start, end, @limits)),
-    groups[passed].filter(one => may_be_caught(one, start, end, @limits)),
-  )
+data TrimmedGroup {
+  stretch: List<Exchange>,
+  caught: List<Exchange>,  // those whose delay a step back may have hidden
 }
 
-// Returns the stretches, and the exchanges that are left out of them.
-fn Timeline.split(self) -> (List<List<Exchange>>, List<Exchange>) {
-  claim every stretch in result.0 { crosses_no_mark(stretch, @log, @marks, @limits) }
-  claim accounts_for(@log, result.0, result.1, @marks, @limits)
+fn Timeline.trim(self, groups: Groups, passed: Int) -> TrimmedGroup {
+  proved require @has_grouped(groups) and 0 <= passed < groups.size and groups[passed].size > 0
+  claim is_part_of(result.stretch, @log)
+  claim every one in result.stretch { has_passed(one, @marks, passed, @limits) }
+  claim every one in groups[passed] {
+    result.stretch.has(one) or may_be_left_out(one, @log, @marks, @usual_round_trip, @limits)
+  }
 
-  (groups, overlapping) = @group()
+  claim crosses_no_mark(result.stretch, @log, @marks, @limits)
+  claim result.stretch.size + result.caught.size == groups[passed].size
+  claim every one in result.stretch { groups[passed].has(one) }
+  claim every one in result.caught { groups[passed].has(one) }
+  claim every one in groups[passed] { result.stretch.has(one) != result.caught.has(one) }
+
+  (start, end) = (@start_of(groups, passed), @end_of(groups, passed))
+  TrimmedGroup {
+    stretch: groups[passed].filter(one => not may_be_caught(one, start, end, @limits)),
+    caught: groups[passed].filter(one => may_be_caught(one, start, end, @limits)),
+  }
+}
+
+fn Timeline.split(self) -> Split {
+  claim every stretch in result.stretches { crosses_no_mark(stretch, @log, @marks, @limits) }
+  claim accounts_for(@log, result.stretches, result.left_out, @marks, @limits)
+
+  Grouping { groups, overlapping } = @group()
   var stretches = List<List<Exchange>>(), left_out = overlapping
   for passed in 0..@marks.size + 1 {
     invariant every stretch in stretches {
@@ -255,7 +268,7 @@ fn Timeline.split(self) -> (List<List<Exchange>>, List<Exchange>) {
     }
 
     if groups[passed].is_empty() { continue }
-    (stretch, caught) = @trim(groups, passed)
+    TrimmedGroup { stretch, caught } = @trim(groups, passed)
     prove every earlier in stretches { are_apart(earlier, stretch, @marks, @limits) }
     prove every one in caught {
       every earlier in stretches { not earlier.has(one) }
@@ -269,5 +282,5 @@ fn Timeline.split(self) -> (List<List<Exchange>>, List<Exchange>) {
     left_out += caught
   }
 
-  (stretches, left_out)
+  Split { stretches, left_out }
 }
