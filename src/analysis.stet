@@ -34,8 +34,8 @@ pub fn Analysis.is_fitted(self) -> Bool {
 
 spec fn Outcome.is_right(self, exchanges: [Exchange], limits: Limits) -> Bool {
   match self {
-    :fitted(line) => has_allowed_clock(exchanges, limits)
-      and line.is_right(exchanges, limits.needed_for(exchanges))
+    :fitted(fitted) => has_allowed_clock(exchanges, limits)
+      and fitted.is_right(exchanges, limits.needed_for(exchanges))
     :refused(Refusal { suspects, wander }) => not has_allowed_clock(exchanges, limits)
       and suspects.size > 0
       and (every suspect in suspects { suspect.is_justified(exchanges, limits) })
@@ -56,7 +56,7 @@ fn judge(exchanges: [Exchange], limits: Limits) -> Outcome {
   require not exchanges.is_empty()
   claim result.is_right(exchanges, limits)
 
-  if fit.fit(exchanges, limits) is some(line) { return :fitted(line) }
+  if fit.fit(exchanges, limits) is some(fitted) { return :fitted(fitted) }
   :refused(Refusal {
     suspects: steps.find_suspects(exchanges, limits),
     wander: envelope.least_wander(exchanges, limits),

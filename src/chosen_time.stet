@@ -67,32 +67,32 @@ pub fn Analysis.offset_at(self, time: Int) -> Estimate? {
     any stretch in @stretches {
       gaps.is_beside(time, stretch.exchanges, @marks)
         and @may_carry(stretch.exchanges, time)
-        and stretch.outcome is :fitted(line)
-        and line.clocks.limits == @limits.needed_for(stretch.exchanges)
-        and offset.is_honest_at(time, stretch.exchanges, line.clocks.limits)
-        and offset.is_tight_at(time, stretch.exchanges, line.clocks.limits)
-        and offset.is_midway_at(time, stretch.exchanges, line.clocks)
+        and stretch.outcome is :fitted(fitted)
+        and fitted.basis.limits == @limits.needed_for(stretch.exchanges)
+        and offset.is_honest_at(time, stretch.exchanges, fitted.basis.limits)
+        and offset.is_tight_at(time, stretch.exchanges, fitted.basis.limits)
+        and offset.is_midway_at(time, stretch.exchanges, fitted.basis)
     }
   }
 
   // A fit that can give the offset always does, and at its last reply it gives its own figures.
   claim every stretch in @stretches {
-    if @is_sound() and stretch.outcome is :fitted(line) {
+    if @is_sound() and stretch.outcome is :fitted(fitted) {
       (if gaps.is_beside(time, stretch.exchanges, @marks) and @may_carry(stretch.exchanges, time) {
         result is not none
-      }) and if time == line.at { result == line.offset }
+      }) and if time == fitted.at { result == fitted.offset }
     }
   }
 
   prove every stretch in @stretches {
-    if @is_sound() and stretch.outcome is :fitted(line) {
-      line.keeps_clocks(stretch.exchanges, line.clocks.limits)
-        and gaps.is_beside(line.at, stretch.exchanges, @marks)
+    if @is_sound() and stretch.outcome is :fitted(fitted) {
+      fitted.matches_basis(stretch.exchanges, fitted.basis.limits)
+        and gaps.is_beside(fitted.at, stretch.exchanges, @marks)
     }
   }
 
   stretch = @stretches[try @find_stretch(time)]
-  :fitted(line) = stretch.outcome else return none
+  :fitted(fitted) = stretch.outcome else return none
   if @is_contradicted(stretch.exchanges, time) { return none }
-  line.clocks.offset_at(time, stretch.exchanges)
+  fitted.basis.offset_at(time, stretch.exchanges)
 }

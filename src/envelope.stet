@@ -4,7 +4,7 @@
 // central drift. No message arrives before it's sent, so each request puts a floor under that
 // curve, and each reply a ceiling over it. Delay only moves them apart. The arithmetic here is
 // exact, so rounding can't make them cross.
-part demands, hull, reach, witness
+part demands, hull, lowest_clock, reach
 
 import ./exchange { Exchange }
 

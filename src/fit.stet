@@ -9,10 +9,10 @@ const scaled_microsecond = i128(scale) * microsecond
 
 pub data Estimate { value: i128, uncertainty: i128 }
 
-// The allowed clocks that could have produced some exchanges, unrounded.
-pub data Clocks {
+// What some exchanges say of a clock, unrounded. Its offset at any time is worked out from this.
+pub data Basis {
   limits: Limits,    // the device's, but without the leeway unless these exchanges need it
-  centrals: Drifts,  // the least and the most that their central drift can be
+  centrals: Drifts,  // the least and the most that its central drift can be
   central: Drift,    // the best guess at it
 } where centrals.slowest <= central <= centrals.fastest
 
@@ -23,7 +23,7 @@ pub data Fit {
   best_round_trip: i128,  // in nanoseconds
   // The drift's uncertainty stops at the limit, and not where the exchanges rule a drift out.
   may_be_over_limit: Bool,
-  clocks: Clocks,  // what the estimates were taken from
+  basis: Basis,  // what the estimates were taken from
 }
 
 // What each estimate's last digit is worth: a microsecond, and a part per billion. The claims have
@@ -84,17 +84,17 @@ pub spec fn Estimate.is_tight_at(self, time: Int, exchanges: [Exchange], limits:
 
 // To its last digit, it's midway between the least and the most that an allowed clock with the
 // estimated central drift could be ahead, and such a clock could be just that far ahead.
-pub spec fn Estimate.is_midway_at(self, time: Int, exchanges: [Exchange], clocks: Clocks) -> Bool {
-  central = Drifts { slowest: clocks.central, fastest: clocks.central }
+pub spec fn Estimate.is_midway_at(self, time: Int, exchanges: [Exchange], basis: Basis) -> Bool {
+  central = Drifts { slowest: basis.central, fastest: basis.central }
   any offsets: Offsets {
-    offsets.are_extremes(time, central, exchanges, clocks.limits)
+    offsets.are_extremes(time, central, exchanges, basis.limits)
       and 2 * @error((offsets.least + offsets.most) / 2, offset_digit) <= offset_digit
       and envelope.is_reached(
         (offsets.least + offsets.most) / 2,
         time,
-        clocks.central,
+        basis.central,
         exchanges,
-        clocks.limits,
+        basis.limits,
       )
   }
 }
@@ -165,13 +165,13 @@ pub spec fn Fit.describes(self, exchanges: [Exchange]) -> Bool {
     and every one in exchanges { one.round_trip() >= @best_round_trip }
 }
 
-// The row's offset and drift are those of its clocks, so asking them about `at` gives the same.
-pub spec fn Fit.keeps_clocks(self, exchanges: [Exchange], limits: Limits) -> Bool {
+// The row's offset and drift are those of its basis, so asking that about `at` gives the same.
+pub spec fn Fit.matches_basis(self, exchanges: [Exchange], limits: Limits) -> Bool {
   exchanges.size > 0
-    and @clocks.limits == limits
-    and @clocks.are_all(exchanges)
-    and @offset == @clocks.offset_at(@at, exchanges)
-    and if @drift is some(drift) { drift.error(@clocks.central, drift_digit) < drift_digit }
+    and @basis.limits == limits
+    and @basis.has_all_centrals(exchanges)
+    and @offset == @basis.offset_at(@at, exchanges)
+    and if @drift is some(drift) { drift.error(@basis.central, drift_digit) < drift_digit }
 }
 
 // All that's proved of a fit.
@@ -182,7 +182,7 @@ pub spec fn Fit.is_right(self, exchanges: [Exchange], limits: Limits) -> Bool {
     and @is_possible(exchanges, limits)
     and @flags_limit(exchanges, limits)
     and @hides_no_drift(exchanges, limits)
-    and @keeps_clocks(exchanges, limits)
+    and @matches_basis(exchanges, limits)
 }
 
 fn is_one_moment(exchanges: [Exchange]) -> Bool {
@@ -214,8 +214,8 @@ fn covering(best: i128, low: i128, high: i128, unit: i128) -> Estimate {
   Estimate { value, uncertainty: max(value - low.floor_div(unit), ceil_div(high, unit) - value) }
 }
 
-// They have just the central drifts that the exchanges leave room for.
-pub spec fn Clocks.are_all(self, exchanges: [Exchange]) -> Bool {
+// It has just the central drifts that the exchanges leave room for.
+pub spec fn Basis.has_all_centrals(self, exchanges: [Exchange]) -> Bool {
   every central: Drift {
     envelope.leaves_room(central, exchanges, @limits)
       == (@centrals.slowest <= central <= @centrals.fastest)
@@ -223,12 +223,12 @@ pub spec fn Clocks.are_all(self, exchanges: [Exchange]) -> Bool {
 }
 
 // How many microseconds the device was ahead at `time`, if it didn't step between the exchanges and
-// then. They must be the ones that the clocks were fitted to.
-pub fn Clocks.offset_at(self, time: Int, exchanges: [Exchange]) -> Estimate {
+// then. They must be the ones that were fitted.
+pub fn Basis.offset_at(self, time: Int, exchanges: [Exchange]) -> Estimate {
   require not exchanges.is_empty()
-  claim if @are_all(exchanges) { result.is_honest_at(time, exchanges, @limits) }
-  claim if @are_all(exchanges) { result.is_tight_at(time, exchanges, @limits) }
-  claim if @are_all(exchanges) { result.is_midway_at(time, exchanges, self) }
+  claim if @has_all_centrals(exchanges) { result.is_honest_at(time, exchanges, @limits) }
+  claim if @has_all_centrals(exchanges) { result.is_tight_at(time, exchanges, @limits) }
+  claim if @has_all_centrals(exchanges) { result.is_midway_at(time, exchanges, self) }
 
   proof envelope.room_is_all_it_takes(exchanges, @limits)
   all = envelope.offsets_at(time, @centrals, exchanges, @limits)
@@ -251,7 +251,7 @@ pub fn Clocks.offset_at(self, time: Int, exchanges: [Exchange]) -> Estimate {
 fn fit_within(exchanges: [Exchange], limits: Limits) -> Fit? {
   require not exchanges.is_empty()
   claim (result is not none) == envelope.has_allowed_clock(exchanges, limits)
-  claim if result is some(line) { line.is_right(exchanges, limits) }
+  claim if result is some(fitted) { fitted.is_right(exchanges, limits) }
 
   proof envelope.room_is_all_it_takes(exchanges, limits)
   centrals = try envelope.central_drifts(exchanges, limits)
@@ -263,7 +263,7 @@ fn fit_within(exchanges: [Exchange], limits: Limits) -> Fit? {
     .map(slope => (slope * F64(scale)).to_int_clamped(slowest, fastest))
   drift = proposed else (slowest + fastest) / 2
 
-  clocks = Clocks { limits, centrals, central: drift }
+  basis = Basis { limits, centrals, central: drift }
   at = exchange.last_reply(exchanges)
 
   // The drift itself may be further out than any central drift.
@@ -273,11 +273,11 @@ fn fit_within(exchanges: [Exchange], limits: Limits) -> Fit? {
   has_drift = not is_one_moment(exchanges)
   Fit {
     at,
-    offset: clocks.offset_at(at, exchanges),
+    offset: basis.offset_at(at, exchanges),
     drift: if has_drift { covering(drift, least, most, ppb) } else { none },
     best_round_trip: fastest_round_trip(exchanges),
     may_be_over_limit: has_drift and (least == -limits.max_drift or most == limits.max_drift),
-    clocks,
+    basis,
   }
 }
 
@@ -286,10 +286,10 @@ fn fit_within(exchanges: [Exchange], limits: Limits) -> Fit? {
 pub fn fit(exchanges: [Exchange], limits: Limits) -> Fit? {
   require not exchanges.is_empty()
   claim (result is not none) == envelope.has_allowed_clock(exchanges, limits)
-  claim if result is some(line) { line.is_right(exchanges, limits.needed_for(exchanges)) }
+  claim if result is some(fitted) { fitted.is_right(exchanges, limits.needed_for(exchanges)) }
 
   // The leeway would round some uncertainties up a whole digit, so it's only used if it's needed.
   strict = limits.without_leeway()
-  if fit_within(exchanges, strict) is some(line) { return line }
+  if fit_within(exchanges, strict) is some(fitted) { return fitted }
   if strict == limits { none } else { fit_within(exchanges, limits) }
 }

@@ -18,7 +18,7 @@ test "one exchange gives its midpoint, within half its round trip, and no drift"
     drift: none,
     best_round_trip: 40 * millisecond,
     may_be_over_limit: false,
-    clocks: Clocks {
+    basis: Basis {
       limits: exact,
       centrals: Drifts { slowest: -500 * ppm, fastest: 500 * ppm },
       central: 0,
@@ -130,7 +130,7 @@ test "a fit uses the leeway only if it needs it" {
   exchanges =
     List.filled_by(3, at => TrueClock { offset: offsets[at] }.exchange(start + at * minute, 0, 0))
   result = fitted(exchanges, exact.with_wander(2 * ppm))
-  expect result.clocks.limits.leeway == leeway and result.drift?.uncertainty == 2000 + leeway
+  expect result.basis.limits.leeway == leeway and result.drift?.uncertainty == 2000 + leeway
 }
 
 test "with wander, a fit is flagged if the drift could reach the limit for a moment" {
@@ -157,7 +157,7 @@ test "one delayed exchange after a week's silence moves neither the offset nor t
 }
 
 fn offset_at(time: Int, exchanges: [Exchange], limits: Limits = exact) -> Estimate {
-  fitted(exchanges, limits).clocks.offset_at(time, exchanges)
+  fitted(exchanges, limits).basis.offset_at(time, exchanges)
 }
 
 test "one exchange gives the offset at any time, less surely by the drift limit" {
@@ -200,12 +200,12 @@ test "the truth is within the uncertainty before, among and after the exchanges"
   clock = simulated.wandering(central_ppb, wander, seed)
   exchanges = clock.over_bad_network(1 + Int(more), seed)
   result = fitted(exchanges, simulated.limits_with(wander))
-  expect result.clocks.offset_at(result.at, exchanges) == result.offset
+  expect result.basis.offset_at(result.at, exchanges) == result.offset
 
   // The simulated clock drops fractions of a nanosecond, which can't take it past a microsecond.
   for tenths in -5..=15 {
     time = start + (result.at - start) / 10 * tenths
-    offset = result.clocks.offset_at(time, exchanges)
+    offset = result.basis.offset_at(time, exchanges)
     error = (offset.value * microsecond - clock.offset_at(time)).abs()
     expect error <= offset.uncertainty * microsecond
     expect exchanges.any(one => one.round_trip() <= 2 * offset.uncertainty * microsecond)

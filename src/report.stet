@@ -31,20 +31,20 @@ fn row_times(stretch: Stretch) -> (Text, Text) {
 
 fn table_row(device: Str, stretch: Stretch) -> List<Text> {
   // The time in `to` is the one that the offset is for, and each estimate is in its own columns.
-  claim if stretch.outcome is :fitted(line) and line.describes(stretch.exchanges) {
+  claim if stretch.outcome is :fitted(fitted) and fitted.describes(stretch.exchanges) {
     result.size == headings.size
-      and result[2] == seconds.format(line.at)
-      and result[4..6] == estimate_cells(line.offset)
-      and if line.drift is some(drift) { result[6..8] == estimate_cells(drift) }
+      and result[2] == seconds.format(fitted.at)
+      and result[4..6] == estimate_cells(fitted.offset)
+      and if fitted.drift is some(drift) { result[6..8] == estimate_cells(drift) }
   }
 
   (from, to) = row_times(stretch)
   var cells: List<Text> = [device, from, to, "{stretch.exchanges.size}"]
   match stretch.outcome {
-    :fitted(line) => {
-      cells += estimate_cells(line.offset)
-      cells += if line.drift is some(drift) { estimate_cells(drift) } else { ["unknown", "-"] }
-      cells.push(fixed_point(line.best_round_trip / fit.microsecond, 3))
+    :fitted(fitted) => {
+      cells += estimate_cells(fitted.offset)
+      cells += if fitted.drift is some(drift) { estimate_cells(drift) } else { ["unknown", "-"] }
+      cells.push(fixed_point(fitted.best_round_trip / fit.microsecond, 3))
     }
     :refused(_) => cells += ["refused", "-", "-", "-", "-"]
   }
@@ -125,7 +125,7 @@ fn remarks(result: Analysis) -> Text {
   }
 
   for stretch in result.stretches {
-    if stretch.outcome is :fitted(line) and line.may_be_over_limit {
+    if stretch.outcome is :fitted(fitted) and fitted.may_be_over_limit {
       text.add(over_limit(device, stretch, result.limits))
     }
   }
