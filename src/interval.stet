@@ -4,12 +4,14 @@ import ./envelope { Limits, DeviceClock, is_explained }
 import ./exchange { Exchange }
 import ./fit { microsecond }
 import ./flight
-import ./marks { Mark }
 import ./seconds { second }
 import ./setback { are_far_apart, longest_hidden_trip }
 
+// Both ends are included, and are in the reference's time.
+pub data Interval { from: Int, to: Int } where from <= to
+
 // The whole exchange was inside the interval, unless the clock went back during it.
-spec fn holds(interval: Mark, one: Exchange, limits: Limits) -> Bool {
+spec fn holds(interval: Interval, one: Exchange, limits: Limits) -> Bool {
   interval.from <= max(one.reference_receive - limits.tolerance, Int.min_value())
     and interval.to >= min(one.reference_send + limits.tolerance, Int.max_value())
     and flight.is_shown_after(one.device_send, interval.from - 1, one, limits)
@@ -18,7 +20,7 @@ spec fn holds(interval: Mark, one: Exchange, limits: Limits) -> Bool {
 
 // Whatever allowed clock the run rules out, an exchange that's inside the interval rules it out. So
 // if the run shows a step, the interval holds one.
-spec fn holds_evidence(interval: Mark, run: [Exchange], limits: Limits) -> Bool {
+spec fn holds_evidence(interval: Interval, run: [Exchange], limits: Limits) -> Bool {
   every clock: DeviceClock {
     if clock.is_allowed(limits) and not clock.explains(run, limits) {
       any one in run {
@@ -30,7 +32,7 @@ spec fn holds_evidence(interval: Mark, run: [Exchange], limits: Limits) -> Bool 
 
 // Even if the clock went back, the request left inside the interval. Either that begins 5 s before
 // the request arrived, or the exchange before it shows it.
-spec fn holds_request(interval: Mark, log: [Exchange], at: Int, limits: Limits) -> Bool {
+spec fn holds_request(interval: Interval, log: [Exchange], at: Int, limits: Limits) -> Bool {
   one = log[at]
   interval.from <= max(one.reference_receive - limits.tolerance - 5 * second, Int.min_value())
     or (at > 0
@@ -39,7 +41,7 @@ spec fn holds_request(interval: Mark, log: [Exchange], at: Int, limits: Limits) 
       and flight.is_shown_after(one.device_send, interval.from - 1, log[at - 1], limits))
 }
 
-spec fn holds_reply(interval: Mark, log: [Exchange], at: Int, limits: Limits) -> Bool {
+spec fn holds_reply(interval: Interval, log: [Exchange], at: Int, limits: Limits) -> Bool {
   one = log[at]
   interval.to >= min(one.reference_send + limits.tolerance + 5 * second, Int.max_value())
     or (at + 1 < log.size
@@ -57,7 +59,7 @@ spec fn ends_long_before(a: Exchange, b: Exchange, limits: Limits) -> Bool {
 // same step. So the interval reaches 5 s past this one, unless one that's far from the whole run
 // shows that it needn't.
 spec fn holds_hidden_trips(
-  interval: Mark,
+  interval: Interval,
   one: Exchange,
   run: [Exchange],
   log: [Exchange],
@@ -75,7 +77,7 @@ spec fn holds_hidden_trips(
 }
 
 pub spec fn holds_run(
-  interval: Mark,
+  interval: Interval,
   log: [Exchange],
   first: Int,
   last: Int,
@@ -91,12 +93,12 @@ pub spec fn holds_run(
 }
 
 // Widens to whole microseconds, but no further than a steps file can say.
-fn rounded_out(from: i128, to: i128) -> Mark {
+fn rounded_out(from: i128, to: i128) -> Interval {
   require from <= to
   claim result.from <= max(from, Int.min_value()) and result.to >= min(to, Int.max_value())
 
   (low, high) = (i128(Int.min_value()), i128(Int.max_value()))
-  Mark {
+  Interval {
     from: Int((from.floor_div(microsecond) * microsecond).clamp(low, high)),
     to: Int((-(-to).floor_div(microsecond) * microsecond).clamp(low, high)),
   }
@@ -144,7 +146,7 @@ fn hidden_receipt(one: Exchange, witness: Exchange?, limits: Limits) -> i128 {
 }
 
 // When the run was under way, if a step back hid up to 5 s of any of its trips.
-fn of_hidden_trips(run: [Exchange], log: [Exchange], limits: Limits) -> Mark {
+fn of_hidden_trips(run: [Exchange], log: [Exchange], limits: Limits) -> Interval {
   require not run.is_empty()
   claim every one in run { holds_hidden_trips(result, one, run, log, limits) }
 
@@ -185,7 +187,7 @@ fn receipt_by_neighbor(log: [Exchange], at: Size, limits: Limits) -> i128 {
 }
 
 // When the run began and ended, by the neighbor at each end.
-fn of_ends(log: [Exchange], first: Size, last: Size, limits: Limits) -> Mark {
+fn of_ends(log: [Exchange], first: Size, last: Size, limits: Limits) -> Interval {
   require first <= last < log.size
   claim holds_request(result, log, first, limits) and holds_reply(result, log, last, limits)
 
@@ -196,7 +198,7 @@ fn of_ends(log: [Exchange], first: Size, last: Size, limits: Limits) -> Mark {
 }
 
 // When the exchanges were under way, by their own timestamps.
-fn of_flights(exchanges: [Exchange], limits: Limits) -> Mark {
+fn of_flights(exchanges: [Exchange], limits: Limits) -> Interval {
   require not exchanges.is_empty()
   claim every one in exchanges { holds(result, one, limits) }
 
@@ -211,17 +213,19 @@ fn of_flights(exchanges: [Exchange], limits: Limits) -> Mark {
   rounded_out(from, to)
 }
 
-fn is_inside(interval: Mark, one: Exchange, limits: Limits) -> Bool {
+fn is_inside(interval: Interval, one: Exchange, limits: Limits) -> Bool {
   claim if result { holds(interval, one, limits) }
 
   own = of_flights([one], limits)
   interval.from <= own.from and own.to <= interval.to
 }
 
-fn covering(a: Mark, b: Mark) -> Mark { Mark { from: min(a.from, b.from), to: max(a.to, b.to) } }
+fn covering(a: Interval, b: Interval) -> Interval {
+  Interval { from: min(a.from, b.from), to: max(a.to, b.to) }
+}
 
 // The interval of a step that the exchanges from position `first` to `last`, inclusive, show.
-pub fn of_run(log: [Exchange], first: Size, last: Size, limits: Limits) -> Mark {
+pub fn of_run(log: [Exchange], first: Size, last: Size, limits: Limits) -> Interval {
   require first <= last < log.size
   claim holds_run(result, log, first, last, limits)
 

@@ -7,9 +7,9 @@ test "an interval reaches a round trip past its exchanges, or 5 s at an end of t
   log = TrueClock {}.each_minute(0, 2) + TrueClock { offset: second }.each_minute(2, 4)
   trip = 20 * millisecond
   expect of_run(log, 1, 2, exact)
-    == Mark { from: start + minute - trip, to: start + 2 * minute + trip }
+    == Interval { from: start + minute - trip, to: start + 2 * minute + trip }
   expect of_run(log, 0, 3, exact)
-    == Mark { from: start - 5 * second, to: start + 3 * minute + 5 * second }
+    == Interval { from: start - 5 * second, to: start + 3 * minute + 5 * second }
 }
 
 test "it holds a request or a reply whose delay a step back hid" {
@@ -25,14 +25,14 @@ test "it holds a request or a reply whose delay a step back hid" {
   log = before.each_minute(0, 2) + [caught] + after.each_minute(3, 5)
   slack = 10 * millisecond
   expect of_run(log, 2, 2, exact)
-    == Mark { from: min(time, time - outbound - slack), to: max(time, time + back + slack) }
+    == Interval { from: min(time, time - outbound - slack), to: max(time, time + back + slack) }
 }
 
 test "an exchange at the same moment doesn't narrow it" {
   tied = TrueClock {}.exchange(start, 0, 0)
   caught = Exchange { ..tied, device_receive: start - 5 * second }
   expect of_run([tied, caught, tied], 1, 1, exact)
-    == Mark { from: start - 5 * second, to: start + 5 * second }
+    == Interval { from: start - 5 * second, to: start + 5 * second }
 }
 
 test "in a dense log, exchanges over 10 s away keep it narrow" {
@@ -41,8 +41,9 @@ test "in a dense log, exchanges over 10 s away keep it narrow" {
   })
 
   (from, to) = (start + 19 * second, start + 20 * second)
-  expect of_run(log[8..32], 11, 12, exact) == Mark { from, to }
-  expect of_run(log[9..31], 10, 11, exact) == Mark { from: from - 5 * second, to: to + 5 * second }
+  expect of_run(log[8..32], 11, 12, exact) == Interval { from, to }
+  expect of_run(log[9..31], 10, 11, exact)
+    == Interval { from: from - 5 * second, to: to + 5 * second }
 }
 
 test "however large a step is, it's named between the exchanges on either side of it" (
@@ -75,10 +76,10 @@ test "neighbors that were under way during the same jump widen it by at most 5 s
     caught_by_jump(start + 2 * second, after),
   ]
 
-  expect of_run(log, 1, 2, exact) == Mark { from: start - 6 * second, to: start + 6 * second }
+  expect of_run(log, 1, 2, exact) == Interval { from: start - 6 * second, to: start + 6 * second }
 }
 
 test "it's rounded outward, and stays within what a steps file can say" {
-  expect rounded_out(-1, 1001) == Mark { from: -1000, to: 2000 }
-  expect rounded_out(-(1 << 70), 1 << 70) == Mark { from: Int.min_value(), to: Int.max_value() }
+  expect rounded_out(-1, 1001) == Interval { from: -1000, to: 2000 }
+  expect rounded_out(-(1 << 70), 1 << 70) == Interval { from: Int.min_value(), to: Int.max_value() }
 }

@@ -6,8 +6,7 @@ import ./analysis { Analysis, Stretch }
 import ./envelope { Limits, MaxDrift }
 import ./exchange { Exchange }
 import ./fit { Estimate }
-import ./interval
-import ./marks { Mark }
+import ./interval { Interval }
 import ./seconds { fixed_point }
 import ./steps { Suspect }
 
@@ -52,7 +51,7 @@ fn table_row(device: Str, stretch: Stretch) -> List<Text> {
   cells
 }
 
-fn between(times: Mark) -> Text {
+fn between(times: Interval) -> Text {
   "between {seconds.format(times.from)} and {seconds.format(times.to)}"
 }
 
@@ -63,14 +62,14 @@ fn where_in_log(run: [Exchange]) -> Text {
 }
 
 // The row of a steps file that would mark these times.
-fn mark_row(device: Str, times: Mark) -> Text {
+fn mark_row(device: Str, times: Interval) -> Text {
   var row = csv.Writer.for_programs(',', line_ending: :lf)
   row.write_row([device, seconds.format(times.from), seconds.format(times.to)])
   row.take_text()
 }
 
 fn refusal(device: Str, exchanges: [Exchange], suspect: Suspect, limits: Limits) -> Text {
-  claim any times: Mark {
+  claim any times: Interval {
     interval.holds_run(times, exchanges, suspect.first, suspect.last, limits)
       and result.starts_with("{device}: unmarked step {between(times)}")
   }
@@ -80,7 +79,7 @@ fn refusal(device: Str, exchanges: [Exchange], suspect: Suspect, limits: Limits)
   var text = "{device}: unmarked step {between(times)}{where_in_log(exchanges[first..last + 1])}\n"
   if likely_first != first {
     likely = interval.of_run(exchanges, likely_first, last, limits)
-    inside = between(Mark { from: max(likely.from, times.from), to: min(likely.to, times.to) })
+    inside = between(Interval { from: max(likely.from, times.from), to: min(likely.to, times.to) })
     text.add("  Most likely {inside}{where_in_log(exchanges[likely_first..last + 1])}.\n")
   }
 
