@@ -290,7 +290,7 @@ fn extreme_drift(
 
     // Each unit that the drift moves in takes the leverage off the overlap.
     if worst.leverage <= 0 { return none }
-    move = (worst.overlap - 1) / worst.leverage + 1
+    move = ceil_div(worst.overlap, worst.leverage)
     if move > extreme.sign * drift + limits.max_drift { return none }
     drift = Int(drift - extreme.sign * move)
   }

@@ -6,6 +6,7 @@
 // exact, so rounding can't make them cross.
 part demands, hull, lowest_clock, reach
 
+import ./division { ceil_div }
 import ./exchange { Exchange }
 
 // Drifts count in parts per `scale`, and scaled offsets in `scale`ths of a nanosecond.
@@ -210,7 +211,7 @@ fn has_straight_line(exchanges: [Exchange], limits: Limits) -> Bool {
     }
 
     if leverage <= 0 { return false }
-    move = (overlap - 1) / leverage + 1
+    move = ceil_div(overlap, leverage)
     prove every other: Drift {
       if drift - other < move { not has_room(:fastest, other, exchanges, limits.tolerance) }
     }
@@ -285,8 +286,8 @@ pub fn least_wander(exchanges: [Exchange], limits: Limits) -> MaxDrift? {
   change = demanded.slowest - demanded.fastest
   if change <= 0 { return 0 }
 
-  // Any wander at all brings one part of leeway.
-  max((change - 1).ceil_div(2 * ppb), 1) * ppb
+  // Any wander at all brings one part of leeway. The rest is shared between its two directions.
+  max(Int(ceil_div(change - 1, 2 * ppb)), 1) * ppb
 }
 
 pub proof fn more_wander_refuses_no_more(exchanges: [Exchange], limits: Limits, more: MaxDrift) {

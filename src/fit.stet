@@ -1,4 +1,5 @@
 // A clock's offset and drift, each with an uncertainty that covers every possible delay.
+import ./division { ceil_div }
 import ./envelope { Drift, Drifts, Limits, DeviceClock, Offsets, ppb, scale }
 import ./exchange { Exchange }
 import ./regression
@@ -199,8 +200,6 @@ fn fastest_round_trip(exchanges: [Exchange]) -> i128 {
 
   (exchanges.min_by(one => one.round_trip()) else panic("there are exchanges")).round_trip()
 }
-
-fn ceil_div(amount: i128, unit: i128) -> i128 { -(-amount).floor_div(unit) }
 
 // Rounds `best` to whole units, and then reaches from there to both `low` and `high`.
 fn covering(best: i128, low: i128, high: i128, unit: i128) -> Estimate {

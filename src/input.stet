@@ -1,5 +1,6 @@
 // Reads the user's CSV files.
 import csv
+import ./division { ceil_div }
 import ./envelope { MaxDrift, DeviceClock, Tolerance, scale }
 import ./exchange { Exchange }
 import ./marks { Mark }
@@ -26,7 +27,7 @@ pub fn Device.rounding(self, max_drift: MaxDrift) -> Tolerance {
     >= @reference_resolution * max_drift
   claim result <= @device_resolution + 2 * @reference_resolution
 
-  gain = Int((i128(@reference_resolution) * max_drift + scale - 1) / scale)
+  gain = Int(ceil_div(i128(@reference_resolution) * max_drift, scale))
   @reference_resolution + max(@device_resolution, @device_resolution / 2 + gain)
 }
 

@@ -1,5 +1,6 @@
 // The times between which a run of exchanges was under way. A step that the run shows may have come
 // while its first request or its last reply was traveling, so its t2 and t3 alone can miss it.
+import ./division { ceil_div }
 import ./envelope { Limits, DeviceClock, is_explained }
 import ./exchange { Exchange }
 import ./fit { microsecond }
@@ -100,7 +101,7 @@ fn rounded_out(from: i128, to: i128) -> Interval {
   (low, high) = (i128(Int.min_value()), i128(Int.max_value()))
   Interval {
     from: Int((from.floor_div(microsecond) * microsecond).clamp(low, high)),
-    to: Int((-(-to).floor_div(microsecond) * microsecond).clamp(low, high)),
+    to: Int((ceil_div(to, microsecond) * microsecond).clamp(low, high)),
   }
 }
 
