@@ -20,7 +20,7 @@ test "the offset comes from the time's own side of a mark, and is unknown inside
   expect result.offset_at(each(mark.from, mark.from / 2 + mark.to / 2, mark.to)) is none
 }
 
-test "it's unknown between two marks with no exchange, and past a mark with none beyond it" {
+test "there's no offset between two marks with no exchange, or past a mark with none beyond it" {
   result = analyze_stepped([minutes(20, 20), minutes(5, 5), minutes(-9, -9), minutes(4, 4)])
   for time in [start - 10 * minute, start + 4 * minute + 1, start + 21 * minute] {
     expect result.offset_at(time) is none
@@ -30,13 +30,13 @@ test "it's unknown between two marks with no exchange, and past a mark with none
   expect result.offset_at(start + 19 * minute)?.value == 5_000_000
 }
 
-test "a mark inside another doesn't end it" {
+test "a mark inside another doesn't end the time that has no offset" {
   result = analyze_stepped([minutes(1, 5), minutes(2, 2)])
   expect result.offset_at(start + 4 * minute) is none
   expect result.offset_at(start + 5 * minute + 1)?.value == 5_000_000
 }
 
-test "it's unknown throughout a refused stretch, and known in the next" {
+test "the offset is unknown throughout a refused stretch, and known in the next" {
   result = analyze_stepped([Mark { from: start + 450 * second, to: start + 450 * second }])
   expect result.offset_at(start + each(-1, 0, 7) * minute) is none
   expect result.offset_at(start + 8 * minute)?.value == 5_000_000
@@ -70,7 +70,7 @@ test "a left-out exchange that contradicts a fit counts past each end that it's 
   expect analyze_with(both).known_at_ends() == [false, true, true, false]
 }
 
-test "it doesn't count if its t2 or its t3 is in a mark, or beyond one" {
+test "a left-out exchange contradicts no fit if its t2 or its t3 is in a mark, or beyond one" {
   further = each(0, 1)
   time = each(start - minute - further, start + 4 * minute - second + further)
   expect analyze_with(an_hour_ahead(time, hold: second)).known_at_ends() == [true, true, true, true]

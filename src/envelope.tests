@@ -68,11 +68,14 @@ fn expect_same_as_pairs(exchanges: [Exchange], limits: Limits) {
   expect is_explained(exchanges, limits) == (found is not none)
 }
 
-test "matches trying every pair, on any timestamps" (exchanges: List<Exchange>, limits: Limits) {
+test "the central drifts match trying every pair, on any timestamps" (
+  exchanges: List<Exchange>,
+  limits: Limits,
+) {
   expect_same_as_pairs(exchanges, limits)
 }
 
-test "matches trying every pair, on a clock that may step" (
+test "the central drifts match trying every pair, on a clock that may step" (
   drift_ppb: DriftPpb,
   step: i16,
   wander_ppb: WanderPpb,
@@ -86,7 +89,7 @@ test "matches trying every pair, on a clock that may step" (
 }
 
 // Only the speed depends on this. Floats may mistake a pair for one that's a few parts tighter.
-test "the search starts at its answer, or within a millionth of a ppm" (
+test "the search for an extreme drift starts within a millionth of a ppm of its answer" (
   central_ppb: DriftPpb,
   wander_ppb: WanderPpb,
   seed: Int,
@@ -125,7 +128,7 @@ test "the least wander is enough, as is any more, on any timestamps" (
   expect_least_wander_is_exact(exchanges, limits, more)
 }
 
-test "so it is for a clock that wanders, and it's no more than the clock's own" (
+test "the least wander is enough for a clock that wanders, and is no more than the clock's own" (
   central_ppb: DriftPpb,
   wander_ppb: WanderPpb,
   more: MaxDrift,
@@ -187,7 +190,7 @@ test "the offsets at any time match trying every central drift, on any timestamp
     == offsets_by_trial(time, centrals, exchanges, limits)
 }
 
-test "so they do where a few parts of drift decide which exchange is tightest" (
+test "the offsets match trying every central drift, where a few parts decide what's tightest" (
   max_drift: u8,
   wander: u8,
   seed: Int,

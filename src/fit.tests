@@ -91,7 +91,7 @@ test "the truth is within the uncertainty, whatever the network does" (
   if result.drift is some(drift) { expect (drift.value - drift_ppb).abs() <= drift.uncertainty }
 }
 
-test "so it is for a clock that wanders, with its drift at every moment" (
+test "a wandering clock is within the uncertainty, with its drift at every moment" (
   central_ppb: DriftPpb,
   wander_ppb: WanderPpb,
   more: u8,

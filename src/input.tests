@@ -59,7 +59,7 @@ test "ignored columns, quotes and spaces never change what's read" (notes: List<
   expect read_marks(steps) == read_marks("device,from,to\n{quoted},1,\nb,2,3")
 }
 
-test "even if a file has just one space or tab beside a quote" {
+test "a space or a tab beside a quote is dropped, even if it's the only one in the file" {
   name = each(` "a"`, `"a" `, "\t\"a\"", "\"a\"\t")
   expect read_log("{header}{name},1,2,3,4") == read_log("{header}a,1,2,3,4")
 }
@@ -72,13 +72,13 @@ test "a repeat of a column that's read is refused, however it's written" {
   } and said == message
 }
 
-test "so is a stray quote, even in an ignored column" {
+test "a stray quote is refused, even in an ignored column" {
   note = each(`x"y`, `x "y"`, `"x" y`, `"x" "y"`, `"x" "`, ` "x`)
   message = problem("note,{header}{note},a,1,2,3,4\n")
   expect message.contains("quote") and message.contains("line 2")
 }
 
-test "so is a row with too few cells or too many" {
+test "a row with too few cells or too many is refused" {
   expect problem("device,t1,t2,t3,t4,note\na,1,2,3,4{each("", ",x,", `,x,y"`)}\n")
     == "a row has a different number of cells than the header, on line 2"
 }
@@ -88,7 +88,7 @@ test "rounding is the sum of each clock's finest last digit" {
   expect devices["a"].rounding(500 * ppm) == 1_001_000
 }
 
-test "it also covers what a finer device gains in the reference's last digit" {
+test "rounding covers what a finer device gains in the reference's last digit" {
   devices = read_log("{header}a,1.000001,2,3,4\n")
   expect devices["a"].rounding(0) == 1_000_001_000
   expect devices["a"].rounding(500 * ppm) == 1_000_500_500

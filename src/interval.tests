@@ -12,7 +12,7 @@ test "an interval reaches a round trip past its exchanges, or 5 s at an end of t
     == Interval { from: start - 5 * second, to: start + 3 * minute + 5 * second }
 }
 
-test "it holds a request or a reply whose delay a step back hid" {
+test "an interval holds a request or a reply whose delay a step back hid" {
   // The clock goes back 31 s, during a trip of 30 s.
   (before, after) = (TrueClock {}, TrueClock { offset: -31 * second })
   time = start + 2 * minute
@@ -28,14 +28,14 @@ test "it holds a request or a reply whose delay a step back hid" {
     == Interval { from: min(time, time - outbound - slack), to: max(time, time + back + slack) }
 }
 
-test "an exchange at the same moment doesn't narrow it" {
+test "an exchange at the same moment doesn't narrow an interval" {
   tied = TrueClock {}.exchange(start, 0, 0)
   caught = Exchange { ..tied, device_receive: start - 5 * second }
   expect of_run([tied, caught, tied], 1, 1, exact)
     == Interval { from: start - 5 * second, to: start + 5 * second }
 }
 
-test "in a dense log, exchanges over 10 s away keep it narrow" {
+test "in a dense log, exchanges over 10 s away keep an interval narrow" {
   log = List.filled_by(40, at => {
     TrueClock { offset: if at < 20 { 0 } else { minute } }.exchange(start + at * second, 0, 0)
   })
@@ -67,7 +67,7 @@ fn caught_by_jump(time: Int, after: TrueClock) -> Exchange {
   Exchange { ..after.exchange(time, 0, 4 * second), device_send: time - 4 * second }
 }
 
-test "neighbors that were under way during the same jump widen it by at most 5 s" {
+test "neighbors that were under way during the same jump widen its interval by at most 5 s" {
   after = TrueClock { offset: 1000 * minute }
   log = [
     caught_by_jump(start - 2 * second, after),
@@ -79,7 +79,7 @@ test "neighbors that were under way during the same jump widen it by at most 5 s
   expect of_run(log, 1, 2, exact) == Interval { from: start - 6 * second, to: start + 6 * second }
 }
 
-test "it's rounded outward, and stays within what a steps file can say" {
+test "an interval is rounded outward, and stays within what a steps file can say" {
   expect rounded_out(-1, 1001) == Interval { from: -1000, to: 2000 }
   expect rounded_out(-(1 << 70), 1 << 70) == Interval { from: Int.min_value(), to: Int.max_value() }
 }

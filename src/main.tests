@@ -134,7 +134,8 @@ test "a request that was traveling when the clock went back isn't fitted" with s
   })
 }
 
-test "nor is one that another exchange overtook" with scenarios {
+test "a request that a step back caught isn't fitted, even if another exchange overtook it"
+    with scenarios {
   // The last request left at 99, and the clock went back 1405 ms at 100. It's the only exchange
   // after the mark, so nothing clears the one at 99.5 either.
   log = """
@@ -210,7 +211,8 @@ test "the named interval holds a step that came while a request was traveling" w
   })
 }
 
-test "so it does if another exchange came and went while a reply was traveling" with scenarios {
+test "the named interval holds a step during a reply that another exchange overtook"
+    with scenarios {
   // The second reply arrived at 102, and the clock went back 3 s at 101.5.
   log = """
     device,t1,t2,t3,t4
@@ -297,7 +299,7 @@ test "a second steps file is refused, so that neither is ignored" with scenarios
   })
 }
 
-test "so is any option that's repeated, even with the same value" with scenarios {
+test "a repeated option is refused, even with the same value" with scenarios {
   option = each("--steps", "--max-drift", "--wander", "--tolerance", "--at")
   with_tool(() => {
     result = run_command("{option} 100 steady.csv {option}{each(" 100", "=100", " 200")}")
@@ -340,7 +342,7 @@ test "a short log of a clock that's over the drift limit gets a remark" with sce
   })
 }
 
-test "the remark comes after refusals, and before the count that's left out" with scenarios {
+test "the drift limit's remark comes after refusals, and before the count left out" with scenarios {
   log = """
     device,t1,t2,t3,t4
     a,1000.000,1000.010,1000.011,1000.021
@@ -1046,7 +1048,8 @@ test "a log that's cut off inside its last number is read without that row" with
   })
 }
 
-test "so is standard input, but a steps file's last row needs no line ending" with scenarios {
+test "standard input loses a cut-off row, but a steps file needs no last line ending"
+    with scenarios {
   log = """
     device,t1,t2,t3,t4
     fan,1000.000,1000.010,1000.011,1000.021
@@ -1146,7 +1149,7 @@ test "any timestamps, marks and limits get a report" (
   expect (output is none) == exchanges.is_empty()
 }
 
-test "and at any time, an offset or none" (
+test "any timestamps, marks and limits get an offset or none, at any time" (
   exchanges: List<Exchange>,
   marked: List<Mark>,
   settings: analysis.Settings,

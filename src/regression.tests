@@ -31,7 +31,7 @@ test "badly delayed exchanges don't move the drift, wherever they are" (
 // From a millisecond to about 17 minutes, with each doubling as likely.
 fn any_delay(edit rng: random.Rng) -> Int { millisecond << rng.below(21) }
 
-test "nor do they before or after a silence, however slow the usual trip is" (
+test "delayed exchanges across a silence don't move the drift, however slow the usual trip is" (
   drift_ppb: DriftPpb,
   seed: Int,
 ) {

@@ -312,11 +312,14 @@ test "each named interval holds a step, and marking those leaves nothing to refu
 }
 
 // With overlaps, a second step that's near the first can still mislead it. See README.md.
-test "so it does for a step among exchanges that overlap" (drift_ppb: DriftPpb, seed: Int) {
+test "the named interval holds a step among exchanges that overlap" (
+  drift_ppb: DriftPpb,
+  seed: Int,
+) {
   make_history(:overlapping, drift_ppb, 1, 1, seed).expect_steps_named()
 }
 
-test "so it does for a step in a clock that wanders" (
+test "the named interval holds a step in a clock that wanders" (
   drift_ppb: DriftPpb,
   wander_ppb: WanderPpb,
   seed: Int,
@@ -324,7 +327,7 @@ test "so it does for a step in a clock that wanders" (
   make_history(each(Pace.all), drift_ppb, 1, 1, seed, wander_ppb).expect_steps_named()
 }
 
-test "so it does when a reference in whole seconds puts exchanges out of order" {
+test "each named interval holds a step when a reference in whole seconds reorders exchanges" {
   make_history(:in_turn, 0, 3, 2, -2015263).expect_steps_named()
 }
 
@@ -405,7 +408,7 @@ test "any name can be marked, or else is a bad row" (name: Text) {
   expect_markable_or_refused(name)
 }
 
-test "so can a name with any one character, up to the last of the direction marks" {
+test "a name with any one character, up to the direction marks, can be marked or is a bad row" {
   for code in 0..0x2070 {
     c = Char.of(code) else panic("these are all characters")
     for name in ["a{c}b", "{c}a{c}"] { expect_markable_or_refused(name) }

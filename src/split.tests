@@ -18,13 +18,13 @@ test "an exchange that may have been in flight is left out" {
   expect sizes(parts) == [2, 2] and parts.left_out.size == 1
 }
 
-test "so is one whose round trip a step made look short" {
+test "an exchange near a mark is left out, even if a step made its round trip look short" {
   var exchanges = TrueClock {}.each_minute(0, 5)
   exchanges[2].device_receive -= 19 * millisecond
   expect split(exchanges, [moment(start + 2 * minute - 8 * millisecond)], limits).left_out.size == 1
 }
 
-test "the reach is an exchange's own round trip, or else the median" {
+test "a mark leaves out an exchange within its own round trip, or else the median" {
   mark = [moment(start + 2 * minute + 15 * second)]
   var quick = TrueClock {}.each_minute(0, 5)
   quick[0].device_receive += 20 * second
@@ -100,7 +100,9 @@ test "an exchange whose delay a step back hid is left out, however long it was" 
   expect sizes(parts) == [5, 5] and parts.left_out.size == 1
 }
 
-test "whatever other marks there are, on either side of it" (others: List<u8>) {
+test "an exchange whose delay a step back hid is in no stretch, whatever other marks there are" (
+  others: List<u8>,
+) {
   setback = each(500 * millisecond, 8 * second, 4 * minute)
   caught = each(caught_request(setback), caught_reply(setback))
 
@@ -110,7 +112,7 @@ test "whatever other marks there are, on either side of it" (others: List<u8>) {
   expect not parts.stretches.any(stretch => stretch.has(caught))
 }
 
-test "so are several that were under way together, within 5 s" {
+test "exchanges that a step back caught together are all left out, within 5 s" {
   setback = 4 * second
   caught = each(caught_request(setback), caught_reply(setback))
   other = Exchange { ..caught, reference_receive: caught.reference_receive - 1 }
@@ -118,7 +120,7 @@ test "so are several that were under way together, within 5 s" {
   expect sizes(parts) == [5, 5] and parts.left_out.size == 2
 }
 
-test "even if an unmarked step came between the witness and the mark" {
+test "caught exchanges are left out even if an unmarked step came between witness and mark" {
   setback = 4 * second
   caught = caught_request(setback)
   log = TrueClock { offset: -minute }.each_minute(0, 5) + [
@@ -158,7 +160,7 @@ test "the nearest exchange is the witness, since drift blurs what a distant one 
 }
 
 // Marks in units of 10 s, so that they often overlap each other and the exchanges.
-test "matches checking every exchange against every mark" (spans: List<(u8, u8)>) {
+test "the split matches checking every exchange against every mark" (spans: List<(u8, u8)>) {
   marks = spans.map(((from, length)) => {
     time = start + Int(from) * 10 * second
     Mark { from: time, to: time + Int(length % 16) * 10 * second }

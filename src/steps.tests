@@ -52,7 +52,7 @@ test "a slow network is never called a step" (drift_ppb: DriftPpb, count: u8, se
   expect find_suspects(TrueClock { drift_ppb }.over_bad_network(count, seed), limits) == []
 }
 
-test "nor is a drift that wanders as far as it may" (
+test "a drift that wanders as far as it may is never called a step" (
   central_ppb: DriftPpb,
   wander_ppb: WanderPpb,
   count: u8,
