@@ -3,10 +3,10 @@ import server/scenarios { CommandResult, run_command, start_command, write_file 
 import ./exchange { Exchange }
 import ./seconds
 
-const header = "device,t1,t2,t3,t4\n"
+pub const header = "device,t1,t2,t3,t4\n"
 
 // The pump is 2 s ahead at first and gains 50 ppm. Each trip takes 10 ms.
-const steady_log = """
+pub const steady_log = """
   device,t1,t2,t3,t4
   pump,1001.990000,1000.000000,1000.000000,1002.010000
   pump,2002.040000,2000.000000,2000.000000,2002.060000
@@ -21,7 +21,7 @@ const steady_report = """
   """
 
 // The fan jumps 5 s forward between 2000 and 3000.
-const stepped_log = """
+pub const stepped_log = """
   device,t1,t2,t3,t4
   valve,999.490,1000.000,1000.000,999.510
   fan,999.990,1000.000,1000.000,1000.010
@@ -31,13 +31,13 @@ const stepped_log = """
 
   """
 
-fn with_tool(scene: fn()) {
+pub fn with_tool(scene: fn()) {
   files = [("steady.csv", steady_log), ("stepped.csv", stepped_log)]
   scenarios.run(main, autostart: false, files: files.map(x => (x.0, x.1.bytes)), scene)
 }
 
 // Gives the log on standard input, with a steps file that has these rows.
-fn run_with_steps(
+pub fn run_with_steps(
   log: Str,
   steps: Str,
   options: Str = "",
@@ -47,7 +47,7 @@ fn run_with_steps(
   run_command("- --steps steps.csv {options}", input: log)
 }
 
-fn bad_input(message: Str) -> CommandResult {
+pub fn bad_input(message: Str) -> CommandResult {
   CommandResult { exit_code: 2, stderr: "clockdrift: {message}\n" }
 }
 
@@ -55,190 +55,6 @@ test "a log is read from a file or from standard input" with scenarios {
   with_tool(() => {
     expect run_command("steady.csv") == CommandResult { stdout: steady_report }
     expect run_command("-", input: steady_log) == run_command("steady.csv")
-  })
-}
-
-test "an unmarked step is refused and named, and other devices are still fitted" with scenarios {
-  stdout = """
-    device  from    to  exchanges  offset_ms     ±ms  drift_ppm  ±ppm  best_rtt_ms
-    fan     1000  4000          4    refused       -          -     -            -
-    valve   1000  1000          1   -500.000  12.000    unknown     -       20.000
-
-    fan: unmarked step between 1999.476261 and 3000.523739 (lines 4 and 5)
-      To mark it, add this row to the --steps file: fan,1999.476261,3000.523739
-      Network delay can't explain this. If the clock didn't jump, its drift is over 500 ppm
-      (--max-drift), or it strayed over 2 ms from a steady drift (--tolerance).
-
-    """
-  with_tool(() => {
-    expect run_command("stepped.csv") == CommandResult { exit_code: 1, stdout }
-  })
-}
-
-test "a marked step splits the fit" with scenarios {
-  stdout = """
-    device  from    to  exchanges  offset_ms     ±ms  drift_ppm    ±ppm  best_rtt_ms
-    fan     1000  2000          2      0.000  12.000      0.000  24.000       20.000
-    fan     3000  4000          2  +5000.000  12.000      0.000  24.000       20.000
-    valve   1000  1000          1   -500.000  12.000    unknown       -       20.000
-
-    """
-  with_tool(() => {
-    expect run_with_steps(stepped_log, "fan,2500,") == CommandResult { stdout }
-
-    // The same steps file works for a log that's in a file.
-    expect run_command("stepped.csv --steps steps.csv") == CommandResult { stdout }
-  })
-}
-
-test "rounding doesn't put an exchange on the wrong side of a mark" with scenarios {
-  // The second exchange came at 20.0007, just after the step.
-  log = """
-    device,t1,t2,t3,t4
-    a,10.000,10.000,10.000,10.000
-    a,25.000,20.000,20.000,25.000
-    a,35.000,30.000,30.000,35.000
-
-    """
-  stdout = """
-    device  from  to  exchanges  offset_ms    ±ms  drift_ppm  ±ppm  best_rtt_ms
-    a         10  10          1      0.000  2.000    unknown     -        0.000
-    a         30  30          1  +5000.000  2.000    unknown     -        0.000
-
-    a: left out 1 exchange that may overlap a marked step
-
-    """
-  with_tool(() => {
-    expect run_with_steps(log, "a,20.0004,") == CommandResult { stdout }
-  })
-}
-
-test "a request that was traveling when the clock went back isn't fitted" with scenarios {
-  // The last request took 500 ms, and the clock went back 508 ms meanwhile.
-  log = """
-    device,t1,t2,t3,t4
-    a,99.990000,100,100.000000,100.010
-    a,199.990,200,200,200.010
-    a,299.500,300,300,299.502
-
-    """
-  stdout = """
-    device  from   to  exchanges  offset_ms     ±ms  drift_ppm     ±ppm  best_rtt_ms
-    a        100  200          2      0.000  10.002      0.000  200.040       20.000
-
-    a: left out 1 exchange that may overlap a marked step
-
-    """
-  with_tool(() => {
-    expect run_with_steps(log, "a,299.7,") == CommandResult { stdout }
-  })
-}
-
-test "a request that a step back caught isn't fitted, even if another exchange overtook it"
-    with scenarios {
-  // The last request left at 99, and the clock went back 1405 ms at 100. It's the only exchange
-  // after the mark, so nothing clears the one at 99.5 either.
-  log = """
-    device,t1,t2,t3,t4
-    a,89.990000,90.000000,90,90.010
-    a,99.490,99.5,99.5,99.510
-    a,99.000,100.4,100.4,99.005
-
-    """
-  stdout = """
-    device  from  to  exchanges  offset_ms     ±ms  drift_ppm  ±ppm  best_rtt_ms
-    a         90  90          1      0.000  10.002    unknown     -       20.000
-
-    a: left out 2 exchanges that may overlap a marked step
-
-    """
-  with_tool(() => {
-    expect run_with_steps(log, "a,100,") == CommandResult { stdout }
-  })
-}
-
-test "the row that a refusal suggests resolves it" with scenarios {
-  with_tool(() => {
-    result = run_with_steps(stepped_log, each("fan,1999.476261,3000.523739", "fan,2000,3000"))
-    expect result.exit_code == 0
-    expect result.stdout.ends_with("\nfan: left out 2 exchanges that may overlap a marked step\n")
-  })
-}
-
-test "a mark in the wrong place or on the wrong device doesn't excuse a step" with scenarios {
-  with_tool(() => {
-    (row, from) = each(("fan,1500,", "1994.998"), ("valve,2500,", "1999.476261"))
-    result = run_with_steps(stepped_log, row)
-    expect result.exit_code == 1 and result.stdout.contains("fan: unmarked step between {from} and")
-    expect run_with_steps(stepped_log, "fam,2500,").stderr
-      == "clockdrift: steps: fam isn't in the log\n"
-  })
-}
-
-test "marks that leave a device nothing to fit exit with 1, and bad ones with 2" with scenarios {
-  with_tool(() => {
-    result = run_with_steps(stepped_log, "fan,0,9000")
-    expect result.exit_code == 1 and result.stdout.ends_with("which leaves nothing to fit\n")
-    expect run_with_steps(stepped_log, ",1,2") == bad_input("steps: line 2: the device has no name")
-  })
-}
-
-test "a refusal narrows a small step, and names a step inside an exchange" with scenarios {
-  with_tool(() => {
-    small = stepped_log.replace("04.990", "00.090").replace("05.010", "00.110")
-    expect run_command("-", input: small).stdout.contains("""
-      fan: unmarked step between 994.998 and 3000.523739 (lines 3 and 5)
-        Most likely between 1999.476261 and 3000.523739 (lines 4 and 5).
-      """)
-    expect run_command("-", input: "{header}fan,50,7,7,20\n").stdout
-      .contains("fan: unmarked step between 0 and 14, during the exchange at 7 (line 2)\n")
-  })
-}
-
-test "the named interval holds a step that came while a request was traveling" with scenarios {
-  // The third request left at 299.5, and the clock went back 600 ms at 299.7.
-  log = """
-    device,t1,t2,t3,t4
-    a,99.990,100.000,100.000,100.010
-    a,199.990,200,200,200.010
-    a,299.500,300,300,299.410
-    a,399.390,400,400,399.410
-
-    """
-  with_tool(() => {
-    expect run_with_steps(log, "").stdout
-      .contains("a: unmarked step between 299.436281 and 300.073964,")
-  })
-}
-
-test "the named interval holds a step during a reply that another exchange overtook"
-    with scenarios {
-  // The second reply arrived at 102, and the clock went back 3 s at 101.5.
-  log = """
-    device,t1,t2,t3,t4
-    a,79.990,80.000,80.000,80.010
-    a,99.990,100,100,99.000
-    a,100.490,100.5,100.5,100.510
-
-    """
-  with_tool(() => {
-    expect run_with_steps(log, "").stdout.contains(" and 105.002, during the exchange")
-  })
-}
-
-test "a jump forward during an exchange is named between its neighbors" with scenarios {
-  // The device started from zero, and was set to the right date while it waited for a reply.
-  log = """
-    device,t1,t2,t3,t4
-    a,59.990,1700000060.000,1700000060.000,60.010
-    a,119.990,1700000120,1700000120,120.010
-    a,179.990,1700000180,1700000180,1700000180.010
-    a,1700000239.990,1700000240,1700000240,1700000240.010
-    a,1700000299.990,1700000300,1700000300,1700000300.010
-
-    """
-  with_tool(() => {
-    expect run_with_steps(log, "").stdout.contains("file: a,1700000119.946026,1700000240.053974\n")
   })
 }
 
@@ -786,124 +602,6 @@ test "--at takes only a timestamp" with scenarios {
   })
 }
 
-// The last request left at 300 and took 8 s. The clock went back 8.98 s at 301, which hides that.
-const hidden_trip = """
-  device,t1,t2,t3,t4
-  a,99.990,100.000,100.000,100.010
-  a,199.990,200.000,200.000,200.010
-  a,300.000,308.000,308.000,300.020
-
-  """
-
-test "a fit doesn't cross a mark that's given twice" with scenarios {
-  stdout = """
-    device  from   to  exchanges  offset_ms     ±ms  drift_ppm     ±ppm  best_rtt_ms
-    a        100  200          2      0.000  12.000      0.000  240.000       20.000
-
-    a: left out 1 exchange that may overlap a marked step
-
-    device   at  offset_ms  ±ms
-    a       308    unknown    -
-
-    """
-  with_tool(() => {
-    steps = each("a,301,", "a,301,\na,301,", "a,300.5,301.5\na,301,")
-    expect run_with_steps(hidden_trip, steps, "--at 308") == CommandResult { exit_code: 1, stdout }
-  })
-}
-
-test "marks that overlap lose no good exchange" with scenarios {
-  log = """
-    device,t1,t2,t3,t4
-    a,99.990,100.000,100.000,100.010
-    a,199.990,200.000,200.000,200.010
-    a,302.990,302.000,302.000,303.010
-    a,304.990,304.000,304.000,305.010
-
-    """
-  stdout = """
-    device  from   to  exchanges  offset_ms     ±ms  drift_ppm     ±ppm  best_rtt_ms
-    a        100  200          2      0.000  12.000      0.000  240.000       20.000
-    a        302  304          2  +1000.000  12.000      0.000  500.000       20.000
-
-    a: from 302 to 304 the drift may be over 500 ppm (--max-drift), which the ± doesn't cover
-
-    device   at  offset_ms     ±ms
-    a       304  +1000.000  12.000
-
-    """
-  with_tool(() => {
-    expect run_with_steps(log, "a,300,300.5\na,299.5,300\na,300.2,", "--at 304")
-      == CommandResult { stdout }
-  })
-}
-
-test "two marks that are close together give no false step" with scenarios {
-  log = hidden_trip + "a,391.010,400.000,400.000,391.030\na,491.010,500.000,500.000,491.030\n"
-  stdout = """
-    device  from   to  exchanges  offset_ms     ±ms  drift_ppm     ±ppm  best_rtt_ms
-    a        100  200          2      0.000  12.000      0.000  240.000       20.000
-    a        400  500          2  -8980.000  12.000      0.000  240.000       20.000
-
-    a: left out 1 exchange that may overlap a marked step
-
-    """
-  with_tool(() => {
-    expect run_with_steps(log, "a,301,\na,301.2,") == CommandResult { stdout }
-  })
-}
-
-test "a distant mark doesn't hide a step back" with scenarios {
-  // Each clock goes back an hour, a in its last exchange and b in its first.
-  log = """
-    device,t1,t2,t3,t4
-    a,99.990,100.000,100.000,100.010
-    a,199.990,200.000,200.000,200.010
-    a,1000.990,1000.000,1000.000,1001.010
-    a,2000.990,2000.000,2000.000,2001.010
-    a,3000.990,3000.000,3000.000,-598.990
-    b,3699.990,100.000,100.000,100.010
-    b,199.990,200.000,200.000,200.010
-    b,299.990,300.000,300.000,300.010
-
-    """
-  stdout = """
-    device  from    to  exchanges  offset_ms     ±ms  drift_ppm     ±ppm  best_rtt_ms
-    a        100   200          2      0.000  12.000      0.000  240.000       20.000
-    a       1000  3000          3    refused       -          -        -            -
-    b        100   300          3    refused       -          -        -            -
-
-    a: unmarked step between 2999.476261 and 3005.002, during the exchange at 3000 (line 6)
-      To mark it, add this row to the --steps file: a,2999.476261,3005.002
-      Network delay can't explain this. If the clock didn't jump, its drift is over 500 ppm
-      (--max-drift), or it strayed over 2 ms from a steady drift (--tolerance).
-
-    b: unmarked step between 94.998 and 100.073964, during the exchange at 100 (line 7)
-      To mark it, add this row to the --steps file: b,94.998,100.073964
-      Network delay can't explain this. If the clock didn't jump, its drift is over 500 ppm
-      (--max-drift), or it strayed over 2 ms from a steady drift (--tolerance).
-
-    device    at  offset_ms  ±ms
-    a       3001    unknown    -
-    b       3001    unknown    -
-
-    """
-  with_tool(() => {
-    expect run_with_steps(log, "a,500,\nb,3500,", "--at 3001")
-      == CommandResult { exit_code: 1, stdout }
-  })
-}
-
-test "a marked step back in a trip of over 5 s is refused until the mark is widened"
-    with scenarios {
-  // The last reply took 8 s, and the clock went back a minute at 307.
-  log = "{header}a,199.990,200.000,200.000,200.010\na,299.990,300.000,300.000,248.000\n"
-  with_tool(() => {
-    expect run_with_steps(log, "a,307,").stdout.contains("during the exchange at 300 (line 3)")
-    expect run_with_steps(log, "a,305,307").exit_code == 0
-  })
-}
-
 test "--at doesn't carry a fit toward left-out exchanges that contradict it" with scenarios {
   // Both clocks restart from 0 at 1000, and a is set right at 1050.
   log = """
@@ -954,15 +652,6 @@ test "devices are in byte order, from their first t2 to their last t3" with scen
 
     """
   with_tool(() => { expect run_with_steps(log, "") == CommandResult { stdout } })
-}
-
-test "a suggested row marks its device, even if the name needs quotes" with scenarios {
-  log = stepped_log.replace("fan", `"Fan, ""B"""`)
-  with_tool(() => {
-    (_, some(rest)) = run_with_steps(log, "").stdout.cut_text("--steps file: ") else panic("no row")
-    result = run_with_steps(log, rest.cut('\n').0)
-    expect result.exit_code == 0 and result.stderr == ""
-  })
 }
 
 test "ignored columns may share a name, and a quoted cell may have spaces around it"
