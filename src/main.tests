@@ -31,6 +31,17 @@ pub const stepped_log = """
 
   """
 
+// The clock gains 18 ppm for 2000 s, and then 22 ppm. Each trip takes 0.2 ms.
+pub const warming_log = """
+  device,t1,t2,t3,t4
+  a,999.999801,1000.000001,1000.000101,1000.000301
+  a,2000.017801,2000.000001,2000.000101,2000.018301
+  a,3000.035801,3000.000001,3000.000101,3000.036301
+  a,4000.057801,4000.000001,4000.000101,4000.058301
+  a,5000.079801,5000.000001,5000.000101,5000.080301
+
+  """
+
 pub fn with_tool(scene: fn()) {
   files = [("steady.csv", steady_log), ("stepped.csv", stepped_log)]
   scenarios.run(main, autostart: false, files: files.map(x => (x.0, x.1.bytes)), scene)
@@ -58,47 +69,6 @@ test "a log is read from a file or from standard input" with scenarios {
   })
 }
 
-test "rounded timestamps on a fast network aren't called a step" with scenarios {
-  // The offset is a steady half a millisecond, which rounds either way.
-  log = "{header}a,1.000,1.000,1.000,1.000\na,2.001,2.000,2.000,2.001\na,3,3,3,3\n"
-  with_tool(() => {
-    expect run_command("-", input: log).exit_code == 0
-    expect run_command("- --tolerance 0", input: log).exit_code == 1
-  })
-}
-
-test "a reference in whole seconds leaves the truth within the uncertainty" with scenarios {
-  // The device was right at 20, and gains 500 ppm. The request arrived at 20.99991.
-  with_tool(() => {
-    expect run_with_steps("{header}a,21.000400,20,20,21.000420\n", "").stdout
-      .contains("+1000.410  1000.511")
-  })
-}
-
-test "a clock that wanders within --tolerance is within the uncertainty" with scenarios {
-  // Each trip takes 1 ms. The clock is 50 ms ahead, then 50 ms behind, and then 50 ms ahead again.
-  log = """
-    device,t1,t2,t3,t4
-    a,1000.049,1000,1000,1000.051
-    a,1999.949,2000,2000,1999.951
-    a,3000.049,3000,3000,3000.051
-
-    """
-  with_tool(() => {
-    expect run_command("- --tolerance 50", input: log).stdout.contains(" 3      0.000  53.000 ")
-  })
-}
-
-test "the limits can be changed" with scenarios {
-  with_tool(() => {
-    expect run_command("steady.csv --max-drift 39.9").stdout.contains("over 39.9 ppm")
-    expect run_command("steady.csv --max-drift 40").exit_code == 0
-    expect run_command("steady.csv --tolerance 1.5").stdout.contains("+2100.000  13.000")
-    expect run_command("steady.csv --tolerance=-1").exit_code == 2
-    expect run_command("steady.csv --max-drift 1000001").exit_code == 2
-  })
-}
-
 test "a second steps file is refused, so that neither is ignored" with scenarios {
   log = """
     device,t1,t2,t3,t4
@@ -121,283 +91,6 @@ test "a repeated option is refused, even with the same value" with scenarios {
     result = run_command("{option} 100 steady.csv {option}{each(" 100", "=100", " 200")}")
     expect result.exit_code == 2 and result.stdout == ""
     expect result.stderr.starts_with("clockdrift: {option} was given twice")
-  })
-}
-
-test "a short log of a clock that's over the drift limit gets a remark" with scenarios {
-  // The clock gains 520 ppm.
-  log = """
-    device,t1,t2,t3,t4
-    a,1000.000000,1000.010000,1000.011000,1000.021011
-    a,1064.033280,1064.010000,1064.011000,1064.054291
-    a,1128.066560,1128.010000,1128.011000,1128.087571
-    a,1192.099840,1192.010000,1192.011000,1192.120851
-    a,1256.133120,1256.010000,1256.011000,1256.154131
-    a,1320.166400,1320.010000,1320.011000,1320.187411
-    a,1384.199680,1384.010000,1384.011000,1384.220691
-    a,1448.232960,1448.010000,1448.011000,1448.253971
-    a,1512.266240,1512.010000,1512.011000,1512.287251
-    a,1576.299520,1576.010000,1576.011000,1576.320531
-
-    """
-  at_limit = """
-    device     from        to  exchanges  offset_ms     ±ms  drift_ppm    ±ppm  best_rtt_ms
-    a       1000.01  1576.011         10   +293.766  10.006   +500.000  14.748       20.011
-
-    a: from 1000.01 to 1576.011 the drift may be over 500 ppm (--max-drift), which the ± doesn't cover
-
-    """
-  within_limit = """
-    device     from        to  exchanges  offset_ms     ±ms  drift_ppm    ±ppm  best_rtt_ms
-    a       1000.01  1576.011         10   +299.526  10.008   +520.000  34.748       20.011
-
-    """
-  with_tool(() => {
-    expect run_command("-", input: log) == CommandResult { stdout: at_limit }
-    expect run_command("- --max-drift 600", input: log) == CommandResult { stdout: within_limit }
-  })
-}
-
-test "the drift limit's remark comes after refusals, and before the count left out" with scenarios {
-  log = """
-    device,t1,t2,t3,t4
-    a,1000.000,1000.010,1000.011,1000.021
-    a,1010.000,1010.010,1010.011,1010.021
-    a,1500.000,1500.010,1500.011,1500.021
-    a,2001.000,2000.010,2000.011,2001.021
-    a,3004.000,3000.010,3000.011,3004.021
-    b,1000.000,1000.010,1000.011,1000.021
-    c,1000.000,1000.010,1000.011,1000.021
-    c,1999.910,2000.010,2000.011,1999.931
-
-    """
-  stdout = """
-    device     from        to  exchanges  offset_ms     ±ms  drift_ppm     ±ppm  best_rtt_ms
-    a       1000.01  1010.011          2      0.000  12.001      0.000  100.500       20.000
-    a       2000.01  3000.011          2    refused       -          -        -            -
-    b       1000.01  1000.011          1      0.000  12.001    unknown        -       20.000
-    c       1000.01  2000.011          2    -90.000  12.001    -90.000   24.001       20.000
-
-    a: unmarked step between 1995.008 and 3005.013 (lines 5 and 6)
-      To mark it, add this row to the --steps file: a,1995.008,3005.013
-      Network delay can't explain this. If the clock didn't jump, its drift is over 100.5 ppm
-      (--max-drift), or it strayed over 2 ms from a steady drift (--tolerance).
-    a: from 1000.01 to 1010.011 the drift may be over 100.5 ppm (--max-drift), which the ± doesn't cover
-    a: left out 1 exchange that may overlap a marked step
-
-    c: from 1000.01 to 2000.011 the drift may be over 100.5 ppm (--max-drift), which the ± doesn't cover
-
-    """
-  with_tool(() => {
-    expect run_with_steps(log, "a,1499,1501\n", "--max-drift 100.5")
-      == CommandResult { exit_code: 1, stdout }
-  })
-}
-
-// The clock gains 18 ppm for 2000 s, and then 22 ppm. Each trip takes 0.2 ms.
-const warming_log = """
-  device,t1,t2,t3,t4
-  a,999.999801,1000.000001,1000.000101,1000.000301
-  a,2000.017801,2000.000001,2000.000101,2000.018301
-  a,3000.035801,3000.000001,3000.000101,3000.036301
-  a,4000.057801,4000.000001,4000.000101,4000.058301
-  a,5000.079801,5000.000001,5000.000101,5000.080301
-
-  """
-
-test "a clock whose drift changes is fitted with --wander" with scenarios {
-  stdout = """
-    device         from           to  exchanges  offset_ms    ±ms  drift_ppm   ±ppm  best_rtt_ms
-    a       1000.000001  5000.000101          5    +80.000  0.202    +20.000  2.202        0.400
-
-    """
-  with_tool(() => {
-    expect run_command("- --wander 2", input: warming_log) == CommandResult { stdout }
-  })
-}
-
-test "each stretch has its own central drift, and --tolerance still adds to the ±" with scenarios {
-  later = """
-    a,6000.499801,6000.000001,6000.000101,6000.500301
-    a,7000.471801,7000.000001,7000.000101,7000.472301
-    a,8000.439801,8000.000001,8000.000101,8000.440301
-
-    """
-  stdout = """
-    device         from           to  exchanges  offset_ms    ±ms  drift_ppm   ±ppm  best_rtt_ms
-    a       1000.000001  5000.000101          5    +80.000  0.300    +20.000  3.250        0.400
-    a       6000.000001  8000.000101          3   +440.000  0.301    -30.000  3.501        0.400
-
-    """
-  with_tool(() => {
-    options = "--wander 2.5 --tolerance 0.05"
-    expect run_with_steps(warming_log + later, "a,5500,\n", options) == CommandResult { stdout }
-  })
-}
-
-test "a drift can't wander past --max-drift, and gets the remark if it may reach it"
-    with scenarios {
-  others = """
-    b,999.999801,1000.000001,1000.000101,1000.000301
-    b,1999.981801,2000.000001,2000.000101,1999.982301
-    b,2999.963801,3000.000001,3000.000101,2999.964301
-    c,999.999801,1000.000001,1000.000101,1000.000301
-    c,2000.009801,2000.000001,2000.000101,2000.010301
-    c,3000.019801,3000.000001,3000.000101,3000.020301
-
-    """
-  stdout = """
-    device         from           to  exchanges  offset_ms    ±ms  drift_ppm   ±ppm  best_rtt_ms
-    a       1000.000001  5000.000101          5    refused      -          -      -            -
-    b       1000.000001  3000.000101          3    -36.000  0.203    -18.000  6.203        0.400
-    c       1000.000001  3000.000101          3    +20.000  0.202    +10.000  6.202        0.400
-
-    a: unmarked step between 2999.996597 and 5005.000103 (lines 4 and 6)
-      To mark it, add this row to the --steps file: a,2999.996597,5005.000103
-      Network delay can't explain this. If the clock didn't jump, its drift is over 21 ppm
-      (--max-drift), or it strayed over 0.002 ms from a steady drift (--tolerance).
-
-    b: from 1000.000001 to 3000.000101 the drift may be over 21 ppm (--max-drift), which the ± doesn't cover
-
-    """
-  with_tool(() => {
-    expect run_command("- --wander 3 --max-drift 21", input: warming_log + others)
-      == CommandResult { exit_code: 1, stdout }
-  })
-}
-
-test "a delayed last reply moves the offset only within what the others allow" with scenarios {
-  log = """
-    device,t1,t2,t3,t4
-    a,999.999801,1000.000001,1000.000101,1000.000301
-    a,1064.001081,1064.000001,1064.000101,1064.001581
-    a,1128.002361,1128.000001,1128.000101,1128.002861
-    a,1192.003641,1192.000001,1192.000101,1192.004141
-    a,1256.004921,1256.000001,1256.000101,1259.005421
-
-    """
-  stdout = """
-    device         from           to  exchanges  offset_ms    ±ms  drift_ppm   ±ppm  best_rtt_ms
-    a       1000.000001  1256.000101          5     +5.152  0.433    +20.000  4.105        0.400
-
-    """
-  with_tool(() => {
-    expect run_command("- --wander 1", input: log) == CommandResult { stdout }
-  })
-}
-
-test "--wander is read and checked as --max-drift is, and is 0 by default" with scenarios {
-  with_tool(() => {
-    expect run_command("stepped.csv --wander 0") == run_command("stepped.csv")
-    expect run_command("steady.csv --wander 1000000").exit_code == 0
-    expect run_command("steady.csv --wander 1000001").stderr.contains("from 0 to 1000000")
-    for value in ["1000001", "-1", "0.0000001", "warm"] {
-      stderr = run_command("steady.csv --max-drift={value}").stderr
-        .replace("clockdrift: --max-drift", "clockdrift: --wander")
-      expect run_command("steady.csv --wander={value}") == CommandResult { exit_code: 2, stderr }
-    }
-  })
-}
-
-test "a refusal says how much wander it would take, and that much is enough" with scenarios {
-  refused = """
-    device         from           to  exchanges  offset_ms  ±ms  drift_ppm  ±ppm  best_rtt_ms
-    a       1000.000001  5000.000101          5    refused    -          -     -            -
-
-    a: unmarked step between 1999.517838 and 4000.478266 (lines 3 and 5)
-      To mark it, add this row to the --steps file: a,1999.517838,4000.478266
-      Network delay can't explain this. If the clock didn't jump, its drift is over 500 ppm
-      (--max-drift), or it strayed over 0.002 ms from a steady drift (--tolerance).
-    a: from 1000.000001 to 5000.000101 a clock with no step needs --wander 1.799 or more
-
-    """
-  fitted = """
-    device         from           to  exchanges  offset_ms    ±ms  drift_ppm   ±ppm  best_rtt_ms
-    a       1000.000001  5000.000101          5    +79.799  0.200    +20.000  1.800        0.400
-
-    """
-  with_tool(() => {
-    expect run_command("-", input: warming_log) == CommandResult { exit_code: 1, stdout: refused }
-    expect run_command("- --wander 1.799", input: warming_log) == CommandResult { stdout: fitted }
-
-    // With a little less, it takes all five exchanges to show.
-    stdout = refused
-      .replace("1999.517838", "994.999999")
-      .replace("4000.478266", "5005.000103")
-      .replace("lines 3 and 5", "lines 2 and 6")
-    expect run_command("- --wander 1.798", input: warming_log)
-      == CommandResult { exit_code: 1, stdout }
-  })
-}
-
-test "a 10 ms step shows among the bends, and would take far more wander" with scenarios {
-  later = """
-    a,5064.081209,5064.000001,5064.000101,5064.081709
-    a,5128.082617,5128.000001,5128.000101,5128.083117
-    a,5192.094025,5192.000001,5192.000101,5192.094525
-    a,5256.095433,5256.000001,5256.000101,5256.095933
-    a,5320.096841,5320.000001,5320.000101,5320.097341
-
-    """
-  stdout = """
-    device         from           to  exchanges  offset_ms  ±ms  drift_ppm  ±ppm  best_rtt_ms
-    a       1000.000001  5320.000101         10    refused    -          -     -            -
-
-    a: unmarked step between 5063.96902 and 5192.031082 (lines 7 and 9)
-      Most likely between 5127.96902 and 5192.031082 (lines 8 and 9).
-      To mark it, add this row to the --steps file: a,5063.96902,5192.031082
-      Network delay can't explain this. If the clock didn't jump, its drift is over 500 ppm
-      (--max-drift), or it strayed over 0.002 ms from a steady drift (--tolerance).
-    a: from 1000.000001 to 5320.000101 a clock with no step needs --wander 76.868 or more
-
-    """
-  with_tool(() => {
-    expect run_command("- --wander 3", input: warming_log + later)
-      == CommandResult { exit_code: 1, stdout }
-  })
-}
-
-test "a clock that uses all of its wander is fitted, whatever its central drift" with scenarios {
-  // The network takes no time, and the drift goes from 1/3 ppm to 4 ppm more.
-  log = """
-    device,t1,t2,t3,t4
-    a,60,60,60,60
-    a,120.00002,120,120,120.00002
-    a,180.00028,180,180,180.00028
-
-    """
-  with_tool(() => {
-    expect run_command("- --tolerance 0", input: log).stdout.ends_with("needs --wander 2 or more\n")
-    expect run_command("- --tolerance 0 --wander 2", input: log).exit_code == 0
-    expect run_command("- --tolerance 0 --wander 1.999999", input: log).exit_code == 1
-  })
-}
-
-test "each refused stretch that wander would fit gets its line, before the remarks" with scenarios {
-  // By stretch, the drift changes by 20 ppm, by too much, not at all and by 5 ppm.
-  log = """
-    device,t1,t2,t3,t4
-    a,1000,1000,1000,1000
-    a,1100,1100,1100,1100
-    a,1200.002,1200,1200,1200.002
-    a,2000,2000,2000,2000
-    a,2101,2100,2100,2101
-    a,3000,3000,3000,3000
-    a,3100.05,3100,3100,3100.05
-    a,4000,4000,4000,4000
-    a,4100,4100,4100,4100
-    a,4200.0005,4200,4200,4200.0005
-
-    """
-  with_tool(() => {
-    result = run_with_steps(log, "a,1500,\na,2500,\na,3500,\n", "--tolerance 0")
-    expect result.stdout.ends_with("""
-        (--max-drift), or it strayed over 0 ms from a steady drift (--tolerance).
-      a: from 1000 to 1200 a clock with no step needs --wander 10 or more
-      a: from 4000 to 4200 a clock with no step needs --wander 2.5 or more
-      a: from 3000 to 3100 the drift may be over 500 ppm (--max-drift), which the ± doesn't cover
-
-      """)
   })
 }
 
