@@ -236,3 +236,81 @@ test "--at takes only a timestamp" with scenarios {
       and result.stderr.contains("must be seconds")
   })
 }
+
+test "--at has no offset at either end of a mark, but has one a nanosecond outside" with scenarios {
+  // Each clock jumps 1 s forward between 200 and 400.
+  log = """
+    device,t1,t2,t3,t4
+    a,99.990,100.000,100.000,100.010
+    a,199.990,200.000,200.000,200.010
+    a,400.990,400.000,400.000,401.010
+    a,500.990,500.000,500.000,501.010
+    b,99.990,100.000,100.000,100.010
+    b,199.990,200.000,200.000,200.010
+    b,400.990,400.000,400.000,401.010
+    b,500.990,500.000,500.000,501.010
+    c,99.990,100.000,100.000,100.010
+    c,199.990,200.000,200.000,200.010
+    c,400.990,400.000,400.000,401.010
+    c,500.990,500.000,500.000,501.010
+    d,99.990,100.000,100.000,100.010
+    d,199.990,200.000,200.000,200.010
+    d,400.990,400.000,400.000,401.010
+    d,500.990,500.000,500.000,501.010
+
+    """
+  stdout = """
+    device  from   to  exchanges  offset_ms     ±ms  drift_ppm     ±ppm  best_rtt_ms
+    a        100  200          2      0.000  12.000      0.000  240.000       20.000
+    a        400  500          2  +1000.000  12.000      0.000  240.000       20.000
+    b        100  200          2      0.000  12.000      0.000  240.000       20.000
+    b        400  500          2  +1000.000  12.000      0.000  240.000       20.000
+    c        100  200          2      0.000  12.000      0.000  240.000       20.000
+    c        400  500          2  +1000.000  12.000      0.000  240.000       20.000
+    d        100  200          2      0.000  12.000      0.000  240.000       20.000
+    d        400  500          2  +1000.000  12.000      0.000  240.000       20.000
+
+    device   at  offset_ms     ±ms
+    a       300    unknown       -
+    b       300    unknown       -
+    c       300  +1000.000  36.000
+    d       300      0.000  36.000
+
+    """
+  with_tool(() => {
+    steps = "a,250,300\nb,300,350\nc,250,299.999999999\nd,300.000000001,350\n"
+    expect run_with_steps(log, steps, "--at 300") == CommandResult { exit_code: 1, stdout }
+  })
+}
+
+test "--at doesn't carry a fit forward to a left-out exchange that contradicts it" with scenarios {
+  // By the exchange at 298, a is a minute ahead, and b is still right.
+  log = """
+    device,t1,t2,t3,t4
+    a,99.990,100.000,100.000,100.010
+    a,199.990,200.000,200.000,200.010
+    a,357.990,298.000,298.000,358.010
+    b,99.990,100.000,100.000,100.010
+    b,199.990,200.000,200.000,200.010
+    b,297.990,298.000,298.000,298.010
+
+    """
+  stdout = """
+    device  from   to  exchanges  offset_ms     ±ms  drift_ppm     ±ppm  best_rtt_ms
+    a        100  200          2      0.000  12.000      0.000  240.000       20.000
+    b        100  200          2      0.000  12.000      0.000  240.000       20.000
+
+    a: left out 1 exchange that may overlap a marked step
+
+    b: left out 1 exchange that may overlap a marked step
+
+    device   at  offset_ms     ±ms
+    a       250    unknown       -
+    b       250      0.000  24.000
+
+    """
+  with_tool(() => {
+    expect run_with_steps(log, "a,300,\nb,300,\n", "--at 250")
+      == CommandResult { exit_code: 1, stdout }
+  })
+}

@@ -148,3 +148,42 @@ test "wherever a log is cut off, it gets a warning and the answer for its whole 
   ending = each("\n", "\r\n")
   with_tool(() => expect_answer_for_whole_lines(rows.map(row => row + ending)))
 }
+
+test "a refusal gives the file's own lines and quotes a name, with rows in any order"
+    with scenarios {
+  log = """
+    T4,t3,Device,t2,T1
+    205.010,200.000,"Fan, ""B""\",200.000,204.990
+    100.010,100.000,ant,100.000,99.990
+
+    100.010,100.000,"Fan, ""B""\",100.000,99.990
+
+    """
+  stdout = """
+    device    from   to  exchanges  offset_ms     ±ms  drift_ppm  ±ppm  best_rtt_ms
+    Fan, "B"   100  200          2    refused       -          -     -            -
+    ant        100  100          1      0.000  12.000    unknown     -       20.000
+
+    Fan, "B": unmarked step between 94.998 and 205.002 (lines 5 and 2)
+      To mark it, add this row to the --steps file: "Fan, ""B""\",94.998,205.002
+      Network delay can't explain this. If the clock didn't jump, its drift is over 500 ppm
+      (--max-drift), or it strayed over 2 ms from a steady drift (--tolerance).
+
+    """
+  with_tool(() => {
+    expect run_command("-", input: log) == CommandResult { exit_code: 1, stdout }
+  })
+}
+
+test "a reply before its receipt refuses the log" with scenarios {
+  log = """
+    device,t1,t2,t3,t4
+    a,99.990,100.000,100.000,100.010
+    a,199.990,200.001,200.000,200.010
+
+    """
+  with_tool(() => {
+    expect run_command("-", input: log)
+      == bad_input("log: line 3: the reference replies (t3) before it receives (t2)")
+  })
+}

@@ -23,9 +23,14 @@ test "rounded timestamps on a fast network aren't called a step" with scenarios 
 
 test "a reference in whole seconds leaves the truth within the uncertainty" with scenarios {
   // The device was right at 20, and gains 500 ppm. The request arrived at 20.99991.
+  log = "{header}a,21.000400,20,20,21.000420\n"
+  stdout = """
+    device  from  to  exchanges  offset_ms       ±ms  drift_ppm  ±ppm  best_rtt_ms
+    a         20  20          1  +1000.410  1000.511    unknown     -        0.020
+
+    """
   with_tool(() => {
-    expect run_with_steps("{header}a,21.000400,20,20,21.000420\n", "").stdout
-      .contains("+1000.410  1000.511")
+    expect run_command("-", input: log) == CommandResult { stdout }
   })
 }
 

@@ -236,3 +236,30 @@ test "a marked step back in a trip of over 5 s is refused until the mark is wide
     expect run_with_steps(log, "a,305,307").exit_code == 0
   })
 }
+
+test "a mark applies only to the device with exactly its name" with scenarios {
+  log = """
+    device,t1,t2,t3,t4
+    a,99.990,100.000,100.000,100.010
+    a,199.990,200.000,200.000,200.010
+    b,100.990,100.000,100.000,101.010
+    b,200.990,200.000,200.000,201.010
+
+    """
+  stdout = """
+    device  from   to  exchanges  offset_ms     ±ms  drift_ppm     ±ppm  best_rtt_ms
+    b        100  200          2  +1000.000  12.000      0.000  240.000       20.000
+
+    a: left out 2 exchanges that may overlap a marked step, which leaves nothing to fit
+
+    device   at  offset_ms     ±ms
+    a       300    unknown       -
+    b       300  +1000.000  36.000
+
+    """
+  stderr = "clockdrift: steps: B isn't in the log\n"
+  with_tool(() => {
+    expect run_with_steps(log, "a,50,250\nB,150,\n", "--at 300")
+      == CommandResult { exit_code: 1, stdout, stderr }
+  })
+}

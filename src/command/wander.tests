@@ -197,3 +197,54 @@ test "each refused stretch that wander would fit gets its line, before the remar
       """)
   })
 }
+
+test "rounding in a clock's favor widens its ± only if it needs that to be fitted" with scenarios {
+  // Each drift grows by 4 ppm, a's from 1/3 ppm and b's from 0.
+  log = """
+    device,t1,t2,t3,t4
+    a,60,60,60,60
+    a,120.00002,120,120,120.00002
+    a,180.00028,180,180,180.00028
+    b,60,60,60,60
+    b,120,120,120,120
+    b,180.00024,180,180,180.00024
+
+    """
+  stdout = """
+    device  from   to  exchanges  offset_ms    ±ms  drift_ppm   ±ppm  best_rtt_ms
+    a         60  180          3     +0.280  0.000     +2.333  2.001        0.000
+    b         60  180          3     +0.240  0.000     +2.000  2.000        0.000
+
+    device   at  offset_ms    ±ms
+    a       150     +0.150  0.001
+    b       150     +0.120  0.000
+
+    """
+  with_tool(() => {
+    expect run_command("- --tolerance 0 --wander 2 --at 150", input: log)
+      == CommandResult { stdout }
+  })
+}
+
+test "a log that leaves only a drift of exactly 1/3 ppm needs --wander 0.001" with scenarios {
+  log = """
+    device,t1,t2,t3,t4
+    a,60,60,60,60
+    a,120.00002,120,120,120.00002
+
+    """
+  stdout = """
+    device  from   to  exchanges  offset_ms  ±ms  drift_ppm  ±ppm  best_rtt_ms
+    a         60  120          2    refused    -          -     -            -
+
+    a: unmarked step between 55 and 125 (lines 2 and 3)
+      To mark it, add this row to the --steps file: a,55,125
+      Network delay can't explain this. If the clock didn't jump, its drift is over 500 ppm
+      (--max-drift), or it strayed over 0 ms from a steady drift (--tolerance).
+    a: from 60 to 120 a clock with no step needs --wander 0.001 or more
+
+    """
+  with_tool(() => {
+    expect run_command("- --tolerance 0", input: log) == CommandResult { exit_code: 1, stdout }
+  })
+}
