@@ -57,15 +57,17 @@ fn make_legs(pace: Pace, edit rng: random.Rng) -> List<List<Int>> {
   legs
 }
 
-// A step may come in any leg of any `spacing`th exchange.
-fn make_history(
+data Plan {
   pace: Pace,
   drift_ppb: Int,
-  step_count: Int,
-  spacing: Int,
-  seed: Int,
   wander_ppb: WanderPpb = 0,
-) -> History {
+  step_count: Int,
+  step_spacing: Int = 1,  // A step may come in any leg of one exchange in this many.
+  seed: Int,
+}
+
+fn make_history(plan: Plan) -> History {
+  Plan { pace, drift_ppb, wander_ppb, step_count, step_spacing, seed } = plan
   var rng = random.new(seed)
   legs = make_legs(pace, edit rng)
   clock = if wander_ppb == 0 {
@@ -77,8 +79,8 @@ fn make_history(
   var history = History { clock, wander_ppb, steps: [], log: "device,t1,t2,t3,t4\n" }
   var stepped = Set<Int>()
   for _ in 0..step_count {
-    at = spacing * rng.below(exchange_count / spacing)
-    if spacing > 1 and stepped.has(at) { continue }
+    at = step_spacing * rng.below(exchange_count / step_spacing)
+    if step_spacing > 1 and stepped.has(at) { continue }
     stepped.add(at)
     leg = rng.below(4)
     history.steps.push(step_during(legs[at][leg], legs[at][leg + 1], edit rng))
@@ -104,6 +106,15 @@ fn History.report_with(self, mark_rows: [Text], wander_ppb: Int) -> Text {
 
 fn row_from(from: Int, to: Int) -> Text { "a,{seconds.format(from)},{seconds.format(to)}" }
 
+fn row_at(time: Int) -> Text { "a,{seconds.format(time)}," }
+
+// A row of the steps file for each step, at its very moment.
+fn History.true_marks(self) -> List<Text> { @steps.map(step => row_at(step.at)) }
+
+fn random_marks(count: Int, edit rng: random.Rng) -> List<Text> {
+  List.filled_by(count, _ => row_at(start + up_to(10_000 * second, edit rng)))
+}
+
 fn settings_with(wander_ppb: Int) -> analysis.Settings {
   analysis.Settings { max_drift: 500 * ppm, wander: wander_ppb * ppb, tolerance: none }
 }
@@ -118,22 +129,47 @@ fn billionths(word: Str) -> Int {
   (seconds.parse(word.trim_prefix("+")) else panic("{word} isn't a number")).nanos
 }
 
+// A row of the first table, as it's printed.
+data Row {
+  from: Text,
+  to: Text,
+  count: Text,
+  offset: Text,
+  offset_bound: Text,
+  drift: Text,
+  drift_bound: Text,
+}
+
+fn Row.is_fitted(self) -> Bool { @offset != "refused" }
+
+fn Row.stretch(self) -> Text { "from {@from} to {@to} ({@count})" }
+
+fn rows_of(report: Str) -> List<Row> {
+  report.lines().filter_map(line => {
+    words = line.words().list()
+    ["a", from, to, count, offset, offset_bound, drift, drift_bound, _] = words else return none
+    Row { from, to, count, offset, offset_bound, drift, drift_bound }
+  })
+}
+
 // Every row is fitted and holds the truth, and every exchange is either in a row or counted.
 fn History.expect_truthful(self, report: Str) {
   var counted = 0
   for line in report.lines() {
-    words = line.words().list()
-    if words is ["a:", "left", "out", count, ..] { counted += billionths(count) / second }
-    ["a", from, to, count, offset, offset_bound, drift, drift_bound, _] = words else continue
-    expect offset != "refused"
-    error = (billionths(offset) / 1000 - @offset_at(billionths(to))).abs()
-    expect error <= billionths(offset_bound) / 1000
-    for truth in @clock.drifts_ppb(billionths(from), billionths(to)) {
-      expect drift == "unknown"
-        or (billionths(drift) - truth * 1_000_000).abs() <= billionths(drift_bound)
+    ["a:", "left", "out", count, ..] = line.words().list() else continue
+    counted += billionths(count) / second
+  }
+
+  for row in rows_of(report) {
+    expect row.is_fitted()
+    error = (billionths(row.offset) / 1000 - @offset_at(billionths(row.to))).abs()
+    expect error <= billionths(row.offset_bound) / 1000
+    for truth in @clock.drifts_ppb(billionths(row.from), billionths(row.to)) {
+      expect row.drift == "unknown"
+        or (billionths(row.drift) - truth * 1_000_000).abs() <= billionths(row.drift_bound)
     }
 
-    counted += billionths(count) / second
+    counted += billionths(row.count) / second
   }
 
   expect counted == exchange_count
@@ -145,8 +181,9 @@ test "with every step marked, nothing is refused and every fit holds the truth" 
   seed: Int,
   wander_ppb: WanderPpb,
 ) {
-  history = make_history(each(Pace.all), drift_ppb, step_count, 1, seed, each(0, wander_ppb))
-  history.expect_truthful(history.report(history.steps.map(step => "a,{seconds.format(step.at)},")))
+  plan = Plan { pace: each(Pace.all), drift_ppb, step_count, seed }
+  history = make_history(Plan { ..plan, wander_ppb: each(0, wander_ppb) })
+  history.expect_truthful(history.report(history.true_marks()))
 }
 
 // The offset and its uncertainty, as the second table prints them.
@@ -187,7 +224,8 @@ test "whichever steps are marked, there's an offset just where no exchange contr
   seed: Int,
   wander_ppb: WanderPpb,
 ) {
-  history = make_history(each(Pace.all), drift_ppb, step_count, 1, seed, each(0, wander_ppb))
+  plan = Plan { pace: each(Pace.all), drift_ppb, step_count, seed }
+  history = make_history(Plan { ..plan, wander_ppb: each(0, wander_ppb) })
 
   // A mark that misses its step by a little leaves out the exchanges that show it.
   var rng = random.new(seed)
@@ -208,14 +246,13 @@ test "with every step marked, the offset at any time holds the truth, and at `to
   seed: Int,
   wander_ppb: WanderPpb,
 ) {
-  history = make_history(each(Pace.all), drift_ppb, step_count, 1, seed, each(0, wander_ppb))
-  mark_rows = history.steps.map(step => "a,{seconds.format(step.at)},")
-  result = history.analyze(mark_rows, history.wander_ppb)
+  plan = Plan { pace: each(Pace.all), drift_ppb, step_count, seed }
+  history = make_history(Plan { ..plan, wander_ppb: each(0, wander_ppb) })
+  result = history.analyze(history.true_marks(), history.wander_ppb)
   var rng = random.new(seed), row_ends = List<Int>()
-  for line in render([result]).lines() {
-    ["a", _, to, _, offset, bound, _, _, _] = line.words().list() else continue
-    expect printed_offset(result, billionths(to)) == (offset, bound)
-    row_ends.push(billionths(to))
+  for row in rows_of(render([result])) {
+    expect printed_offset(result, billionths(row.to)) == (row.offset, row.offset_bound)
+    row_ends.push(billionths(row.to))
   }
 
   for near in [start] + row_ends + history.steps.map(step => step.at) {
@@ -237,7 +274,7 @@ test "no answer changes if a mark is repeated, has others inside it, or comes in
   step_count: StepCount,
   seed: Int,
 ) {
-  history = make_history(each(Pace.all), drift_ppb, step_count, 1, seed)
+  history = make_history(Plan { pace: each(Pace.all), drift_ppb, step_count, seed })
   var rng = random.new(seed), times: List<Int> = [start]
   var plain_rows = List<Text>(), other_rows = List<Text>()
   for step in history.steps {
@@ -263,21 +300,17 @@ test "a clock over the drift limit is refused, or gets the remark, or has an unk
   // It's over by anything from a part in a billion up to stopping, or running at double speed.
   var rng = random.new(seed)
   drift_ppb = each(-1, 1) * (500_001 + up_to(999_499_999, edit rng))
-  history = make_history(each(Pace.all), drift_ppb, 0, 1, seed)
+  history = make_history(Plan { pace: each(Pace.all), drift_ppb, step_count: 0, seed })
 
   // It never steps, but marks can cut its log into stretches that are too short to refuse.
-  mark_rows = List.filled_by(rng.below(8), _ => {
-    "a,{seconds.format(start + up_to(10_000 * second, edit rng))},"
-  })
-
-  lines = history.report(mark_rows).lines()
-  expected = lines.filter_map(line => {
-    ["a", from, to, _, offset, _, drift, _, _] = line.words().list() else return none
-    if offset == "refused" or drift == "unknown" { return none }
-    "a: from {from} to {to} the drift may be over 500 ppm (--max-drift), which the ± doesn't cover"
-  })
-
-  expect lines.filter(line => line.starts_with("a: from ")).join("\n") == expected.join("\n")
+  mark_rows = random_marks(rng.below(8), edit rng)
+  report = history.report(mark_rows)
+  remark = "the drift may be over 500 ppm (--max-drift), which the ± doesn't cover"
+  expected = rows_of(report)
+    .filter(row => row.is_fitted() and row.drift != "unknown")
+    .map(row => "a: from {row.from} to {row.to} {remark}")
+  expect report.lines().filter(line => line.starts_with("a: from ")).join("\n")
+    == expected.join("\n")
 }
 
 fn History.expect_steps_named(self) {
@@ -308,7 +341,8 @@ test "each named interval holds a step, and marking those leaves nothing to refu
   step_count: StepCount,
   seed: Int,
 ) {
-  make_history(:in_turn, drift_ppb, step_count, 2, seed).expect_steps_named()
+  make_history(Plan { pace: :in_turn, drift_ppb, step_count, step_spacing: 2, seed })
+    .expect_steps_named()
 }
 
 // With overlaps, a second step that's near the first can still mislead it. See README.md.
@@ -316,7 +350,7 @@ test "the named interval holds a step among exchanges that overlap" (
   drift_ppb: DriftPpb,
   seed: Int,
 ) {
-  make_history(:overlapping, drift_ppb, 1, 1, seed).expect_steps_named()
+  make_history(Plan { pace: :overlapping, drift_ppb, step_count: 1, seed }).expect_steps_named()
 }
 
 test "the named interval holds a step in a clock that wanders" (
@@ -324,19 +358,18 @@ test "the named interval holds a step in a clock that wanders" (
   wander_ppb: WanderPpb,
   seed: Int,
 ) {
-  make_history(each(Pace.all), drift_ppb, 1, 1, seed, wander_ppb).expect_steps_named()
+  make_history(Plan { pace: each(Pace.all), drift_ppb, wander_ppb, step_count: 1, seed })
+    .expect_steps_named()
 }
 
 test "each named interval holds a step when a reference in whole seconds reorders exchanges" {
-  make_history(:in_turn, 0, 3, 2, -2015263).expect_steps_named()
-}
-
-// Each row's times and count, and whether it's fitted.
-fn rows_of(report: Str) -> List<(Text, Bool)> {
-  report.lines().filter_map(line => {
-    ["a", from, to, count, offset, _, _, _, _] = line.words().list() else return none
-    ("from {from} to {to} ({count})", offset != "refused")
-  })
+  make_history(Plan {
+    pace: :in_turn,
+    drift_ppb: 0,
+    step_count: 3,
+    step_spacing: 2,
+    seed: -2015263,
+  }).expect_steps_named()
 }
 
 test "a stretch is fitted from the printed wander up, and marks cut the log the same with any" (
@@ -346,17 +379,14 @@ test "a stretch is fitted from the printed wander up, and marks cut the log the 
   seed: Int,
 ) {
   var rng = random.new(seed)
-  history = make_history(each(Pace.all), drift_ppb, step_count, 1, seed, wander_ppb)
-  mark_rows = List.filled_by(rng.below(3), _ => {
-    "a,{seconds.format(start + up_to(10_000 * second, edit rng))},"
-  })
-
+  history = make_history(Plan { pace: each(Pace.all), drift_ppb, wander_ppb, step_count, seed })
+  mark_rows = random_marks(rng.below(3), edit rng)
   plain = history.report_with(mark_rows, 0)
   rows = rows_of(plain)
-  needed = rows.map(((row, is_fitted)) => {
-    opening = "a: {row.cut_text(" (").0} a clock with no step needs --wander "
+  needed = rows.map(row => {
+    opening = "a: from {row.from} to {row.to} a clock with no step needs --wander "
     figure = plain.lines().filter_map(line => line.strip_prefix(opening)).first()
-    if is_fitted {
+    if row.is_fitted() {
       0
     } else if figure is some(text) {
       billionths(text.cut(' ').0) / 1_000_000
@@ -371,8 +401,9 @@ test "a stretch is fitted from the printed wander up, and marks cut the log the 
   }
 
   for wander in tried {
-    expect rows_of(history.report_with(mark_rows, wander))
-      == List.filled_by(rows.size, at => (rows[at].0, wander >= needed[at]))
+    found = rows_of(history.report_with(mark_rows, wander))
+    expect found.map(row => row.stretch()) == rows.map(row => row.stretch())
+    expect found.map(row => row.is_fitted()) == needed.map(least => wander >= least)
   }
 }
 
@@ -397,7 +428,7 @@ fn expect_markable_or_refused(written: Str) {
     return
   }
 
-  settings = analysis.Settings { max_drift: 500 * ppm, tolerance: none }
+  settings = settings_with(wander_ppb: 0)
   lines = render([analysis.analyze(name, input.read_log(log)[name], [], settings)]).lines()
   expect lines[1].starts_with("{name}  ") and lines[3].starts_with("{name}: unmarked step")
   (_, some(row)) = lines[4].cut_text("--steps file: ") else panic("no row")
