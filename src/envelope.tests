@@ -1,17 +1,17 @@
 import random
 import ./seconds { second }
-import ./simulated { DriftPpb, OffsetSeconds, TrueClock, WanderPpb, millisecond, minute, start }
+import ./simulated {
+  DriftPpb, OffsetSeconds, TrueClock, WanderPpb, exact, millisecond, minute, start,
+}
 
 test "20 ms of play over 100 minutes leaves 3.33 ppm either way" {
   exchanges = TrueClock {}.each_minute(0, 101)
-  exact = Limits { max_drift: 500 * ppm, tolerance: 0 }
   expect central_drifts(exchanges, exact)
     == Drifts { slowest: -10 * ppm / 3, fastest: 10 * ppm / 3 }
 }
 
 test "a jump is only a step if neither drift nor delay can explain it" {
   // A minute at 500 ppm is 30 ms, and the delays hide 20 ms more.
-  exact = Limits { max_drift: 500 * ppm, tolerance: 0 }
   sign = each(-1, 1)
   before = TrueClock {}.each_minute(0, 1)
   most = sign * 50 * millisecond
@@ -31,7 +31,7 @@ test "no network makes a steady clock look unsteady" (
 
 test "with wander, a change in drift is only a step if it's over twice the wander" {
   // The clock is right twice, 1000 minutes apart. Then 10 ppm more for as long is 600 ms.
-  limits = Limits { max_drift: 500 * ppm, wander: 5 * ppm, tolerance: 0 }
+  limits = Limits { ..exact, wander: 5 * ppm }
   sign = each(-1, 1)
   before = List.filled_by(2, at => TrueClock {}.exchange(start + 1000 * at * minute, 0, 0))
   for (more, is_allowed) in [(0, true), (1, false)] {
@@ -143,7 +143,6 @@ test "between two exchanges, the furthest clock may have neither extreme drift" 
   // Each trip takes 10 ms. A line that's 10 ms out at both ends is level, and any tilt brings its
   // middle nearer. As far again past the end, the most tilted lines are three times as far out.
   exchanges = TrueClock {}.each_minute(0, 2)
-  exact = Limits { max_drift: 500 * ppm, tolerance: 0 }
   centrals = central_drifts(exchanges, exact) else panic("a steady clock was refused")
   most = i128(10 * millisecond) * scale
   expect offsets_at(start + minute / 2, centrals, exchanges, exact)

@@ -1,10 +1,8 @@
 import ./envelope { ppm }
 import ./seconds { second }
 import ./simulated {
-  Bend, DriftPpb, OffsetSeconds, TrueClock, WanderPpb, millisecond, minute, start,
+  Bend, DriftPpb, OffsetSeconds, TrueClock, WanderPpb, exact, millisecond, minute, start,
 }
-
-const exact = Limits { max_drift: 500 * ppm, tolerance: 0 }
 
 fn fitted(exchanges: [Exchange], limits: Limits = exact) -> Fit {
   fit(exchanges, limits) else panic("a steady clock was refused")

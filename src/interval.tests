@@ -1,14 +1,14 @@
 import ./simulated { DriftPpb, OffsetSeconds, TrueClock, limits, millisecond, minute, start }
 import ./steps
 
-const exact = Limits { max_drift: 0, tolerance: 0 }
+const no_drift = Limits { max_drift: 0, tolerance: 0 }
 
 test "an interval reaches a round trip past its exchanges, or 5 s at an end of the log" {
   log = TrueClock {}.each_minute(0, 2) + TrueClock { offset: second }.each_minute(2, 4)
   trip = 20 * millisecond
-  expect of_run(log, 1, 2, exact)
+  expect of_run(log, 1, 2, no_drift)
     == Interval { from: start + minute - trip, to: start + 2 * minute + trip }
-  expect of_run(log, 0, 3, exact)
+  expect of_run(log, 0, 3, no_drift)
     == Interval { from: start - 5 * second, to: start + 3 * minute + 5 * second }
 }
 
@@ -24,14 +24,14 @@ test "an interval holds a request or a reply whose delay a step back hid" {
 
   log = before.each_minute(0, 2) + [caught] + after.each_minute(3, 5)
   slack = 10 * millisecond
-  expect of_run(log, 2, 2, exact)
+  expect of_run(log, 2, 2, no_drift)
     == Interval { from: min(time, time - outbound - slack), to: max(time, time + back + slack) }
 }
 
 test "an exchange at the same moment doesn't narrow an interval" {
   tied = TrueClock {}.exchange(start, 0, 0)
   caught = Exchange { ..tied, device_receive: start - 5 * second }
-  expect of_run([tied, caught, tied], 1, 1, exact)
+  expect of_run([tied, caught, tied], 1, 1, no_drift)
     == Interval { from: start - 5 * second, to: start + 5 * second }
 }
 
@@ -41,8 +41,8 @@ test "in a dense log, exchanges over 10 s away keep an interval narrow" {
   })
 
   (from, to) = (start + 19 * second, start + 20 * second)
-  expect of_run(log[8..32], 11, 12, exact) == Interval { from, to }
-  expect of_run(log[9..31], 10, 11, exact)
+  expect of_run(log[8..32], 11, 12, no_drift) == Interval { from, to }
+  expect of_run(log[9..31], 10, 11, no_drift)
     == Interval { from: from - 5 * second, to: to + 5 * second }
 }
 
@@ -76,7 +76,8 @@ test "neighbors that were under way during the same jump widen its interval by a
     caught_by_jump(start + 2 * second, after),
   ]
 
-  expect of_run(log, 1, 2, exact) == Interval { from: start - 6 * second, to: start + 6 * second }
+  expect of_run(log, 1, 2, no_drift)
+    == Interval { from: start - 6 * second, to: start + 6 * second }
 }
 
 test "an interval is rounded outward, and stays within what a steps file can say" {

@@ -11,6 +11,9 @@ pub const start = 1_700_000_000 * second
 // A simulated clock drops fractions of a nanosecond, which the tolerance allows for.
 pub const limits = Limits { max_drift: 500 * ppm, tolerance: 2 }
 
+// These allow for no rounding at all, so a test's figures can be worked out by hand.
+pub const exact = Limits { ..limits, tolerance: 0 }
+
 pub type DriftPpb = Int where -500_000 <= it <= 500_000
 pub type WanderPpb = Int where 0 <= it <= 1_000_000
 pub type OffsetSeconds = Int where -2_000_000_000 <= it <= 2_000_000_000
