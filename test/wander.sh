@@ -1,6 +1,7 @@
 #!/bin/sh
 # Runs a million exchanges of clocks whose drift follows the day through the built program, $PROGRAM.
 set -eu
+. "$(dirname "$0")/helpers.sh"
 
 # Prints a log of $1 devices with $2 exchanges each, $3 s apart. Each clock gains 20 ppm, give or
 # take 2 over a day, and the first jumps $4 s halfway through. Each trip takes 0.2 ms.
@@ -19,37 +20,22 @@ make_log() {
   }'
 }
 
-# Runs the program on log.csv with the options that follow $1, and fails unless it exits with $1.
-expect_exit() {
-  expected=$1
-  shift
-  code=0
-  "$PROGRAM" log.csv "$@" > report || code=$?
-  [ "$code" = "$expected" ] || { echo "$*: expected exit code $expected, but got $code"; exit 1; }
-}
-
-# Fails unless exactly $1 lines of the report match the pattern $2.
-expect_lines() {
-  found=$(grep -c -- "$2" report || true)
-  [ "$found" = "$1" ] || { echo "expected $1 lines with '$2', but got $found"; head report; exit 1; }
-}
-
 # A day of 20 devices, one of which jumps 10 ms. Without the option, the figures tell it apart.
 make_log 20 50000 1.728 0.01 > log.csv
-expect_exit 1
+expect_exit 1 "$PROGRAM" log.csv
 expect_lines 20 ' refused '
 expect_lines 19 'needs --wander 1\.9[0-9]* or more'
 
 # With it, only that one is refused, and the others' true offsets are within their ±. That's no
 # wider than one exchange leaves open: its round trip, with the rounding of the log and the report.
-expect_exit 1 --wander 2 --at 30000
+expect_exit 1 "$PROGRAM" log.csv --wander 2 --at 30000
 expect_lines 1 'unmarked step'
 expect_lines 1 '^d0: unmarked step between 43198\.[0-9]* and 43200\.'
 awk '$4 == 50000 && $5 != "refused" {
   turn = 2 * atan2(0, -1) / 86400
   error = $5 - ($3 * 0.02 + 0.002 * sin($3 * turn + substr($1, 2)) / turn)
   if (-$6 <= error && error <= $6 && $6 <= 0.406) good++
-} END { exit good != 19 }' report || { echo "expected 19 true offsets"; cat report; exit 1; }
+} END { exit good != 19 }' out || { echo "expected 19 true offsets"; cat out; exit 1; }
 
 # So are their offsets in the middle of the day.
 expect_lines 1 '^d0  *30000  *unknown  *-$'
@@ -57,13 +43,13 @@ awk '$2 == 30000 && $3 != "unknown" {
   turn = 2 * atan2(0, -1) / 86400
   error = $3 - ($2 * 0.02 + 0.002 * sin($2 * turn + substr($1, 2)) / turn)
   if (-$4 <= error && error <= $4 && $4 <= 0.406) good++
-} END { exit good != 19 }' report || { echo "expected 19 true offsets at 30000"; cat report; exit 1; }
+} END { exit good != 19 }' out || { echo "expected 19 true offsets at 30000"; cat out; exit 1; }
 
 # One device, for four months.
 make_log 1 1000000 10 0.002 > log.csv
-expect_exit 1 --wander 2
-least=$(sed -n 's/.*needs --wander \(.*\) or more/\1/p' report)
-expect_exit 0 --wander "$least"
+expect_exit 1 "$PROGRAM" log.csv --wander 2
+least=$(sed -n 's/.*needs --wander \(.*\) or more/\1/p' out)
+expect_exit 0 "$PROGRAM" log.csv --wander "$least"
 
 # A crystal that ages, from 0 to 4 ppm. Every exchange is on one bend, so a run that shows too much
 # wander takes most of the log, and finding it costs the most.
@@ -74,5 +60,5 @@ awk 'BEGIN {
     printf "d0,%.6f,%.6f,%.6f,%.6f\n", reading - 0.0002, now, now, reading + 0.0002
   }
 }' > log.csv
-expect_exit 1 --wander 1.9
+expect_exit 1 "$PROGRAM" log.csv --wander 1.9
 expect_lines 1 'needs --wander 1\.98[0-9] or more'
