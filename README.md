@@ -16,7 +16,7 @@ fan: unmarked step between 2009.480256 and 3010.520744 (lines 5 and 7)
   (--max-drift), or it strayed over 0.002 ms from a steady drift (--tolerance).
 ```
 
-Once the step is marked, each side of it gets its own fit:
+A step refuses only its own stretch. Other devices, and the same device beyond a mark, are still fitted. Once the step is marked, each side of it gets its own fit:
 
     tmp/clockdrift examples/log.csv --steps examples/steps.csv
 
@@ -87,7 +87,7 @@ The log is a CSV file, or `-` for standard input, with the header `device,t1,t2,
 
 The log may still be being written. Whatever follows its last line ending (LF or CR LF) isn't read, even if it looks like a whole row, and gets a warning on standard error. The report and the exit code are those of the log without it. The steps file's last row needs no line ending.
 
-A device's name is printed as it is, once the spaces around it are dropped. One that can't be, because it has a control character such as a tab, a line separator or a mark of text direction, is a bad row in either file. A bad row refuses the whole file, with its line number.
+A device's name is printed as it is, once the spaces around it are dropped. One that can't be, because it has a control character such as a tab, a line separator or a mark of text direction, is a bad row in either file. So is a row of the log whose reply comes before its receipt (t3 before t2). A bad row refuses the whole file, with its line number.
 
 | Option | Meaning |
 |-|-|
@@ -106,21 +106,33 @@ An *allowed* clock never jumps. Its drift may change at any time, but stays with
 - **The uncertainty** reaches to every line that does pass. The offset's also reaches `--tolerance` past them, if you give one, and is never less than half the fastest round trip.
 - **The estimate** takes its central drift from a Theil-Sen regression over the fastest exchanges, weighted against any delay beyond the usual, and kept among the lines that pass. An exchange that's far from the rest still has a say if their scatter leaves more open than its delay does. Its offset is midway between the least and the most that an allowed clock with that central drift could be ahead at `to`, or at the time in `--at`.
 
-A step that's smaller than the round trip can look just like a change in delay, and one in a long gap between exchanges can look like drift. No test can see those, and the uncertainty assumes that there are none, so mark the steps that you know of.
-
 A step *back* during an exchange takes as much off its round trip, so it can hide a delay. An exchange that's well clear of the step, on its other side, says what the clock read there, and so shows whether that may have happened. That decides what's left out near a mark, and how far a named interval reaches.
 
 ## Limits
-- **A step refuses only its own stretch.** Other devices, and the same device beyond a mark, are still fitted.
-- **A clock that bends by more than the wander and the tolerance allow is refused.** A change in drift can't always be told from a step, and one fit would misreport either.
-- **The wander that a refusal asks for is only a floor.** Delay can hide some of a bend, so give the wander that your clocks can really have, or the ± may miss. The clock above is 80 ms ahead, but `--wander 1.799` gives 79.799 ± 0.200.
+### Steps that it can miss
+- **A small step can look like delay or drift.** One that's smaller than the round trip can look just like a change in delay, and one in a long gap between exchanges can look like drift. No test can see those, and the ± assumes that there are none, so mark the steps that you know of.
 - **The more wander you allow, the larger a step can hide between two exchanges.** Each ppm can hide up to 2 ms more in a gap of 1000 s.
+- **A jump forward in the last exchange passes for a slow reply,** however large it is. The stretch is fitted with no remark, and the offset is the one from before the jump.
 - **A step back is taken to hide at most 5 s of a trip,** where no exchange on its other side shows more. A longer one may be fitted, and the true offset can then be outside the ±. There's no option for it, so if your trips can be longer, widen the mark.
-- **A marked step back during a trip of over 5 s may be refused until you widen the mark.** In deciding what may overlap a mark, a negative round trip counts as its size or 5 s, whichever is less. Widen the mark to reach the exchange that the refusal names.
-- **A step that only left-out exchanges show isn't named.** The first table still has the fit of the others. If `--at` is `unknown` because of them, no remark says why.
+- **A step just after a step back during an exchange may go unnamed.** Once you mark the first, the second may not show at all, and `--at` is then wrong for a time between them.
 - **Two steps close together aren't allowed for.** A named interval can then miss its step by up to 5 s, or be as wide as a jump forward that came during an exchange. With both steps inside one mark, or in marks that share a moment, a fit can cross the mark.
+- **A step that only left-out exchanges show isn't named.** The first table still has the fit of the others. If `--at` is `unknown` because of them, no remark says why.
+
+### Refusals
+- **"Most likely" assumes a single step.** If there were two, that narrower interval may hold neither.
+- **A clock that bends by more than the wander and the tolerance allow is refused.** A change in drift can't always be told from a step, and one fit would misreport either.
+- **A marked step back during a trip of over 5 s may be refused until you widen the mark.** Widen it to reach the exchange that the refusal names.
+- **The reference is the truth.** Its own step shows as one in every device, and has to be marked for each.
+
+### Figures
+- **The wander that a refusal asks for is only a floor.** Delay can hide some of a bend, so give the wander that your clocks can really have, or the ± may miss. The gate above is 80 ms ahead, but `--wander 1.799` gives 79.799 ± 0.200.
+- **With an `unknown` drift, a distant `--at` rests wholly on `--max-drift`.** The exchanges can't check that limit, so a clock that's over it may be outside the ±, and gets no remark.
+- **One delayed exchange after a long silence can move the offset by half its delay.** The ± still covers the truth.
+- **Rounding can make `best_rtt_ms` negative.** In a log of whole seconds, the reference's clock may tick during an exchange while the device's doesn't, which gives -1000.000.
+
+### Files
+- **A steps file that's cut off may still be read, with no warning,** since its last row needs no line ending. `fan,1100,1900` that's cut to `fan,1100,` marks just one moment.
 - **One device's rows are taken to keep one precision.** If some are in whole seconds and others in milliseconds, the rounding can be called a step, so you must give `--tolerance`.
-- **The reference is the truth.** Its own step shows as one in every device, and has to be marked for each. A reply before its receipt (t3 before t2) refuses the file.
 
 ## What's proved
 The rules below hold for any timestamps, marks and limits. Apart from the first, they're about the figures that are worked out: reading the files and options, and printing the report, are only tested.
@@ -147,7 +159,7 @@ A jump forward during an exchange looks like a slow trip, so a large one does ma
 - The drift is `unknown` only if every exchange has the same t2 and t3.
 - The offset's uncertainty is at least half the fastest round trip. Beyond that, neither uncertainty is wider than it has to be to reach every *possible* clock, which is an allowed one that could have produced the stretch. For the drift, that counts moments outside the stretch too.
 - The offset is midway between the least and the most that a possible clock with the estimated central drift could be ahead, to its last digit.
-- The estimate is itself a possible clock, to its last digit. So delayed exchanges can't drag it anywhere that the others rule out. How far they move it short of that is only tested, and one after a long silence can move it by half its delay.
+- The estimate is itself a possible clock, to its last digit. So delayed exchanges can't drag it anywhere that the others rule out. How far they move it short of that is only tested.
 - A fit is flagged for the remark on `--max-drift` just when its drift is known, and a possible clock reaches that limit at some moment, even outside the stretch. So a clock that breaks only that limit is refused, or flagged, or has an `unknown` drift.
 
 **The offset at a chosen time**
