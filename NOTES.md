@@ -32,7 +32,7 @@ Rules 2, 4 and 5 hold within README.md's limits on a step back and on steps that
 - The default tolerance goes by the finest timestamp that each clock has in that device's rows, since loggers drop trailing zeros. The times in a mark and in `--at` are taken as exact, and have no part in it.
 
 ### Fits
-- Exchanges that all have the same t2 and t3 count as fitted, though their drift is `unknown`.
+- A stretch whose drift is `unknown` still counts as fitted.
 - Drifts are worked out to a part in 10^18. With any wander, that's rounded in the clock's favor, so a stretch that needs exactly all of its wander may get a ± that's 0.001 wider. With none, a drift has to be a whole number of those parts, so a log that leaves only a drift such as exactly 1/3 ppm is refused, and said to need `--wander 0.001`.
 - The drift's ± and the remark on the drift limit count the whole wander around every central drift that's possible, even if the exchanges leave the clock no time in the stretch to reach that far.
 - Where the regression gives no drift, as for exchanges that share one midpoint, the central drift is midway between the least and the most that it can be.
@@ -48,4 +48,3 @@ Rules 2, 4 and 5 hold within README.md's limits on a step back and on steps that
 - A mark includes both of its ends.
 - An exchange may overlap a mark if the mark is within one round trip of its t2 to t3. That's its own round trip or the device's median, whichever is longer, widened for the tolerance and the drift limit. A negative round trip counts as its size or 5 s, whichever is less, in the median too.
 - An exchange is also left out if the clock may have gone back during it. That's asked of those within 5 s of a mark, and of the nearest on each side. It's kept if an exchange across the mark shows that the clock there couldn't have given its timestamp. For those within 5 s, that's the nearest one that's over 5 s from every mark, and they're all left out if there's none before the next mark. All are also checked against the nearest across the mark, if there is one, however many marks lie between the two. An exchange that may itself overlap a mark is never the one that they're checked against.
-- A device that marks left nothing to fit still gets its row in the table of `--at`.

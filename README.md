@@ -1,6 +1,34 @@
 # clockdrift
 
-Estimates each device's clock offset and drift from logged timestamp exchanges, with an uncertainty that covers any network delay. It refuses to fit across a clock jump (a *step*) that you haven't marked.
+clockdrift tells you how wrong the clocks in a fleet of devices are. You give it a log of time checks between the devices and a reference clock. For each device, it estimates the *offset*, which is how far its clock is from the reference, and the *drift*, which is how fast that gap changes. Each comes with an uncertainty that covers any network delay.
+
+A clock can also jump, as when it's set or rebooted. That's called a *step*, and an estimate that ran across one would be wrong. So when the log shows a step that you haven't marked, clockdrift refuses to estimate, and tells you when it happened.
+
+## A first run
+The log is a CSV file. Each row is one time check, called an *exchange*, and has the device's name and four times in seconds:
+
+| Column | What happened | By whose clock |
+|-|-|-|
+| `t1` | The device sent a request. | The device's |
+| `t2` | The reference received it. | The reference's |
+| `t3` | The reference replied. | The reference's |
+| `t4` | The device received the reply. | The device's |
+
+This is examples/log.csv. The pump's clock starts 2 s ahead and gains steadily. The fan's jumps 5 s forward halfway through.
+
+```
+device,t1,t2,t3,t4
+pump,1001.990000,1000.000000,1000.001000,1002.011000
+fan,1009.995000,1010.000000,1010.001000,1010.006000
+pump,2002.040000,2000.000000,2000.001000,2002.061000
+fan,2009.985000,2010.000000,2010.001000,2009.996000
+pump,2998.100000,3000.000000,3000.001000,3002.111000
+fan,3014.975000,3010.000000,3010.001000,3014.986000
+pump,4002.140000,4000.000000,4000.001000,4002.161000
+fan,4014.965000,4010.000000,4010.001000,4014.976000
+```
+
+Build the program, and run it on that log:
 
     stet build -o tmp/clockdrift
     tmp/clockdrift examples/log.csv
@@ -16,7 +44,25 @@ fan: unmarked step between 2009.480256 and 3010.520744 (lines 5 and 7)
   (--max-drift), or it strayed over 0.002 ms from a steady drift (--tolerance).
 ```
 
-A step refuses only its own stretch. Other devices, and the same device beyond a mark, are still fitted. Once the step is marked, each side of it gets its own fit:
+The pump is 2150 ms ahead, give or take about 10, and gains 50 parts per million (ppm). The fan is refused, because no network delay could explain its jump.
+
+| Column | Meaning |
+|-|-|
+| `from`, `to`, `exchanges` | The row covers this many exchanges between these times, by the reference's clock. They're called a *stretch*, and its estimates are its *fit*. |
+| `offset_ms` | This is the device's clock minus the reference's at the time in `to`, so **positive means the device is ahead**. |
+| `drift_ppm` | Positive means that the device is gaining. It's `unknown` if the exchanges were all at one moment, as when there's only one. |
+| `±ms`, `±ppm` | Each is a worst case for a clock that's within `--max-drift`, `--wander` and `--tolerance`, and not a standard deviation. |
+| `best_rtt_ms` | This is the fastest round trip, without the time that the reference took to reply. |
+
+## Marking a step
+List the steps that you know of in a second CSV file, in the reference's time. Each row is a *mark*. You can use the row that a refusal suggests, or leave `to` empty if you know the moment, as examples/steps.csv does:
+
+```
+device,from,to
+fan,2500,
+```
+
+Each side of a mark then gets its own fit:
 
     tmp/clockdrift examples/log.csv --steps examples/steps.csv
 
@@ -27,16 +73,32 @@ fan     3010  4010.001          2  +4970.000   5.003    -10.000  10.005       10
 pump    1000  4000.001          4  +2150.000  10.002    +50.000   6.668       20.000
 ```
 
-The offset is the device's clock minus the reference's at the time in `to`, so **positive means the device is ahead**. Positive drift means that it's gaining. Each ± is a worst case for a clock that's within `--max-drift`, `--wander` and `--tolerance`, and not a standard deviation. `best_rtt_ms` is the fastest round trip, without the time that the reference took to reply.
+Exchanges that may overlap a mark are left out, and the report counts them. A device's marks that share a moment count as one, from the earliest start to the latest end. Others are separate steps, however close they are.
 
-A clock that's over `--max-drift` can still be fitted, if its log is short or its network slow. So a row gets this remark if a clock that reached exactly that limit at some moment, gaining or losing, could have produced it, wherever the estimate lies. A drift that's `unknown` gets none, and the exit code doesn't change.
+An unmarked step refuses only its own stretch. Other devices, and the same device beyond a mark, are still fitted.
 
-    a: from 1000.01 to 1576.011 the drift may be over 500 ppm (--max-drift), which the ± doesn't cover
+## Every offset at one time
+To line up the devices' own logs, give `--at` a moment in the reference's time. A second table follows the report, with a row for every device in the log:
 
-It exits with 0 if everything was fitted, 1 if something was refused, marks left a device nothing to fit or `--at` found no fit for one, 2 for bad input or options, and 3 if the output couldn't be written (141 for a closed pipe).
+    tmp/clockdrift examples/log.csv --steps examples/steps.csv --at 3500
+
+```
+device  from        to  exchanges  offset_ms     ±ms  drift_ppm    ±ppm  best_rtt_ms
+fan     1010  2010.001          2    -10.000   5.003    -10.000  10.005       10.000
+fan     3010  4010.001          2  +4970.000   5.003    -10.000  10.005       10.000
+pump    1000  4000.001          4  +2150.000  10.002    +50.000   6.668       20.000
+
+device    at  offset_ms     ±ms
+fan     3500  +4975.100   5.003
+pump    3500  +2125.000  10.002
+```
+
+Each offset comes from the fit that no mark separates from that time, just as the one at `to` does. The time may be between exchanges, before the first or after the last. The ± grows as it gets further outside them, and assumes that the clock didn't step on the way.
+
+The offset is `unknown` if that stretch is refused, if it has no exchanges left, or if the time is in a mark. Here that's so for the fan with `--at 2500`, the moment of its step. It's also `unknown` for a time before a fit's `from` or after its `to`, if exchanges that were left out on that side, short of any mark, contradict the fit.
 
 ## Clocks that wander
-A real clock's drift changes with the temperature. This one gains 18 ppm and then 22, so by default it's refused:
+A real clock's drift changes with the temperature. The clock in examples/warming.csv gains 18 ppm and then 22, so by default it's refused:
 
     tmp/clockdrift examples/warming.csv
 
@@ -60,44 +122,38 @@ device         from           to  exchanges  offset_ms    ±ms  drift_ppm   ±pp
 gate    1000.000001  5000.000101          5    +80.000  0.202    +20.000  2.202        0.400
 ```
 
-The offset now follows the clock's bends. `drift_ppm` is the *central* drift that it wanders around, and its ± reaches every drift that the clock could have had at any moment of the stretch.
+The offset now follows the clock's bends, and so does the one from `--at`. `drift_ppm` is the *central* drift that it wanders around, and its ± reaches every drift that the clock could have had at any moment of the stretch.
 
-## Every offset at one time
-To line up the devices' own logs, give `--at` a moment in the reference's time. A second table follows the report, with a row for each device:
+## Options
+| Option | Meaning |
+|-|-|
+| `--steps FILE` | This file has your marks. |
+| `--at TIME` | Every device's offset is also given at this moment of the reference's time, which is written like a timestamp in the log. |
+| `--max-drift PPM` | This is the fastest that a clock can drift. The default is 500. |
+| `--wander PPM` | This is how far a clock's drift may be, either way, from one central drift in each stretch. The default is 0. |
+| `--tolerance MS` | This is how far a timestamp may be from the clock's line, which only `--wander` lets bend. The default allows only for rounding. |
 
-    tmp/clockdrift examples/log.csv --steps examples/steps.csv --at 3500
+Each may be given only once. A repeat, even with the same value, gets exit code 2, no report, and a message that names the option.
 
-```
-device  from        to  exchanges  offset_ms     ±ms  drift_ppm    ±ppm  best_rtt_ms
-fan     1010  2010.001          2    -10.000   5.003    -10.000  10.005       10.000
-fan     3010  4010.001          2  +4970.000   5.003    -10.000  10.005       10.000
-pump    1000  4000.001          4  +2150.000  10.002    +50.000   6.668       20.000
+**The default tolerance** is one unit in the last digit of the device's timestamps, plus one in the reference's, so it's 2 ms for a log in milliseconds. If the device's are far finer, it also covers the drift in one of the reference's units. Raise it for clocks that tick more coarsely than they're logged. A `--tolerance` that you give replaces the default, so it has to cover the rounding too. It's also added to the offset's ±, since the clock may be that far off its line.
 
-device    at  offset_ms     ±ms
-fan     3500  +4975.100   5.003
-pump    3500  +2125.000  10.002
-```
+**A clock that's over `--max-drift`** can still be fitted, if its log is short or its network slow. So a row gets this remark if a clock that reached exactly that limit at some moment, gaining or losing, could have produced it, wherever the estimate lies. A drift that's `unknown` gets none, and the exit code doesn't change.
 
-Each offset comes from the fit that no mark separates from that time, just as the one at `to` does, so it follows a wandering clock's bends. The time may be between exchanges, before the first or after the last. The ± grows as it gets further outside them, and assumes that the clock didn't step on the way.
+    a: from 1000.01 to 1576.011 the drift may be over 500 ppm (--max-drift), which the ± doesn't cover
 
-A row has `unknown` and `-`, and the exit code is 1, if that stretch is refused, if it has no exchanges, or if the time is in a mark. Here that's so for the fan with `--at 2500`, the moment of its step. The offset is also `unknown` for a time before a fit's `from` or after its `to`, if exchanges that were left out on that side, short of any mark, contradict the fit.
-
-## Input
-The log is a CSV file, or `-` for standard input, with the header `device,t1,t2,t3,t4`: the device sends, the reference receives, the reference replies and the device receives. Times are decimal seconds from any epoch, such as `1700000000.250000`. Rows may be in any order.
+## Files and exit codes
+Give `-` as the log to read it from standard input. Times are decimal seconds from any epoch, such as `1700000000.250000`, and rows may be in any order.
 
 The log may still be being written. Whatever follows its last line ending (LF or CR LF) isn't read, even if it looks like a whole row, and gets a warning on standard error. The report and the exit code are those of the log without it. The steps file's last row needs no line ending.
 
 A device's name is printed as it is, once the spaces around it are dropped. One that can't be, because it has a control character such as a tab, a line separator or a mark of text direction, is a bad row in either file. So is a row of the log whose reply comes before its receipt (t3 before t2). A bad row refuses the whole file, with its line number.
 
-| Option | Meaning |
+| Exit code | Meaning |
 |-|-|
-| `--steps FILE` | Known steps, as CSV with the header `device,from,to`, in the reference's time. Leave `to` empty if you know the moment. A device's marks that share a moment count as one. Exchanges that may overlap a mark are left out, and counted. |
-| `--at TIME` | Also give every device's offset at this moment of the reference's time, written like a timestamp in the log. |
-| `--max-drift PPM` | The fastest that a clock can drift. The default is 500. |
-| `--wander PPM` | How far a clock's drift may be, either way, from one central drift in each stretch. The default is 0. |
-| `--tolerance MS` | How far a timestamp may be from the clock's line, which only `--wander` lets bend. One that you give is also added to the offset's ±, since the clock may be that far off its line. The default allows only for rounding: one unit in the last digit of the device's timestamps, plus one in the reference's, so 2 ms for a log in milliseconds. If the device's are far finer, it also covers the drift in one of the reference's units. Raise it for clocks that tick more coarsely than they're logged. |
-
-Each of these may be given only once. A repeat, even with the same value, gets exit code 2, no report, and a message that names the option.
+| 0 | Everything was fitted. |
+| 1 | A stretch was refused, marks left a device nothing to fit, or `--at` gave an `unknown` offset. |
+| 2 | A file or an option was bad. |
+| 3 | The output couldn't be written. A closed pipe gives 141 instead. |
 
 ## Method
 An *allowed* clock never jumps. Its drift may change at any time, but stays within `--wander` of one central drift, and neither passes `--max-drift`. So its offset is a line that can bend only so far. With no wander the line is straight, and the clock is *steady*. No message arrives before it's sent, so each request puts a floor under that line and each reply a ceiling over it, and delay only moves them apart.
@@ -135,61 +191,37 @@ A step *back* during an exchange takes as much off its round trip, so it can hid
 - **One device's rows are taken to keep one precision.** If some are in whole seconds and others in milliseconds, the rounding can be called a step, so you must give `--tolerance`.
 
 ## What's proved
-The rules below hold for any timestamps, marks and limits. Apart from the first, they're about the figures that are worked out: reading the files and options, and printing the report, are only tested.
+`stet prove` shows that the statements below hold for any timestamps, marks and limits. Apart from the last, they're about the figures that the program works out. Reading the files and printing the report are only tested.
 
-What they say of a true offset or drift assumes an allowed clock (see Method), with no unmarked step, whose timestamps are within the tolerance of its line. A `--tolerance` that you give replaces the default, so it has to cover the log's rounding as well as the clock's straying.
+What they say of a true offset or drift assumes an allowed clock (see Method) with no unmarked step, whose timestamps are within the tolerance. Drifts are counted in whole parts in 10^18, and with `--wander` a stretch is allowed one more part if rounding needs it.
 
-The proofs count drifts in whole parts in 10^18. With `--wander`, a stretch is allowed one more part if it needs it, for rounding.
+- **A slow network is never called a step.** A stretch is fitted if an allowed clock could have produced it, whatever the delays, and is refused otherwise. The default tolerance is enough for timestamps that were rounded down or to the nearest unit, if a device's rows keep one precision.
+- **The truth is within the ±.** That holds for the offset in both tables, and for the drift at every moment, after rounding to the printed digits. If the clock strays from its line, within a `--tolerance` that you gave, the offset is still covered, and the drift is the line's. For `--at`, the clock has to be an allowed one all the way to that time.
+- **The offset's ± is at least half the fastest round trip.** Beyond that, no ± is wider than it has to be to cover every allowed clock that could have produced the stretch, counting its drift outside the stretch too. A drift is `unknown` only if every exchange has the same t2 and t3.
+- **Delayed exchanges can't drag the estimate anywhere that the others rule out.** To its last digit, the offset is midway between the least and the most that the exchanges allow with the estimated drift.
+- **A drift over `--max-drift` doesn't pass unnoticed.** A clock that breaks only that limit is refused, or has an `unknown` drift, or is flagged for the remark. A fit is flagged only if a clock that reaches the limit could have produced it.
+- **The wander that a refusal asks for is exact.** With it the stretch is fitted, and with 0.001 ppm less it's refused. There's no figure only if no wander would do, and more wander never gets a fitted stretch refused.
+- **A refusal names at least one interval, and something did go wrong in each.** The clock stepped there, or broke one of your limits. That doesn't cover the narrower "Most likely" interval.
+- **No fit crosses a mark.** All of its exchanges were over before the mark, or all began after it.
+- **No exchange is lost.** Each is in exactly one stretch or is counted as left out, and only a mark splits a device's log. One is left out only if it's near a mark, or is the next one beyond those that are. However far a clock goes back, that never makes a distant mark near.
+- **Repeating a mark, or adding one inside another, leaves the same marks.** Those that share a moment become one, and others stay apart.
+- **`--at` never carries an offset across a mark,** into one, or toward left-out exchanges that contradict its fit. Otherwise it always gives one from a fitted stretch, and at a row's `to` it gives that row's own figures.
+- **Each device is judged with its own marks,** and with the limits that you gave.
+- **Part of a line is never read as a row of the log.** The log is cut at its last line ending, with one warning if that leaves anything out, and none otherwise.
 
-**A log that's cut off**
-- Part of a line is never read as a row. The log is cut at its last line ending, with one warning if that leaves anything out, and none otherwise.
+Above, a mark is *near* an exchange if it's within 5 s, the median round trip or twice the time from t1 to t4, whichever is longest, plus four times the tolerance. So a large jump forward during an exchange, which looks like a slow trip, does make a distant mark near.
 
-**Which exchanges, and which limits**
-- Each device is judged with its own marks, and with `--max-drift`, `--wander` and `--tolerance` as you gave them. The default tolerance covers timestamps that were rounded down or to the nearest unit, if a device's rows keep one precision.
-- Marks that share a moment become one, from the earliest start to the latest end, and others stay apart. Repeating a mark, or adding one inside another, leaves the same marks. The rules below are about those.
-- Only a mark splits a device's exchanges. Each is in exactly one stretch, or is counted as left out.
-- An exchange is left out only if it's near a mark, or is the next one beyond those that are, however far off. Near means within 5 s, the median round trip or twice the time from t1 to t4, whichever is longest, plus four times the tolerance. A step back never makes a distant mark near, however large it is.
-
-A jump forward during an exchange looks like a slow trip, so a large one does make a distant mark near.
-
-**A fit**
-- A slow network is never called a step. A stretch is fitted if an allowed clock could have produced it, with any delays, and is refused otherwise.
-- More wander never turns a fitted stretch into a refused one.
-- The clock's true drift at every moment, and its offset at the time in `to`, are within the uncertainty, after rounding to the printed digits. That holds even if it strays from its line within a `--tolerance` that you gave, and the drift is then the line's.
-- The drift is `unknown` only if every exchange has the same t2 and t3.
-- The offset's uncertainty is at least half the fastest round trip. Beyond that, neither uncertainty is wider than it has to be to reach every *possible* clock, which is an allowed one that could have produced the stretch. For the drift, that counts moments outside the stretch too.
-- The offset is midway between the least and the most that a possible clock with the estimated central drift could be ahead, to its last digit.
-- The estimate is itself a possible clock, to its last digit. So delayed exchanges can't drag it anywhere that the others rule out. How far they move it short of that is only tested.
-- A fit is flagged for the remark on `--max-drift` just when its drift is known, and a possible clock reaches that limit at some moment, even outside the stretch. So a clock that breaks only that limit is refused, or flagged, or has an `unknown` drift.
-
-**The offset at a chosen time**
-- A device has one just when it has a fitted stretch that no mark separates from that time, the time isn't in a mark, and left-out exchanges don't contradict the fit. It comes from that stretch.
-- They contradict it if it would be refused with them put back. For a time before `from`, that counts those with a t2 before `from`, and for a time after `to`, those with a t3 after `to`. It doesn't count one whose t2 or t3 is in a mark or beyond it.
-- What's said above of the offset at `to` holds for it too: it's midway, the true offset is within its uncertainty, and that's at least half the fastest round trip and otherwise no wider than it has to be. The clock has to be an allowed one all the way to that time, which only left-out exchanges can check before `from` or after `to`.
-- At a fitted row's `to`, the offset and its uncertainty are that row's.
-
-**Steps**
-- The wander that a refusal asks for is a multiple of 0.001 ppm, and is exact: with it the stretch is fitted, and with 0.001 less it's refused. There's no figure just when no wander would do.
-- No fit crosses a mark. All of its exchanges were over before the mark, or all began after it, from the request leaving to the reply arriving.
-- A refusal names at least one interval, and no allowed clock explains the exchanges inside it. So the clock stepped there, or broke one of your limits. That doesn't cover the narrower "most likely" interval.
-
-Those last two assume a clock that runs at half speed or more. They hold for any delay, unless it went back during an exchange. If it did, no log can rule out every hidden delay, and they hold only if:
-- each trip that was under way then took at most 5 s, and
-- there was no second step close by, other than one with its own mark. Close means before the nearest exchange that's over 10 s away, on either side. Two steps inside one mark are close too.
+The statements about named intervals and about crossing a mark assume a clock that runs at half speed or more. If it went back during an exchange, no log can rule out every hidden delay, so they also assume two things. Each trip that was under way then took at most 5 s. And there was no second step close by, other than one with its own mark. Close means inside the same mark, or before the nearest exchange that's over 10 s away, on either side.
 
 ## What's only tested
-- Reading the files and options, including the finest digit that the default tolerance starts from.
-- That a log that's cut off gets the same report and exit code as its whole lines, and the warning's words and line number.
-- Writing numbers as digits, laying out the report, the row suggested for the steps file, and the exit codes.
-- That a flagged fit's remark is printed, and that a clock over `--max-drift` gets it however its timestamps were rounded.
-- That a refusal's figure is printed, and in which order, and that marks cut a log into the same stretches with any wander.
-- That `--at` only adds its table, and that the table has each device's offset for the time that you gave, in order.
-- That a clock is fitted if it uses all of its wander around a drift such as 1/3 ppm.
-- That each name is either refused, or printed as it is and matched by its suggested row.
-- That a hidden trip of over 5 s is caught too, if it's the nearest exchange to the step, there's another beyond it, and the two don't overlap. Other marks may lie between them, but no other step.
-- That the whole report stays the same when a mark is repeated, or one is added inside another.
-- Exactly which exchanges near a mark are kept.
-- That delayed exchanges don't move the estimate among the lines that pass, when the others agree.
-- That every step that shows within a stretch is named, that a lone step's interval is narrow, and the "most likely" interval inside one.
-- The whole report, against simulated clocks with known steps, bends, delays, overlaps and rounding. No real device's log has been tried.
-- That no input makes it panic. A million exchanges take a second or two to fit, and 130 to 200 MB. `--at` adds up to a second and a half. Refusing a slow bend in as many takes 4 or 5 s. With `--wander` it takes 7 to 12 s, or 25 s if the reference also replied out of order.
+`stet test --scripts` checks the rest on examples and on generated input. It holds whole reports against simulated clocks with known steps, bends, delays, overlaps and rounding. No real device's log has been tried.
+
+- **Reading the files and options is only tested.** That includes finding the last digit that the default tolerance starts from, and that a cut-off log gets the report and exit code of its whole lines.
+- **What's printed is only tested.** That covers the digits, both tables, the remarks and warnings and their order, and the exit codes. The tests also check that `--at` only adds its table, that a repeated mark changes nothing in the report, and that a suggested row marks its device, whatever its name.
+- **The quality of the estimate is only tested.** A few delayed exchanges don't move it when the others agree.
+- **How well steps are located is only tested.** The tests check that each step that shows is named, that a lone step's interval is narrow, and that its "Most likely" interval holds it.
+- **Exactly which exchanges near a mark are kept is only tested,** and so is that `--wander` doesn't change that. A hidden trip of over 5 s is caught if it's the nearest exchange to the step, and there's another beyond it that doesn't overlap it, with no other step between them.
+- **Two cases of rounding are only tested.** A clock is fitted if it uses all of its wander around a drift such as 1/3 ppm, and one that's over `--max-drift` is caught however its timestamps were rounded.
+- **That no input makes it crash is only tested,** with logs of up to a million exchanges.
+
+A million exchanges take a second or two to fit, and 130 to 200 MB. `--at` adds up to a second and a half. Refusing a slow bend in as many takes 4 or 5 s. With `--wander` that takes 7 to 12 s, or 25 s if the reference also replied out of order.
