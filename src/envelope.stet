@@ -197,10 +197,7 @@ fn has_straight_line(exchanges: [Exchange], limits: Limits) -> Bool {
 
     tightest = band(exchanges, drift, limits.tolerance)
     overlap = tightest.floor - tightest.ceiling
-    if overlap <= 0 {
-      prove leaves_room(drift, exchanges, limits)
-      return true
-    }
+    if overlap <= 0 { return true }
 
     leverage = i128(exchanges[tightest.ceiling_at].reference_send)
       - exchanges[tightest.floor_at].reference_receive

@@ -39,11 +39,13 @@ pub fn merge(marked: [Mark]) -> List<Mark> {
   in_order = marked.sorted_by(mark => mark.from)
   var merged = List<Mark>()
   for at, mark in in_order {
+    // The merged marks stay apart, and only the last can reach one that's still to come.
     invariant are_separate(merged)
     invariant every whole in merged {
       every later in at..in_order.size { whole.from <= in_order[later].from }
     }
 
+    // No mark is lost.
     invariant every done in 0..at {
       any whole in merged { whole.holds(in_order[done]) }
     }

@@ -102,7 +102,6 @@ fn Leg.least_pressure(
   var least = Pressure { amount: i128.max_value(), central }
   loop {
     invariant centrals.slowest <= low <= central <= high <= centrals.fastest
-    invariant centrals.slowest <= least.central <= centrals.fastest
     invariant every other: Drift {
       if centrals.slowest <= other < low or high < other <= centrals.fastest {
         @presses(least.amount, time, other, exchanges, limits)
@@ -248,6 +247,8 @@ pub fn offsets_at(time: Int, centrals: Drifts, exchanges: [Exchange], limits: Li
 
   prove if have_room { is_reached(most, time, ceiling.central, exchanges, limits) } by {
     pressures_leave_room(time, ceiling.central, exchanges, limits)
+
+    // The reason is the same as for the least.
     unpressed_is_reached(most, time, ceiling.central, exchanges, limits)
   }
 

@@ -253,9 +253,6 @@ fn Timeline.split(self) -> Split {
         + left_out.size
         + groups[passed..].sum(group => group.size)
       == @log.size
-    invariant every one in left_out {
-      every stretch in stretches { not stretch.has(one) }
-    }
 
     invariant every one in left_out {
       every count in passed..groups.size { not groups[count].has(one) }
